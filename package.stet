@@ -7,4 +7,5 @@ limits src/main.stet
 
   // One file says who may call, and which rows a statement can reach.
   only src/access may use server/tables
+  only src/access may use http.SignedIn.admit, http.Staff.admit, http.MaybeStaff.admit
   nobody may use db.unchecked

@@ -6,9 +6,10 @@ import json { Json }
 import keys
 import sql { Row }
 import server/auth
-import server/http { Staff }
+import server/db { Tx }
+import server/http { SignedIn, Staff }
 import server/tables
-import server/verbs { NoDatabase }
+import server/verbs
 
 // ## Signing in
 
@@ -18,44 +19,91 @@ pub Role is Row
 
 // What a token lets its holder act as. The library ranks these by position, and counts everyone
 // from `auditor` on as staff.
-pub type Standing = vendor | auditor | clerk | admin
+pub type Standing = invited | vendor | auditor | clerk | admin
 
-pub data User { account_id: Int, standing: Standing }
+// An account's `token_number` goes up each time that its token is replaced or ended.
+pub data User { account_id: Int, standing: Standing, token_number: Int }
 
 // The admin's token is a setting, so no account has this id.
-const admin = User { account_id: 0, standing: :admin }
+const admin = User { account_id: 0, standing: :admin, token_number: 0 }
 
 fn User.owner_id(self) -> Text { "{@account_id}" }
 
 fn User.found(self) -> auth.LookupResult<User> { :found(self, Int(@standing)) }
 
+data TokenOwner is Row { id: Int, role: Role, is_invitation: Bool, token_number: Int }
+
+table standing_of(is_invitation: Bool, role: Role) -> Standing {
+  true  | _        => :invited
+  false | :vendor  => :vendor
+  false | :auditor => :auditor
+  false | :clerk   => :clerk
+}
+
+// Every token but the admin's is stored, as its hash.
 pub fn sign_in(request: http.SignInRequest, admin_token: keys.Key) -> auth.SignIn<User> {
   proof = auth.verify_key("ADMIN_TOKEN", request.bearer(), admin_token) catch e {
     return auth.key_unavailable(e)
   }
 
-  auth.by_proof_lookup_with_id(proof, _ => admin.found(), User.owner_id)
+  if proof is not none {
+    return auth.by_proof_lookup_with_id(proof, _ => admin.found(), User.owner_id)
+  }
+
+  auth.by_hash_with_id(request.bearer(), hash => {
+    owner = Accounts.whole().find_by_token<TokenOwner>("token_hash", hash) else return :unknown
+    standing = standing_of(owner.is_invitation, owner.role)
+    User { account_id: owner.id, standing, token_number: owner.token_number }.found()
+  }, User.owner_id)
 }
 
 // ## Callers
 // A handler's first parameter is one of these. The jobs don't form a ladder, since the admin may do
 // little but hand out accounts, so each type lists who it lets in.
 
-fn User.must_be(self, allowed: [Standing]) {
-  if not allowed.has(@standing) { fail error.forbidden() }
+// The token is looked up again in the request's transaction, so that a request which was held open
+// can't be used after its token has ended.
+fn let_in(edit tx: Tx, caller: SignedIn<User>, allowed: [Standing]) {
+  if not allowed.has(caller.id.standing) { fail error.forbidden() }
+  if caller.id.standing is :admin { return }
+
+  current = tx.one<Int>("select token_number from {Accounts.readable(caller.owner())}")
+  if current != caller.id.token_number { fail error.new(401, code: "token_ended") }
 }
 
 fn refused(allowed: [Standing]) -> List<Str> {
   Standing.all.filter(standing => not allowed.has(standing)).map(standing => standing.name)
 }
 
+// Someone who holds an invitation, which is only good for getting a token.
+pub check Invited { caller: SignedIn<User> }
+
+pub Invited is verbs.Caller<User> {
+  checks = refused([:invited])
+  fn admit(take by: SignedIn<User>, _: (), edit tx: Tx) -> Invited {
+    let_in(edit tx, by, [:invited])
+    Invited { caller: by }
+  }
+}
+
+// Anyone who has an account and its token.
+pub check Member { caller: SignedIn<User> }
+
+pub Member is verbs.Caller<User> {
+  checks = refused([:vendor, :auditor, :clerk])
+  fn admit(take by: SignedIn<User>, _: (), edit tx: Tx) -> Member {
+    let_in(edit tx, by, [:vendor, :auditor, :clerk])
+    Member { caller: by }
+  }
+}
+
 // Someone who hands out accounts.
 pub check Registrar { staff: Staff<User> }
 
 pub Registrar is verbs.Caller<User> {
-  checks = refused([:admin])
-  fn admit(take by: Staff<User>, _: (), edit _: NoDatabase) -> Registrar {
-    by.id.must_be([:admin])
+  checks = refused([:clerk, :admin])
+  fn admit(take by: Staff<User>, _: (), edit tx: Tx) -> Registrar {
+    let_in(edit tx, http.caller_of_staff(by), [:clerk, :admin])
     Registrar { staff: by }
   }
 }
@@ -70,6 +118,12 @@ Accounts is tables.OfMember {
   fixed = ["role"]
 }
 
+pub fn Invited.account(self) -> sql.Writable<Accounts> { Accounts.writable(@caller.owner()) }
+
+pub fn Member.account(self) -> sql.Rows<Accounts> { Accounts.readable(@caller.owner()) }
+
+// A clerk manages only vendors' accounts, and so can't appoint or shut out an auditor.
 pub fn Registrar.accounts(self) -> sql.Writable<Accounts, sql.Everyone> {
-  Accounts.whole().for_staff(@staff)
+  accounts = Accounts.whole().for_staff(@staff)
+  if @staff.id.standing is :admin { accounts } else { accounts.restrict_to("role = 'vendor'") }
 }

@@ -1,14 +1,29 @@
-// The office adds accounts.
+// The office adds accounts, and hands out invitations. An invitation is exchanged once for a token,
+// so nobody at the office ever sees the token that a vendor ranks pitches with.
 import json { Json }
 import sql { Row }
 import unicode
-import server/db { Tx }
+import server/auth
+import server/db { Page, Tx }
 import server/http { Created }
+import server/owned
 import server/row
 import server/verbs { Verbs }
-import ./access { Registrar, Role, User }
+import ./access { Invited, Member, Registrar, Role, User }
 
-pub fn add_routes(edit router: http.Router<User>) { router.change("POST /accounts", add_account) }
+pub fn add_routes(edit router: http.Router<User>) {
+  router.change("POST /accounts", add_account)
+  router.query("GET /accounts", list_accounts)
+  router.query("GET /me", show_own_account)
+  router.change("DELETE /accounts/:id/token", end_token)
+
+  // Only their hashes are stored, so a retry can't be sent the same one.
+  router.change("POST /accounts/:id/invitation", invite, key: :ignored)
+  router.change("POST /token", accept_invitation, key: :ignored)
+}
+
+// Reads a list's `after` and `limit` from the query string.
+pub type Paging = owned.Wanted<100>
 
 pub type Name = Text
   where it.char_count() <= 100 and not unicode.trim(it).is_empty(),
@@ -25,4 +40,42 @@ fn add_account(registrar: Registrar, edit tx: Tx, new: NewAccount) -> Created<Ad
   Created(row.required(tx.execute_one<Added>("""
     insert into {registrar.accounts()} (name, role) values ({new.name}, {new.role}) returning id
     """)))
+}
+
+data Account is Json, Row { id: Int, name: Text, role: Role }
+
+fn list_accounts(registrar: Registrar, edit tx: Tx, paging: Paging) -> Page<Account> {
+  tx.page<Account>(registrar.accounts(), "id", paging.page())
+}
+
+fn show_own_account(member: Member, edit tx: Tx) -> Account {
+  row.required(tx.one<Account>("select * from {member.account()}"))
+}
+
+// The invitation takes the place of the account's token, so its owner notices if it's misused.
+fn invite(registrar: Registrar, edit tx: Tx, id: Int) -> http.Response {
+  invitation = auth.new_token()
+  tx.must_change("""
+    update {registrar.accounts()}
+    set token_hash = {invitation.hash}, is_invitation = true, token_number = token_number + 1
+    where id = {id}
+    """)
+  http.json_with_token(201, "invitation", invitation)
+}
+
+fn accept_invitation(invited: Invited, edit tx: Tx) -> http.Response {
+  token = auth.new_token()
+  tx.must_change("""
+    update {invited.account()}
+    set token_hash = {token.hash}, is_invitation = false, token_number = token_number + 1
+    where is_invitation
+    """)
+  http.json_with_token(201, "token", token)
+}
+
+fn end_token(registrar: Registrar, edit tx: Tx, id: Int) {
+  tx.must_change("""
+    update {registrar.accounts()} set token_hash = null, token_number = token_number + 1
+    where id = {id}
+    """)
 }

@@ -19,5 +19,14 @@ pub Migrations is db.Schema {
           role text not null check (role in ('vendor', 'auditor', 'clerk')))
         """,
     ),
+    db.step(
+      "add_tokens",
+      """
+        alter table account
+          add column token_hash bytea unique,
+          add column is_invitation boolean not null default false,
+          add column token_number bigint not null default 0
+        """,
+    ),
   ]
 }

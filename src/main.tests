@@ -1,6 +1,7 @@
 // These tests run the real server beside an empty database, on a simulated network and clock.
 import json
 import keys { FakeKeys }
+import tasks
 import server/db { Schema }
 import server/scenarios { Reply, TestClient, anonymous, as_user }
 import server/test_db
@@ -27,11 +28,68 @@ fn add_account(by: TestClient, name: Str, role: Str) -> Reply {
   by.post("/accounts", json.object().put("name", name).put("role", role).finish())
 }
 
+fn invite(by: TestClient, name: Str, id: Int) -> TestClient {
+  with_token(name, by.post("/accounts/{id}/invitation", "").text_at("invitation"))
+}
+
+fn accept(invited: TestClient, name: Str) -> TestClient {
+  with_token(name, invited.post("/token", "").text_at("token"))
+}
+
+fn join(name: Str, role: Str) -> TestClient {
+  accept(invite(admin(), name, add_account(admin(), name, role).int_at("id")), name)
+}
+
+fn id_of(client: TestClient) -> Int { client.get("/me").int_at("id") }
+
 test "an account needs a name, a role and someone who may add it" {
   with_server(() => {
     expect add_account(admin(), "Cleo", "clerk").status() == 201
     expect add_account(admin(), " ", "clerk").status() == 400
     expect add_account(admin(), "Eve", "admin").status() == 400
     expect add_account(anonymous(), "Eve", "clerk").status() == 401
+  })
+}
+
+test "an invitation is good for one token and nothing else" {
+  with_server(() => {
+    invited = invite(admin(), "Ann", add_account(admin(), "Ann", "vendor").int_at("id"))
+    expect invited.get("/me").status() == 403
+
+    ann = accept(invited, "Ann")
+    expect ann.get("/me").body == `{"id":1,"name":"Ann","role":"vendor"}`
+    expect invited.post("/token", "").status() == 401
+    expect ann.post("/token", "").status() == 403
+  })
+}
+
+test "when an invitation is used twice at once, only one use gets a token" {
+  with_server(() => {
+    invited = invite(admin(), "Ann", add_account(admin(), "Ann", "vendor").int_at("id"))
+    statuses =
+      simulate(only: [], () => tasks.map_index(2, _ => invited.post("/token", "").status()))
+    expect statuses.sorted() == [201, 401]
+  })
+}
+
+test "a token stops working when the office ends it, or sends a new invitation" {
+  with_server(() => {
+    (clerk, ann, bo) = (join("Cleo", "clerk"), join("Ann", "vendor"), join("Bo", "vendor"))
+    expect clerk.delete("/accounts/{id_of(ann)}/token").status() == 204
+    _ = invite(clerk, "Bo", id_of(bo))
+    expect ann.get("/me").status() == 401 and bo.get("/me").status() == 401
+  })
+}
+
+test "a clerk manages vendors' accounts and no others" {
+  with_server(() => {
+    (clerk, auditor) = (join("Cleo", "clerk"), join("Aud", "auditor"))
+    expect add_account(clerk, "Ann", "vendor").status() == 201
+    expect add_account(clerk, "Eve", "auditor").status() == 403
+    expect add_account(auditor, "Eve", "vendor").status() == 403
+    expect clerk.post("/accounts/{id_of(auditor)}/invitation", "").status() == 404
+    expect clerk.delete("/accounts/{id_of(auditor)}/token").status() == 404
+    expect clerk.get("/accounts").int_at("items.size") == 1
+    expect admin().get("/accounts").int_at("items.size") == 3
   })
 }
