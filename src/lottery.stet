@@ -1,0 +1,188 @@
+// The draw itself. It depends on nothing but its `Inputs`, which are recorded, so running it again
+// is a replay.
+//
+// Every past draw is replayed by this code. To draw by other rules, keep these for the old weeks,
+// and record which rules each draw used.
+
+import codec
+import json { Json }
+import sha256
+import sql { Row }
+import time { Date }
+
+pub data Permit { id: Int, first_day: Date, last_day: Date, is_revoked: Bool }
+pub Permit is Row
+
+pub data Entrant {
+  vendor_id: Int,
+  ranking: List<Int>,  // The ids of pitches, best first.
+  menu: List<Text>,    // In a form in which identical menus are equal.
+  permits: List<Permit>,
+}
+
+// Two pitches that are side by side, in either order.
+pub data Pair { pitch_id: Int, neighbor_id: Int }
+pub Pair is Row
+
+pub data Inputs {
+  week: Date,  // Its Monday.
+  seed: Text,
+  pitches: List<Int>,  // Those on offer.
+  neighbors: List<Pair>,
+  entrants: List<Entrant>,
+}
+
+pub Inputs is Json { is_saved = true }
+
+pub type Award = pitch(Int) | no_permit | nothing_left
+pub data Turn { entrant: Entrant, award: Award }
+
+// Vendors take turns in an order that the seed decides, and each gets the first pitch on their list
+// that they can have. The result is in that order.
+pub fn draw(inputs: Inputs) -> List<Turn> uses nothing {
+  // Every entrant has exactly one turn.
+  claim is_permutation(result.map(turn => turn.entrant), inputs.entrants)
+
+  // A pitch goes only to someone who ranked it, and whose permit covers the whole week.
+  claim every turn in result {
+    if turn.award is :pitch(won) {
+      inputs.pitches.has(won)
+        and turn.entrant.ranking.has(won)
+        and is_permitted(turn.entrant, inputs.week)
+    }
+  }
+
+  // No two vendors share a pitch, and no two with the same menu are side by side.
+  claim every i in 0..result.size {
+    every j in 0..result.size {
+      if i != j and result[i].award is :pitch(one) and result[j].award is :pitch(other) {
+        one != other
+          and (not are_neighbors(inputs.neighbors, one, other)
+            or result[i].entrant.menu != result[j].entrant.menu)
+      }
+    }
+  }
+
+  // Nobody is passed over for any other reason.
+  claim every at in 0..result.size { is_fair(inputs, result[..at], result[at]) }
+
+  queue = inputs.entrants.sorted_by(entrant => ticket(inputs.seed, entrant.vendor_id))
+  var street = Street.of(inputs), turns = List<Turn>()
+  for at, entrant in queue {
+    invariant turns.map(turn => turn.entrant) == queue[..at]
+    invariant street.shows(inputs, turns)
+    invariant every done in 0..turns.size { is_fair(inputs, turns[..done], turns[done]) }
+
+    award = street.award_for(entrant, inputs.week)
+    prove every pitch: Int {
+      street.has_room(pitch, entrant.menu) == can_have(inputs, turns, entrant.menu, pitch)
+    }
+
+    prove is_fair(inputs, turns, Turn { entrant, award })
+
+    spec earlier = turns
+    if award is :pitch(won) { street.menus[won] = entrant.menu }
+    turns.push(Turn { entrant, award })
+    prove every done in 0..turns.size { turns[..done] == earlier[..done] }
+  }
+
+  turns
+}
+
+// The lowest ticket goes first. It depends only on the seed and the vendor, so it doesn't matter
+// who entered first, and an auditor can work it out with any SHA-256 tool.
+fn ticket(seed: Str, vendor_id: Int) -> Text { codec.hex(sha256.sha256("{seed}:{vendor_id}")) }
+
+fn Permit.covers_week(self, monday: Date) -> Bool {
+  claim result == covers_each_day(self, monday)
+
+  not @is_revoked
+    and @first_day.day_number() <= monday.day_number()
+    and monday.day_number() + 6 <= @last_day.day_number()
+}
+
+// The street as it fills up. `menus` has what's sold on each pitch that has been won.
+type Street { offered: Set<Int>, neighbors: Map<Int, List<Int>>, menus: Map<Int, List<Text>> }
+
+fn Street.of(inputs: Inputs) -> Street {
+  claim result.shows(inputs, [])
+
+  var neighbors = Map<Int, List<Int>>()
+  for at, pair in inputs.neighbors {
+    invariant lists(neighbors, inputs.neighbors[..at])
+
+    neighbors.get_or_insert(pair.pitch_id, []).push(pair.neighbor_id)
+    neighbors.get_or_insert(pair.neighbor_id, []).push(pair.pitch_id)
+  }
+
+  Street { offered: Set.of(inputs.pitches), neighbors, menus: Map() }
+}
+
+fn Street.has_room(self, pitch: Int, menu: [Text]) -> Bool {
+  if not @offered.has(pitch) or @menus.has(pitch) { return false }
+  beside = @neighbors.get(pitch) else return true
+  not beside.any(neighbor => @menus.get(neighbor) is some(sold) and sold == menu)
+}
+
+fn Street.award_for(self, entrant: Entrant, monday: Date) -> Award {
+  if not entrant.permits.any(permit => permit.covers_week(monday)) { return :no_permit }
+  :pitch(
+    entrant.ranking.first_where(pitch => @has_room(pitch, entrant.menu)) else return :nothing_left
+  )
+}
+
+// ## The terms of the claims
+
+spec fn covers_each_day(permit: Permit, monday: Date) -> Bool {
+  not permit.is_revoked and every day in 0..7 {
+    permit.first_day.day_number() <= monday.day_number() + day <= permit.last_day.day_number()
+  }
+}
+
+spec fn is_permitted(entrant: Entrant, monday: Date) -> Bool {
+  any permit in entrant.permits { covers_each_day(permit, monday) }
+}
+
+spec fn are_neighbors(pairs: [Pair], one: Int, other: Int) -> Bool {
+  pairs.has(Pair { pitch_id: one, neighbor_id: other })
+    or pairs.has(Pair { pitch_id: other, neighbor_id: one })
+}
+
+// Whether a vendor with this menu can have the pitch, once the `earlier` turns have been taken.
+spec fn can_have(inputs: Inputs, earlier: [Turn], menu: [Text], pitch: Int) -> Bool {
+  inputs.pitches.has(pitch) and every turn in earlier {
+    if turn.award is :pitch(won) {
+      won != pitch
+        and not (are_neighbors(inputs.neighbors, pitch, won) and turn.entrant.menu == menu)
+    }
+  }
+}
+
+spec fn is_fair(inputs: Inputs, earlier: [Turn], turn: Turn) -> Bool {
+  entrant = turn.entrant
+  best = entrant.ranking.first_where(pitch => can_have(inputs, earlier, entrant.menu, pitch))
+  match turn.award {
+    :no_permit => not is_permitted(entrant, inputs.week)
+    :nothing_left => is_permitted(entrant, inputs.week) and best is none
+    :pitch(won) => is_permitted(entrant, inputs.week) and best == won
+  }
+}
+
+spec fn lists(neighbors: Map<Int, List<Int>>, pairs: [Pair]) -> Bool {
+  every one: Int {
+    every other: Int {
+      (neighbors.get(one) is some(beside) and beside.has(other)) == are_neighbors(pairs, one, other)
+    }
+  }
+}
+
+spec fn Street.shows(self, inputs: Inputs, turns: [Turn]) -> Bool {
+  lists(@neighbors, inputs.neighbors)
+    and (every pitch: Int { @offered.has(pitch) == inputs.pitches.has(pitch) })
+    and (every turn in turns {
+      if turn.award is :pitch(won) { @menus.get(won) == turn.entrant.menu }
+    })
+    and every pitch, _ in @menus {
+      any turn in turns { turn.award == :pitch(pitch) }
+    }
+}

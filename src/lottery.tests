@@ -1,0 +1,77 @@
+fn march(day: Int) -> Date { Date.of(2027, 3, day) else panic("March has that day") }
+
+fn permit(first_day: Int, last_day: Int, is_revoked: Bool = false) -> Permit {
+  Permit { id: 1, first_day: march(first_day), last_day: march(last_day), is_revoked }
+}
+
+fn vendor(vendor_id: Int, ranking: [Int], dish: Str) -> Entrant {
+  Entrant { vendor_id, ranking, menu: [dish], permits: [permit(1, 31)] }
+}
+
+// Pitches 1, 2 and 3 are in a row, in the week from the 8th to the 14th.
+fn short_street(entrants: [Entrant], seed: Str = "seed") -> Inputs {
+  neighbors: List<Pair> = [
+    Pair { pitch_id: 1, neighbor_id: 2 },
+    Pair { pitch_id: 2, neighbor_id: 3 },
+  ]
+  Inputs { week: march(8), seed, pitches: [1, 2, 3], neighbors, entrants }
+}
+
+// With the usual seed, vendors 1, 2 and 3 take their turns in the order 3, 1, 2.
+fn awards(entrants: [Entrant]) -> List<Award> {
+  draw(short_street(entrants)).map(turn => turn.award)
+}
+
+fn order(vendor_ids: [Int], seed: Str) -> List<Int> {
+  entrants = vendor_ids.map(id => vendor(id, [1], "tea"))
+  draw(short_street(entrants, seed)).map(turn => turn.entrant.vendor_id)
+}
+
+// These orders were worked out with Python's hashlib. If this fails, past draws no longer replay.
+test "a seed gives the same order for good, whoever entered first" {
+  expect order([1, 2, 3, 4, 5, 6, 7, 8], "seed") == [7, 8, 5, 6, 3, 1, 2, 4]
+  expect order([8, 7, 6, 5, 4, 3, 2, 1], "seed") == [7, 8, 5, 6, 3, 1, 2, 4]
+  expect order([1, 2, 3, 4, 5, 6, 7, 8], "other") == [5, 7, 2, 6, 1, 4, 3, 8]
+}
+
+test "each order is about as likely as the others" {
+  var counts = Map<List<Int>, Int>()
+  for seed in 0..6000 { counts.increment(order([1, 2, 3], "{seed}")) }
+  expect counts.size == 6 and counts.all((_, count) => 900 <= count <= 1100)
+}
+
+test "each vendor gets their best pitch that's left" {
+  entrants = [vendor(3, [2, 1], "tea"), vendor(1, [2, 3, 1], "soup"), vendor(2, [3, 2], "pie")]
+  expect awards(entrants) == [:pitch(2), :pitch(3), :nothing_left]
+}
+
+test "pitches stay empty on both sides of the same menu" {
+  entrants = [vendor(3, [2], "tea"), vendor(1, [1, 3], "tea"), vendor(2, [3], "soup")]
+  expect awards(entrants) == [:pitch(2), :nothing_left, :pitch(3)]
+}
+
+test "the same menu may be two pitches away" {
+  expect awards([vendor(3, [1], "tea"), vendor(1, [2, 3], "tea")]) == [:pitch(1), :pitch(3)]
+}
+
+expect awards([]).is_empty()
+expect awards([vendor(1, [9, 3], "tea")]) == [:pitch(3)]  // Pitch 9 isn't on offer.
+
+fn award_with(permits: [Permit]) -> Award {
+  awards([Entrant { ..vendor(1, [1], "tea"), permits }])[0]
+}
+
+test "one permit has to run from Monday to Sunday" {
+  expect award_with([permit(8, 14)]) == :pitch(1)
+  expect award_with([permit(1, 7), permit(8, 14, is_revoked: true), permit(8, 20)]) == :pitch(1)
+  expect award_with([permit(9, 14)]) == :no_permit
+  expect award_with([permit(8, 13)]) == :no_permit
+  expect award_with([permit(1, 10), permit(11, 31)]) == :no_permit
+  expect award_with([permit(8, 14, is_revoked: true)]) == :no_permit
+  expect award_with([]) == :no_permit
+}
+
+test "a vendor with no permit keeps nobody else from a pitch" {
+  unlicensed = Entrant { ..vendor(3, [1], "tea"), permits: [] }
+  expect awards([unlicensed, vendor(1, [1], "tea")]) == [:no_permit, :pitch(1)]
+}
