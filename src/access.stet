@@ -7,7 +7,7 @@ import keys
 import sql { Row }
 import server/auth
 import server/db { Tx }
-import server/http { SignedIn, Staff }
+import server/http { MaybeStaff, SignedIn, Staff }
 import server/tables
 import server/verbs
 
@@ -86,14 +86,25 @@ pub Invited is verbs.Caller<User> {
   }
 }
 
-// Anyone who has an account and its token.
-pub check Member { caller: SignedIn<User> }
+// Anyone who has an account and its token. Clerks and auditors see every vendor's rows, and a
+// vendor only their own.
+pub check Member { caller: SignedIn<User>, staff: Staff<User>? }
 
 pub Member is verbs.Caller<User> {
   checks = refused([:vendor, :auditor, :clerk])
-  fn admit(take by: SignedIn<User>, _: (), edit tx: Tx) -> Member {
-    let_in(edit tx, by, [:vendor, :auditor, :clerk])
-    Member { caller: by }
+  fn admit(take by: MaybeStaff<User>, _: (), edit tx: Tx) -> Member {
+    let_in(edit tx, by.caller, [:vendor, :auditor, :clerk])
+    Member { caller: take by.caller, staff: take by.staff }
+  }
+}
+
+pub check Vendor { caller: SignedIn<User> }
+
+pub Vendor is verbs.Caller<User> {
+  checks = refused([:vendor])
+  fn admit(take by: SignedIn<User>, _: (), edit tx: Tx) -> Vendor {
+    let_in(edit tx, by, [:vendor])
+    Vendor { caller: by }
   }
 }
 
@@ -122,8 +133,33 @@ pub fn Invited.account(self) -> sql.Writable<Accounts> { Accounts.writable(@call
 
 pub fn Member.account(self) -> sql.Rows<Accounts> { Accounts.readable(@caller.owner()) }
 
+pub fn Member.accounts(self) -> sql.Rows<Accounts> {
+  staff = @staff else return @account()
+  Accounts.whole().for_staff(staff).read_only()
+}
+
 // A clerk manages only vendors' accounts, and so can't appoint or shut out an auditor.
 pub fn Registrar.accounts(self) -> sql.Writable<Accounts, sql.Everyone> {
   accounts = Accounts.whole().for_staff(@staff)
   if @staff.id.standing is :admin { accounts } else { accounts.restrict_to("role = 'vendor'") }
+}
+
+// ## Vendors
+
+pub type Vendors {}
+
+Vendors is tables.OfMember {
+  name = "vendor"
+  member_column = "id"
+}
+
+pub fn Vendor.profile(self) -> sql.Writable<Vendors> { Vendors.writable(@caller.owner()) }
+
+pub fn Member.vendors(self) -> sql.Rows<Vendors> {
+  staff = @staff else return Vendors.readable(@caller.owner())
+  Vendors.whole().for_staff(staff).read_only()
+}
+
+pub fn Registrar.vendors(self) -> sql.Writable<Vendors, sql.Everyone> {
+  Vendors.whole().for_staff(@staff)
 }

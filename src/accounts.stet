@@ -37,9 +37,14 @@ pub Added is Json
 pub Added is Row
 
 fn add_account(registrar: Registrar, edit tx: Tx, new: NewAccount) -> Created<Added> {
-  Created(row.required(tx.execute_one<Added>("""
+  added = row.required(tx.execute_one<Added>("""
     insert into {registrar.accounts()} (name, role) values ({new.name}, {new.role}) returning id
-    """)))
+    """))
+  if new.role is :vendor {
+    tx.execute("insert into {registrar.vendors()} (id) values ({added.id})")
+  }
+
+  Created(added)
 }
 
 data Account is Json, Row { id: Int, name: Text, role: Role }

@@ -28,5 +28,14 @@ pub Migrations is db.Schema {
           add column token_number bigint not null default 0
         """,
     ),
+    db.step(
+      "create_vendor",
+      """
+        create table vendor (
+          id bigint primary key references account,
+          menu text[] not null default '\{}');
+        insert into vendor (id) select id from account where role = 'vendor'
+        """,
+    ),
   ]
 }

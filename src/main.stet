@@ -12,9 +12,11 @@ import server/http
 import ./access { Standing, User }
 import ./accounts
 import ./database
+import ./vendors
 
 fn add_routes(edit router: http.Router<User>) {
   accounts.add_routes(edit router)
+  vendors.add_routes(edit router)
   router.health("/healthz", () => true)
 }
 

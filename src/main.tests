@@ -93,3 +93,25 @@ test "a clerk manages vendors' accounts and no others" {
     expect admin().get("/accounts").int_at("items.size") == 3
   })
 }
+
+// ## Vendors
+
+fn set_menu(vendor: TestClient, menu: [Text]) -> Reply {
+  vendor.put("/me/menu", json.object().put("menu", menu).finish())
+}
+
+test "a vendor sets their menu, which only they and the office see" {
+  with_server(() => {
+    (clerk, ann, bo) = (join("Cleo", "clerk"), join("Ann", "vendor"), join("Bo", "vendor"))
+    expect set_menu(ann, ["Tea", "Soup, hot"]).status() == 204
+    expect clerk.get("/vendors/2").body == `{"id":2,"name":"Ann","menu":["Tea","Soup, hot"]}`
+    expect clerk.get("/vendors").int_at("items.size") == 2
+    expect bo.get("/vendors").json_at("items") == `[{"id":3,"name":"Bo","menu":[]}]`
+    expect bo.get("/vendors/2").status() == 404
+
+    expect set_menu(ann, []).status() == 400
+    expect set_menu(ann, ["Tea", " "]).status() == 400
+    expect set_menu(ann, ["Tea\u{0}"]).status() == 400
+    expect set_menu(clerk, ["Tea"]).status() == 403
+  })
+}
