@@ -108,6 +108,16 @@ pub Vendor is verbs.Caller<User> {
   }
 }
 
+pub check Clerk { staff: Staff<User> }
+
+pub Clerk is verbs.Caller<User> {
+  checks = refused([:clerk])
+  fn admit(take by: Staff<User>, _: (), edit tx: Tx) -> Clerk {
+    let_in(edit tx, http.caller_of_staff(by), [:clerk])
+    Clerk { staff: by }
+  }
+}
+
 // Someone who hands out accounts.
 pub check Registrar { staff: Staff<User> }
 
@@ -162,4 +172,24 @@ pub fn Member.vendors(self) -> sql.Rows<Vendors> {
 
 pub fn Registrar.vendors(self) -> sql.Writable<Vendors, sql.Everyone> {
   Vendors.whole().for_staff(@staff)
+}
+
+pub fn Clerk.vendors(self) -> sql.Rows<Vendors> { Vendors.whole().for_staff(@staff).read_only() }
+
+// ## Permits
+
+pub type Permits {}
+
+Permits is tables.OfMember {
+  name = "permit"
+  member_column = "vendor_id"
+}
+
+pub fn Member.permits(self) -> sql.Rows<Permits> {
+  staff = @staff else return Permits.readable(@caller.owner())
+  Permits.whole().for_staff(staff).read_only()
+}
+
+pub fn Clerk.permits(self) -> sql.Writable<Permits, sql.Everyone> {
+  Permits.whole().for_staff(@staff)
 }

@@ -37,5 +37,17 @@ pub Migrations is db.Schema {
         insert into vendor (id) select id from account where role = 'vendor'
         """,
     ),
+    db.step(
+      "create_permit",
+      """
+        create table permit (
+          id bigserial primary key,
+          vendor_id bigint not null references vendor,
+          first_day date not null,
+          last_day date not null check (last_day >= first_day),
+          is_revoked boolean not null default false);
+        create index permit_by_vendor on permit (vendor_id, id)
+        """,
+    ),
   ]
 }

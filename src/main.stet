@@ -12,11 +12,13 @@ import server/http
 import ./access { Standing, User }
 import ./accounts
 import ./database
+import ./permits
 import ./vendors
 
 fn add_routes(edit router: http.Router<User>) {
   accounts.add_routes(edit router)
   vendors.add_routes(edit router)
+  permits.add_routes(edit router)
   router.health("/healthz", () => true)
 }
 

@@ -115,3 +115,59 @@ test "a vendor sets their menu, which only they and the office see" {
     expect set_menu(clerk, ["Tea"]).status() == 403
   })
 }
+
+// ## Permits
+
+fn issue_permit(
+  clerk: TestClient,
+  vendor_id: Int,
+  first_day: Str = "2027-01-01",
+  last_day: Str = "2027-12-31",
+) -> Reply {
+  body =
+    json.object().put("vendor_id", vendor_id).put("first_day", first_day).put("last_day", last_day)
+  clerk.post("/permits", body.finish())
+}
+
+test "a clerk maintains permits, and a vendor only reads their own" {
+  with_server(() => {
+    (clerk, ann, bo) = (join("Cleo", "clerk"), join("Ann", "vendor"), join("Bo", "vendor"))
+    id = issue_permit(clerk, id_of(ann)).int_at("id")
+    expect clerk.patch("/permits/{id}", `{"last_day":"2028-06-30","is_revoked":true}`).status()
+      == 204
+    expect ann.get("/permits").json_at("items.0")
+      == `{"id":1,"vendor_id":2,"first_day":"2027-01-01","last_day":"2028-06-30","is_revoked":true}`
+    expect bo.get("/permits").int_at("items.size") == 0
+    expect clerk.get("/permits?vendor_id={id_of(ann)}").int_at("items.size") == 1
+    expect clerk.get("/permits?vendor_id={id_of(bo)}").int_at("items.size") == 0
+
+    for other in [ann, join("Aud", "auditor"), admin()] {
+      expect issue_permit(other, id_of(ann)).status() == 403
+      expect other.patch("/permits/{id}", `{"is_revoked":false}`).status() == 403
+    }
+  })
+}
+
+test "a permit needs a vendor, and days that are in order" {
+  with_server(() => {
+    (clerk, ann_id) = (join("Cleo", "clerk"), id_of(join("Ann", "vendor")))
+    expect issue_permit(clerk, id_of(clerk)).text_at("code") == "unknown_vendor"
+    expect issue_permit(clerk, ann_id, "2027-03-02", "2027-03-01").status() == 400
+    expect issue_permit(clerk, ann_id, "0000-01-01").status() == 400
+
+    id = issue_permit(clerk, ann_id, "0001-01-01", "9999-12-31").int_at("id")
+    expect clerk.patch("/permits/{id}", `{"first_day":"2027-03-02"}`).status() == 204
+    expect clerk.patch("/permits/{id}", `{"last_day":"2027-03-01"}`).status() == 400
+    expect clerk.patch("/permits/99", `{"is_revoked":true}`).status() == 404
+  })
+}
+
+test "a retry doesn't issue a permit twice, even if a reply is lost" {
+  with_server(() => {
+    (clerk, ann_id) = (join("Cleo", "clerk"), id_of(join("Ann", "vendor")))
+    retrying = clerk.with_header("idempotency-key", "k")
+    _ = simulate(only: [:lost_reply], () => issue_permit(retrying, ann_id))
+    expect issue_permit(retrying, ann_id).status() == 201
+    expect clerk.get("/permits").int_at("items.size") == 1
+  })
+}
