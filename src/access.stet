@@ -10,6 +10,7 @@ import server/db { Tx }
 import server/http { MaybeStaff, SignedIn, Staff }
 import server/tables
 import server/verbs
+import ./lottery { Pair }
 
 // ## Signing in
 
@@ -192,4 +193,33 @@ pub fn Member.permits(self) -> sql.Rows<Permits> {
 
 pub fn Clerk.permits(self) -> sql.Writable<Permits, sql.Everyone> {
   Permits.whole().for_staff(@staff)
+}
+
+// ## The street map, which anyone may read
+
+pub type Pitches {}
+pub data Pitch is Row { id: Int, name: Text, is_offered: Bool }
+
+Pitches is tables.Unowned {
+  name = "pitch"
+  Public = Pitch
+}
+
+pub type Neighbors {}
+
+Neighbors is tables.Unowned {
+  name = "neighbor"
+  Public = Pair
+}
+
+pub fn pitches() -> sql.Rows<Pitch> { Pitches.readable() }
+
+pub fn neighbors() -> sql.Rows<Pair> { Neighbors.readable() }
+
+pub fn Clerk.pitches(self) -> sql.Writable<Pitches, sql.Everyone> {
+  Pitches.whole().for_staff(@staff)
+}
+
+pub fn Clerk.neighbors(self) -> sql.Writable<Neighbors, sql.Everyone> {
+  Neighbors.whole().for_staff(@staff)
 }

@@ -49,5 +49,19 @@ pub Migrations is db.Schema {
         create index permit_by_vendor on permit (vendor_id, id)
         """,
     ),
+    db.step(
+      "create_pitch",
+      """
+        create table pitch (
+          id bigserial primary key,
+          name text not null unique,
+          is_offered boolean not null);
+        create table neighbor (
+          pitch_id bigint not null references pitch,
+          neighbor_id bigint not null references pitch check (pitch_id < neighbor_id),
+          primary key (pitch_id, neighbor_id));
+        create index neighbor_reversed on neighbor (neighbor_id, pitch_id)
+        """,
+    ),
   ]
 }

@@ -13,12 +13,14 @@ import ./access { Standing, User }
 import ./accounts
 import ./database
 import ./permits
+import ./pitches
 import ./vendors
 
 fn add_routes(edit router: http.Router<User>) {
   accounts.add_routes(edit router)
   vendors.add_routes(edit router)
   permits.add_routes(edit router)
+  pitches.add_routes(edit router)
   router.health("/healthz", () => true)
 }
 
