@@ -5,6 +5,7 @@ import error
 import json { Json }
 import keys
 import sql { Row }
+import time { Date }
 import server/auth
 import server/db { Tx }
 import server/http { MaybeStaff, SignedIn, Staff }
@@ -223,3 +224,29 @@ pub fn Clerk.pitches(self) -> sql.Writable<Pitches, sql.Everyone> {
 pub fn Clerk.neighbors(self) -> sql.Writable<Neighbors, sql.Everyone> {
   Neighbors.whole().for_staff(@staff)
 }
+
+// ## Weeks, which anyone may read
+
+pub type Weeks {}
+data StoredWeek is Row { starts_on: Date, closes_at: Moment }
+
+Weeks is tables.Unowned {
+  name = "week"
+  Public = StoredWeek
+}
+
+pub type Phase = open | closed
+pub Phase is Row
+
+pub data Week { starts_on: Date, closes_at: Moment, phase: Phase }
+pub Week is Json
+pub Week is Row
+
+pub fn weeks() -> sql.Rows<Week> {
+  """
+    select starts_on, closes_at, case when now() < closes_at then 'open' else 'closed' end as phase
+    from {Weeks.readable()}
+    """
+}
+
+pub fn Clerk.weeks(self) -> sql.Writable<Weeks, sql.Everyone> { Weeks.whole().for_staff(@staff) }

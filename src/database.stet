@@ -63,5 +63,13 @@ pub Migrations is db.Schema {
         create index neighbor_reversed on neighbor (neighbor_id, pitch_id)
         """,
     ),
+    db.step(
+      "create_week",
+      """
+        create table week (
+          starts_on date primary key check (extract(isodow from starts_on) = 1),
+          closes_at timestamptz not null)
+        """,
+    ),
   ]
 }

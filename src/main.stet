@@ -15,12 +15,14 @@ import ./database
 import ./permits
 import ./pitches
 import ./vendors
+import ./weeks
 
 fn add_routes(edit router: http.Router<User>) {
   accounts.add_routes(edit router)
   vendors.add_routes(edit router)
   permits.add_routes(edit router)
   pitches.add_routes(edit router)
+  weeks.add_routes(edit router)
   router.health("/healthz", () => true)
 }
 

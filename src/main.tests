@@ -2,8 +2,9 @@
 import json
 import keys { FakeKeys }
 import tasks
+import time
 import server/db { Schema }
-import server/scenarios { Reply, TestClient, anonymous, as_user }
+import server/scenarios { Reply, TestClient, anonymous, as_user, checkpoint, move_clock }
 import server/test_db
 
 with scenarios
@@ -211,5 +212,48 @@ test "a clerk renames a pitch or takes it off offer, and no two have one name" {
       == `{"id":1,"name":"Top","is_offered":false,"neighbors":[2]}`
     expect add_pitch(clerk, "Top").status() == 409
     expect clerk.patch("/pitches/2", `{"name":"Top"}`).status() == 409
+  })
+}
+
+// ## Weeks
+// A scene begins on Monday 2027-03-01, just after 09:00.
+
+fn open_week(
+  clerk: TestClient,
+  week: Str = "2027-03-08",
+  closes_at: Str = "2027-03-05T12:00:00Z",
+) -> Reply {
+  clerk.put("/weeks/{week}", json.object().put("closes_at", closes_at).finish())
+}
+
+fn move_clock_to(moment: Str) {
+  target = time.parse(moment) else panic("that's a time")
+  move_clock(target - Moment.from_ms(checkpoint().at))
+}
+
+test "a week is open until its deadline" {
+  with_server(() => {
+    (clerk, ann) = (join("Cleo", "clerk"), join("Ann", "vendor"))
+    expect ann.get("/weeks/2027-03-08").status() == 404
+    expect open_week(clerk).status() == 204
+    expect open_week(clerk, "2027-03-15", "2027-03-12T12:00:00Z").status() == 204
+
+    move_clock_to("2027-03-05T11:59:59Z")
+    expect ann.get("/weeks/2027-03-08").text_at("phase") == "open"
+    move_clock_to("2027-03-05T12:00:00Z")
+    expect ann.get("/weeks/2027-03-08").text_at("phase") == "closed"
+    expect ann.get("/weeks").text_at("items.0.phase") == "open"
+  })
+}
+
+test "a week starts on a Monday, and its deadline is between now and then" {
+  with_server(() => {
+    clerk = join("Cleo", "clerk")
+    expect open_week(clerk, "2027-03-09").status() == 404
+    expect open_week(clerk, closes_at: "2027-03-01T08:00:00Z").status() == 400
+    expect open_week(clerk, closes_at: "2027-03-09T00:00:00Z").status() == 400
+    expect open_week(clerk, closes_at: "2027-03-07T23:00:00-08:00").status() == 204
+    expect open_week(clerk, "9999-12-27").status() == 204
+    expect open_week(join("Aud", "auditor")).status() == 403
   })
 }

@@ -1,0 +1,48 @@
+// A clerk opens each week's lottery by giving it a deadline. A week is named by its Monday.
+import error
+import json { Json }
+import time { Date }
+import server/db { Page, Tx }
+import server/http
+import server/row
+import server/verbs { Verbs }
+import ./access { Clerk, Member, User, Week }
+import ./accounts { Paging }
+import ./permits { Day }
+
+pub fn add_routes(edit router: http.Router<User>) {
+  router.change("PUT /weeks/:week", set_deadline)
+  router.query("GET /weeks", list_weeks)
+  router.query("GET /weeks/:week", show_week)
+}
+
+pub type Monday = Day where it.weekday() == 1
+
+// Fails with 404 if no clerk has opened that week.
+pub fn find(edit tx: Tx, week: Date) -> Week {
+  error.found(tx.one<Week>("select * from {access.weeks()} w where w.starts_on = {week}"))
+}
+
+data Deadline is Json { closes_at: Moment }
+
+fn set_deadline(clerk: Clerk, edit tx: Tx, week: Monday, new: Deadline) {
+  // Entries close by the database's clock, which every copy of the server shares.
+  now = row.required(tx.one<Moment>("select now()"))
+  if new.closes_at <= now { fail error.bad_request("closes_at must be in the future.") }
+
+  // All of Monday is allowed, since that's Sunday evening in cities to the west.
+  if new.closes_at >= week.start_of_day() + 24h {
+    fail error.bad_request("closes_at can't be after the week's Monday, in UTC.")
+  }
+
+  tx.execute("""
+    insert into {clerk.weeks()} (starts_on, closes_at) values ({week}, {new.closes_at})
+    on conflict (starts_on) do update set closes_at = excluded.closes_at
+    """)
+}
+
+fn list_weeks(_: Member, edit tx: Tx, paging: Paging) -> Page<Week> {
+  tx.page<Week>(access.weeks(), "starts_on desc", paging.page())
+}
+
+fn show_week(_: Member, edit tx: Tx, week: Monday) -> Week { find(edit tx, week) }
