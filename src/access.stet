@@ -120,6 +120,17 @@ pub Clerk is verbs.Caller<User> {
   }
 }
 
+// A clerk or an auditor.
+pub check Official { staff: Staff<User> }
+
+pub Official is verbs.Caller<User> {
+  checks = refused([:auditor, :clerk])
+  fn admit(take by: Staff<User>, _: (), edit tx: Tx) -> Official {
+    let_in(edit tx, http.caller_of_staff(by), [:auditor, :clerk])
+    Official { staff: by }
+  }
+}
+
 // Someone who hands out accounts.
 pub check Registrar { staff: Staff<User> }
 
@@ -250,3 +261,35 @@ pub fn weeks() -> sql.Rows<Week> {
 }
 
 pub fn Clerk.weeks(self) -> sql.Writable<Weeks, sql.Everyone> { Weeks.whole().for_staff(@staff) }
+
+// ## Entries
+
+pub type Entries {}
+
+Entries is tables.OfMember {
+  name = "entry"
+  member_column = "vendor_id"
+  fixed = ["week"]
+}
+
+fn is_closed() -> sql.Where<Entries> {
+  "exists (select 1 from {weeks()} w where w.starts_on = entry.week and w.phase <> 'open')"
+}
+
+pub fn Vendor.token_number(self) -> Int { @caller.id.token_number }
+
+// For writing. To read a ranking, use `unsealed_entries`.
+pub fn Vendor.entries(self) -> sql.Writable<Entries> { Entries.writable(@caller.owner()) }
+
+// A clerk can get a token for any vendor, by using the invitation themselves. So until entries
+// close, a ranking is only shown to the token that it was entered with.
+pub fn Vendor.unsealed_entries(self) -> sql.Rows<Entries> {
+  Entries.readable(@caller.owner()).where_any(["token_number = {@token_number()}", is_closed()])
+}
+
+// The office has no way to the entries of a week that's still open.
+fn closed_entries(staff: Staff<User>) -> sql.Rows<Entries> {
+  Entries.whole().for_staff(staff).read_only().where(is_closed())
+}
+
+pub fn Official.unsealed_entries(self) -> sql.Rows<Entries> { closed_entries(@staff) }

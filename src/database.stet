@@ -1,5 +1,6 @@
 // The tables, and the rules that the database keeps whichever route writes to them.
 import server/db
+import server/db_rules
 import server/idempotency_sql
 
 pub type Migrations {}
@@ -70,6 +71,43 @@ pub Migrations is db.Schema {
           starts_on date primary key check (extract(isodow from starts_on) = 1),
           closes_at timestamptz not null)
         """,
+    ),
+    // `token_number` is that of the token which the entry was made with.
+    db.step(
+      "create_entry",
+      """
+        create table entry (
+          week date not null references week,
+          vendor_id bigint not null references vendor,
+          ranking bigint[] not null,
+          token_number bigint not null,
+          primary key (week, vendor_id));
+        create index entry_by_vendor on entry (vendor_id, week)
+        """,
+    ),
+    db_rules.on_insert(
+      "entered_in_time",
+      "entry",
+      "exists (select 1 from week where starts_on = new.week and now() < closes_at)",
+    ),
+    db_rules.on_update(
+      "changed_in_time",
+      "entry",
+      "new.week = old.week and exists (select 1 from week where starts_on = old.week and now() < closes_at)",
+    ),
+    db_rules.on_delete(
+      "withdrawn_in_time",
+      "entry",
+      "exists (select 1 from week where starts_on = old.week and now() < closes_at)",
+    ),
+
+    // An earlier deadline would unseal the rankings, and a later one could reopen the week to
+    // someone who has seen them.
+    db_rules.on_update(
+      "deadline_is_kept",
+      "week",
+      "new.closes_at = old.closes_at or not exists (select 1 from entry where week = old.starts_on)",
+      message: "The deadline can't change once a vendor has entered.",
     ),
   ]
 }

@@ -12,6 +12,7 @@ import server/http
 import ./access { Standing, User }
 import ./accounts
 import ./database
+import ./entries
 import ./permits
 import ./pitches
 import ./vendors
@@ -23,6 +24,7 @@ fn add_routes(edit router: http.Router<User>) {
   permits.add_routes(edit router)
   pitches.add_routes(edit router)
   weeks.add_routes(edit router)
+  entries.add_routes(edit router)
   router.health("/healthz", () => true)
 }
 

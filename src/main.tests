@@ -1,9 +1,10 @@
 // These tests run the real server beside an empty database, on a simulated network and clock.
 import json
 import keys { FakeKeys }
+import sql
 import tasks
 import time
-import server/db { Schema }
+import server/db { Db, Schema }
 import server/scenarios { Reply, TestClient, anonymous, as_user, checkpoint, move_clock }
 import server/test_db
 
@@ -220,10 +221,10 @@ test "a clerk renames a pitch or takes it off offer, and no two have one name" {
 
 fn open_week(
   clerk: TestClient,
-  week: Str = "2027-03-08",
+  monday: Str = "2027-03-08",
   closes_at: Str = "2027-03-05T12:00:00Z",
 ) -> Reply {
-  clerk.put("/weeks/{week}", json.object().put("closes_at", closes_at).finish())
+  clerk.put("/weeks/{monday}", json.object().put("closes_at", closes_at).finish())
 }
 
 fn move_clock_to(moment: Str) {
@@ -255,5 +256,144 @@ test "a week starts on a Monday, and its deadline is between now and then" {
     expect open_week(clerk, closes_at: "2027-03-07T23:00:00-08:00").status() == 204
     expect open_week(clerk, "9999-12-27").status() == 204
     expect open_week(join("Aud", "auditor")).status() == 403
+  })
+}
+
+// ## Entries
+
+const week: Str = "/weeks/2027-03-08"
+
+fn close_entries() { move_clock_to("2027-03-05T12:00:00Z") }
+
+// Returns a clerk, who has marked out the street and opened the week.
+fn open_market() -> TestClient {
+  clerk = join("Cleo", "clerk")
+  add_street(clerk)
+  expect open_week(clerk).status() == 204
+  clerk
+}
+
+// Returns a vendor who has a menu, and a permit for the year.
+fn trader(clerk: TestClient, name: Str, menu: [Text]) -> TestClient {
+  vendor = join(name, "vendor")
+  expect set_menu(vendor, menu).status() == 204
+  expect issue_permit(clerk, id_of(vendor)).status() == 201
+  vendor
+}
+
+fn enter(vendor: TestClient, ranking: [Int], week_path: Str = week) -> Reply {
+  vendor.put("{week_path}/entry", json.object().put("ranking", ranking).finish())
+}
+
+// Sends a statement straight to the database, as a route with a bug might.
+fn is_refused(statement: Sql) -> Bool {
+  with db.Pool = db.new_pool(), Db = test_db.of_scene() {
+    _ = db.execute(db.unchecked(statement)) catch _ { return true }
+  }
+
+  false
+}
+
+test "a vendor enters, changes and withdraws until the deadline, and not after it" {
+  with_server(() => {
+    clerk = open_market()
+    (ann, bo) = (trader(clerk, "Ann", ["Tea"]), trader(clerk, "Bo", ["Pie"]))
+    expect enter(ann, [1]).status() == 204 and enter(bo, [1]).status() == 204
+
+    move_clock_to("2027-03-05T11:59:59Z")
+    expect enter(ann, [3, 1]).status() == 204
+    expect bo.delete("{week}/entry").status() == 204
+
+    close_entries()
+    expect enter(ann, [2]).text_at("code") == "entries_closed"
+    expect enter(bo, [2]).text_at("code") == "entries_closed"
+    expect ann.delete("{week}/entry").text_at("code") == "entries_closed"
+    expect clerk.get("{week}/entries").json_at("items") == `[{"vendor_id":2,"ranking":[3,1]}]`
+  })
+}
+
+test "the database itself refuses a late change to the entries" {
+  with_server(() => {
+    clerk = open_market()
+    (ann, _) = (trader(clerk, "Ann", ["Tea"]), trader(clerk, "Bo", ["Pie"]))
+    _ = enter(ann, [1, 2])
+    expect not is_refused("update entry set ranking = array[2]")
+
+    close_entries()
+    expect is_refused("update entry set ranking = array[3]")
+    expect is_refused("delete from entry")
+    expect is_refused("insert into entry select week, 3, ranking, token_number from entry")
+  })
+}
+
+test "an entry needs a menu, an open week, and real pitches that are each ranked once" {
+  with_server(() => {
+    (clerk, ann) = (open_market(), join("Ann", "vendor"))
+    expect enter(ann, [1]).text_at("code") == "no_menu"
+    _ = set_menu(ann, ["Tea"])
+    expect enter(ann, []).status() == 400 and enter(ann, [1, 2, 1]).status() == 400
+    expect enter(ann, [1, 9]).text_at("code") == "unknown_pitch"
+    expect enter(ann, [1], "/weeks/2027-03-15").status() == 404
+    expect enter(clerk, [1]).status() == 403
+    expect ann.get("{week}/entry").status() == 404
+  })
+}
+
+test "only the vendor sees a ranking until entries close, and then the office does too" {
+  with_server(() => {
+    (clerk, auditor) = (open_market(), join("Aud", "auditor"))
+    (ann, bo) = (trader(clerk, "Ann", ["Tea"]), trader(clerk, "Bo", ["Pie"]))
+    _ = enter(ann, [3, 1])
+
+    move_clock_to("2027-03-05T11:59:59Z")
+    expect ann.get("{week}/entry").json_at("ranking") == "[3,1]"
+    expect bo.get("{week}/entry").status() == 404
+    for other in [clerk, auditor, bo, admin()] {
+      expect other.get("{week}/entries").status() == 403
+    }
+
+    close_entries()
+    for other in [clerk, auditor] {
+      expect other.get("{week}/entries").json_at("items.0.ranking") == "[3,1]"
+    }
+
+    for other in [bo, admin()] { expect other.get("{week}/entries").status() == 403 }
+  })
+}
+
+test "a clerk who takes over a vendor's account still can't read the ranking" {
+  with_server(() => {
+    clerk = open_market()
+    ann = trader(clerk, "Ann", ["Tea"])
+    _ = enter(ann, [3, 1])
+
+    impostor = accept(invite(clerk, "Cleo", id_of(ann)), "Cleo")
+    expect impostor.get("{week}/entry").text_at("code") == "sealed"
+    close_entries()
+    expect impostor.get("{week}/entry").json_at("ranking") == "[3,1]"
+  })
+}
+
+test "a vendor with a new token can replace their entry, and read that" {
+  with_server(() => {
+    clerk = open_market()
+    earlier = trader(clerk, "Ann", ["Tea"])
+    _ = enter(earlier, [3, 1])
+
+    ann = accept(invite(clerk, "Ann", id_of(earlier)), "Ann")
+    expect enter(ann, [2]).status() == 204
+    expect ann.get("{week}/entry").json_at("ranking") == "[2]"
+  })
+}
+
+test "once a vendor has entered, the deadline can't be brought forward or reopened" {
+  with_server(() => {
+    clerk = open_market()
+    _ = enter(trader(clerk, "Ann", ["Tea"]), [1])
+    expect open_week(clerk, closes_at: "2027-03-01T10:00:00Z").status() == 409
+    expect open_week(clerk).status() == 204  // It's the same deadline.
+
+    close_entries()
+    expect open_week(clerk, closes_at: "2027-03-06T12:00:00Z").status() == 409
   })
 }

@@ -1,0 +1,76 @@
+// A vendor enters a week by ranking the pitches that they want. access.stet keeps each ranking
+// sealed, and the rules in database.stet keep it as it was at the deadline.
+import error
+import json { Json }
+import sql { Row }
+import server/db { Page, Tx }
+import server/http
+import server/row
+import server/verbs { Verbs }
+import ./access { Official, User, Vendor }
+import ./accounts { Paging }
+import ./pitches
+import ./weeks { Monday }
+
+pub fn add_routes(edit router: http.Router<User>) {
+  router.change("PUT /weeks/:week/entry", enter)
+  router.change("DELETE /weeks/:week/entry", withdraw)
+  router.query("GET /weeks/:week/entry", show_own_entry)
+  router.query("GET /weeks/:week/entries", list_entries)
+}
+
+// The ids of pitches, best first.
+type Ranking = List<Int>
+  where 1 <= it.size <= 500 and Set.of(it).size == it.size,
+    "must have 1 to 500 pitches, with none repeated"
+
+data NewEntry is Json { ranking: Ranking }
+
+fn check_open(edit tx: Tx, week: Monday) {
+  if weeks.find(edit tx, week).phase is not :open {
+    fail error.conflict("Entries for that week have closed.", code: "entries_closed")
+  }
+}
+
+// A permit isn't needed yet, since one may be issued before the draw.
+fn enter(vendor: Vendor, edit tx: Tx, week: Monday, new: NewEntry) {
+  check_open(edit tx, week)
+  if not pitches.all_exist(edit tx, new.ranking) {
+    fail error.bad_request("The ranking has a pitch that doesn't exist.", code: "unknown_pitch")
+  }
+
+  if row.required(tx.one<List<Text>>("select menu from {vendor.profile()}")).is_empty() {
+    fail error.conflict("Set your menu before you enter.", code: "no_menu")
+  }
+
+  tx.execute("""
+    insert into {vendor.entries()} (week, ranking, token_number)
+    values ({week}, {new.ranking}::bigint[], {vendor.token_number()})
+    on conflict (week, vendor_id) do update
+    set ranking = excluded.ranking, token_number = excluded.token_number
+    """)
+}
+
+fn withdraw(vendor: Vendor, edit tx: Tx, week: Monday) {
+  check_open(edit tx, week)
+  tx.must_change("delete from {vendor.entries()} where week = {week}")
+}
+
+data Entry is Json, Row { vendor_id: Int, ranking: List<Int> }
+
+fn show_own_entry(vendor: Vendor, edit tx: Tx, week: Monday) -> Entry {
+  _ = error.found(tx.one<Int>("select vendor_id from {vendor.entries()} where week = {week}"))
+  tx.one<Entry>("select * from {vendor.unsealed_entries()} where week = {week}")
+    else fail error.forbidden(
+      "That entry was made with an earlier token. It still counts, and you can replace it.",
+      code: "sealed",
+    )
+}
+
+fn list_entries(official: Official, edit tx: Tx, week: Monday, paging: Paging) -> Page<Entry> {
+  if weeks.find(edit tx, week).phase is :open {
+    fail error.forbidden("Rankings are sealed until entries close.", code: "sealed")
+  }
+
+  tx.page<Entry>(official.unsealed_entries().where("week = {week}"), "vendor_id", paging.page())
+}
