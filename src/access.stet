@@ -9,6 +9,7 @@ import time { Date }
 import server/auth
 import server/db { Tx }
 import server/http { MaybeStaff, SignedIn, Staff }
+import server/row_ids
 import server/tables
 import server/verbs
 import ./lottery { Pair }
@@ -246,7 +247,7 @@ Weeks is tables.Unowned {
   Public = StoredWeek
 }
 
-pub type Phase = open | closed
+pub type Phase = open | closed | drawn
 pub Phase is Row
 
 pub data Week { starts_on: Date, closes_at: Moment, phase: Phase }
@@ -255,7 +256,12 @@ pub Week is Row
 
 pub fn weeks() -> sql.Rows<Week> {
   """
-    select starts_on, closes_at, case when now() < closes_at then 'open' else 'closed' end as phase
+    select starts_on, closes_at,
+      case
+        when exists (select 1 from {draws()} where draw.week = week.starts_on) then 'drawn'
+        when now() < closes_at then 'open'
+        else 'closed'
+      end as phase
     from {Weeks.readable()}
     """
 }
@@ -293,3 +299,44 @@ fn closed_entries(staff: Staff<User>) -> sql.Rows<Entries> {
 }
 
 pub fn Official.unsealed_entries(self) -> sql.Rows<Entries> { closed_entries(@staff) }
+
+pub fn Clerk.unsealed_entries(self) -> sql.Rows<Entries> { closed_entries(@staff) }
+
+// ## Draws
+
+// What anyone may read of a draw. That leaves out its inputs, which have everyone's rankings.
+pub data Draw { week: Date, seed: Text, drawn_by: Int, drawn_at: Moment }
+pub Draw is Json
+pub Draw is Row
+
+// A draw is never deleted, so a retry may be shown it.
+pub Draw is row_ids.Searchable { skip seed }
+
+pub type Draws {}
+
+Draws is tables.Unowned {
+  name = "draw"
+  Public = Draw
+}
+
+pub type Outcomes {}
+
+Outcomes is tables.OfMember {
+  name = "outcome"
+  member_column = "vendor_id"
+}
+
+pub fn draws() -> sql.Rows<Draw> { Draws.readable() }
+
+pub fn Member.outcomes(self) -> sql.Rows<Outcomes> {
+  staff = @staff else return Outcomes.readable(@caller.owner())
+  Outcomes.whole().for_staff(staff).read_only()
+}
+
+pub fn Clerk.account_id(self) -> Int { @staff.id.account_id }
+
+pub fn Clerk.draws(self) -> sql.Writable<Draws, sql.Everyone> { Draws.whole().for_staff(@staff) }
+
+pub fn Clerk.outcomes(self) -> sql.Writable<Outcomes, sql.Everyone> {
+  Outcomes.whole().for_staff(@staff)
+}

@@ -109,5 +109,37 @@ pub Migrations is db.Schema {
       "new.closes_at = old.closes_at or not exists (select 1 from entry where week = old.starts_on)",
       message: "The deadline can't change once a vendor has entered.",
     ),
+    // `inputs` is a lottery.Inputs, as JSON.
+    db.step(
+      "create_draw",
+      """
+        create table draw (
+          week date primary key references week,
+          seed text not null,
+          drawn_by bigint not null,
+          drawn_at timestamptz not null default now(),
+          inputs text not null);
+        create table outcome (
+          week date not null references draw,
+          vendor_id bigint not null,
+          turn bigint not null,
+          result text not null check (result in ('won', 'no_permit', 'nothing_left')),
+          pitch_id bigint references pitch check ((pitch_id is not null) = (result = 'won')),
+          primary key (vendor_id, week),
+          foreign key (week, vendor_id) references entry,
+          unique (week, turn),
+          constraint one_vendor_a_pitch unique (week, pitch_id))
+        """,
+    ),
+    db_rules.on_update("draw_is_final", "draw", "false"),
+    db_rules.on_delete("draw_is_kept", "draw", "false"),
+    db_rules.on_update("outcome_is_final", "outcome", "false"),
+    db_rules.on_delete("outcome_is_kept", "outcome", "false"),
+    db_rules.on_update(
+      "drawn_week_is_final",
+      "week",
+      "not exists (select 1 from draw where week = old.starts_on)",
+      message: "That week has been drawn.",
+    ),
   ]
 }

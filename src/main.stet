@@ -12,6 +12,7 @@ import server/http
 import ./access { Standing, User }
 import ./accounts
 import ./database
+import ./draws
 import ./entries
 import ./permits
 import ./pitches
@@ -25,6 +26,7 @@ fn add_routes(edit router: http.Router<User>) {
   pitches.add_routes(edit router)
   weeks.add_routes(edit router)
   entries.add_routes(edit router)
+  draws.add_routes(edit router)
   router.health("/healthz", () => true)
 }
 

@@ -397,3 +397,109 @@ test "once a vendor has entered, the deadline can't be brought forward or reopen
     expect open_week(clerk, closes_at: "2027-03-06T12:00:00Z").status() == 409
   })
 }
+
+// ## Draws
+
+fn run_draw(clerk: TestClient, week_path: Str = week) -> Reply {
+  clerk.post("{week_path}/draw", "")
+}
+
+// Returns the pitch that the vendor won, or why they didn't.
+fn outcome_of(vendor: TestClient) -> Text {
+  reply = vendor.get("{week}/outcomes")
+  expect reply.int_at("items.size") == 1
+  result = reply.text_at("items.0.result")
+  if result == "won" { "pitch {reply.int_at("items.0.pitch_id")}" } else { result }
+}
+
+test "a clerk draws a week once, after entries close" {
+  with_server(() => {
+    clerk = open_market()
+    ann = trader(clerk, "Ann", ["Tea"])
+    _ = enter(ann, [2])
+    expect run_draw(clerk).text_at("code") == "entries_open"
+
+    close_entries()
+    expect ann.get("{week}/draw").status() == 404 and ann.get("{week}/outcomes").status() == 404
+    for other in [ann, join("Aud", "auditor"), admin()] { expect run_draw(other).status() == 403 }
+
+    drawn = run_draw(clerk)
+    expect drawn.status() == 201 and drawn.text_at("seed").size == 64
+    expect ann.get("{week}/draw").body == drawn.body
+    expect outcome_of(ann) == "pitch 2"
+    expect run_draw(clerk).text_at("code") == "already_drawn"
+
+    move_clock(-1h)  // A clock that's put back doesn't reopen the week.
+    expect enter(ann, [1]).text_at("code") == "entries_closed"
+  })
+}
+
+test "the draw goes by the permits and the pitches on offer as they are when it's run" {
+  with_server(() => {
+    clerk = open_market()
+    vendors = ["Ann", "Bo", "Cy", "Di", "Ed"].map(name => trader(clerk, name, ["{name}'s pie"]))
+    for vendor in vendors { _ = enter(vendor, [1, 2, 3]) }
+
+    close_entries()
+    _ = clerk.patch("/permits/1", `{"last_day":"2027-03-13"}`)
+    _ = clerk.patch("/permits/2", `{"first_day":"2027-03-09"}`)
+    _ = clerk.patch("/permits/3", `{"is_revoked":true}`)
+    _ = clerk.patch("/permits/4", `{"last_day":"2027-03-07"}`)
+    _ = clerk.patch("/permits/5", `{"first_day":"2027-03-08","last_day":"2027-03-14"}`)
+    _ = clerk.patch("/pitches/1", `{"is_offered":false}`)
+    _ = run_draw(clerk)
+    expect vendors.map(vendor => outcome_of(vendor))
+      == ["no_permit", "no_permit", "no_permit", "no_permit", "pitch 2"]
+  })
+}
+
+test "a pitch stays empty rather than put the same menu next door, however it's spelled" {
+  with_server(() => {
+    clerk = open_market()
+    (ann, bo) =
+      (trader(clerk, "Ann", ["Tea", "Fish tacos"]), trader(clerk, "Bo", ["fish  TACOS", "tea"]))
+    _ = (enter(ann, [1]), enter(bo, [2]))
+    close_entries()
+    _ = run_draw(clerk)
+
+    outcomes = (outcome_of(ann), outcome_of(bo))
+    expect outcomes == ("pitch 1", "nothing_left") or outcomes == ("nothing_left", "pitch 2")
+  })
+}
+
+test "a week that nobody entered can be drawn, and then stays drawn" {
+  with_server(() => {
+    clerk = open_market()
+    close_entries()
+    expect run_draw(clerk).status() == 201
+    expect clerk.get("{week}/outcomes").json_at("items") == "[]"
+    expect open_week(clerk, closes_at: "2027-03-06T12:00:00Z").status() == 409
+  })
+}
+
+test "when two clerks draw at once, only one draw happens" {
+  with_server(() => {
+    clerks = [open_market(), join("Clem", "clerk")]
+    _ = enter(trader(clerks[0], "Ann", ["Tea"]), [1])
+    close_entries()
+
+    replies = simulate(only: [], () => tasks.map_index(2, i => run_draw(clerks[i])))
+    expect replies.map(reply => reply.status()).sorted() == [201, 409]
+    expect replies.any(reply => reply.body == clerks[0].get("{week}/draw").body)
+  })
+}
+
+test "the database itself refuses to change a draw" {
+  with_server(() => {
+    clerk = open_market()
+    _ = enter(trader(clerk, "Ann", ["Tea"]), [1])
+    _ = open_week(clerk, "2027-03-15")
+    close_entries()
+    _ = (run_draw(clerk), run_draw(clerk, "/weeks/2027-03-15"))
+
+    expect is_refused("update draw set seed = 'mine'")
+    expect is_refused("delete from draw where week = '2027-03-15'")
+    expect is_refused("update outcome set pitch_id = 2")
+    expect is_refused("delete from outcome")
+  })
+}

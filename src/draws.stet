@@ -1,0 +1,124 @@
+// A clerk runs a week's draw. The seed and all else that it depends on are saved with its outcomes,
+// in one transaction.
+import codec
+import error
+import json { Json }
+import sql { Row }
+import time { Date }
+import server/db { Page, Tx }
+import server/http { Created }
+import server/row
+import server/verbs { Verbs }
+import ./access { Clerk, Draw, Member, User }
+import ./accounts { Paging }
+import ./lottery { Entrant, Inputs, Pair, Permit }
+import ./menus
+import ./weeks { Monday }
+
+pub fn add_routes(edit router: http.Router<User>) {
+  router.with(whole_week, group => group.change("POST /weeks/:week/draw", run_draw))
+  router.query("GET /weeks/:week/draw", show_draw)
+  router.query("GET /weeks/:week/outcomes", list_outcomes)
+}
+
+// The limits for a route that handles all of a week's entries at once.
+pub const whole_week = http.Options { cpu: 60s, time_limit: 120s, memory: 2 << 30 }
+
+pub type Result = won | no_permit | nothing_left
+pub Result is Row
+
+// `turn` counts from 1.
+pub data Outcome { turn: Int, vendor_id: Int, result: Result, pitch_id: Int? }
+pub Outcome is Json { writes_null = true }
+pub Outcome is Row
+
+pub fn outcomes_of(inputs: Inputs) -> List<Outcome> uses nothing {
+  // What's saved and shown is what the draw decided, turn for turn.
+  claim result.size == lottery.draw(inputs).size
+  claim every at, turn in lottery.draw(inputs) {
+    outcome = result[at]
+    outcome.turn == at + 1 and outcome.vendor_id == turn.entrant.vendor_id and match turn.award {
+      :pitch(id) => outcome.result is :won and outcome.pitch_id == id
+      :no_permit => outcome.result is :no_permit and outcome.pitch_id is none
+      :nothing_left => outcome.result is :nothing_left and outcome.pitch_id is none
+    }
+  }
+
+  var outcomes = List<Outcome>()
+  for at, turn in lottery.draw(inputs) {
+    (result, pitch_id): (Result, Int?) = match turn.award {
+      :pitch(id) => (:won, id)
+      :no_permit => (:no_permit, none)
+      :nothing_left => (:nothing_left, none)
+    }
+
+    outcomes.push(Outcome { turn: at + 1, vendor_id: turn.entrant.vendor_id, result, pitch_id })
+  }
+
+  outcomes
+}
+
+data NewOutcome is Row { week: Date, outcome: Outcome }
+
+fn run_draw(clerk: Clerk, edit tx: Tx, week: Monday) -> Created<Draw> {
+  match weeks.find(edit tx, week).phase {
+    :open => fail error.conflict("Entries for that week haven't closed.", code: "entries_open")
+    :drawn => fail error.conflict("That week has been drawn.", code: "already_drawn")
+    :closed => {}
+  }
+
+  // Nobody chooses the seed, or sees it before it's saved, so nobody can shop for a result.
+  inputs = Inputs {
+    week,
+    seed: codec.hex(Random.bytes(32)),
+    pitches: tx.all<Int>("select id from {access.pitches()} where is_offered order by id"),
+    neighbors: tx.all<Pair>("select * from {access.neighbors()} order by pitch_id, neighbor_id"),
+    entrants: read_entrants(clerk, edit tx, week),
+  }
+
+  outcomes = outcomes_of(inputs).map(outcome => NewOutcome { week, outcome })
+  draw = row.required(tx.execute_one<Draw>("""
+    insert into {clerk.draws()} (week, seed, drawn_by, inputs)
+    values ({week}, {inputs.seed}, {clerk.account_id()}, {json.AsText(inputs)})
+    returning week, seed, drawn_by, drawn_at
+    """))
+  _ = tx.insert_all(clerk.outcomes(), outcomes)
+  Created(draw)
+}
+
+data Entered is Row { vendor_id: Int, ranking: List<Int>, menu: List<Text> }
+data Held is Row { vendor_id: Int, permit: Permit }
+
+// Each comes with the permits that touch the week, so that an auditor can see why one fell short.
+fn read_entrants(clerk: Clerk, edit tx: Tx, week: Date) -> List<Entrant> {
+  var permits = Map<Int, List<Permit>>()
+  for held in tx.all<Held>("""
+    select * from {clerk.permits()}
+    where first_day <= {week}::date + 6 and last_day >= {week} order by id
+    """) {
+    permits.get_or_insert(held.vendor_id, []).push(held.permit)
+  }
+
+  entries = tx.all<Entered>("""
+    select entry.vendor_id, entry.ranking, vendor.menu
+    from {clerk.unsealed_entries()} join {clerk.vendors()} on vendor.id = entry.vendor_id
+    where entry.week = {week} order by entry.vendor_id
+    """)
+  entries.map(entry => Entrant {
+    vendor_id: entry.vendor_id,
+    ranking: entry.ranking,
+    menu: menus.key(entry.menu),
+    permits: permits.swap_remove(entry.vendor_id) else [],
+  })
+}
+
+fn find(edit tx: Tx, week: Date) -> Draw {
+  error.found(tx.one<Draw>("select * from {access.draws()} where week = {week}"))
+}
+
+fn show_draw(_: Member, edit tx: Tx, week: Monday) -> Draw { find(edit tx, week) }
+
+fn list_outcomes(member: Member, edit tx: Tx, week: Monday, paging: Paging) -> Page<Outcome> {
+  _ = find(edit tx, week)
+  tx.page<Outcome>(member.outcomes().where("week = {week}"), "turn", paging.page())
+}
