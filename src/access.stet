@@ -340,3 +340,9 @@ pub fn Clerk.draws(self) -> sql.Writable<Draws, sql.Everyone> { Draws.whole().fo
 pub fn Clerk.outcomes(self) -> sql.Writable<Outcomes, sql.Everyone> {
   Outcomes.whole().for_staff(@staff)
 }
+
+pub fn Official.draws(self) -> sql.Rows<Draws> { Draws.whole().for_staff(@staff).read_only() }
+
+pub fn Official.outcomes(self) -> sql.Rows<Outcomes> {
+  Outcomes.whole().for_staff(@staff).read_only()
+}

@@ -11,6 +11,7 @@ import server/db { Db }
 import server/http
 import ./access { Standing, User }
 import ./accounts
+import ./audits
 import ./database
 import ./draws
 import ./entries
@@ -27,6 +28,7 @@ fn add_routes(edit router: http.Router<User>) {
   weeks.add_routes(edit router)
   entries.add_routes(edit router)
   draws.add_routes(edit router)
+  audits.add_routes(edit router)
   router.health("/healthz", () => true)
 }
 

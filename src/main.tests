@@ -5,7 +5,9 @@ import sql
 import tasks
 import time
 import server/db { Db, Schema }
-import server/scenarios { Reply, TestClient, anonymous, as_user, checkpoint, move_clock }
+import server/scenarios {
+  Reply, TestClient, anonymous, as_user, checkpoint, kill, move_clock, start, wait,
+}
 import server/test_db
 
 with scenarios
@@ -501,5 +503,111 @@ test "the database itself refuses to change a draw" {
     expect is_refused("delete from draw where week = '2027-03-15'")
     expect is_refused("update outcome set pitch_id = 2")
     expect is_refused("delete from outcome")
+  })
+}
+
+// ## Replays
+
+test "a replay gives the original result after permits, menus and the map have changed" {
+  with_server(() => {
+    (clerk, auditor) = (open_market(), join("Aud", "auditor"))
+    vendors = ["Ann", "Bo", "Cy", "Di"].map(name => trader(clerk, name, ["Tea"]))
+    for vendor in vendors { _ = enter(vendor, [1, 2, 3]) }
+    close_entries()
+    expect auditor.get("{week}/replay").status() == 404
+
+    seed = run_draw(clerk).text_at("seed")
+    original = auditor.get("{week}/outcomes").json_at("items")
+    expect original.count(`"won"`) == 2
+
+    for at, vendor in vendors {
+      expect set_menu(vendor, ["Dish {at}"]).status() == 204
+      expect clerk.patch("/permits/{at + 1}", `{"is_revoked":true}`).status() == 204
+    }
+
+    expect clerk.delete("/pitches/1/neighbors/2").status() == 204
+    expect clerk.put("/pitches/1/neighbors/3", "").status() == 204
+    expect clerk.patch("/pitches/1", `{"is_offered":false}`).status() == 204
+    kill()
+    start([])
+
+    replayed = auditor.get("{week}/replay")
+    expect replayed.json_at("outcomes") == original and replayed.text_at("seed") == seed
+    expect replayed.json_at("matches") == "true"
+    expect vendors[0].get("{week}/replay").status() == 403
+    expect vendors[0].get("{week}/inputs").status() == 403
+  })
+}
+
+// This is a draw as the first release saved it, in which Bo's ticket is the lower.
+const first_release_inputs: Str = `{"week":"2027-03-08","seed":"other","pitches":[1,2,3],"neighbors":[{"pitch_id":1,"neighbor_id":2}],"entrants":[{"vendor_id":1,"ranking":[2,3],"menu":["tea"],"permits":[{"id":1,"first_day":"2027-01-01","last_day":"2027-12-31","is_revoked":false}]},{"vendor_id":2,"ranking":[1],"menu":["tea"],"permits":[{"id":2,"first_day":"2027-01-01","last_day":"2027-12-31","is_revoked":false}]}]}`
+
+test "an old draw replays, and one that was rigged doesn't match" {
+  with_server(() => {
+    vendors = [join("Ann", "vendor"), join("Bo", "vendor")]
+    clerk = open_market()
+    for vendor in vendors { _ = (set_menu(vendor, ["Tea"]), enter(vendor, [1])) }
+
+    anns_pitch = each(3, 2)
+    expect not is_refused(
+      "insert into draw values ('2027-03-08', 'other', 3, now(), {first_release_inputs})"
+    )
+    expect not is_refused("""
+      insert into outcome (week, turn, vendor_id, result, pitch_id)
+      values ('2027-03-08', 1, 2, 'won', 1), ('2027-03-08', 2, 1, 'won', {anns_pitch})
+      """)
+
+    replayed = clerk.get("{week}/replay")
+    expect replayed.int_at("outcomes.1.pitch_id") == 3
+    expect replayed.json_at("matches") == "{anns_pitch == 3}"
+    expect clerk.get("{week}/inputs").body == first_release_inputs
+  })
+}
+
+test "a draw is saved whole or not at all, whatever fails" {
+  set_time_limit(120s)
+  with_server(() => {
+    clerk = open_market()
+    _ = enter(trader(clerk, "Ann", ["Tea"]), [1])
+    close_entries()
+
+    first = simulate(() => run_draw(clerk))
+    second = run_draw(clerk)
+    expect second.status() == 201 or second.text_at("code") == "already_drawn"
+
+    replayed = clerk.get("{week}/replay")
+    expect replayed.json_at("matches") == "true" and replayed.int_at("outcomes.size") == 1
+    if first.end is :status(201) { expect first.text_at("seed") == replayed.text_at("seed") }
+  })
+}
+
+// The test holds a lock on Ann's entry, so her change begins in time and is still waiting at the
+// draw.
+test "a change that's still being saved at the draw is refused, and isn't silently ignored" {
+  with_server(() => {
+    clerk = open_market()
+    ann = trader(clerk, "Ann", ["Tea"])
+    _ = enter(ann, [1])
+    move_clock_to("2027-03-05T11:59:59Z")
+
+    (_, changed, drawn) = tasks.all(
+      () => with db.Pool = db.new_pool(), Db = test_db.of_scene() {
+        db.transaction_no_retry(tx => {
+          _ = tx.all<Int>(db.unchecked("select vendor_id from entry for no key update"))
+          wait(2s)
+        })
+      },
+      () => {
+        wait(500ms)
+        enter(ann, [3])
+      },
+      () => {
+        wait(1.5s)
+        run_draw(clerk)
+      },
+    )
+
+    expect drawn.status() == 201 and changed.text_at("code") == "entries_closed"
+    expect ann.get("{week}/entry").json_at("ranking") == "[1]" and outcome_of(ann) == "pitch 1"
   })
 }
