@@ -162,6 +162,8 @@ pub fn Member.accounts(self) -> sql.Rows<Accounts> {
   Accounts.whole().for_staff(staff).read_only()
 }
 
+pub fn Clerk.accounts(self) -> sql.Rows<Accounts> { Accounts.whole().for_staff(@staff).read_only() }
+
 // A clerk manages only vendors' accounts, and so can't appoint or shut out an auditor.
 pub fn Registrar.accounts(self) -> sql.Writable<Accounts, sql.Everyone> {
   accounts = Accounts.whole().for_staff(@staff)

@@ -17,6 +17,7 @@ import ./draws
 import ./entries
 import ./permits
 import ./pitches
+import ./reports
 import ./vendors
 import ./weeks
 
@@ -29,6 +30,7 @@ fn add_routes(edit router: http.Router<User>) {
   entries.add_routes(edit router)
   draws.add_routes(edit router)
   audits.add_routes(edit router)
+  reports.add_routes(edit router)
   router.health("/healthz", () => true)
 }
 

@@ -611,3 +611,57 @@ test "a change that's still being saved at the draw is refused, and isn't silent
     expect ann.get("{week}/entry").json_at("ranking") == "[1]" and outcome_of(ann) == "pitch 1"
   })
 }
+
+// ## The report
+
+const report: Str = "/reports/unlucky-vendors"
+
+// Returns each line as a name and a count of losses.
+fn unlucky(clerk: TestClient, query: Str = "") -> List<Text> {
+  reply = clerk.get("{report}?{query}")
+  List.filled_by(reply.int_at("items.size"), at => {
+    "{reply.text_at("items.{at}.name")} {reply.int_at("items.{at}.losses")}"
+  })
+}
+
+test "the report ranks vendors with valid permits by the draws that they lost" {
+  with_server(() => {
+    clerk = open_market()
+    vendors = ["Ann", "Bo", "Cy", "Di", "Ed"].map(name => trader(clerk, name, ["{name}'s pie"]))
+
+    // Pitch 3 is off offer, so whoever asks for it loses. A 0 is a week that they don't enter.
+    _ = clerk.patch("/pitches/3", `{"is_offered":false}`)
+    choices = [
+      ("2027-03-08", [3, 3, 3, 1, 3]),
+      ("2027-03-15", [1, 3, 3, 0, 0]),
+      ("2027-03-22", [0, 0, 3, 0, 0]),
+    ]
+    for (monday, wanted) in choices {
+      _ = open_week(clerk, monday)
+      for at, pitch in wanted {
+        if pitch != 0 {
+          expect enter(vendors[at], [pitch], "/weeks/{monday}").status() == 204
+        }
+      }
+    }
+
+    expect unlucky(clerk).is_empty()
+    close_entries()
+    for (monday, _) in choices { expect run_draw(clerk, "/weeks/{monday}").status() == 201 }
+
+    expect unlucky(clerk) == ["Cy 3", "Bo 2", "Ed 1", "Ann 1"]
+    expect unlucky(clerk, "never_won=true") == ["Cy 3", "Bo 2", "Ed 1"]
+    expect unlucky(clerk, "after={clerk.get("{report}?limit=3").text_at("next")}") == ["Ann 1"]
+    expect clerk.get(report).json_at("items.3")
+      == `{"vendor_id":2,"name":"Ann","menu":["Ann's pie"],"losses":1,"wins":1}`
+
+    // Today is 2027-03-05. Ann gets a second permit, Bo's ends today, and Cy's is revoked.
+    _ = issue_permit(clerk, id_of(vendors[0]))
+    _ = clerk.patch("/permits/2", `{"last_day":"2027-03-05"}`)
+    _ = clerk.patch("/permits/3", `{"is_revoked":true}`)
+    _ = clerk.patch("/permits/5", `{"first_day":"2027-03-06"}`)
+    expect unlucky(clerk) == ["Bo 2", "Ann 1"]
+    expect unlucky(clerk, "on=2027-03-06") == ["Ed 1", "Ann 1"]
+    expect vendors[0].get(report).status() == 403
+  })
+}
