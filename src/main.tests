@@ -4,7 +4,9 @@ import keys { FakeKeys }
 import sql
 import tasks
 import time
+import server/access_test { Customer }
 import server/db { Db, Schema }
+import server/request_search
 import server/scenarios {
   Reply, TestClient, anonymous, as_user, checkpoint, kill, move_clock, start, wait,
 }
@@ -664,4 +666,64 @@ test "the report ranks vendors with valid permits by the draws that they lost" {
     expect unlucky(clerk, "on=2027-03-06") == ["Ed 1", "Ann 1"]
     expect vendors[0].get(report).status() == 403
   })
+}
+
+// ## Every route
+
+// Both vendors share the street and an open week. Each has a drawn week of their own.
+fn with_market(scene: fn()) {
+  with_server(() => {
+    _ = open_market()
+    scene()
+  })
+}
+
+fn set_up_vendor(name: Str) -> Customer {
+  (clerk, auditor) = (join("clerk", "clerk"), join("auditor", "auditor"))
+  vendor = trader(clerk, name, ["{name}'s pie"])
+  _ = issue_permit(clerk, id_of(vendor))
+  _ = vendor.get("/permits?after={vendor.get("/permits?limit=1").text_at("next")}")
+
+  monday = if name == access_test.names[0] { "2027-03-15" } else { "2027-03-22" }
+  _ = open_week(clerk, monday, time.format(Moment.from_ms(checkpoint().at) + 1m))
+  _ = enter(vendor, [1, 2], "/weeks/{monday}")
+  move_clock(2m)
+  _ = run_draw(clerk, "/weeks/{monday}")
+  for path in ["draw", "outcomes"] { _ = vendor.get("/weeks/{monday}/{path}") }
+  _ = (enter(vendor, [3, 1]), vendor.get("{week}/entry"))
+
+  Customer {
+    people: [vendor],
+    staff: [clerk, auditor],
+    staff_only: [
+      "/accounts/*",
+      "/reports/*",
+      "POST PATCH /permits/*",
+      "POST PUT PATCH DELETE /pitches/*",
+      "PUT /weeks/:week",
+      "POST /weeks/:week/draw",
+      "/weeks/:week/entries",
+      "/weeks/:week/inputs",
+      "/weeks/:week/replay",
+    ],
+    refused: [(auditor, "POST PUT PATCH DELETE /*")],
+    never_changes: [([clerk], "select * from entry")],
+  }
+}
+
+// This finds each route by itself, including any that are added later.
+test "each route keeps vendors apart" {
+  set_time_limit(5m)
+  access_test.run(with_market, set_up_vendor, read_rows: test_db.rows, except: [
+    :shared("GET /pitches"),
+    :shared("GET /weeks"),
+    :shared("GET /weeks/:week"),
+    :shared("GET /weeks/:week/draw"),
+    :shared_input("/weeks/:week/*", "week"),  // A week belongs to no one vendor.
+  ])
+}
+
+test "no request breaks a rule of the database or gets a 500" (seed: request_search.Seed) {
+  set_time_limit(5m)
+  request_search.run(with_market, seed, set_up_vendor)
 }
