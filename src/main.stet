@@ -44,7 +44,8 @@ fn main() {
     fail config.invalid("ADMIN_TOKEN", "it's under 16 bytes, so it could be guessed")
   }
 
-  http_config = http.Config { max_body: 65_536, staff_role: Int(Standing.auditor) }
+  // The longest menu is about 120 KB, if each of its characters is sent as a JSON escape.
+  http_config = http.Config { max_body: 256 << 10, staff_role: Int(Standing.auditor) }
 
   // Check the settings first, since a migration can't be undone.
   http_config.validate(host)

@@ -1,0 +1,167 @@
+#!/usr/bin/env python3
+"""Runs a busy week through two copies of the built program, with the largest menus and rankings.
+
+Vendors keep changing their entries right through the deadline, while clerks race to draw. The result
+has to be what a plain lottery, written here from README.md, makes of the entries that were accepted.
+Set VENDORS for a larger city, and ENTRY_SECONDS to give them all time to enter.
+"""
+import datetime
+import hashlib
+import http.client
+import json
+import os
+import random
+import subprocess
+import threading
+import time
+from concurrent.futures import ThreadPoolExecutor
+
+VENDORS = int(os.environ.get("VENDORS", 400))
+ENTRY_SECONDS = int(os.environ.get("ENTRY_SECONDS", 10))
+PITCHES = max(500, VENDORS // 4)
+ADMIN = "the-admin-token-for-this-script"
+PORTS = [int(os.environ["PORT"]), int(os.environ["PORT"]) + 1]
+
+today = datetime.date.today()
+monday = today + datetime.timedelta(days=14 - today.weekday())
+WEEK = f"/weeks/{monday}"
+this_thread = threading.local()
+
+
+def send(token, method, path, body=None):
+    if not hasattr(this_thread, "connection"):
+        this_thread.connection = http.client.HTTPConnection("127.0.0.1", random.choice(PORTS))
+    headers = {"Authorization": f"Bearer {token}", "Content-Type": "application/json"}
+    payload = None if body is None else json.dumps(body)
+    this_thread.connection.request(method, path, payload, headers)
+    reply = this_thread.connection.getresponse()
+    return reply.status, json.loads(reply.read() or "null")
+
+
+def call(token, method, path, body=None):
+    status, reply = send(token, method, path, body)
+    assert status < 300, (method, path, status, reply)
+    return reply
+
+
+def in_parallel(work, items):
+    with ThreadPoolExecutor(8) as pool:
+        return list(pool.map(work, items))
+
+
+def timed(token, path):
+    began = time.time()
+    [reply] = in_parallel(lambda _: call(token, "GET", path), [0])
+    print(f"GET {path} took {time.time() - began:.2f} s")
+    return reply
+
+
+def join(name, role):
+    account = call(ADMIN, "POST", "/accounts", {"name": name, "role": role})["id"]
+    invitation = call(ADMIN, "POST", f"/accounts/{account}/invitation")["invitation"]
+    return account, call(invitation, "POST", "/token")["token"]
+
+
+def add_vendor(clerk, number):
+    """Half of the vendors sell one menu, so many pitches are barred. One in ten lacks Sunday."""
+    account, token = join(f"Vendor {number}", "vendor")
+    kind = 0 if number % 2 else number % 14
+    menu = [f"{kind} {item} ".ljust(100, "\U0001F32E") for item in range(100)]
+    random.shuffle(menu)
+    call(token, "PUT", "/me/menu", {"menu": menu})
+
+    is_covered = number % 10 != 0
+    last_day = monday + datetime.timedelta(days=6 if is_covered else 5)
+    permit = {"vendor_id": account, "first_day": str(today), "last_day": str(last_day)}
+    call(clerk, "POST", "/permits", permit)
+    return {"id": account, "token": token, "kind": kind, "is_covered": is_covered}
+
+
+def enter_until_closed(vendors, pitches):
+    while True:
+        for vendor in vendors:
+            ranking = random.sample(pitches, 500)
+            status, reply = send(vendor["token"], "PUT", f"{WEEK}/entry", {"ranking": ranking})
+            if status != 204:
+                assert reply.get("code") == "entries_closed", (status, reply)
+                return
+            vendor["ranking"] = ranking
+
+
+def draw_once_closed(clerk):
+    while True:
+        began = time.time()
+        status, reply = send(clerk, "POST", f"{WEEK}/draw")
+        if status == 201:
+            print(f"the draw took {time.time() - began:.2f} s")
+            return reply["seed"]
+        if reply.get("code") == "already_drawn":
+            return None
+        assert reply.get("code") == "entries_open", (status, reply)
+        time.sleep(0.005)
+
+
+def plain_lottery(seed, vendors, row):
+    """`row` has the pitches in the order that they stand in the street."""
+    place = {pitch: at for at, pitch in enumerate(row)}
+    sold_at, outcomes = {}, []
+    queue = sorted(vendors, key=lambda v: hashlib.sha256(f"{seed}:{v['id']}".encode()).digest())
+    for turn, vendor in enumerate(queue, 1):
+        result, won = "nothing_left" if vendor["is_covered"] else "no_permit", None
+        for pitch in vendor["ranking"] if vendor["is_covered"] else []:
+            at = place[pitch]
+            if at not in sold_at and vendor["kind"] not in (sold_at.get(at - 1), sold_at.get(at + 1)):
+                sold_at[at], result, won = vendor["kind"], "won", pitch
+                break
+        outcomes.append({"turn": turn, "vendor_id": vendor["id"], "result": result, "pitch_id": won})
+    return outcomes
+
+
+def run_week():
+    (_, clerk), (_, auditor) = join("Cleo", "clerk"), join("Aud", "auditor")
+    row = [call(clerk, "POST", "/pitches", {"name": f"P{n}"})["id"] for n in range(PITCHES)]
+    random.shuffle(row)
+    for one, other in zip(row, row[1:]):
+        call(clerk, "PUT", f"/pitches/{one}/neighbors/{other}")
+    vendors = in_parallel(lambda number: add_vendor(clerk, number), range(VENDORS))
+
+    closes_at = datetime.datetime.now(datetime.timezone.utc) + datetime.timedelta(seconds=ENTRY_SECONDS)
+    in_parallel(lambda _: call(clerk, "PUT", WEEK, {"closes_at": closes_at.isoformat()}), [0])
+    with ThreadPoolExecutor(10) as pool:
+        entering = [pool.submit(enter_until_closed, vendors[n::8], row) for n in range(8)]
+        drawing = [pool.submit(draw_once_closed, clerk) for _ in range(2)]
+    for task in entering:
+        task.result()
+    [seed] = [task.result() for task in drawing if task.result()]
+
+    entrants = [vendor for vendor in vendors if "ranking" in vendor]
+    print(f"{len(entrants)} vendors entered for {PITCHES} pitches")
+    assert entrants
+    expected = plain_lottery(seed, entrants, row)
+    replay = timed(auditor, f"{WEEK}/replay")
+    assert replay["matches"] and replay["outcomes"] == expected
+
+    saved = timed(auditor, f"{WEEK}/inputs")["entrants"]
+    assert {e["vendor_id"]: e["ranking"] for e in saved} == {v["id"]: v["ranking"] for v in entrants}
+
+    losers = sorted((o["vendor_id"] for o in expected if o["result"] != "won"), reverse=True)
+    report = timed(clerk, "/reports/unlucky-vendors")["items"]
+    assert [line["vendor_id"] for line in report] == losers[:100]
+    for path in ["/vendors", "/pitches", "/permits", f"{WEEK}/entries", f"{WEEK}/outcomes"]:
+        assert timed(clerk, path)["items"]
+
+
+servers = []
+try:
+    for port in PORTS:
+        settings = {**os.environ, "PORT": str(port), "ADMIN_TOKEN": ADMIN}
+        with open(f"server-{port}.log", "w") as log:
+            servers.append(
+                subprocess.Popen([os.environ["PROGRAM"]], env=settings, stdout=subprocess.PIPE, stderr=log)
+            )
+        assert servers[-1].stdout.readline().startswith(b"ready")
+    run_week()
+finally:
+    for server in servers:
+        server.terminate()
+        server.wait()
