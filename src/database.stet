@@ -34,7 +34,8 @@ pub Migrations is db.Schema {
       """
         create table vendor (
           id bigint primary key references account,
-          menu text[] not null default '\{}');
+          menu text[] not null default '\{}',
+          menu_key text check ((menu_key is null) = (menu = '\{}')));
         insert into vendor (id) select id from account where role = 'vendor'
         """,
     ),

@@ -12,7 +12,6 @@ import server/verbs { Verbs }
 import ./access { Clerk, Draw, Member, User }
 import ./accounts { Paging }
 import ./lottery { Entrant, Inputs, Pair, Permit }
-import ./menus
 import ./weeks { Monday }
 
 pub fn add_routes(edit router: http.Router<User>) {
@@ -86,7 +85,7 @@ fn run_draw(clerk: Clerk, edit tx: Tx, week: Monday) -> Created<Draw> {
   Created(draw)
 }
 
-data Entered is Row { vendor_id: Int, ranking: List<Int>, menu: List<Text> }
+data Entered is Row { vendor_id: Int, ranking: List<Int>, menu_key: Text? }
 data Held is Row { vendor_id: Int, permit: Permit }
 
 // Each comes with the permits that touch the week, so that an auditor can see why one fell short.
@@ -100,14 +99,14 @@ fn read_entrants(clerk: Clerk, edit tx: Tx, week: Date) -> List<Entrant> {
   }
 
   entries = tx.all<Entered>("""
-    select entry.vendor_id, entry.ranking, vendor.menu
+    select entry.vendor_id, entry.ranking, vendor.menu_key
     from {clerk.unsealed_entries()} join {clerk.vendors()} on vendor.id = entry.vendor_id
     where entry.week = {week} order by entry.vendor_id
     """)
   entries.map(entry => Entrant {
     vendor_id: entry.vendor_id,
     ranking: entry.ranking,
-    menu: menus.key(entry.menu),
+    menu_key: entry.menu_key else panic("a vendor needs a menu to enter, and can't remove it"),
     permits: permits.swap_remove(entry.vendor_id) else [],
   })
 }

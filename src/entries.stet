@@ -5,7 +5,6 @@ import json { Json }
 import sql { Row }
 import server/db { Page, Tx }
 import server/http
-import server/row
 import server/verbs { Verbs }
 import ./access { Official, User, Vendor }
 import ./accounts { Paging }
@@ -39,7 +38,7 @@ fn enter(vendor: Vendor, edit tx: Tx, week: Monday, new: NewEntry) {
     fail error.bad_request("The ranking has a pitch that doesn't exist.", code: "unknown_pitch")
   }
 
-  if row.required(tx.one<List<Text>>("select menu from {vendor.profile()}")).is_empty() {
+  if tx.one<Int>("select id from {vendor.profile()} where menu_key is not null") is none {
     fail error.conflict("Set your menu before you enter.", code: "no_menu")
   }
 

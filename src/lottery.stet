@@ -16,7 +16,7 @@ pub Permit is Row
 pub data Entrant {
   vendor_id: Int,
   ranking: List<Int>,  // The ids of pitches, best first.
-  menu: List<Text>,    // In a form in which identical menus are equal.
+  menu_key: Text,      // Identical menus have the same key.
   permits: List<Permit>,
 }
 
@@ -58,7 +58,7 @@ pub fn draw(inputs: Inputs) -> List<Turn> uses nothing {
       if i != j and result[i].award is :pitch(one) and result[j].award is :pitch(other) {
         one != other
           and (not are_neighbors(inputs.neighbors, one, other)
-            or result[i].entrant.menu != result[j].entrant.menu)
+            or result[i].entrant.menu_key != result[j].entrant.menu_key)
       }
     }
   }
@@ -75,13 +75,13 @@ pub fn draw(inputs: Inputs) -> List<Turn> uses nothing {
 
     award = street.award_for(entrant, inputs.week)
     prove every pitch: Int {
-      street.has_room(pitch, entrant.menu) == can_have(inputs, turns, entrant.menu, pitch)
+      street.has_room(pitch, entrant.menu_key) == can_have(inputs, turns, entrant.menu_key, pitch)
     }
 
     prove is_fair(inputs, turns, Turn { entrant, award })
 
     spec earlier = turns
-    if award is :pitch(won) { street.menus[won] = entrant.menu }
+    if award is :pitch(won) { street.menus[won] = entrant.menu_key }
     turns.push(Turn { entrant, award })
     prove every done in 0..turns.size { turns[..done] == earlier[..done] }
   }
@@ -101,8 +101,8 @@ fn Permit.covers_week(self, monday: Date) -> Bool {
     and monday.day_number() + 6 <= @last_day.day_number()
 }
 
-// The street as it fills up. `menus` has what's sold on each pitch that has been won.
-type Street { offered: Set<Int>, neighbors: Map<Int, List<Int>>, menus: Map<Int, List<Text>> }
+// The street as it fills up. `menus` has the key of the menu on each pitch that has been won.
+type Street { offered: Set<Int>, neighbors: Map<Int, List<Int>>, menus: Map<Int, Text> }
 
 fn Street.of(inputs: Inputs) -> Street {
   claim result.shows(inputs, [])
@@ -118,7 +118,7 @@ fn Street.of(inputs: Inputs) -> Street {
   Street { offered: Set.of(inputs.pitches), neighbors, menus: Map() }
 }
 
-fn Street.has_room(self, pitch: Int, menu: [Text]) -> Bool {
+fn Street.has_room(self, pitch: Int, menu: Str) -> Bool {
   if not @offered.has(pitch) or @menus.has(pitch) { return false }
   beside = @neighbors.get(pitch) else return true
   not beside.any(neighbor => @menus.get(neighbor) is some(sold) and sold == menu)
@@ -127,7 +127,8 @@ fn Street.has_room(self, pitch: Int, menu: [Text]) -> Bool {
 fn Street.award_for(self, entrant: Entrant, monday: Date) -> Award {
   if not entrant.permits.any(permit => permit.covers_week(monday)) { return :no_permit }
   :pitch(
-    entrant.ranking.first_where(pitch => @has_room(pitch, entrant.menu)) else return :nothing_left
+    entrant.ranking.first_where(pitch => @has_room(pitch, entrant.menu_key))
+      else return :nothing_left
   )
 }
 
@@ -149,18 +150,18 @@ spec fn are_neighbors(pairs: [Pair], one: Int, other: Int) -> Bool {
 }
 
 // Whether a vendor with this menu can have the pitch, once the `earlier` turns have been taken.
-spec fn can_have(inputs: Inputs, earlier: [Turn], menu: [Text], pitch: Int) -> Bool {
+spec fn can_have(inputs: Inputs, earlier: [Turn], menu: Str, pitch: Int) -> Bool {
   inputs.pitches.has(pitch) and every turn in earlier {
     if turn.award is :pitch(won) {
       won != pitch
-        and not (are_neighbors(inputs.neighbors, pitch, won) and turn.entrant.menu == menu)
+        and not (are_neighbors(inputs.neighbors, pitch, won) and turn.entrant.menu_key == menu)
     }
   }
 }
 
 spec fn is_fair(inputs: Inputs, earlier: [Turn], turn: Turn) -> Bool {
   entrant = turn.entrant
-  best = entrant.ranking.first_where(pitch => can_have(inputs, earlier, entrant.menu, pitch))
+  best = entrant.ranking.first_where(pitch => can_have(inputs, earlier, entrant.menu_key, pitch))
   match turn.award {
     :no_permit => not is_permitted(entrant, inputs.week)
     :nothing_left => is_permitted(entrant, inputs.week) and best is none
@@ -180,7 +181,7 @@ spec fn Street.shows(self, inputs: Inputs, turns: [Turn]) -> Bool {
   lists(@neighbors, inputs.neighbors)
     and (every pitch: Int { @offered.has(pitch) == inputs.pitches.has(pitch) })
     and (every turn in turns {
-      if turn.award is :pitch(won) { @menus.get(won) == turn.entrant.menu }
+      if turn.award is :pitch(won) { @menus.get(won) == turn.entrant.menu_key }
     })
     and every pitch, _ in @menus {
       any turn in turns { turn.award == :pitch(pitch) }

@@ -5,7 +5,7 @@ fn permit(first_day: Int, last_day: Int, is_revoked: Bool = false) -> Permit {
 }
 
 fn vendor(vendor_id: Int, ranking: [Int], dish: Str) -> Entrant {
-  Entrant { vendor_id, ranking, menu: [dish], permits: [permit(1, 31)] }
+  Entrant { vendor_id, ranking, menu_key: dish, permits: [permit(1, 31)] }
 }
 
 // Pitches 1, 2 and 3 are in a row, in the week from the 8th to the 14th.

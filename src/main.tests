@@ -542,7 +542,7 @@ test "a replay gives the original result after permits, menus and the map have c
 }
 
 // This is a draw as the first release saved it, in which Bo's ticket is the lower.
-const first_release_inputs: Str = `{"week":"2027-03-08","seed":"other","pitches":[1,2,3],"neighbors":[{"pitch_id":1,"neighbor_id":2}],"entrants":[{"vendor_id":1,"ranking":[2,3],"menu":["tea"],"permits":[{"id":1,"first_day":"2027-01-01","last_day":"2027-12-31","is_revoked":false}]},{"vendor_id":2,"ranking":[1],"menu":["tea"],"permits":[{"id":2,"first_day":"2027-01-01","last_day":"2027-12-31","is_revoked":false}]}]}`
+const first_release_inputs: Str = `{"week":"2027-03-08","seed":"other","pitches":[1,2,3],"neighbors":[{"pitch_id":1,"neighbor_id":2}],"entrants":[{"vendor_id":1,"ranking":[2,3],"menu_key":"tea","permits":[{"id":1,"first_day":"2027-01-01","last_day":"2027-12-31","is_revoked":false}]},{"vendor_id":2,"ranking":[1],"menu_key":"tea","permits":[{"id":2,"first_day":"2027-01-01","last_day":"2027-12-31","is_revoked":false}]}]}`
 
 test "an old draw replays, and one that was rigged doesn't match" {
   with_server(() => {

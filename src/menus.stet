@@ -1,4 +1,6 @@
 // What a menu is, and when two are identical.
+import codec
+import sha256
 import unicode
 
 pub type Item = Text
@@ -9,7 +11,13 @@ pub type Menu = List<Item> where 1 <= it.size <= 100, "must have 1 to 100 items"
 
 // Two menus are identical if their keys are equal, which is when they name the same items. Order,
 // repeats, case, spacing and invisible characters make no difference.
-pub fn key(menu: [Text]) -> List<Text> {
+//
+// A key is stored with each menu, so that a draw needn't read the menus. To compare them another
+// way, work out the stored keys again. Past draws have their own copies, which must stay.
+pub fn key(menu: [Text]) -> Text { codec.hex(sha256.sha256(plain_items(menu).join("\n"))) }
+
+// None of these has a line break in it.
+fn plain_items(menu: [Text]) -> List<Text> {
   var items = menu.map(item => item_key(item))
   items.sort()
   items.dedup()
@@ -25,11 +33,11 @@ fn item_key(item: Str) -> Text {
   unicode.name_key(unicode.words(visible).join(" "))
 }
 
-expect key(["Tea", " Fish \t TACOS", "tea"]) == ["fish tacos", "tea"]
+expect plain_items(["Tea", " Fish \t TACOS", "tea"]) == ["fish tacos", "tea"]
 expect key(["Cr\u{ea}pe"]) == key(["CRE\u{302}PE"])
 expect key(["fish\u{a0}ta\u{200b}cos"]) == key(["fish tacos"])
 expect key(["tea"]) != key(["tea", "soup"])
-expect key(["fish", "tacos"]) != key(["fish tacos"])
+expect key(["fish", "tacos"]) != key(["fish\ntacos"])
 expect Item.of(" \u{200b}") is none
 
 test "order and repeats make no difference" (first: List<Text>, second: List<Text>) {

@@ -35,5 +35,8 @@ fn show_vendor(member: Member, edit tx: Tx, id: Int) -> Profile {
 data NewMenu is Json { menu: Menu }
 
 fn set_menu(vendor: Vendor, edit tx: Tx, new: NewMenu) {
-  tx.must_change("update {vendor.profile()} set menu = {new.menu}::text[] where true")
+  tx.must_change("""
+    update {vendor.profile()} set menu = {new.menu}::text[], menu_key = {menus.key(new.menu)}
+    where true
+    """)
 }

@@ -25,6 +25,7 @@ PORTS = [int(os.environ["PORT"]), int(os.environ["PORT"]) + 1]
 today = datetime.date.today()
 monday = today + datetime.timedelta(days=14 - today.weekday())
 WEEK = f"/weeks/{monday}"
+NEXT_WEEK = f"/weeks/{monday + datetime.timedelta(days=7)}"
 this_thread = threading.local()
 
 
@@ -88,6 +89,14 @@ def enter_until_closed(vendors, pitches):
             vendor["ranking"] = ranking
 
 
+def enter_both_weeks(vendors, pitches, drawing):
+    """Entries for the next week keep coming during the draw, and mustn't starve it."""
+    enter_until_closed(vendors, pitches)
+    while not all(task.done() for task in drawing):
+        call(random.choice(vendors)["token"], "PUT", f"{NEXT_WEEK}/entry", {"ranking": pitches[:3]})
+        time.sleep(0.05)
+
+
 def draw_once_closed(clerk):
     while True:
         began = time.time()
@@ -123,13 +132,14 @@ def run_week():
     random.shuffle(row)
     for one, other in zip(row, row[1:]):
         call(clerk, "PUT", f"/pitches/{one}/neighbors/{other}")
+    call(clerk, "PUT", NEXT_WEEK, {"closes_at": f"{monday}T00:00:00Z"})
     vendors = in_parallel(lambda number: add_vendor(clerk, number), range(VENDORS))
 
     closes_at = datetime.datetime.now(datetime.timezone.utc) + datetime.timedelta(seconds=ENTRY_SECONDS)
     in_parallel(lambda _: call(clerk, "PUT", WEEK, {"closes_at": closes_at.isoformat()}), [0])
     with ThreadPoolExecutor(10) as pool:
-        entering = [pool.submit(enter_until_closed, vendors[n::8], row) for n in range(8)]
         drawing = [pool.submit(draw_once_closed, clerk) for _ in range(2)]
+        entering = [pool.submit(enter_both_weeks, vendors[n::8], row, drawing) for n in range(8)]
     for task in entering:
         task.result()
     [seed] = [task.result() for task in drawing if task.result()]
