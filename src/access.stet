@@ -153,7 +153,11 @@ Accounts is tables.OfMember {
   fixed = ["role"]
 }
 
-pub fn Invited.account(self) -> sql.Writable<Accounts> { Accounts.writable(@caller.owner()) }
+// This has no row once the invitation has been used or replaced, even by a request that's running
+// now.
+pub fn Invited.account(self) -> sql.Writable<Accounts> {
+  Accounts.writable(@caller.owner()).where("token_number = {@caller.id.token_number}")
+}
 
 pub fn Member.account(self) -> sql.Rows<Accounts> { Accounts.readable(@caller.owner()) }
 
@@ -242,12 +246,8 @@ pub fn Clerk.neighbors(self) -> sql.Writable<Neighbors, sql.Everyone> {
 // ## Weeks, which anyone may read
 
 pub type Weeks {}
-data StoredWeek is Row { starts_on: Date, closes_at: Moment }
 
-Weeks is tables.Unowned {
-  name = "week"
-  Public = StoredWeek
-}
+Weeks is tables.Shared { name = "week" }
 
 pub type Phase = open | closed | drawn
 pub Phase is Row
@@ -264,11 +264,24 @@ pub fn weeks() -> sql.Rows<Week> {
         when now() < closes_at then 'open'
         else 'closed'
       end as phase
-    from {Weeks.readable()}
+    from {Weeks.rows()}
     """
 }
 
-pub fn Clerk.weeks(self) -> sql.Writable<Weeks, sql.Everyone> { Weeks.whole().for_staff(@staff) }
+// Fails with 404 if no clerk has opened that week.
+pub fn find_week(edit tx: Tx, week: Date) -> Week {
+  error.found(tx.one<Week>("select * from {weeks()} w where w.starts_on = {week}"))
+}
+
+// Waits for any entry or draw that's being saved, and returns the week as it then is.
+pub fn Clerk.lock_week(self, edit tx: Tx, week: Date) -> Week {
+  _ = error.found(
+    tx.one<Date>("select starts_on from {@weeks()} where starts_on = {week} for update")
+  )
+  find_week(edit tx, week)
+}
+
+pub fn Clerk.weeks(self) -> sql.Writable<Weeks, sql.Everyone> { Weeks.rows() }
 
 // ## Entries
 
@@ -286,8 +299,25 @@ fn is_closed() -> sql.Where<Entries> {
 
 pub fn Vendor.token_number(self) -> Int { @caller.id.token_number }
 
-// For writing. To read a ranking, use `unsealed_entries`.
-pub fn Vendor.entries(self) -> sql.Writable<Entries> { Entries.writable(@caller.owner()) }
+// This is the only way to write an entry. It keeps the week locked until the commit, so a draw or a
+// change of deadline waits for the entries that are being saved.
+pub fn Vendor.open_entry(self, edit tx: Tx, week: Date) -> sql.Writable<Entries> {
+  check_open(edit tx, week)  // Latecomers take no lock, so they can't hold up the draw.
+  _ = tx.one<Date>("select starts_on from {Weeks.rows()} where starts_on = {week} for share")
+  check_open(edit tx, week)
+  Entries.writable(@caller.owner()).restrict_to("week = {week}")
+}
+
+fn check_open(edit tx: Tx, week: Date) {
+  if find_week(edit tx, week).phase is not :open {
+    fail error.conflict("Entries for that week have closed.", code: "entries_closed")
+  }
+}
+
+pub fn Vendor.has_entered(self, edit tx: Tx, week: Date) -> Bool {
+  tx.one<Int>("select vendor_id from {Entries.readable(@caller.owner())} where week = {week}")
+    is not none
+}
 
 // A clerk can get a token for any vendor, by using the invitation themselves. So until entries
 // close, a ranking is only shown to the token that it was entered with.

@@ -1,5 +1,6 @@
 // The office adds accounts, and hands out invitations. An invitation is exchanged once for a token,
 // so nobody at the office ever sees the token that a vendor ranks pitches with.
+import error
 import json { Json }
 import sql { Row }
 import unicode
@@ -70,11 +71,12 @@ fn invite(registrar: Registrar, edit tx: Tx, id: Int) -> http.Response {
 
 fn accept_invitation(invited: Invited, edit tx: Tx) -> http.Response {
   token = auth.new_token()
-  tx.must_change("""
+  changed = tx.execute_and_count("""
     update {invited.account()}
     set token_hash = {token.hash}, is_invitation = false, token_number = token_number + 1
     where is_invitation
     """)
+  if changed == 0 { fail error.new(401, code: "token_ended") }
   http.json_with_token(201, "token", token)
 }
 

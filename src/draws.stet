@@ -60,7 +60,7 @@ pub fn outcomes_of(inputs: Inputs) -> List<Outcome> uses nothing {
 data NewOutcome is Row { week: Date, outcome: Outcome }
 
 fn run_draw(clerk: Clerk, edit tx: Tx, week: Monday) -> Created<Draw> {
-  match weeks.find(edit tx, week).phase {
+  match clerk.lock_week(edit tx, week).phase {
     :open => fail error.conflict("Entries for that week haven't closed.", code: "entries_open")
     :drawn => fail error.conflict("That week has been drawn.", code: "already_drawn")
     :closed => {}

@@ -25,15 +25,9 @@ type Ranking = List<Int>
 
 data NewEntry is Json { ranking: Ranking }
 
-fn check_open(edit tx: Tx, week: Monday) {
-  if weeks.find(edit tx, week).phase is not :open {
-    fail error.conflict("Entries for that week have closed.", code: "entries_closed")
-  }
-}
-
 // A permit isn't needed yet, since one may be issued before the draw.
 fn enter(vendor: Vendor, edit tx: Tx, week: Monday, new: NewEntry) {
-  check_open(edit tx, week)
+  entry = vendor.open_entry(edit tx, week)
   if not pitches.all_exist(edit tx, new.ranking) {
     fail error.bad_request("The ranking has a pitch that doesn't exist.", code: "unknown_pitch")
   }
@@ -43,7 +37,7 @@ fn enter(vendor: Vendor, edit tx: Tx, week: Monday, new: NewEntry) {
   }
 
   tx.execute("""
-    insert into {vendor.entries()} (week, ranking, token_number)
+    insert into {entry} (week, ranking, token_number)
     values ({week}, {new.ranking}::bigint[], {vendor.token_number()})
     on conflict (week, vendor_id) do update
     set ranking = excluded.ranking, token_number = excluded.token_number
@@ -51,14 +45,14 @@ fn enter(vendor: Vendor, edit tx: Tx, week: Monday, new: NewEntry) {
 }
 
 fn withdraw(vendor: Vendor, edit tx: Tx, week: Monday) {
-  check_open(edit tx, week)
-  tx.must_change("delete from {vendor.entries()} where week = {week}")
+  entry = vendor.open_entry(edit tx, week)
+  tx.must_change("delete from {entry} where week = {week}")
 }
 
 data Entry is Json, Row { vendor_id: Int, ranking: List<Int> }
 
 fn show_own_entry(vendor: Vendor, edit tx: Tx, week: Monday) -> Entry {
-  _ = error.found(tx.one<Int>("select vendor_id from {vendor.entries()} where week = {week}"))
+  if not vendor.has_entered(edit tx, week) { fail error.not_found() }
   tx.one<Entry>("select * from {vendor.unsealed_entries()} where week = {week}")
     else fail error.forbidden(
       "That entry was made with an earlier token. It still counts, and you can replace it.",
@@ -67,7 +61,7 @@ fn show_own_entry(vendor: Vendor, edit tx: Tx, week: Monday) -> Entry {
 }
 
 fn list_entries(official: Official, edit tx: Tx, week: Monday, paging: Paging) -> Page<Entry> {
-  if weeks.find(edit tx, week).phase is :open {
+  if access.find_week(edit tx, week).phase is :open {
     fail error.forbidden("Rankings are sealed until entries close.", code: "sealed")
   }
 

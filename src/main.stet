@@ -50,9 +50,10 @@ fn main() {
   // Check the settings first, since a migration can't be undone.
   http_config.validate(host)
 
-  // Transactions behave as if they ran one at a time, across all copies of the server. So what a
-  // handler has checked is still true when it commits.
-  var opened = db.open_from_settings(db.all_serializable())
+  // A serializable draw that takes seconds is rolled back again and again by next week's entries.
+  // So writes take locks instead. The one that matters is on the week (see
+  // access.Vendor.open_entry).
+  var opened = db.open_from_settings(db.all_read_committed())
 
   // A large city's draw computes for longer than the usual 3 s between two of its statements.
   opened.idle_transaction_timeout = 60s

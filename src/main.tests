@@ -402,6 +402,26 @@ test "once a vendor has entered, the deadline can't be brought forward or reopen
   })
 }
 
+test "when the first entry races a change of deadline, the deadline is the same ever after" {
+  with_server(() => {
+    clerk = open_market()
+    ann = trader(clerk, "Ann", ["Tea"])
+    (seen, moved) = simulate(
+      only: [],
+      () => tasks.all(
+        () => {
+          expect enter(ann, [1]).status() == 204
+          ann.get(week).text_at("closes_at")
+        },
+        () => open_week(clerk, closes_at: "2027-03-02T12:00:00Z").status(),
+      ),
+    )
+
+    expect ann.get(week).text_at("closes_at") == seen
+    expect moved == if seen.starts_with("2027-03-02") { 204 } else { 409 }
+  })
+}
+
 // ## Draws
 
 fn run_draw(clerk: TestClient, week_path: Str = week) -> Reply {
@@ -585,7 +605,7 @@ test "a draw is saved whole or not at all, whatever fails" {
 
 // The test holds a lock on Ann's entry, so her change begins in time and is still waiting at the
 // draw.
-test "a change that's still being saved at the draw is refused, and isn't silently ignored" {
+test "a change that's still being saved when the draw begins is waited for" {
   with_server(() => {
     clerk = open_market()
     ann = trader(clerk, "Ann", ["Tea"])
@@ -609,8 +629,8 @@ test "a change that's still being saved at the draw is refused, and isn't silent
       },
     )
 
-    expect drawn.status() == 201 and changed.text_at("code") == "entries_closed"
-    expect ann.get("{week}/entry").json_at("ranking") == "[1]" and outcome_of(ann) == "pitch 1"
+    expect drawn.status() == 201 and changed.status() == 204
+    expect ann.get("{week}/entry").json_at("ranking") == "[3]" and outcome_of(ann) == "pitch 3"
   })
 }
 

@@ -44,7 +44,7 @@ fn issue(clerk: Clerk, edit tx: Tx, new: NewPermit) -> Created<Added> {
 data Editable is Row { id: Int, terms: Terms }
 
 fn amend(clerk: Clerk, edit tx: Tx, id: Int, patch: http.Patch<Terms>) {
-  before = error.found(tx.find<Editable>(clerk.permits(), id))
+  before = error.found(tx.find_for_update<Editable>(clerk.permits(), id))
   terms = patch.applied_to(before.terms)
   check_days(terms.first_day, terms.last_day)
   tx.save(clerk.permits(), before, Editable { id, terms })

@@ -32,7 +32,7 @@ data Editable is Row { id: Int, details: Details }
 
 // If the unique key refuses a new name, the reply is a 409.
 fn amend(clerk: Clerk, edit tx: Tx, id: Int, patch: http.Patch<Details>) {
-  before = error.found(tx.find<Editable>(clerk.pitches(), id))
+  before = error.found(tx.find_for_update<Editable>(clerk.pitches(), id))
   tx.save(clerk.pitches(), before, Editable { id, details: patch.applied_to(before.details) })
 }
 

@@ -1,7 +1,6 @@
 // A clerk opens each week's lottery by giving it a deadline. A week is named by its Monday.
 import error
 import json { Json }
-import time { Date }
 import server/db { Page, Tx }
 import server/http
 import server/row
@@ -17,11 +16,6 @@ pub fn add_routes(edit router: http.Router<User>) {
 }
 
 pub type Monday = Day where it.weekday() == 1
-
-// Fails with 404 if no clerk has opened that week.
-pub fn find(edit tx: Tx, week: Date) -> Week {
-  error.found(tx.one<Week>("select * from {access.weeks()} w where w.starts_on = {week}"))
-}
 
 data Deadline is Json { closes_at: Moment }
 
@@ -45,4 +39,4 @@ fn list_weeks(_: Member, edit tx: Tx, paging: Paging) -> Page<Week> {
   tx.page<Week>(access.weeks(), "starts_on desc", paging.page())
 }
 
-fn show_week(_: Member, edit tx: Tx, week: Monday) -> Week { find(edit tx, week) }
+fn show_week(_: Member, edit tx: Tx, week: Monday) -> Week { access.find_week(edit tx, week) }
