@@ -20,3 +20,23 @@
 4. Two vendors with identical menus never get pitches side by side, even if that leaves one empty.
 5. Nobody else gets my pitch, and I get the best one on my list that I could have when my turn came.
 6. A week is drawn once, and replaying it gives exactly the original result, whatever has changed since.
+
+## Other rules
+
+- The admin only manages accounts, and can't read or do anything else.
+- While entries are open, a ranking is shown only to the token that entered it. A vendor who gets a new
+  token keeps the entry and can replace it, but can't read it until entries close.
+- Whoever can send an invitation can use it themselves, and then replace or withdraw that vendor's
+  open entries. The vendor's own token stops working when the invitation is made, so they can tell.
+- Invitations and tokens don't expire. Ending a vendor's token doesn't withdraw their entries.
+- Vendors never see each other's rankings, menus or outcomes, even after the draw.
+- A deadline has to be in the future, and no later than the end of the week's Monday in UTC. It can be
+  changed, even after it has passed, as long as the week has no entries and hasn't been drawn.
+- A vendor needs a menu to enter, but not a permit. Permits, menus and the map count as they are when
+  the draw is run, and not as they were at the deadline.
+- A ranking may name a pitch that's off offer, which the draw skips. A new pitch is on offer unless the
+  clerk says otherwise. Pitches and permits are never deleted.
+- A draw doesn't run by itself, and a clerk may run it late.
+- A vendor gets at most one pitch a week, and past wins and losses don't change their chances.
+- In the report, a week that was lost for want of a permit counts as a loss, "today" is in UTC, vendors
+  with no losses are left out, and the newer vendor comes first in a tie.

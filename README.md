@@ -1,3 +1,103 @@
 # Street Pitch Lottery
 
-An HTTP service on Postgres that hands out street vending pitches in a weekly lottery.
+An HTTP service on Postgres that hands out street vending pitches in a weekly lottery. Vendors rank
+the pitches that they want, sealed until a deadline. A clerk runs the draw, and an auditor can replay
+it at any later time. NOTES.md has the open questions and the smaller rules.
+
+## Running it
+
+Postgres 14 or later has to be installed. This builds the service, and serves it on a development
+database:
+
+    export ADMIN_TOKEN=$(openssl rand -hex 16)
+    stet run
+
+For production, `stet release` builds it into out/. It needs `DATABASE_URL` and `ADMIN_TOKEN`, and
+listens on `HOST` and `PORT` (127.0.0.1 and 8080). Any number of copies can share a database.
+
+Here's a whole week, in bash with GNU date and the same `ADMIN_TOKEN`:
+
+    api() { curl -s -X "$2" "127.0.0.1:8080$3" -H "Authorization: Bearer $1" ${4:+--json "$4"}; }
+    field() { python3 -c "import json, sys; print(json.load(sys.stdin)['$1'])"; }
+    join() {
+      id=$(api $ADMIN_TOKEN POST /accounts "{\"name\": \"$1\", \"role\": \"$2\"}" | field id)
+      api $(api $ADMIN_TOKEN POST /accounts/$id/invitation | field invitation) POST /token | field token
+    }
+    ann=$(join Ann vendor); clerk=$(join Cleo clerk); auditor=$(join Aud auditor)
+    week=/weeks/$(date -d 'next monday' +%F)
+
+    api $clerk POST /pitches '{"name": "Fountain"}'
+    api $clerk POST /permits '{"vendor_id": 1, "first_day": "2027-01-01", "last_day": "2099-12-31"}'
+    api $clerk PUT $week "{\"closes_at\": \"$(date -u -d '5 seconds' +%FT%TZ)\"}"
+    api $ann PUT /me/menu '{"menu": ["Tea", "Fish tacos"]}'
+    api $ann PUT $week/entry '{"ranking": [1]}'
+    sleep 5
+    api $clerk POST $week/draw
+    api $ann GET $week/outcomes
+    api $auditor GET $week/replay
+
+## The draw
+
+The service picks a random seed. Vendors take turns in the order of the SHA-256 of `SEED:VENDOR_ID`,
+lowest first. A vendor whose permit covers Monday to Sunday gets the first pitch on their list that's
+on offer, is still free, and has no neighbor with an identical menu. Menus are identical if they name
+the same items, whatever their order, repeats, case, spacing or invisible characters.
+
+The seed, the rankings, the permits, a key for each menu and the street map are saved with the result.
+A replay reads only those.
+
+## Routes
+
+Send `Authorization: Bearer TOKEN`. "Members" are vendors, clerks and auditors, and "the office" is
+clerks and auditors. Where a route says "own", a vendor sees only their own rows. `:week` is a Monday,
+such as 2027-03-08. A list is `{items, next}`, and takes `after=NEXT` and a `limit` of up to 100. A
+write may have an `Idempotency-Key`. An error is `{error}`, often with a `code`.
+
+| Route | Who | What |
+|-|-|-|
+| `POST /accounts`, `GET /accounts` | admin; clerks, for vendors | `{name, role}`: `vendor`, `clerk` or `auditor` |
+| `POST /accounts/:id/invitation` | the same | Ends the account's token, and returns an invitation to pass on |
+| `DELETE /accounts/:id/token` | the same | Ends the token or the invitation |
+| `POST /token` | whoever has an invitation | Exchanges it, once, for a token |
+| `GET /me` | members | The caller's account |
+| `PUT /me/menu` | vendors | `{menu}`: 1 to 100 items, of up to 100 characters |
+| `GET /vendors`, `GET /vendors/:id` | members (own) | Names and menus |
+| `POST /permits` | clerks | `{vendor_id, first_day, last_day}`, with both days included |
+| `PATCH /permits/:id` | clerks | Any of `first_day`, `last_day` and `is_revoked` |
+| `GET /permits` | members (own) | Takes `vendor_id` |
+| `POST /pitches`, `PATCH /pitches/:id` | clerks | `{name, is_offered}` |
+| `PUT`, `DELETE /pitches/:id/neighbors/:other` | clerks | Being neighbors is mutual |
+| `GET /pitches` | members | The street map |
+| `PUT /weeks/:week` | clerks | `{closes_at}` opens the week |
+| `GET /weeks`, `GET /weeks/:week` | members | `phase` is `open`, `closed` or `drawn` |
+| `PUT`, `GET`, `DELETE /weeks/:week/entry` | vendors | `{ranking}`: 1 to 500 pitches' ids, best first |
+| `GET /weeks/:week/entries` | the office | Every ranking, once entries close |
+| `POST /weeks/:week/draw` | clerks | Runs the draw, once entries close |
+| `GET /weeks/:week/draw` | members | Its seed, and who ran it when |
+| `GET /weeks/:week/outcomes` | members (own) | Each turn's `result`: `won`, `no_permit` or `nothing_left` |
+| `GET /weeks/:week/inputs` | the office | All that the draw went by |
+| `GET /weeks/:week/replay` | the office | The outcomes worked out again, and whether that `matches` |
+| `GET /reports/unlucky-vendors` | clerks | Vendors with a valid permit and their menus, most losses first. Takes `on=DATE` and `never_won=true` |
+| `GET /healthz` | anyone | Whether it's serving |
+
+## What's proved, and what's tested
+
+**Proved,** for any inputs that a draw is given (src/lottery.stet and src/draws.stet):
+
+- Every entrant has exactly one turn.
+- A pitch goes only to someone who ranked it, and who has an unrevoked permit for all seven days.
+- No pitch goes to two vendors, and no two with the same menu key get neighboring pitches.
+- A vendor with such a permit gets the best pitch on their list that they could have at their turn.
+- The outcomes that are worked out for saving and for a replay are the draw's own, turn for turn.
+
+**Checked by the database on every write:** entries don't change after the deadline, the deadline
+doesn't move while there are entries, a week has one draw, a pitch has one winner a week, and a draw
+and its outcomes are never changed or deleted.
+
+**Only tested:** that rankings stay sealed, and who may call each route; that identical menus get the
+same key; the order of turns; gathering a draw's inputs from the tables, and saving them; that a
+replay matches after things have changed; races at the deadline, and crashes during a draw; and the
+report. test/busy-week.py also checks the built program against a separate lottery in Python. With
+10,000 vendors who each rank 500 pitches, a draw took about 3 s and a replay under 1 s.
+
+Rankings are sealed from every caller of the API, but not from someone who can read the database.
