@@ -26,6 +26,7 @@
 - The admin only manages accounts, and can't read or do anything else.
 - While entries are open, a ranking is shown only to the token that entered it. A vendor who gets a new
   token keeps the entry and can replace it, but can't read it until entries close.
+- An entry's `Idempotency-Key` belongs to the token that sent it, so under a new token it counts as new.
 - Whoever can send an invitation can use it themselves, and then replace or withdraw that vendor's
   open entries. The vendor's own token stops working when the invitation is made, so they can tell.
 - Invitations and tokens don't expire. Ending a vendor's token doesn't withdraw their entries.

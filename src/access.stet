@@ -299,6 +299,9 @@ fn is_closed() -> sql.Where<Entries> {
 
 pub fn Vendor.token_number(self) -> Int { @caller.id.token_number }
 
+// No other token has had this name, or will.
+pub fn Vendor.token_name(self) -> Text { "{@caller.id.account_id}/{@token_number()}" }
+
 // This is the only way to write an entry. It keeps the week locked until the commit, so a draw or a
 // change of deadline waits for the entries that are being saved.
 pub fn Vendor.open_entry(self, edit tx: Tx, week: Date) -> sql.Writable<Entries> {

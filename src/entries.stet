@@ -5,6 +5,7 @@ import json { Json }
 import sql { Row }
 import server/db { Page, Tx }
 import server/http
+import server/repeats
 import server/verbs { Verbs }
 import ./access { Official, User, Vendor }
 import ./accounts { Paging }
@@ -12,7 +13,7 @@ import ./pitches
 import ./weeks { Monday }
 
 pub fn add_routes(edit router: http.Router<User>) {
-  router.change("PUT /weeks/:week/entry", enter)
+  router.change("PUT /weeks/:week/entry", enter_once, key: :ignored)
   router.change("DELETE /weeks/:week/entry", withdraw)
   router.query("GET /weeks/:week/entry", show_own_entry)
   router.query("GET /weeks/:week/entries", list_entries)
@@ -24,6 +25,23 @@ type Ranking = List<Int>
     "must have 1 to 500 pitches, with none repeated"
 
 data NewEntry is Json { ranking: Ranking }
+
+// The library's idempotency keys belong to an account, so whoever took one over could try rankings
+// under a used key until one counted as a repeat. An entry's key belongs to the token instead.
+fn enter_once(vendor: Vendor, edit tx: Tx, request: http.Request, week: Monday, new: NewEntry) {
+  key = request.header("idempotency-key")
+    .map(text => repeats.key(request, whose: vendor.token_name(), text, compared: new))
+  done = tx.once(key, same => {
+    enter(vendor, edit same, week, new)
+    true
+  })
+
+  match done {
+    :first(_) | :repeat(_) => {}
+    :different => fail error.conflict("That key was for another request.", code: "key_reused")
+    :running => fail repeats.still_running()
+  }
+}
 
 // A permit isn't needed yet, since one may be issued before the draw.
 fn enter(vendor: Vendor, edit tx: Tx, week: Monday, new: NewEntry) {

@@ -11,6 +11,7 @@ import server/scenarios {
   Reply, TestClient, anonymous, as_user, checkpoint, kill, move_clock, start, wait,
 }
 import server/test_db
+import server/two_worlds
 
 with scenarios
 
@@ -266,6 +267,7 @@ test "a week starts on a Monday, and its deadline is between now and then" {
 // ## Entries
 
 const week: Str = "/weeks/2027-03-08"
+const next_week: Str = "/weeks/2027-03-15"
 
 fn close_entries() { move_clock_to("2027-03-05T12:00:00Z") }
 
@@ -375,6 +377,88 @@ test "a clerk who takes over a vendor's account still can't read the ranking" {
     expect impostor.get("{week}/entry").text_at("code") == "sealed"
     close_entries()
     expect impostor.get("{week}/entry").json_at("ranking") == "[3,1]"
+  })
+}
+
+fn with_key(client: TestClient, key: Str) -> TestClient {
+  client.with_header("idempotency-key", key)
+}
+
+test "a retried entry is saved once, and doesn't undo a later one" {
+  with_server(() => {
+    clerk = open_market()
+    (ann, bo) = (trader(clerk, "Ann", ["Tea"]), trader(clerk, "Bo", ["Pie"]))
+    move_clock_to("2027-03-05T11:00:00Z")  // A key lasts for a day.
+
+    retrying = with_key(ann, "entry-1")
+    _ = simulate(only: [:lost_reply], () => enter(retrying, [3, 1]))
+    expect enter(retrying, [3, 1]).status() == 204
+    expect ann.get("{week}/entry").json_at("ranking") == "[3,1]"
+
+    expect enter(ann, [2]).status() == 204 and enter(retrying, [3, 1]).status() == 204
+    expect enter(retrying, [1, 3]).text_at("code") == "key_reused"
+    expect enter(with_key(bo, "entry-1"), [1]).status() == 204
+
+    close_entries()
+    expect enter(retrying, [3, 1]).status() == 204
+    expect clerk.get("{week}/entries").json_at("items")
+      == `[{"vendor_id":2,"ranking":[2]},{"vendor_id":3,"ranking":[1]}]`
+  })
+}
+
+// A client may make its key from the ranking, so it mustn't even show that a key was used.
+test "a clerk who takes over an account can't test a guess with the vendor's key" {
+  with_server(() => {
+    clerk = open_market()
+    ann = trader(clerk, "Ann", ["Tea"])
+    expect enter(with_key(ann, "entry-1"), [3, 1]).status() == 204
+
+    impostor = with_key(accept(invite(clerk, "Cleo", id_of(ann)), "Cleo"), "entry-1")
+    guess = each([1, 3], [3, 1])
+    expect set_menu(impostor, ["Tea"]).status() == 204
+    expect enter(impostor, guess).status() == 204
+
+    // The guess was saved like any new entry, so this shows nothing of Ann's.
+    expect impostor.get("{week}/entry").json_at("ranking") == json.encode(guess)
+  })
+}
+
+fn enter_both_weeks(vendor: TestClient, ranking: [Int]) -> Reply {
+  expect enter(vendor, ranking).status() == 204
+  enter(with_key(vendor, "entry-1"), ranking, next_week)
+}
+
+// Ann and Cy rank the pitches one way in the first world, and another way in the second. A clerk
+// then takes over Cy's account. The outsiders call every route, including any that are added later,
+// and have to be sent the same bytes in both worlds.
+test "no reply to anyone else depends on an open ranking" {
+  set_time_limit(10m)
+  two_worlds.run(with_server, worlds => {
+    (clerk, auditor) = (open_market(), join("Aud", "auditor"))
+    (ann, bo) = (trader(clerk, "Ann", ["Tea"]), trader(clerk, "Bo", ["Tea"]))
+    cy = trader(clerk, "Cy", ["Pie"])
+    cy_id = id_of(cy)
+    expect open_week(clerk, "2027-03-15").status() == 204 and enter(bo, [3]).status() == 204
+    move_clock_to("2027-03-05T11:00:00Z")
+
+    // A guess replaces an entry, so Cy has a second one for the impostor to guess at.
+    _ = worlds.secretly_either(
+      owner: ann,
+      outsiders: [clerk, auditor, bo, admin()],
+      () => enter_both_weeks(cy, [3, 1]),
+      () => enter_both_weeks(cy, [2]),
+    )
+    impostor = accept(invite(clerk, "impostor", cy_id), "impostor")
+    outsiders = [clerk, auditor, bo, admin(), impostor]
+    _ = worlds.secretly_either(
+      owner: ann,
+      outsiders,
+      () => enter(ann, [3, 1]),
+      () => enter(ann, [2]),
+    )
+
+    _ = enter(with_key(impostor, "entry-1"), [3, 1], next_week)
+    for outsider in outsiders { _ = run_draw(outsider) }
   })
 }
 
