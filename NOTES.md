@@ -35,6 +35,8 @@
   changed, even after it has passed, as long as the week has no entries and hasn't been drawn.
 - A vendor needs a menu to enter, but not a permit. Permits, menus and the map count as they are when
   the draw is run, and not as they were at the deadline.
+- While a draw is running, a change to a permit, a menu or the map, or a new vendor, waits for it, and
+  so comes after it. Reads and other weeks' entries go on.
 - A ranking may name a pitch that's off offer, which the draw skips. A new pitch is on offer unless the
   clerk says otherwise. Pitches and permits are never deleted.
 - A draw doesn't run by itself, and a clerk may run it late.

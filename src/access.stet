@@ -370,6 +370,13 @@ pub fn Member.outcomes(self) -> sql.Rows<Outcomes> {
 
 pub fn Clerk.account_id(self) -> Int { @staff.id.account_id }
 
+// Waits for any change to a permit, a menu or the map, and holds off the next until the commit.
+// These are locks on whole tables, so they cover new rows, and a writer needn't know of them. They
+// don't hold up reads or entries.
+pub fn Clerk.freeze_market(self, edit tx: Tx) {
+  _ = tx.execute_and_count("lock table permit, vendor, pitch, neighbor in share mode")
+}
+
 pub fn Clerk.draws(self) -> sql.Writable<Draws, sql.Everyone> { Draws.whole().for_staff(@staff) }
 
 pub fn Clerk.outcomes(self) -> sql.Writable<Outcomes, sql.Everyone> {

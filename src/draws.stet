@@ -66,6 +66,9 @@ fn run_draw(clerk: Clerk, edit tx: Tx, week: Monday) -> Created<Draw> {
     :closed => {}
   }
 
+  // The inputs take several reads, and have to be what the tables hold when the draw is saved.
+  clerk.freeze_market(edit tx)
+
   // Nobody chooses the seed, or sees it before it's saved, so nobody can shop for a result.
   inputs = Inputs {
     week,

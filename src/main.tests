@@ -687,6 +687,16 @@ test "a draw is saved whole or not at all, whatever fails" {
   })
 }
 
+// Takes the statement's locks, and keeps them for 2 s.
+fn hold_lock(statement: Sql) {
+  with db.Pool = db.new_pool(), Db = test_db.of_scene() {
+    db.transaction_no_retry(tx => {
+      _ = tx.execute_and_count(db.unchecked(statement))
+      wait(2s)
+    })
+  }
+}
+
 // The test holds a lock on Ann's entry, so her change begins in time and is still waiting at the
 // draw.
 test "a change that's still being saved when the draw begins is waited for" {
@@ -697,12 +707,7 @@ test "a change that's still being saved when the draw begins is waited for" {
     move_clock_to("2027-03-05T11:59:59Z")
 
     (_, changed, drawn) = tasks.all(
-      () => with db.Pool = db.new_pool(), Db = test_db.of_scene() {
-        db.transaction_no_retry(tx => {
-          _ = tx.all<Int>(db.unchecked("select vendor_id from entry for no key update"))
-          wait(2s)
-        })
-      },
+      () => hold_lock("select vendor_id from entry for no key update"),
       () => {
         wait(500ms)
         enter(ann, [3])
@@ -715,6 +720,124 @@ test "a change that's still being saved when the draw begins is waited for" {
 
     expect drawn.status() == 201 and changed.status() == 204
     expect ann.get("{week}/entry").json_at("ranking") == "[3]" and outcome_of(ann) == "pitch 3"
+  })
+}
+
+// ## Changes during a draw
+
+// Ann wants pitch 1, Bo wants 3 and Cy wants 2. Ann and Bo sell the same, and all three would win.
+fn three_winners(clerk: TestClient) -> List<TestClient> {
+  vendors = [("Ann", "Tea", 1), ("Bo", "Tea", 3), ("Cy", "Pie", 2)].map(((name, dish, pitch)) => {
+    vendor = trader(clerk, name, [dish])
+    expect enter(vendor, [pitch]).status() == 204
+    vendor
+  })
+
+  close_entries()
+  vendors
+}
+
+fn count_winners(clerk: TestClient) -> Int { clerk.get("{week}/outcomes").body.count(`"won"`) }
+
+// Each of these keeps one or two of those three from winning, if it comes before the draw.
+type Setback = revoked_permit | copied_menu | new_neighbors | pitch_off_offer
+
+fn Setback.send(self, clerk: TestClient, cy: TestClient) -> Reply {
+  match self {
+    :revoked_permit => clerk.patch("/permits/3", `{"is_revoked":true}`)
+    :copied_menu => set_menu(cy, ["tea"])
+    :new_neighbors => clerk.put("/pitches/1/neighbors/3", "")
+    :pitch_off_offer => clerk.patch("/pitches/2", `{"is_offered":false}`)
+  }
+}
+
+// A lock stalls the draw, either between two of its reads or just before it saves.
+test "a change during a draw isn't confirmed until the draw is saved" {
+  setback = each(Setback.all)
+  stall: Sql = each("lock table entry", "lock table outcome")
+  with_server(() => {
+    clerk = open_market()
+    cy = three_winners(clerk)[2]
+
+    (_, drawn, phase_once_changed) = tasks.all(
+      () => hold_lock(stall),
+      () => {
+        wait(500ms)
+        run_draw(clerk)
+      },
+      () => {
+        wait(1s)
+        expect setback.send(clerk, cy).status() == 204
+        clerk.get(week).text_at("phase")
+      },
+    )
+
+    expect drawn.status() == 201 and phase_once_changed == "drawn"
+    expect count_winners(clerk) == 3
+  })
+}
+
+test "a draw waits for a permit that's still being revoked" {
+  with_server(() => {
+    clerk = open_market()
+    cy = three_winners(clerk)[2]
+
+    (_, drawn) = tasks.all(
+      () => hold_lock("update permit set is_revoked = true where id = 3"),
+      () => {
+        wait(500ms)
+        run_draw(clerk)
+      },
+    )
+
+    expect drawn.status() == 201 and outcome_of(cy) == "no_permit"
+  })
+}
+
+test "a draw goes by every change that was confirmed before it was saved" {
+  set_time_limit(120s)
+  setback = each(Setback.all)
+  with_server(() => {
+    clerk = open_market()
+    cy = three_winners(clerk)[2]
+
+    (drawn, phase_once_changed) = simulate(
+      only: [],
+      () => tasks.all(
+        () => run_draw(clerk),
+        () => {
+          expect setback.send(clerk, cy).status() == 204
+          clerk.get(week).text_at("phase")
+        },
+      ),
+    )
+
+    expect drawn.status() == 201
+    expect phase_once_changed == "drawn" or count_winners(clerk) < 3
+  })
+}
+
+test "a draw holds up no reads, and no entries for another week" {
+  with_server(() => {
+    clerk = open_market()
+    _ = open_week(clerk, "2027-03-15", "2027-03-12T12:00:00Z")
+    cy = three_winners(clerk)[2]
+
+    (_, drawn, phase_once_entered) = tasks.all(
+      () => hold_lock("lock table outcome"),
+      () => {
+        wait(500ms)
+        run_draw(clerk)
+      },
+      () => {
+        wait(1s)
+        for path in ["/permits", "/vendors", "/pitches"] { expect cy.get(path).status() == 200 }
+        expect enter(cy, [1], next_week).status() == 204
+        clerk.get(week).text_at("phase")
+      },
+    )
+
+    expect drawn.status() == 201 and phase_once_entered == "closed"
   })
 }
 
