@@ -142,5 +142,83 @@ pub Migrations is db.Schema {
       "not exists (select 1 from draw where week = old.starts_on)",
       message: "That week has been drawn.",
     ),
+
+    // lottery.stet proves its rules of the inputs that it's given. These hold what's saved to the
+    // tables themselves, as they are when the draw is committed. Each is one query for the whole
+    // draw, since a rule on each outcome would double the time of a large one.
+    db_rules.on_insert(
+      "drawn_after_deadline",
+      "draw",
+      "exists (select 1 from week where starts_on = new.week and closes_at <= now())",
+    ),
+
+    // Each outcome refers to a different entry, so it's enough to count them. That also leaves no
+    // room to add an outcome later, unchecked.
+    db_rules.on_insert(
+      "each_entry_has_a_turn",
+      "draw",
+      """
+        (select count(*) from outcome where week = new.week)
+          = (select count(*) from entry where week = new.week)
+        """,
+    ),
+    db_rules.on_insert(
+      "outcomes_follow_permits",
+      "draw",
+      """
+        not exists (
+          select 1 from outcome
+          where outcome.week = new.week and (outcome.result = 'no_permit') = exists (
+            select 1 from permit
+            where permit.vendor_id = outcome.vendor_id and not permit.is_revoked
+              and permit.first_day <= new.week and new.week + 6 <= permit.last_day))
+        """,
+    ),
+    db_rules.on_insert(
+      "pitches_are_offered_and_ranked",
+      "draw",
+      """
+        not exists (
+          select 1 from outcome
+          where outcome.week = new.week and outcome.result = 'won' and not (
+            (select is_offered from pitch where pitch.id = outcome.pitch_id)
+            and (
+              select outcome.pitch_id = any(entry.ranking) from entry
+              where entry.week = outcome.week and entry.vendor_id = outcome.vendor_id)))
+        """,
+    ),
+
+    // The menus are compared as well as their keys, in case a key is stale. Postgres expects a new
+    // week to have few outcomes, and if they were joined it might try every pair of them.
+    db_rules.on_insert(
+      "same_menus_are_apart",
+      "draw",
+      """
+        not exists (
+          select 1 from neighbor
+          where (
+            select ours.menu_key = theirs.menu_key or ours.menu = theirs.menu
+            from vendor ours, vendor theirs
+            where ours.id = (
+                select vendor_id from outcome
+                where outcome.week = new.week and outcome.pitch_id = neighbor.pitch_id)
+              and theirs.id = (
+                select vendor_id from outcome
+                where outcome.week = new.week and outcome.pitch_id = neighbor.neighbor_id)))
+        """,
+    ),
+
+    // The deadline goes by when a transaction began, so by itself it would let a slow one in after
+    // the draw. An outcome's foreign key keeps its entry from being deleted.
+    db_rules.on_insert(
+      "entered_before_draw",
+      "entry",
+      "not exists (select 1 from draw where week = new.week)",
+    ),
+    db_rules.on_update(
+      "changed_before_draw",
+      "entry",
+      "not exists (select 1 from draw where week = old.week)",
+    ),
   ]
 }

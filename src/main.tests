@@ -648,21 +648,26 @@ test "a replay gives the original result after permits, menus and the map have c
 // This is a draw as the first release saved it, in which Bo's ticket is the lower.
 const first_release_inputs: Str = `{"week":"2027-03-08","seed":"other","pitches":[1,2,3],"neighbors":[{"pitch_id":1,"neighbor_id":2}],"entrants":[{"vendor_id":1,"ranking":[2,3],"menu_key":"tea","permits":[{"id":1,"first_day":"2027-01-01","last_day":"2027-12-31","is_revoked":false}]},{"vendor_id":2,"ranking":[1],"menu_key":"tea","permits":[{"id":2,"first_day":"2027-01-01","last_day":"2027-12-31","is_revoked":false}]}]}`
 
-test "an old draw replays, and one that was rigged doesn't match" {
-  with_server(() => {
-    vendors = [join("Ann", "vendor"), join("Bo", "vendor")]
-    clerk = open_market()
-    for vendor in vendors { _ = (set_menu(vendor, ["Tea"]), enter(vendor, [1])) }
+const first_release_steps = 19
 
-    anns_pitch = each(3, 2)
-    expect not is_refused(
-      "insert into draw values ('2027-03-08', 'other', 3, now(), {first_release_inputs})"
-    )
-    expect not is_refused("""
+// The database would refuse a rigged draw today, so these are saved before it's migrated.
+test "an old draw replays, and one that was rigged doesn't match" {
+  anns_pitch = each(3, 2)
+  inserts: List<Sql> = [
+    "insert into account (name, role) values ('Ann', 'vendor'), ('Bo', 'vendor')",
+    "insert into vendor select id, array['Tea'], 'tea' from account",
+    "insert into pitch (name, is_offered) values ('North', true), ('Middle', true), ('South', true)",
+    "insert into week values ('2027-03-08', '2027-03-05T12:00:00Z')",
+    "insert into entry select '2027-03-08', id, array[1], 0 from vendor",
+    "insert into draw values ('2027-03-08', 'other', 3, now(), {first_release_inputs})",
+    """
       insert into outcome (week, turn, vendor_id, result, pitch_id)
       values ('2027-03-08', 1, 2, 'won', 1), ('2027-03-08', 2, 1, 'won', {anns_pitch})
-      """)
+      """,
+  ]
 
+  test_db.run(main, database.Migrations.steps[..first_release_steps], inserts: inserts, () => {
+    clerk = join("Cleo", "clerk")
     replayed = clerk.get("{week}/replay")
     expect replayed.int_at("outcomes.1.pitch_id") == 3
     expect replayed.json_at("matches") == "{anns_pitch == 3}"
@@ -838,6 +843,86 @@ test "a draw holds up no reads, and no entries for another week" {
     )
 
     expect drawn.status() == 201 and phase_once_entered == "closed"
+  })
+}
+
+// ## Draws that the database refuses
+
+// Saves a draw as a route with a bug might. The vendors are those of `three_winners`, and each gets
+// the pitch with that id, or "no_permit", "nothing_left" or no outcome at all for "".
+fn is_draw_refused(awards: [Text]) -> Bool {
+  is_refused("""
+    with drawn as (insert into draw values ('2027-03-08', 'seed', 1, now(), '') returning week)
+    insert into outcome (week, turn, vendor_id, result, pitch_id)
+    select week, turn, turn + 1, case when award ~ '[0-9]' then 'won' else award end,
+      substring(award from '[0-9]+')::bigint
+    from drawn, unnest({awards}::text[]) with ordinality as awards (award, turn)
+    where award <> ''
+    """)
+}
+
+test "the database itself refuses a draw that missed a change" {
+  (setback, mended): (Setback, List<Text>) = each(
+    (:revoked_permit, ["1", "3", "no_permit"]),
+    (:copied_menu, ["1", "3", "nothing_left"]),
+    (:new_neighbors, ["1", "nothing_left", "2"]),
+    (:pitch_off_offer, ["1", "3", "nothing_left"]),
+  )
+  with_server(() => {
+    clerk = open_market()
+    expect setback.send(clerk, three_winners(clerk)[2]).status() == 204
+    expect is_draw_refused(["1", "3", "2"])
+    expect not is_draw_refused(mended)
+  })
+}
+
+test "the database itself needs a winner's permit to run from Monday to Sunday" {
+  with_server(() => {
+    clerk = open_market()
+    _ = three_winners(clerk)
+    for (first_day, last_day) in [("09", "14"), ("08", "13"), ("08", "14")] {
+      terms =
+        json.object().put("first_day", "2027-03-{first_day}").put("last_day", "2027-03-{last_day}")
+      expect clerk.patch("/permits/3", terms.finish()).status() == 204
+      expect is_draw_refused(["1", "3", "2"]) == ((first_day, last_day) != ("08", "14"))
+    }
+  })
+}
+
+test "the database itself keeps identical menus apart, even if a key is stale" {
+  with_server(() => {
+    _ = three_winners(open_market())
+    expect not is_refused("update vendor set menu = array['Tea'] where id = 4")
+    expect is_draw_refused(["1", "nothing_left", "2"])
+    expect is_draw_refused(["nothing_left", "3", "2"])
+    expect not is_draw_refused(["1", "3", "nothing_left"])
+  })
+}
+
+test "the database itself refuses a draw that's early, or that wrongs a vendor" {
+  with_server(() => {
+    _ = three_winners(open_market())
+    expect is_draw_refused(["1", "3", ""])
+    expect is_draw_refused(["1", "3", "no_permit"])
+    expect is_draw_refused(["3", "1", "2"])  // Ann and Bo didn't rank those.
+
+    move_clock(-1s)
+    expect is_draw_refused(["1", "3", "2"])
+    move_clock(1s)
+    expect not is_draw_refused(["1", "3", "2"])
+  })
+}
+
+test "the database itself keeps a drawn week's entries, even if its clock is put back" {
+  with_server(() => {
+    clerk = open_market()
+    _ = (three_winners(clerk), trader(clerk, "Di", ["Soup"]))
+    expect run_draw(clerk).status() == 201
+
+    move_clock(-1h)
+    expect is_refused("insert into entry values ('2027-03-08', 5, array[1], 0)")
+    expect is_refused("update entry set ranking = array[1, 2, 3]")
+    expect is_refused("delete from entry")
   })
 }
 
