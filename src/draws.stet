@@ -60,6 +60,22 @@ pub fn outcomes_of(inputs: Inputs) -> List<Outcome> uses nothing {
 data NewOutcome is Row { week: Date, outcome: Outcome }
 
 fn run_draw(clerk: Clerk, edit tx: Tx, week: Monday) -> Created<Draw> {
+  // The draw goes by the first seed that's picked, and by the inputs just as they were read.
+  claim new_seed.calls.size <= 1
+  claim before outcomes_of(inputs) {
+    inputs.week == week
+      and (any new_seed() returned seed { inputs.seed == seed })
+      and any read_inputs(_, _, _, _) returned found { inputs == found }
+  }
+
+  // Nothing is read for the draw until entries have closed, and its tables are locked.
+  claim before read_inputs(_, _, read_week, _) {
+    Clerk.freeze_market returned _
+      and any Clerk.lock_week(_, _, locked) returned found {
+        locked == read_week and found.phase is :closed
+      }
+  }
+
   match clerk.lock_week(edit tx, week).phase {
     :open => fail error.conflict("Entries for that week haven't closed.", code: "entries_open")
     :drawn => fail error.conflict("That week has been drawn.", code: "already_drawn")
@@ -69,15 +85,7 @@ fn run_draw(clerk: Clerk, edit tx: Tx, week: Monday) -> Created<Draw> {
   // The inputs take several reads, and have to be what the tables hold when the draw is saved.
   clerk.freeze_market(edit tx)
 
-  // Nobody chooses the seed, or sees it before it's saved, so nobody can shop for a result.
-  inputs = Inputs {
-    week,
-    seed: codec.hex(Random.bytes(32)),
-    pitches: tx.all<Int>("select id from {access.pitches()} where is_offered order by id"),
-    neighbors: tx.all<Pair>("select * from {access.neighbors()} order by pitch_id, neighbor_id"),
-    entrants: read_entrants(clerk, edit tx, week),
-  }
-
+  inputs = read_inputs(clerk, edit tx, week, new_seed())
   outcomes = outcomes_of(inputs).map(outcome => NewOutcome { week, outcome })
   draw = row.required(tx.execute_one<Draw>("""
     insert into {clerk.draws()} (week, seed, drawn_by, inputs)
@@ -88,30 +96,68 @@ fn run_draw(clerk: Clerk, edit tx: Tx, week: Monday) -> Created<Draw> {
   Created(draw)
 }
 
+// Nobody chooses the seed, or sees it before it's saved, so nobody can shop for a result.
+fn new_seed() -> Text {
+  claim any Random.bytes(size) returned bytes { size == 32 and result == codec.hex(bytes) }
+
+  codec.hex(Random.bytes(32))
+}
+
+fn read_inputs(clerk: Clerk, edit tx: Tx, week: Date, seed: Str) -> Inputs {
+  Inputs {
+    week,
+    seed,
+    pitches: tx.all<Int>("select id from {access.pitches()} where is_offered order by id"),
+    neighbors: tx.all<Pair>("select * from {access.neighbors()} order by pitch_id, neighbor_id"),
+    entrants: read_entrants(clerk, edit tx, week),
+  }
+}
+
 data Entered is Row { vendor_id: Int, ranking: List<Int>, menu_key: Text? }
 data Held is Row { vendor_id: Int, permit: Permit }
 
 // Each comes with the permits that touch the week, so that an auditor can see why one fell short.
 fn read_entrants(clerk: Clerk, edit tx: Tx, week: Date) -> List<Entrant> {
-  var permits = Map<Int, List<Permit>>()
-  for held in tx.all<Held>("""
+  permits = tx.all<Held>("""
     select * from {clerk.permits()}
     where first_day <= {week}::date + 6 and last_day >= {week} order by id
-    """) {
-    permits.get_or_insert(held.vendor_id, []).push(held.permit)
-  }
-
+    """)
   entries = tx.all<Entered>("""
     select entry.vendor_id, entry.ranking, vendor.menu_key
     from {clerk.unsealed_entries()} join {clerk.vendors()} on vendor.id = entry.vendor_id
     where entry.week = {week} order by entry.vendor_id
     """)
+  entrants_of(entries, permits)
+}
+
+fn entrants_of(entries: [Entered], permits: [Held]) -> List<Entrant> uses nothing {
+  // Each entry makes one entrant, who has all of that vendor's permits and nobody else's.
+  claim result.size == entries.size
+  claim every at, entry in entries {
+    entrant = result[at]
+    entrant.vendor_id == entry.vendor_id
+      and entrant.ranking == entry.ranking
+      and entry.menu_key == entrant.menu_key
+      and entrant.permits == held_by(permits, entry.vendor_id)
+  }
+
+  var by_vendor = Map<Int, List<Permit>>()
+  for at, held in permits {
+    invariant every id: Int { (by_vendor.get(id) else []) == held_by(permits[..at], id) }
+
+    by_vendor.get_or_insert(held.vendor_id, []).push(held.permit)
+  }
+
   entries.map(entry => Entrant {
     vendor_id: entry.vendor_id,
     ranking: entry.ranking,
     menu_key: entry.menu_key else panic("a vendor needs a menu to enter, and can't remove it"),
-    permits: permits.swap_remove(entry.vendor_id) else [],
+    permits: by_vendor.get(entry.vendor_id) else [],
   })
+}
+
+spec fn held_by(permits: [Held], vendor_id: Int) -> [Permit] {
+  permits.filter(held => held.vendor_id == vendor_id).map(held => held.permit)
 }
 
 fn find(edit tx: Tx, week: Date) -> Draw {

@@ -43,6 +43,12 @@ pub fn draw(inputs: Inputs) -> List<Turn> uses nothing {
   // Every entrant has exactly one turn.
   claim is_permutation(result.map(turn => turn.entrant), inputs.entrants)
 
+  // The turns are in the order of the tickets, which depend on nothing but the seed and the vendor.
+  claim every at in 1..result.size {
+    ticket(inputs.seed, result[at - 1].entrant.vendor_id)
+      <= ticket(inputs.seed, result[at].entrant.vendor_id)
+  }
+
   // A pitch goes only to someone who ranked it, and whose permit covers the whole week.
   claim every turn in result {
     if turn.award is :pitch(won) {

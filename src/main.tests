@@ -520,6 +520,8 @@ fn outcome_of(vendor: TestClient) -> Text {
   if result == "won" { "pitch {reply.int_at("items.0.pitch_id")}" } else { result }
 }
 
+fn count_winners(clerk: TestClient) -> Int { clerk.get("{week}/outcomes").body.count(`"won"`) }
+
 test "a clerk draws a week once, after entries close" {
   with_server(() => {
     clerk = open_market()
@@ -572,6 +574,58 @@ test "a pitch stays empty rather than put the same menu next door, however it's 
 
     outcomes = (outcome_of(ann), outcome_of(bo))
     expect outcomes == ("pitch 1", "nothing_left") or outcomes == ("nothing_left", "pitch 2")
+  })
+}
+
+test "the draw goes by a vendor's latest menu" {
+  (at_entry, at_draw, winners) = each(("Pie", "TEA", 1), ("Tea", "Pie", 2))
+  with_server(() => {
+    clerk = open_market()
+    (ann, bo) = (trader(clerk, "Ann", ["Tea"]), trader(clerk, "Bo", [at_entry]))
+    _ = (enter(ann, [1]), enter(bo, [2]))
+    close_entries()
+    expect set_menu(bo, [at_draw]).status() == 204
+    expect run_draw(clerk).status() == 201 and count_winners(clerk) == winners
+  })
+}
+
+test "one good permit is enough, wherever it comes among a vendor's others" {
+  good = each(1..=3)
+  with_server(() => {
+    clerk = open_market()
+    ann = trader(clerk, "Ann", ["Tea"])
+    _ = (issue_permit(clerk, id_of(ann)), issue_permit(clerk, id_of(ann)), enter(ann, [1]))
+    for id in 1..=3 {
+      if id != good {
+        expect clerk.patch("/permits/{id}", `{"is_revoked":true}`).status() == 204
+      }
+    }
+
+    close_entries()
+    expect run_draw(clerk).status() == 201 and outcome_of(ann) == "pitch 1"
+    expect clerk.get("{week}/inputs").int_at("entrants.0.permits.size") == 3
+  })
+}
+
+test "each week has a new seed and a new order, even after a restart" {
+  with_server(() => {
+    clerk = open_market()
+    vendors = List.filled_by(8, at => trader(clerk, "Vendor {at}", ["Tea"]))
+    mondays = ["2027-03-08", "2027-03-15", "2027-03-22"]
+    for monday in mondays {
+      _ = open_week(clerk, monday)
+      for vendor in vendors { expect enter(vendor, [1], "/weeks/{monday}").status() == 204 }
+    }
+
+    close_entries()
+    var seeds = Set<Text>(), orders = Set<List<Int>>()
+    for monday in mondays {
+      kill()
+      start([])
+      expect seeds.add(run_draw(clerk, "/weeks/{monday}").text_at("seed"))
+      turns = clerk.get("/weeks/{monday}/outcomes")
+      expect orders.add(List.filled_by(vendors.size, at => turns.int_at("items.{at}.vendor_id")))
+    }
   })
 }
 
@@ -741,8 +795,6 @@ fn three_winners(clerk: TestClient) -> List<TestClient> {
   close_entries()
   vendors
 }
-
-fn count_winners(clerk: TestClient) -> Int { clerk.get("{week}/outcomes").body.count(`"won"`) }
 
 // Each of these keeps one or two of those three from winning, if it comes before the draw.
 type Setback = revoked_permit | copied_menu | new_neighbors | pitch_off_offer
