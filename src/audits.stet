@@ -27,9 +27,32 @@ fn show_inputs(official: Official, edit tx: Tx, week: Monday) -> Inputs {
 data Replay is Json { week: Date, seed: Text, matches: Bool, outcomes: List<Outcome> }
 
 fn replay(official: Official, edit tx: Tx, week: Monday) -> Replay {
+  // It's the draw of the saved inputs, and matches only if each announced outcome is the same.
+  claim if succeeds {
+    any show_inputs(_, _, saved_week) returned saved {
+      saved_week == week
+        and result.seed == saved.seed
+        and result.outcomes == draws.outcomes_of(saved)
+    }
+  }
+
+  claim if succeeds {
+    any read_announced(_, _, announced_week) returned announced {
+      announced_week == week and result.matches == (result.outcomes == announced)
+    }
+  }
+
   inputs = show_inputs(official, edit tx, week)
   outcomes = draws.outcomes_of(inputs)
-  announced =
-    tx.all<Outcome>("select * from {official.outcomes()} where week = {week} order by turn")
+  announced = read_announced(official, edit tx, week)
   Replay { week, seed: inputs.seed, matches: outcomes == announced, outcomes }
+}
+
+fn read_announced(official: Official, edit tx: Tx, week: Date) -> List<Outcome> {
+  tx.all<Outcome>("select * from {official.outcomes()} where week = {week} order by turn")
+}
+
+// A draw's inputs are saved as JSON, which loses nothing.
+pub proof fn inputs_read_back(inputs: Inputs) {
+  claim json.try_decode<Inputs>(json.encode(inputs)) == inputs
 }
