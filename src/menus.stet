@@ -16,8 +16,24 @@ pub type Menu = List<Item> where 1 <= it.size <= 100, "must have 1 to 100 items"
 // way, work out the stored keys again. Past draws have their own copies, which must stay.
 pub fn key(menu: [Text]) -> Text { codec.hex(sha256.sha256(plain_items(menu).join("\n"))) }
 
+// Menus that name the same items have the same key, whatever their order and repeats.
+pub proof fn same_items_same_key(one: [Text], other: [Text]) {
+  require names_all(one, other), names_all(other, one)
+  claim key(one) == key(other)
+
+  same_members_sorted(plain_items(one), plain_items(other), (a, b) => a < b)
+}
+
+spec fn names_all(menu: [Text], items: [Text]) -> Bool {
+  every item in items { menu.any(named => item_key(named) == item_key(item)) }
+}
+
 // None of these has a line break in it.
 fn plain_items(menu: [Text]) -> List<Text> {
+  claim result.strictly_sorted((a, b) => a < b)
+  claim every item in menu { result.has(item_key(item)) }
+  claim every plain in result { menu.any(item => item_key(item) == plain) }
+
   var items = menu.map(item => item_key(item))
   items.sort()
   items.dedup()
@@ -39,6 +55,18 @@ expect key(["fish\u{a0}ta\u{200b}cos"]) == key(["fish tacos"])
 expect key(["tea"]) != key(["tea", "soup"])
 expect key(["fish", "tacos"]) != key(["fish\ntacos"])
 expect Item.of(" \u{200b}") is none
+
+// This was worked out with Python's hashlib. If it fails, the stored keys are stale, and a menu
+// that's set from now on won't match an identical one that was set before.
+expect key(["Tea", "Fish  tacos", "Stra\u{df}e", "CRE\u{302}PE"])
+  == "0dc25c34ea8404ca078d8d9d0295e6b72686c70dafca6c392081b70a81bfd00c"
+
+test "case, spaces and invisible characters don't disguise an item" (first: Text, second: Text) {
+  plain = key(["{first} {second}"])
+  expect key([unicode.lower("{first} {second}")]) == plain
+  expect key(["\t{first}\u{a0}\n{second} "]) == plain
+  expect key(["\u{feff}{first}\u{ad} \u{200b} {second}\u{fe0f}"]) == plain
+}
 
 test "order and repeats make no difference" (first: List<Text>, second: List<Text>) {
   expect key(first + second) == key(second + first + second)
