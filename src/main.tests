@@ -1,6 +1,7 @@
 // These tests run the real server beside an empty database, on a simulated network and clock.
 import json
 import keys { FakeKeys }
+import random
 import sql
 import tasks
 import time
@@ -12,6 +13,7 @@ import server/scenarios {
 }
 import server/test_db
 import server/two_worlds
+import ./model
 
 with scenarios
 
@@ -1029,6 +1031,164 @@ test "the report ranks vendors with valid permits by the draws that they lost" {
     expect unlucky(clerk) == ["Bo 2", "Ann 1"]
     expect unlucky(clerk, "on=2027-03-06") == ["Ed 1", "Ann 1"]
     expect vendors[0].get(report).status() == 403
+  })
+}
+
+// ## Against a plain market
+
+// Each dish has two menus that are identical.
+const menus_of_dish: List<List<List<Text>>> = [
+  [["Tea"], [" TEA", "tea"]],
+  [["Tea", "Pie"], ["pie", "Tea"]],
+]
+
+fn march(day: Int) -> Text { "2027-03-{day.zero_pad(2)}" }
+
+// The server's callers beside the model. A vendor has the same position in both.
+type Twins { clerk: TestClient, vendors: List<TestClient>, market: model.Market, rng: random.Rng }
+
+fn Twins.open(seed: u64) -> Twins {
+  var twins = Twins {
+    clerk: open_market(),
+    vendors: [],
+    market: model.Market {},
+    rng: random.new(seed),
+  }
+
+  twins.market.offered = Set.of([1, 2, 3])
+  twins.market.neighbors = Set.of([(1, 2), (2, 1), (2, 3), (3, 2)])
+  for name in ["Ann", "Bo", "Cy", "Di"] {
+    vendor = trader(twins.clerk, name, ["Tea"])
+    id = id_of(vendor)
+    twins.vendors.push(vendor)
+    twins.market.vendors.push(model.Vendor { id, dish: 0 })
+    twins.market.permits.push(model.Permit { vendor_id: id, first_day: 1, last_day: 31 })
+  }
+
+  twins
+}
+
+fn Twins.shuffled_pitches(edit self) -> List<Int> {
+  var ids: List<Int> = [1, 2, 3]
+  @rng.shuffle(edit ids)
+  ids
+}
+
+// Its days are within one of the week's ends, where a slip would show.
+fn Twins.any_permit(edit self, vendor_id: Int, monday: Int) -> model.Permit {
+  model.Permit {
+    vendor_id,
+    first_day: monday + 1 - @rng.below(3),
+    last_day: monday + 5 + @rng.below(3),
+  }
+}
+
+// The vendor enters, or withdraws if the ranking that's picked is empty.
+fn Twins.change_entry(edit self, at: Int, week_path: Str) {
+  ranking = copy @shuffled_pitches().first_items(min(@rng.below(8), 3))
+  if ranking.is_empty() {
+    status = @vendors[at].delete("{week_path}/entry").status()
+    expect status == if @market.vendors[at].ranking.is_empty() { 404 } else { 204 }
+  } else {
+    expect enter(@vendors[at], ranking, week_path).status() == 204
+  }
+
+  @market.vendors[at].ranking = ranking
+}
+
+type MarketChange = menu | new_permit | amended_permit | offer | neighbors
+
+fn Twins.change_market(edit self, monday: Int) {
+  at = @rng.below(@vendors.size)
+  pitches = @shuffled_pitches()
+  (pitch, other) = (pitches[0], pitches[1])
+  is_on = @rng.below(3) > 0
+
+  match MarketChange.all[@rng.below(MarketChange.all.size)] {
+    :menu => {
+      dish = @rng.below(2)
+      expect set_menu(@vendors[at], menus_of_dish[dish][@rng.below(2)]).status() == 204
+      @market.vendors[at].dish = dish
+    }
+    :new_permit => {
+      permit = @any_permit(@market.vendors[at].id, monday)
+      issued =
+        issue_permit(@clerk, permit.vendor_id, march(permit.first_day), march(permit.last_day))
+      expect issued.status() == 201
+      @market.permits.push(permit)
+    }
+    :amended_permit => {
+      amended = @rng.below(@market.permits.size)
+      permit = model.Permit {
+        ..@any_permit(@market.permits[amended].vendor_id, monday),
+        is_revoked: not is_on,
+      }
+
+      terms = json.object()
+        .put("first_day", march(permit.first_day))
+        .put("last_day", march(permit.last_day))
+        .put("is_revoked", permit.is_revoked)
+      expect @clerk.patch("/permits/{amended + 1}", terms.finish()).status() == 204
+      @market.permits[amended] = permit
+    }
+    :offer => {
+      body = json.object().put("is_offered", is_on).finish()
+      expect @clerk.patch("/pitches/{pitch}", body).status() == 204
+      if is_on { @market.offered.add(pitch) } else { @market.offered.retain(id => id != pitch) }
+    }
+    :neighbors => {
+      were_neighbors = @market.neighbors.has((pitch, other))
+      method = if were_neighbors { "DELETE" } else { "PUT" }
+      expect @clerk.call(method, "/pitches/{pitch}/neighbors/{other}", "").status() == 204
+      for pair in [(pitch, other), (other, pitch)] {
+        if were_neighbors {
+          _ = @market.neighbors.swap_remove(pair)
+        } else {
+          @market.neighbors.add(pair)
+        }
+      }
+    }
+  }
+}
+
+fn Twins.check_report(self, day: Int) {
+  reply = @clerk.get("{report}?on={march(day)}")
+  lines = List.filled_by(reply.int_at("items.size"), at => {
+    line = "items.{at}"
+    (reply.int_at("{line}.vendor_id"), reply.int_at("{line}.losses"), reply.int_at("{line}.wins"))
+  })
+
+  expect lines == @market.unlucky(day).map(vendor => (vendor.id, vendor.losses, vendor.wins))
+}
+
+test "three weeks of changes, draws, replays and reports agree with a plain market" (seed: u64) {
+  set_time_limit(5m)
+  with_server(() => {
+    var twins = Twins.open(seed), announced = Map<Text, Text>()
+    for monday in [8, 15, 22] {
+      (week_path, deadline) = ("/weeks/{march(monday)}", "{march(monday - 3)}T12:00:00Z")
+      expect open_week(twins.clerk, march(monday), deadline).status() == 204
+      for at in [0, 1, 2, 3, 0, 1] {
+        twins.change_entry(at, week_path)
+        twins.change_market(monday)
+      }
+
+      move_clock_to(deadline)
+      for _ in 0..3 { twins.change_market(monday) }
+      drawn = run_draw(twins.clerk, week_path)
+      expect drawn.status() == 201
+
+      outcomes = json.encode(twins.market.draw(monday, drawn.text_at("seed")))
+      expect twins.clerk.get("{week_path}/outcomes").json_at("items") == outcomes
+      announced[week_path] = outcomes
+      twins.check_report(monday)
+      twins.check_report(monday + 6)
+    }
+
+    for week_path, outcomes in announced {
+      replayed = twins.clerk.get("{week_path}/replay")
+      expect replayed.json_at("outcomes") == outcomes and replayed.json_at("matches") == "true"
+    }
   })
 }
 
