@@ -82,22 +82,57 @@ write may have an `Idempotency-Key`. An error is `{error}`, often with a `code`.
 
 ## What's proved, and what's tested
 
-**Proved,** for any inputs that a draw is given (src/lottery.stet and src/draws.stet):
+### Proved
 
-- Every entrant has exactly one turn.
+Of the draw, for any inputs that it's given (src/lottery.stet):
+
+- Every entrant has exactly one turn, in the order of their tickets. That a ticket is the SHA-256
+  described above is only tested.
 - A pitch goes only to someone who ranked it, and who has an unrevoked permit for all seven days.
 - No pitch goes to two vendors, and no two with the same menu key get neighboring pitches.
 - A vendor with such a permit gets the best pitch on their list that they could have at their turn.
+
+Of the code around it (src/draws.stet, src/audits.stet and src/menus.stet):
+
+- A draw goes by one seed, which is 32 random bytes, and by its inputs just as they were read.
+- They're only read after the calls that lock the week, find it closed, and lock the permits, menus
+  and map.
+- Each entry that was read makes one entrant, with its ranking, its menu key, and all of that vendor's
+  permits that were read.
 - The outcomes that are worked out for saving and for a replay are the draw's own, turn for turn.
+- Inputs that are written as JSON read back the same. A replay draws from the saved inputs that it
+  read, and `matches` says whether that gives exactly the announced outcomes that it read.
+- Menus that name the same items have the same key, whatever their order and repeats. When two
+  spellings are the same item, and that different menus get different keys, are only tested.
 
-**Checked by the database on every write:** entries don't change after the deadline, the deadline
-doesn't move while there are entries, a week has one draw, a pitch has one winner a week, and a draw
-and its outcomes are never changed or deleted.
+The proofs stop at SQL. They don't show which rows a statement reads, writes or locks, or that a
+request succeeds.
 
-**Only tested:** that rankings stay sealed, and who may call each route; that identical menus get the
-same key; the order of turns; gathering a draw's inputs from the tables, and saving them; that a
-replay matches after things have changed; races at the deadline, and crashes during a draw; and the
-report. test/busy-week.py also checks the built program against a separate lottery in Python. With
-10,000 vendors who each rank 500 pitches, a draw took about 3 s and a replay under 1 s.
+### Checked by the database on every write
 
-Rankings are sealed from every caller of the API, but not from someone who can read the database.
+These hold whichever route writes (src/database.stet):
+
+- Entries don't change after the deadline or the draw, and the deadline doesn't move while there are
+  entries.
+- A week has one draw, which comes after its deadline and has an outcome for each entry. A draw and its
+  outcomes are never changed or deleted.
+- By the tables as they are when a draw is committed, each winner has an unrevoked permit for the whole
+  week, and nobody who has one gets `no_permit`.
+- By the same tables, a winner's pitch is on offer and in their ranking, and has no other winner. No
+  two neighbors have the same menu key, or the very same menu.
+
+### Only tested
+
+- **That rankings stay sealed.** One test plays a scene twice, with different open rankings. It calls
+  every route as a clerk, an auditor, another vendor, the admin and a clerk who has taken over an
+  account, and each has to be sent the same bytes both times. It doesn't compare how long replies take.
+  Rankings aren't sealed from someone who can read the database.
+- **That a draw reads and saves the right rows,** that a new menu gets its key, that a replay matches
+  after things have changed, and the report. Three weeks of random changes are compared with a plain
+  market in src/model.tests.
+- **Races:** entries at the deadline, two draws at once, a change to a permit, a menu or the map during
+  a draw, and crashes during one.
+- **Who may call each route,** and that vendors can't reach each other's rows.
+
+test/busy-week.py also checks the built program against a separate lottery in Python. With 10,000
+vendors who each rank 500 pitches, a draw took about 5 s and a replay about 1 s.
