@@ -900,6 +900,32 @@ test "a draw holds up no reads, and no entries for another week" {
   })
 }
 
+test "menus that wait for a draw don't make another week's entry late" {
+  with_server(() => {
+    clerk = open_market()
+    _ = open_week(clerk, "2027-03-15", "2027-03-05T12:00:01.8Z")
+    vendors = three_winners(clerk)
+
+    (_, _, _, entered) = tasks.all(
+      () => hold_lock("lock table outcome"),
+      () => {
+        wait(500ms)
+        run_draw(clerk)
+      },
+      () => {
+        wait(1s)
+        tasks.map_index(20, _ => set_menu(vendors[0], ["Soup"]))
+      },
+      () => {
+        wait(1.5s)
+        enter(vendors[1], [1], next_week)
+      },
+    )
+
+    expect entered.status() == 204
+  })
+}
+
 // ## Draws that the database refuses
 
 // Saves a draw as a route with a bug might. The vendors are those of `three_winners`, and each gets
