@@ -926,6 +926,53 @@ test "menus that wait for a draw don't make another week's entry late" {
   })
 }
 
+// The writes that wait for a draw.
+type Waiter = setback(Setback) | new_vendor | new_deadline | second_draw
+
+// Sends it, and checks the reply that it gets once the week has been drawn.
+fn Waiter.check(self, clerk: TestClient, cy: TestClient) {
+  match self {
+    :setback(setback) => expect setback.send(clerk, cy).status() == 204
+    :new_vendor => expect add_account(admin(), "Di", "vendor").status() == 201
+    :new_deadline => expect open_week(clerk, closes_at: "2027-03-06T12:00:00Z").status() == 409
+    :second_draw => expect run_draw(clerk).text_at("code") == "already_drawn"
+  }
+}
+
+// The crowd is larger than the server's 16 connections.
+test "a crowd of any write that waits for a draw holds up no reads or entries" {
+  set_time_limit(120s)
+  waiter: Waiter = each(
+    Setback.all.map(setback => Waiter.setback(setback))
+      + [Waiter.new_vendor, Waiter.new_deadline, Waiter.second_draw]
+  )
+  with_server(() => {
+    clerk = open_market()
+    _ = open_week(clerk, "2027-03-15", "2027-03-12T12:00:00Z")
+    cy = three_winners(clerk)[2]
+
+    (_, drawn, _, phase_once_served) = tasks.all(
+      () => hold_lock("lock table outcome"),
+      () => {
+        wait(500ms)
+        run_draw(clerk)
+      },
+      () => {
+        wait(1s)
+        tasks.map_index(20, _ => waiter.check(clerk, cy))
+      },
+      () => {
+        wait(1.5s)
+        expect enter(cy, [1], next_week).status() == 204
+        expect cy.delete("{next_week}/entry").status() == 204
+        clerk.get(week).text_at("phase")
+      },
+    )
+
+    expect drawn.status() == 201 and phase_once_served == "closed"
+  })
+}
+
 // ## Draws that the database refuses
 
 // Saves a draw as a route with a bug might. The vendors are those of `three_winners`, and each gets
