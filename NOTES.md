@@ -36,7 +36,9 @@
 - A vendor needs a menu to enter, but not a permit. Permits, menus and the map count as they are when
   the draw is run, and not as they were at the deadline.
 - While a draw is running, a change to a permit, a menu or the map, or a new vendor, waits for it, and
-  so comes after it. Reads and other weeks' entries go on.
+  so comes after it. Reads and other weeks' entries go on, however many changes are waiting.
+- Apart from entries, each copy of the service runs four writes at a time. One that has waited 20 s for
+  its turn gets 503 `busy`, and isn't done.
 - A ranking may name a pitch that's off offer, which the draw skips. A new pitch is on offer unless the
   clerk says otherwise. Pitches and permits are never deleted.
 - A draw doesn't run by itself, and a clerk may run it late.

@@ -13,7 +13,8 @@ database:
     stet run
 
 For production, `stet release` builds it into out/. It needs `DATABASE_URL` and `ADMIN_TOKEN`, and
-listens on `HOST` and `PORT` (127.0.0.1 and 8080). Any number of copies can share a database.
+listens on `HOST` and `PORT` (127.0.0.1 and 8080). Any number of copies can share a database. Each has
+16 connections, or `SQL_POOL`. Keep that at 8 or more, so that a draw leaves some for entries.
 
 Here's a whole week, in bash with GNU date and the same `ADMIN_TOKEN`:
 

@@ -9,6 +9,7 @@ import system
 import server/config
 import server/db { Db }
 import server/http
+import server/slots { SlotTable, Slots }
 import ./access { Standing, User }
 import ./accounts
 import ./audits
@@ -20,6 +21,7 @@ import ./pitches
 import ./reports
 import ./vendors
 import ./weeks
+import ./write_queue { WriteQueue }
 
 fn add_routes(edit router: http.Router<User>) {
   accounts.add_routes(edit router)
@@ -61,16 +63,19 @@ fn main() {
 
   // Up to four cores serve requests. They share what's created above, and the database's
   // connections.
-  cores.each(config.core_count(port), _ => {
-    with Db = opened {
-      http.serve(
-        host,
-        port,
-        http_config,
-        request => access.sign_in(request, admin_token),
-        http.json_errors,
-        add_routes,
-      )
-    }
-  })
+  with Slots = SlotTable.new() {
+    cores.each(config.core_count(port), _ => {
+      with Db = opened {
+        http.serve(
+          host,
+          port,
+          http_config,
+          request => access.sign_in(request, admin_token),
+          http.json_errors,
+          add_routes,
+          order: WriteQueue { max_body: http_config.max_body },
+        )
+      }
+    })
+  }
 }

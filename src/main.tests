@@ -907,7 +907,7 @@ test "menus that wait for a draw don't make another week's entry late" {
     vendors = three_winners(clerk)
 
     (_, _, _, entered) = tasks.all(
-      () => hold_lock("lock table outcome"),
+      () => hold_lock("lock table outcome in share mode"),
       () => {
         wait(500ms)
         run_draw(clerk)
@@ -952,7 +952,7 @@ test "a crowd of any write that waits for a draw holds up no reads or entries" {
     cy = three_winners(clerk)[2]
 
     (_, drawn, _, phase_once_served) = tasks.all(
-      () => hold_lock("lock table outcome"),
+      () => hold_lock("lock table outcome in share mode"),
       () => {
         wait(500ms)
         run_draw(clerk)
