@@ -973,6 +973,30 @@ test "a crowd of any write that waits for a draw holds up no reads or entries" {
   })
 }
 
+// ## Tokens that end while a write is waiting
+
+test "a dismissed clerk's change to a permit doesn't land after they're shut out" {
+  with_server(() => {
+    clerk = open_market()
+    (clerk_id, ann) = (id_of(clerk), trader(clerk, "Ann", ["Tea"]))
+
+    (_, _, once_dismissed) = tasks.all(
+      () => hold_lock("lock table permit in share mode"),  // A draw takes this lock.
+      () => {
+        wait(500ms)
+        clerk.patch("/permits/1", `{"is_revoked":true}`)
+      },
+      () => {
+        wait(1s)
+        expect admin().delete("/accounts/{clerk_id}/token").status() == 204
+        ann.get("/permits").body
+      },
+    )
+
+    expect ann.get("/permits").body == once_dismissed
+  })
+}
+
 // ## Draws that the database refuses
 
 // Saves a draw as a route with a bug might. The vendors are those of `three_winners`, and each gets
