@@ -997,6 +997,57 @@ test "a dismissed clerk's change to a permit doesn't land after they're shut out
   })
 }
 
+// These cover each type of caller in access.stet that writes with a token.
+type Write = vendors_menu | vendors_entry | clerks_permit | registrars_account
+
+fn Write.send(self, by: TestClient) -> Reply {
+  match self {
+    :vendors_menu => set_menu(by, ["Soup"])
+    :vendors_entry => enter(by, [1])
+    :clerks_permit => issue_permit(by, 2)
+    :registrars_account => add_account(by, "Bo", "vendor")
+  }
+}
+
+fn market_rows() -> List<List<Text?>> {
+  test_db.rows("select * from vendor")
+    + test_db.rows("select * from entry")
+    + test_db.rows("select * from permit")
+}
+
+test "a token's writes are finished before it's said to have ended, and no more begin" {
+  set_time_limit(120s)
+  write = each(Write.all)
+  (method, path, status): (Str, Str, Int) =
+    each(("DELETE", "token", 204), ("POST", "invitation", 201))
+  with_server(() => {
+    clerk = open_market()
+    ann = trader(clerk, "Ann", ["Tea"])
+    writer = if write is :vendors_menu | :vendors_entry { ann } else { clerk }
+    (writer_id, at_first) = (id_of(writer), market_rows())
+
+    (_, earlier, once_ended, later) = tasks.all(
+      () => hold_lock("lock table vendor, entry, permit in share mode"),
+      () => {
+        wait(200ms)
+        write.send(writer)
+      },
+      () => {
+        wait(800ms)
+        expect admin().call(method, "/accounts/{writer_id}/{path}", "").status() == status
+        market_rows()
+      },
+      () => {
+        wait(1.5s)
+        write.send(writer)
+      },
+    )
+
+    expect market_rows() == once_ended
+    expect earlier.status() < 300 and once_ended != at_first and later.status() == 401
+  })
+}
+
 // ## Draws that the database refuses
 
 // Saves a draw as a route with a bug might. The vendors are those of `three_winners`, and each gets
