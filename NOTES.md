@@ -29,6 +29,8 @@
 - An entry's `Idempotency-Key` belongs to the token that sent it, so under a new token it counts as new.
 - Whoever can send an invitation can use it themselves, and then replace or withdraw that vendor's
   open entries. The vendor's own token stops working when the invitation is made, so they can tell.
+- Ending or replacing a token waits for the requests that are already using it, and refuses new ones.
+  So nothing is written with a token after the office has been told that it ended.
 - Invitations and tokens don't expire. Ending a vendor's token doesn't withdraw their entries.
 - Vendors never see each other's rankings, menus or outcomes, even after the draw.
 - A deadline has to be in the future, and no later than the end of the week's Monday in UTC. It can be

@@ -12,6 +12,7 @@ import server/http { MaybeStaff, SignedIn, Staff }
 import server/row_ids
 import server/tables
 import server/verbs
+import ./locks
 import ./lottery { Pair }
 
 // ## Signing in
@@ -65,13 +66,15 @@ pub fn sign_in(request: http.SignInRequest, admin_token: keys.Key) -> auth.SignI
 // little but hand out accounts, so each type lists who it lets in.
 
 // The token is looked up again in the request's transaction, so that a request which was held open
-// can't be used after its token has ended.
+// can't be used after its token has ended. It then stays locked until the commit. If the lock can't
+// be had, the token is being ended (see `Registrar.lock_token`).
 fn let_in(edit tx: Tx, caller: SignedIn<User>, allowed: [Standing]) {
   if not allowed.has(caller.id.standing) { fail error.forbidden() }
   if caller.id.standing is :admin { return }
 
+  is_locked = locks.try_share(edit tx, :token(caller.id.account_id))
   current = tx.one<Int>("select token_number from {Accounts.readable(caller.owner())}")
-  if current != caller.id.token_number { fail error.new(401, code: "token_ended") }
+  if not is_locked or current != caller.id.token_number { fail error.new(401, code: "token_ended") }
 }
 
 fn refused(allowed: [Standing]) -> List<Str> {
@@ -172,6 +175,13 @@ pub fn Clerk.accounts(self) -> sql.Rows<Accounts> { Accounts.whole().for_staff(@
 pub fn Registrar.accounts(self) -> sql.Writable<Accounts, sql.Everyone> {
   accounts = Accounts.whole().for_staff(@staff)
   if @staff.id.standing is :admin { accounts } else { accounts.restrict_to("role = 'vendor'") }
+}
+
+// Call this to end or replace an account's token. It waits for the requests that are using the
+// token, and keeps new ones out. Fails with 404 if the registrar doesn't manage that account.
+pub fn Registrar.lock_token(self, edit tx: Tx, id: Int) {
+  _ = error.found(tx.one<Int>("select id from {@accounts()} where id = {id}"))
+  locks.wait_for_sharers(edit tx, :token(id))
 }
 
 // ## Vendors

@@ -60,6 +60,7 @@ fn show_own_account(member: Member, edit tx: Tx) -> Account {
 
 // The invitation takes the place of the account's token, so its owner notices if it's misused.
 fn invite(registrar: Registrar, edit tx: Tx, id: Int) -> http.Response {
+  registrar.lock_token(edit tx, id)
   invitation = auth.new_token()
   tx.must_change("""
     update {registrar.accounts()}
@@ -81,6 +82,7 @@ fn accept_invitation(invited: Invited, edit tx: Tx) -> http.Response {
 }
 
 fn end_token(registrar: Registrar, edit tx: Tx, id: Int) {
+  registrar.lock_token(edit tx, id)
   tx.must_change("""
     update {registrar.accounts()} set token_hash = null, token_number = token_number + 1
     where id = {id}

@@ -883,7 +883,7 @@ test "a draw holds up no reads, and no entries for another week" {
     cy = three_winners(clerk)[2]
 
     (_, drawn, phase_once_entered) = tasks.all(
-      () => hold_lock("lock table outcome"),
+      () => hold_lock("lock table outcome in share mode"),
       () => {
         wait(500ms)
         run_draw(clerk)
