@@ -784,6 +784,29 @@ test "a change that's still being saved when the draw begins is waited for" {
   })
 }
 
+test "the office isn't shown a ranking that was withdrawn in time" {
+  with_server(() => {
+    clerk = open_market()
+    ann = trader(clerk, "Ann", ["Tea"])
+    _ = enter(ann, [1])
+    move_clock_to("2027-03-05T11:59:59Z")
+
+    (_, withdrawn, shown) = tasks.all(
+      () => hold_lock("select vendor_id from entry for no key update"),
+      () => {
+        wait(500ms)
+        ann.delete("{week}/entry")
+      },
+      () => {
+        wait(1.5s)
+        clerk.get("{week}/entries")
+      },
+    )
+
+    expect withdrawn.status() == 204 and shown.json_at("items") == "[]"
+  })
+}
+
 // ## Changes during a draw
 
 // Ann wants pitch 1, Bo wants 3 and Cy wants 2. Ann and Bo sell the same, and all three would win.
