@@ -807,6 +807,45 @@ test "the office isn't shown a ranking that was withdrawn in time" {
   })
 }
 
+// An empty ranking is no entry.
+fn set_entry(vendor: TestClient, ranking: [Int]) -> Reply {
+  if ranking.is_empty() { vendor.delete("{week}/entry") } else { enter(vendor, ranking) }
+}
+
+// The change is held up past the deadline, either as it's saved or before it has reached the week.
+test "the first list of a week's entries is final, and has just the changes that were confirmed" {
+  set_time_limit(120s)
+  (earlier, later): (List<Int>, List<Int>) = each(([], [1]), ([1], [3]), ([1], []))
+  (stall, status): (Sql, Int) =
+    each(("lock table entry in share mode", 204), ("lock table acted_once", 409))
+  with_server(() => {
+    clerk = open_market()
+    ann = trader(clerk, "Ann", ["Tea"])
+    _ = set_entry(ann, earlier)
+    move_clock_to("2027-03-05T11:59:59Z")
+
+    (_, changed, shown) = tasks.all(
+      () => hold_lock(stall),
+      () => {
+        wait(500ms)
+        set_entry(with_key(ann, "last-change"), later)
+      },
+      () => {
+        wait(1.2s)
+        clerk.get("{week}/entries")
+      },
+    )
+
+    expect clerk.get("{week}/entries").body == shown.body and changed.status() == status
+    kept = if status == 204 { later } else { earlier }
+    if kept.is_empty() {
+      expect shown.json_at("items") == "[]"
+    } else {
+      expect shown.json_at("items.0.ranking") == json.encode(kept)
+    }
+  })
+}
+
 // ## Changes during a draw
 
 // Ann wants pitch 1, Bo wants 3 and Cy wants 2. Ann and Bo sell the same, and all three would win.
