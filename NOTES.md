@@ -29,12 +29,14 @@
 - An entry's `Idempotency-Key` belongs to the token that sent it, so under a new token it counts as new.
 - Whoever can send an invitation can use it themselves, and then replace or withdraw that vendor's
   open entries. The vendor's own token stops working when the invitation is made, so they can tell.
-- Ending or replacing a token waits for the requests that are already using it, and refuses new ones.
+- Ending or replacing a token waits for the writes that are already using it, and refuses new ones.
   So nothing is written with a token after the office has been told that it ended.
 - Invitations and tokens don't expire. Ending a vendor's token doesn't withdraw their entries.
 - Vendors never see each other's rankings, menus or outcomes, even after the draw.
 - A deadline has to be in the future, and no later than the end of the week's Monday in UTC. It can be
   changed, even after it has passed, as long as the week has no entries and hasn't been drawn.
+- A change to an entry counts if the database began to save it before the deadline. The draw and the
+  office's list of entries wait for those, so what they show is final.
 - A vendor needs a menu to enter, but not a permit. Permits, menus and the map count as they are when
   the draw is run, and not as they were at the deadline.
 - While a draw is running, a change to a permit, a menu or the map, or a new vendor, waits for it, and

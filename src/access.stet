@@ -9,6 +9,7 @@ import time { Date }
 import server/auth
 import server/db { Tx }
 import server/http { MaybeStaff, SignedIn, Staff }
+import server/row
 import server/row_ids
 import server/tables
 import server/verbs
@@ -316,15 +317,24 @@ pub fn Vendor.token_name(self) -> Text { "{@caller.id.account_id}/{@token_number
 // change of deadline waits for the entries that are being saved.
 pub fn Vendor.open_entry(self, edit tx: Tx, week: Date) -> sql.Writable<Entries> {
   check_open(edit tx, week)  // Latecomers take no lock, so they can't hold up the draw.
+
+  // `now()` is when this transaction began, and the office may have read the entries since then.
+  is_in_time = locks.try_share(edit tx, :entries(week)) and row.required(tx.one<Bool>("""
+    select clock_timestamp() < closes_at from {Weeks.rows()} where starts_on = {week}
+    """))
+  if not is_in_time { fail entries_closed() }
+
   _ = tx.one<Date>("select starts_on from {Weeks.rows()} where starts_on = {week} for share")
   check_open(edit tx, week)
   Entries.writable(@caller.owner()).restrict_to("week = {week}")
 }
 
 fn check_open(edit tx: Tx, week: Date) {
-  if find_week(edit tx, week).phase is not :open {
-    fail error.conflict("Entries for that week have closed.", code: "entries_closed")
-  }
+  if find_week(edit tx, week).phase is not :open { fail entries_closed() }
+}
+
+fn entries_closed() -> error.Error {
+  error.conflict("Entries for that week have closed.", code: "entries_closed")
 }
 
 pub fn Vendor.has_entered(self, edit tx: Tx, week: Date) -> Bool {

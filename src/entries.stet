@@ -9,6 +9,7 @@ import server/repeats
 import server/verbs { Verbs }
 import ./access { Official, User, Vendor }
 import ./accounts { Paging }
+import ./locks
 import ./pitches
 import ./weeks { Monday }
 
@@ -16,7 +17,7 @@ pub fn add_routes(edit router: http.Router<User>) {
   router.change("PUT /weeks/:week/entry", enter_once, key: :ignored)
   router.change("DELETE /weeks/:week/entry", withdraw)
   router.query("GET /weeks/:week/entry", show_own_entry)
-  router.query("GET /weeks/:week/entries", list_entries)
+  router.read("GET /weeks/:week/entries", list_entries)
 }
 
 // The ids of pitches, best first.
@@ -78,10 +79,22 @@ fn show_own_entry(vendor: Vendor, edit tx: Tx, week: Monday) -> Entry {
     )
 }
 
-fn list_entries(official: Official, edit tx: Tx, week: Monday, paging: Paging) -> Page<Entry> {
+// Changes that began in time may still be being saved. This waits for them, and then needs a new
+// snapshot to see them.
+fn list_entries(official: Official, week: Monday, paging: Paging) -> Page<Entry> {
+  db.snapshot(tx => {
+    check_unsealed(edit tx, week)
+    locks.wait_for_sharers(edit tx, :entries(week))
+  })
+
+  db.snapshot(tx => {
+    check_unsealed(edit tx, week)  // A week with no entries can be opened again.
+    tx.page<Entry>(official.unsealed_entries().where("week = {week}"), "vendor_id", paging.page())
+  })
+}
+
+fn check_unsealed(edit tx: Tx, week: Monday) {
   if access.find_week(edit tx, week).phase is :open {
     fail error.forbidden("Rankings are sealed until entries close.", code: "sealed")
   }
-
-  tx.page<Entry>(official.unsealed_entries().where("week = {week}"), "vendor_id", paging.page())
 }

@@ -1,15 +1,17 @@
 // Locks that many requests share until they commit, so that another can wait for them all. They're
 // Postgres's advisory locks. Unlike a row's lock, one can be taken in a read, and a stream of new
 // sharers can't keep out whoever is waiting.
+import time { Date }
 import server/db { Tx }
 import server/row
 
-pub type Lock = token(Int)
+pub type Lock = token(Int) | entries(Date)
 
 // Every copy of the server has to use the same names.
 fn Lock.label(self) -> Text {
   match self {
     :token(account_id) => "/token/{account_id}"
+    :entries(week) => "/entries/{week}"
   }
 }
 
