@@ -579,6 +579,17 @@ test "a pitch stays empty rather than put the same menu next door, however it's 
   })
 }
 
+test "a control character or wide letters don't get the same menu next door" {
+  disguised = each("Tea\u{1}", "\u{ff34}\u{ff45}\u{ff41}")
+  with_server(() => {
+    clerk = open_market()
+    (ann, bo) = (trader(clerk, "Ann", ["Tea"]), trader(clerk, "Bo", [disguised]))
+    _ = (enter(ann, [1]), enter(bo, [2]))
+    close_entries()
+    expect run_draw(clerk).status() == 201 and count_winners(clerk) == 1
+  })
+}
+
 test "the draw goes by a vendor's latest menu" {
   (at_entry, at_draw, winners) = each(("Pie", "TEA", 1), ("Tea", "Pie", 2))
   with_server(() => {
