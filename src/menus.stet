@@ -68,6 +68,33 @@ test "case, spaces and invisible characters don't disguise an item" (first: Text
   expect key(["\u{feff}{first}\u{ad} \u{200b} {second}\u{fe0f}"]) == plain
 }
 
+test "no invisible character disguises an item, or makes one" {
+  blank_symbols = "\u{2800}\u{fffc}\u{1d159}"  // These count as printable, but show nothing.
+  plain = key(["Fish tacos"])
+  for code in 0..=0x10ffff {
+    c = Char.of(u32(code)) else continue
+    if unicode.category(c) is :unassigned | :private_use { continue }  // They show as boxes.
+    if unicode.is_printable(c)
+        and not unicode.is_default_ignorable(c)
+        and not blank_symbols.contains("{c}") {
+      continue
+    }
+
+    expect key(["{c}Fish {c}tacos{c}"]) == plain and key(["Fish tacos", "{c}"]) == plain
+    expect Item.of("{c}") is none
+  }
+}
+
+test "each full-width character is the same as its plain one, and no other" {
+  for plain in "!019?ABZabz~".chars {
+    for code in 0x21..=0x7e {
+      wide = Char.of(u32(code + 0xfee0)) else panic("that's a character")
+      is_same = Char(u8(code)).lower_ascii() == plain.lower_ascii()
+      expect (key(["Pie {wide}"]) == key(["Pie {plain}"])) == is_same
+    }
+  }
+}
+
 test "order and repeats make no difference" (first: List<Text>, second: List<Text>) {
   expect key(first + second) == key(second + first + second)
 }
