@@ -42,7 +42,8 @@ Here's a whole week, in bash with GNU date and the same `ADMIN_TOKEN`:
 The service picks a random seed. Vendors take turns in the order of the SHA-256 of `SEED:VENDOR_ID`,
 lowest first. A vendor whose permit covers Monday to Sunday gets the first pitch on their list that's
 on offer, is still free, and has no neighbor with an identical menu. Menus are identical if they name
-the same items, whatever their order, repeats, case, spacing or invisible characters.
+the same items, whatever their order, repeats, case, extra spaces or invisible characters. Forms such
+as full-width letters count as the plain ones (Unicode's NFKC).
 
 The seed, the rankings, the permits, a key for each menu and the street map are saved with the result.
 A replay reads only those.

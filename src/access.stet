@@ -207,6 +207,14 @@ pub fn Registrar.vendors(self) -> sql.Writable<Vendors, sql.Everyone> {
 
 pub fn Clerk.vendors(self) -> sql.Rows<Vendors> { Vendors.whole().for_staff(@staff).read_only() }
 
+// A draw can mend a menu's key, but can't touch the menu.
+pub fn Clerk.set_menu_key(self, edit tx: Tx, vendor_id: Int, key: Str) {
+  tx.must_change("""
+    update {Vendors.whole().for_staff(@staff)} set menu_key = {key}, checked_key = {key}
+    where id = {vendor_id}
+    """)
+}
+
 // ## Permits
 
 pub type Permits {}

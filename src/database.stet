@@ -220,5 +220,9 @@ pub Migrations is db.Schema {
       "entry",
       "not exists (select 1 from draw where week = old.week)",
     ),
+
+    // This is a copy of `menu_key`, if that was worked out by today's rules. A release with the
+    // earlier rules doesn't write it, so its keys are noticed even after a rollback.
+    db.step("add_checked_key", "alter table vendor add column checked_key text"),
   ]
 }

@@ -12,6 +12,7 @@ import server/verbs { Verbs }
 import ./access { Clerk, Draw, Member, User }
 import ./accounts { Paging }
 import ./lottery { Entrant, Inputs, Pair, Permit }
+import ./vendors
 import ./weeks { Monday }
 
 pub fn add_routes(edit router: http.Router<User>) {
@@ -76,6 +77,10 @@ fn run_draw(clerk: Clerk, edit tx: Tx, week: Monday) -> Created<Draw> {
       }
   }
 
+  // Old menu keys are worked out again in between.
+  claim before vendors.refresh_keys(_, _) { Clerk.freeze_market returned _ }
+  claim before read_inputs(_, _, _, _) { vendors.refresh_keys returned _ }
+
   match clerk.lock_week(edit tx, week).phase {
     :open => fail error.conflict("Entries for that week haven't closed.", code: "entries_open")
     :drawn => fail error.conflict("That week has been drawn.", code: "already_drawn")
@@ -84,6 +89,7 @@ fn run_draw(clerk: Clerk, edit tx: Tx, week: Monday) -> Created<Draw> {
 
   // The inputs take several reads, and have to be what the tables hold when the draw is saved.
   clerk.freeze_market(edit tx)
+  vendors.refresh_keys(clerk, edit tx)
 
   inputs = read_inputs(clerk, edit tx, week, new_seed())
   outcomes = outcomes_of(inputs).map(outcome => NewOutcome { week, outcome })

@@ -590,6 +590,26 @@ test "a control character or wide letters don't get the same menu next door" {
   })
 }
 
+// That release set Bo's menu either before an upgrade, or after a rollback.
+test "two draws at once both work out a key from an earlier release again" {
+  earlier_write: Sql = each(
+    "update vendor set menu = array['Tea', chr(1)], menu_key = 'old', checked_key = null where id = 3",
+    "update vendor set menu = array['Tea' || chr(1)], menu_key = 'old' where id = 3",
+  )
+  with_server(() => {
+    clerk = open_market()
+    _ = open_week(clerk, "2027-03-15")
+    (ann, bo) = (trader(clerk, "Ann", ["Tea"]), trader(clerk, "Bo", ["Pie"]))
+    _ = (enter_both_weeks(ann, [1]), enter_both_weeks(bo, [2]))
+    expect not is_refused(earlier_write)
+    close_entries()
+
+    (first, second) = tasks.all(() => run_draw(clerk), () => run_draw(clerk, next_week))
+    expect first.status() == 201 and count_winners(clerk) == 1
+    expect second.status() == 201 and clerk.get("{next_week}/outcomes").body.count(`"won"`) == 1
+  })
+}
+
 test "the draw goes by a vendor's latest menu" {
   (at_entry, at_draw, winners) = each(("Pie", "TEA", 1), ("Tea", "Pie", 2))
   with_server(() => {

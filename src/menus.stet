@@ -10,10 +10,11 @@ pub type Item = Text
 pub type Menu = List<Item> where 1 <= it.size <= 100, "must have 1 to 100 items"
 
 // Two menus are identical if their keys are equal, which is when they name the same items. Order,
-// repeats, case, spacing and invisible characters make no difference.
+// repeats, case, extra spaces, invisible characters and a letter's width make no difference.
 //
 // A key is stored with each menu, so that a draw needn't read the menus. To compare them another
-// way, work out the stored keys again. Past draws have their own copies, which must stay.
+// way, add a migration that has `vendors.refresh_keys` work them out again. Past draws have their
+// own copies, which must stay.
 pub fn key(menu: [Text]) -> Text { codec.hex(sha256.sha256(plain_items(menu).join("\n"))) }
 
 // Menus that name the same items have the same key, whatever their order and repeats.
@@ -28,13 +29,13 @@ spec fn names_all(menu: [Text], items: [Text]) -> Bool {
   every item in items { menu.any(named => item_key(named) == item_key(item)) }
 }
 
-// None of these has a line break in it.
+// None of these has a line break in it. A menu from an earlier release may have a blank item.
 fn plain_items(menu: [Text]) -> List<Text> {
   claim result.strictly_sorted((a, b) => a < b)
-  claim every item in menu { result.has(item_key(item)) }
+  claim every item in menu { result.has(item_key(item)) != item_key(item).is_empty() }
   claim every plain in result { menu.any(item => item_key(item) == plain) }
 
-  var items = menu.map(item => item_key(item))
+  var items = menu.map(item => item_key(item)).filter(plain => not plain.is_empty())
   items.sort()
   items.dedup()
   items
@@ -43,15 +44,31 @@ fn plain_items(menu: [Text]) -> List<Text> {
 fn item_key(item: Str) -> Text {
   var visible = ""
   for c in item.chars {
-    if not unicode.is_default_ignorable(c) { visible.push_char(c) }
+    if c.is_space() or c == braille_blank {
+      visible.push(' ')
+    } else if not is_invisible(c) {
+      visible.push_char(c)
+    }
   }
 
-  unicode.name_key(unicode.words(visible).join(" "))
+  unicode.name_key(unicode.words(unicode.nfkc(visible)).join(" "))
+}
+
+const braille_blank: Char = '\u{2800}'
+const object_placeholder: Char = '\u{fffc}'
+const null_notehead: Char = '\u{1d159}'
+
+fn is_invisible(c: Char) -> Bool {
+  unicode.is_default_ignorable(c)
+    or unicode.category(c) is :control | :format
+    or c == object_placeholder
+    or c == null_notehead
 }
 
 expect plain_items(["Tea", " Fish \t TACOS", "tea"]) == ["fish tacos", "tea"]
 expect key(["Cr\u{ea}pe"]) == key(["CRE\u{302}PE"])
 expect key(["fish\u{a0}ta\u{200b}cos"]) == key(["fish tacos"])
+expect key(["fish\u{2800}ta\u{7f}cos"]) == key(["fish tacos"])
 expect key(["tea"]) != key(["tea", "soup"])
 expect key(["fish", "tacos"]) != key(["fish\ntacos"])
 expect Item.of(" \u{200b}") is none
