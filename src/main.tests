@@ -408,6 +408,15 @@ test "a retried entry is saved once, and doesn't undo a later one" {
   })
 }
 
+test "an entry with an empty key is only confirmed if it's saved" {
+  with_server(() => {
+    ann = trader(open_market(), "Ann", ["Tea"])
+    _ = (enter(with_key(ann, " "), [1]), ann.delete("{week}/entry"))
+    is_confirmed = enter(with_key(ann, " "), [1]).status() == 204
+    expect is_confirmed == (ann.get("{week}/entry").status() == 200)
+  })
+}
+
 // A client may make its key from the ranking, so it mustn't even show that a key was used.
 test "a clerk who takes over an account can't test a guess with the vendor's key" {
   with_server(() => {
