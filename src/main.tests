@@ -417,6 +417,15 @@ test "an entry with an empty key is only confirmed if it's saved" {
   })
 }
 
+test "an entry treats any key as the library's routes do" {
+  key: Text = each(" ", "\t", "k", " k ", "a, b", `""`, "cl\u{e9}", "k".repeat(9000))
+  with_server(() => {
+    ann = with_key(trader(open_market(), "Ann", ["Tea"]), key)
+    entries = [1, 1, 2].map(pitch => enter(ann, [pitch]).status())
+    expect entries == [1, 1, 2].map(dish => set_menu(ann, ["Dish {dish}"]).status())
+  })
+}
+
 // A client may make its key from the ranking, so it mustn't even show that a key was used.
 test "a clerk who takes over an account can't test a guess with the vendor's key" {
   with_server(() => {
