@@ -30,8 +30,12 @@ data NewEntry is Json { ranking: Ranking }
 // The library's idempotency keys belong to an account, so whoever took one over could try rankings
 // under a used key until one counted as a repeat. An entry's key belongs to the token instead.
 fn enter_once(vendor: Vendor, edit tx: Tx, request: http.Request, week: Monday, new: NewEntry) {
-  key = request.header("idempotency-key")
-    .map(text => repeats.key(request, whose: vendor.token_name(), text, compared: new))
+  sent = request.header("idempotency-key")
+  if sent == "" or sent == `""` {
+    fail error.bad_request("Idempotency-Key can't be empty.", code: "odd_key")
+  }
+
+  key = sent.map(text => repeats.key(request, whose: vendor.token_name(), text, compared: new))
   done = tx.once(key, same => {
     enter(vendor, edit same, week, new)
     true
