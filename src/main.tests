@@ -865,8 +865,11 @@ fn set_entry(vendor: TestClient, ranking: [Int]) -> Reply {
 test "the first list of a week's entries is final, and has just the changes that were confirmed" {
   set_time_limit(120s)
   (earlier, later): (List<Int>, List<Int>) = each(([], [1]), ([1], [3]), ([1], []))
-  (stall, status): (Sql, Int) =
-    each(("lock table entry in share mode", 204), ("lock table acted_once", 409))
+  (stall, status): (Sql, Int) = each(
+    ("lock table entry in share mode", 204),
+    ("lock table acted_once", 409),
+    ("lock table week", 409),
+  )
   with_server(() => {
     clerk = open_market()
     ann = trader(clerk, "Ann", ["Tea"])
@@ -886,6 +889,8 @@ test "the first list of a week's entries is final, and has just the changes that
     )
 
     expect clerk.get("{week}/entries").body == shown.body and changed.status() == status
+    if status == 409 { expect changed.text_at("code") == "entries_closed" }
+
     kept = if status == 204 { later } else { earlier }
     if kept.is_empty() {
       expect shown.json_at("items") == "[]"
