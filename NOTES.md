@@ -10,7 +10,17 @@
   seeds until a friend won. The service picks it as it draws, and a week is drawn once.
 - **What if a permit, a menu or the map changes after the draw?** For now, the result stands. A winner
   whose permit is revoked, or who copies a neighbor's menu, keeps the pitch in the record, and the
-  office has to deal with that on the street.
+  office has to deal with that on the street. So a vendor can list another menu just for the draw.
+  The alternative is to refuse a menu that matches a neighbor's until the week is over.
+- **May a clerk reset a vendor's token while they have an open entry?** For now, yes, so that a vendor
+  who loses one can get back in. But a clerk can use the invitation themselves, even after being
+  dismissed, and replace or withdraw the entry. Auditors can't see that, and the vendor can't read the
+  entry until it's too late. The alternatives are to leave resets to the admin, or show them to auditors.
+- **How alike may two menus be?** For now, any visible difference counts, such as "hot dog" and "hotdog"
+  or a curly apostrophe. So does a look-alike from another alphabet, such as a Cyrillic "е" in "Tea". The
+  alternative is for vendors to choose from the office's list of dishes.
+- **Should a caller's rate be limited?** For now, no. Each write's `Idempotency-Key` is kept for a day,
+  so an account that writes flat out can take tens of GB, until the office ends its token.
 
 ## What must always hold
 
@@ -27,8 +37,6 @@
 - While entries are open, a ranking is shown only to the token that entered it. A vendor who gets a new
   token keeps the entry and can replace it, but can't read it until entries close.
 - An entry's `Idempotency-Key` belongs to the token that sent it, so under a new token it counts as new.
-- Whoever can send an invitation can use it themselves, and then replace or withdraw that vendor's
-  open entries. The vendor's own token stops working when the invitation is made, so they can tell.
 - Ending or replacing a token waits for the writes that are already using it, and refuses new ones.
   So nothing is written with a token after the office has been told that it ended.
 - Invitations and tokens don't expire. Ending a vendor's token doesn't withdraw their entries.

@@ -98,7 +98,7 @@ Of the code around it (src/draws.stet, src/audits.stet and src/menus.stet):
 
 - A draw goes by one seed, which is 32 random bytes, and by its inputs just as they were read.
 - They're only read after the calls that lock the week, find it closed, and lock the permits, menus
-  and map.
+  and map, and the one that works out old menu keys again.
 - Each entry that was read makes one entrant, with its ranking, its menu key, and all of that vendor's
   permits that were read.
 - The outcomes that are worked out for saving and for a replay are the draw's own, turn for turn.
@@ -108,14 +108,15 @@ Of the code around it (src/draws.stet, src/audits.stet and src/menus.stet):
   spellings are the same item, and that different menus get different keys, are only tested.
 
 The proofs stop at SQL. They don't show which rows a statement reads, writes or locks, or that a
-request succeeds.
+request succeeds. So it's only tested that the seed which is published is the one that the draw used.
+A replay's `matches` compares just the outcomes, so an auditor should compare its `seed` too.
 
 ### Checked by the database on every write
 
 These hold whichever route writes (src/database.stet):
 
-- Entries don't change after the deadline or the draw, and the deadline doesn't move while there are
-  entries.
+- Entries aren't changed by a transaction that began after the deadline, or once the week is drawn.
+  The deadline doesn't move while there are entries.
 - A week has one draw, which comes after its deadline and has an outcome for each entry. A draw and its
   outcomes are never changed or deleted.
 - By the tables as they are when a draw is committed, each winner has an unrevoked permit for the whole
@@ -133,8 +134,11 @@ These hold whichever route writes (src/database.stet):
   after things have changed, and the report. Three weeks of random changes are compared with a plain
   market in src/model.tests.
 - **Races:** entries at the deadline, two draws at once, a change to a permit, a menu or the map during
-  a draw, and crashes during one.
+  a draw, and crashes during one. A crowd of writes behind a draw holds up no entries, the office's
+  first list of a week's entries is final, and nothing is written with a token once it has ended.
+- **That invisible and full-width characters don't disguise a menu,** even one from an earlier release.
 - **Who may call each route,** and that vendors can't reach each other's rows.
 
 test/busy-week.py also checks the built program against a separate lottery in Python. With 10,000
-vendors who each rank 500 pitches, a draw took about 5 s and a replay about 1 s.
+vendors who each rank 500 pitches, a draw took about 5 s and a replay about 1 s. One that first had to
+work out 10,000 old keys for the largest menus took 17 s.
