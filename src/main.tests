@@ -1089,6 +1089,75 @@ test "a crowd of any write that waits for a draw holds up no reads or entries" {
   })
 }
 
+// ## Menus after a draw
+
+// Ann holds pitch 1, Bo holds its neighbor 2, and Di holds 3, which has no neighbors.
+fn three_holders(clerk: TestClient) -> (TestClient, TestClient, TestClient) {
+  expect clerk.delete("/pitches/2/neighbors/3").status() == 204
+  (ann, bo) = (trader(clerk, "Ann", ["Tea"]), trader(clerk, "Bo", ["Tea", "Water"]))
+  di = trader(clerk, "Di", ["Soup"])
+  _ = (enter(ann, [1]), enter(bo, [2]), enter(di, [3]))
+  close_entries()
+  expect run_draw(clerk).status() == 201 and count_winners(clerk) == 3
+  (ann, bo, di)
+}
+
+fn menu_of(vendor: TestClient) -> Text { vendor.get("/vendors").json_at("items.0.menu") }
+
+test "a winner can't copy a neighbor's present menu" {
+  with_server(() => {
+    (ann, bo, _) = three_holders(open_market())
+    refusal = set_menu(bo, [" TEA "])
+    expect refusal.status() == 409 and refusal.text_at("code") == "same_as_neighbor"
+    expect menu_of(bo) == `["Tea","Water"]`
+
+    // They're both told the same, so it names neither.
+    expect set_menu(ann, ["water", "tea"]).body == refusal.body
+    expect set_menu(ann, ["Soup"]).status() == 204
+    expect set_menu(bo, ["Tea"]).status() == 204
+  })
+}
+
+test "a clerk may make neighbors of identical menus, which can be kept but not gone back to" {
+  with_server(() => {
+    clerk = open_market()
+    (ann, _, di) = three_holders(clerk)
+    expect set_menu(ann, ["Soup"]).status() == 204
+    expect clerk.put("/pitches/1/neighbors/3", "").status() == 204
+
+    expect set_menu(di, ["SOUP"]).status() == 204 and menu_of(di) == `["SOUP"]`
+    expect set_menu(di, ["Pie"]).status() == 204
+    expect set_menu(di, ["Soup"]).status() == 409
+    expect clerk.get("{week}/replay").json_at("matches") == "true"
+  })
+}
+
+test "a pitch is held until its week's Sunday ends in UTC" {
+  with_server(() => {
+    (_, bo, _) = three_holders(open_market())
+    move_clock_to("2027-03-14T23:59:59Z")
+    expect set_menu(bo, ["Tea"]).status() == 409
+    move_clock_to("2027-03-15T00:00:00Z")
+    expect set_menu(bo, ["Tea"]).status() == 204
+  })
+}
+
+test "vendors who hold pitches in different weeks aren't neighbors" {
+  with_server(() => {
+    clerk = open_market()
+    _ = open_week(clerk, "2027-03-15")
+    (ann, bo) = (trader(clerk, "Ann", ["Tea"]), trader(clerk, "Bo", ["Pie"]))
+    _ = (enter(ann, [1]), enter(bo, [2], next_week))
+    close_entries()
+    expect run_draw(clerk).status() == 201 and run_draw(clerk, next_week).status() == 201
+
+    for day in [6, 14, 15] {
+      move_clock_to("{march(day)}T12:00:00Z")
+      expect set_menu(bo, ["Tea"]).status() == 204 and set_menu(bo, ["Pie"]).status() == 204
+    }
+  })
+}
+
 // ## Tokens that end while a write is waiting
 
 test "a dismissed clerk's change to a permit doesn't land after they're shut out" {
