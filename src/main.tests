@@ -109,6 +109,10 @@ fn set_menu(vendor: TestClient, menu: [Text]) -> Reply {
   vendor.put("/me/menu", json.object().put("menu", menu).finish())
 }
 
+fn is_same_as_neighbor(reply: Reply) -> Bool {
+  reply.status() == 409 and reply.text_at("code") == "same_as_neighbor"
+}
+
 test "a vendor sets their menu, which only they and the office see" {
   with_server(() => {
     (clerk, ann, bo) = (join("Cleo", "clerk"), join("Ann", "vendor"), join("Bo", "vendor"))
@@ -926,6 +930,16 @@ fn Setback.send(self, clerk: TestClient, cy: TestClient) -> Reply {
   }
 }
 
+// Sends it, and checks the reply that it gets if it comes after all three have won.
+fn Setback.check_too_late(self, clerk: TestClient, cy: TestClient) {
+  reply = @send(clerk, cy)
+  if self is :copied_menu {
+    expect is_same_as_neighbor(reply)
+  } else {
+    expect reply.status() == 204
+  }
+}
+
 // A lock stalls the draw, either between two of its reads or just before it saves.
 test "a change during a draw isn't confirmed until the draw is saved" {
   setback = each(Setback.all)
@@ -942,7 +956,7 @@ test "a change during a draw isn't confirmed until the draw is saved" {
       },
       () => {
         wait(1s)
-        expect setback.send(clerk, cy).status() == 204
+        setback.check_too_late(clerk, cy)
         clerk.get(week).text_at("phase")
       },
     )
@@ -976,19 +990,21 @@ test "a draw goes by every change that was confirmed before it was saved" {
     clerk = open_market()
     cy = three_winners(clerk)[2]
 
-    (drawn, phase_once_changed) = simulate(
+    (drawn, (changed, phase_once_changed)) = simulate(
       only: [],
       () => tasks.all(
         () => run_draw(clerk),
-        () => {
-          expect setback.send(clerk, cy).status() == 204
-          clerk.get(week).text_at("phase")
-        },
+        () => (setback.send(clerk, cy), clerk.get(week).text_at("phase")),
       ),
     )
 
     expect drawn.status() == 201
     expect phase_once_changed == "drawn" or count_winners(clerk) < 3
+    if setback is :copied_menu and count_winners(clerk) == 3 {
+      expect is_same_as_neighbor(changed)
+    } else {
+      expect changed.status() == 204
+    }
   })
 }
 
@@ -1043,12 +1059,13 @@ test "menus that wait for a draw don't make another week's entry late" {
 }
 
 // The writes that wait for a draw.
-type Waiter = setback(Setback) | new_vendor | new_deadline | second_draw
+type Waiter = setback(Setback) | new_menu | new_vendor | new_deadline | second_draw
 
 // Sends it, and checks the reply that it gets once the week has been drawn.
 fn Waiter.check(self, clerk: TestClient, cy: TestClient) {
   match self {
-    :setback(setback) => expect setback.send(clerk, cy).status() == 204
+    :setback(setback) => setback.check_too_late(clerk, cy)
+    :new_menu => expect set_menu(cy, ["Soup"]).status() == 204
     :new_vendor => expect add_account(admin(), "Di", "vendor").status() == 201
     :new_deadline => expect open_week(clerk, closes_at: "2027-03-06T12:00:00Z").status() == 409
     :second_draw => expect run_draw(clerk).text_at("code") == "already_drawn"
@@ -1060,7 +1077,7 @@ test "a crowd of any write that waits for a draw holds up no reads or entries" {
   set_time_limit(120s)
   waiter: Waiter = each(
     Setback.all.map(setback => Waiter.setback(setback))
-      + [Waiter.new_vendor, Waiter.new_deadline, Waiter.second_draw]
+      + [Waiter.new_menu, Waiter.new_vendor, Waiter.new_deadline, Waiter.second_draw]
   )
   with_server(() => {
     clerk = open_market()
@@ -1108,8 +1125,7 @@ test "a winner can't copy a neighbor's present menu" {
   with_server(() => {
     (ann, bo, _) = three_holders(open_market())
     refusal = set_menu(bo, [" TEA "])
-    expect refusal.status() == 409 and refusal.text_at("code") == "same_as_neighbor"
-    expect menu_of(bo) == `["Tea","Water"]`
+    expect is_same_as_neighbor(refusal) and menu_of(bo) == `["Tea","Water"]`
 
     // They're both told the same, so it names neither.
     expect set_menu(ann, ["water", "tea"]).body == refusal.body
@@ -1155,6 +1171,50 @@ test "vendors who hold pitches in different weeks aren't neighbors" {
       move_clock_to("{march(day)}T12:00:00Z")
       expect set_menu(bo, ["Tea"]).status() == 204 and set_menu(bo, ["Pie"]).status() == 204
     }
+  })
+}
+
+test "a menu counts as it's written, even if its key is from an earlier release" {
+  checked_key: Sql = each("null", "checked_key")
+  with_server(() => {
+    clerk = open_market()
+    (_, bo, di) = three_holders(clerk)
+    _ = (set_menu(di, ["Tea"]), clerk.put("/pitches/1/neighbors/3", ""))
+    expect not is_refused("update vendor set menu_key = 'old', checked_key = {checked_key}")
+
+    expect is_same_as_neighbor(set_menu(bo, ["Tea"]))
+    expect set_menu(bo, ["Pie"]).status() == 204 and set_menu(di, ["TEA"]).status() == 204
+  })
+}
+
+test "when two neighbors send the same menu at once, only one gets it" {
+  set_time_limit(120s)
+  with_server(() => {
+    (ann, bo, _) = three_holders(open_market())
+    statuses =
+      simulate(only: [], () => tasks.map_index(2, i => set_menu([ann, bo][i], ["Pie"]).status()))
+    expect statuses.sorted() == [204, 409] and menu_of(ann) != menu_of(bo)
+  })
+}
+
+// Tea stops being Ann's present menu while her request to keep it is under way.
+test "a vendor can't keep a menu that they give up, and a neighbor takes, all at once" {
+  set_time_limit(120s)
+  with_server(() => {
+    (ann, bo, _) = three_holders(open_market())
+    (kept, taken) = simulate(
+      only: [],
+      () => tasks.all(
+        () => set_menu(ann, ["Tea"]).status(),
+        () => {
+          expect set_menu(ann, ["Pie"]).status() == 204
+          set_menu(bo, ["Tea"]).status()
+        },
+      ),
+    )
+
+    expect (kept, taken) is (204, 204) | (204, 409) | (409, 204)
+    expect menu_of(ann) != menu_of(bo)
   })
 }
 
@@ -1373,6 +1433,7 @@ test "the report ranks vendors with valid permits by the draws that they lost" {
 const menus_of_dish: List<List<List<Text>>> = [
   [["Tea"], [" TEA", "tea"]],
   [["Tea", "Pie"], ["pie", "Tea"]],
+  [["Soup"], ["SOUP "]],
 ]
 
 fn march(day: Int) -> Text { "2027-03-{day.zero_pad(2)}" }
@@ -1429,6 +1490,30 @@ fn Twins.change_entry(edit self, at: Int, week_path: Str) {
   @market.vendors[at].ranking = ranking
 }
 
+fn Twins.change_menu(edit self, at: Int, dish: Int) {
+  today = time.date(Moment.from_ms(checkpoint().at)).day
+  reply = set_menu(@vendors[at], menus_of_dish[dish][@rng.below(2)])
+  if @market.may_sell(@market.vendors[at], dish, today) {
+    expect reply.status() == 204
+    @market.vendors[at].dish = dish
+  } else {
+    expect is_same_as_neighbor(reply)
+  }
+}
+
+fn Twins.toggle_neighbors(edit self, pitch: Int, other: Int) {
+  were_neighbors = @market.neighbors.has((pitch, other))
+  method = if were_neighbors { "DELETE" } else { "PUT" }
+  expect @clerk.call(method, "/pitches/{pitch}/neighbors/{other}", "").status() == 204
+  for pair in [(pitch, other), (other, pitch)] {
+    if were_neighbors {
+      _ = @market.neighbors.swap_remove(pair)
+    } else {
+      @market.neighbors.add(pair)
+    }
+  }
+}
+
 type MarketChange = menu | new_permit | amended_permit | offer | neighbors
 
 fn Twins.change_market(edit self, monday: Int) {
@@ -1438,11 +1523,7 @@ fn Twins.change_market(edit self, monday: Int) {
   is_on = @rng.below(3) > 0
 
   match MarketChange.all[@rng.below(MarketChange.all.size)] {
-    :menu => {
-      dish = @rng.below(2)
-      expect set_menu(@vendors[at], menus_of_dish[dish][@rng.below(2)]).status() == 204
-      @market.vendors[at].dish = dish
-    }
+    :menu => @change_menu(at, @rng.below(2))
     :new_permit => {
       permit = @any_permit(@market.vendors[at].id, monday)
       issued =
@@ -1469,18 +1550,7 @@ fn Twins.change_market(edit self, monday: Int) {
       expect @clerk.patch("/pitches/{pitch}", body).status() == 204
       if is_on { @market.offered.add(pitch) } else { @market.offered.retain(id => id != pitch) }
     }
-    :neighbors => {
-      were_neighbors = @market.neighbors.has((pitch, other))
-      method = if were_neighbors { "DELETE" } else { "PUT" }
-      expect @clerk.call(method, "/pitches/{pitch}/neighbors/{other}", "").status() == 204
-      for pair in [(pitch, other), (other, pitch)] {
-        if were_neighbors {
-          _ = @market.neighbors.swap_remove(pair)
-        } else {
-          @market.neighbors.add(pair)
-        }
-      }
-    }
+    :neighbors => @toggle_neighbors(pitch, other)
   }
 }
 
@@ -1521,6 +1591,29 @@ test "three weeks of changes, draws, replays and reports agree with a plain mark
     for week_path, outcomes in announced {
       replayed = twins.clerk.get("{week_path}/replay")
       expect replayed.json_at("outcomes") == outcomes and replayed.json_at("matches") == "true"
+    }
+  })
+}
+
+// Both weeks are drawn before either begins, so a vendor may hold two pitches at once.
+test "menus that change after two draws agree with a plain market" (seed: u64) {
+  set_time_limit(5m)
+  with_server(() => {
+    var twins = Twins.open(seed)
+    for at, dish in [0, 1, 2, 1] { twins.change_menu(at, dish) }
+    for (monday, closing_day) in [(8, 4), (15, 5)] {
+      (week_path, deadline) = ("/weeks/{march(monday)}", "{march(closing_day)}T12:00:00Z")
+      expect open_week(twins.clerk, march(monday), deadline).status() == 204
+      for at in 0..4 { twins.change_entry(at, week_path) }
+      move_clock_to(deadline)
+      _ = twins.market.draw(monday, run_draw(twins.clerk, week_path).text_at("seed"))
+    }
+
+    for day in [6, 14, 15, 21, 22] {
+      move_clock_to("{march(day)}T12:00:00Z")
+      for at in [0, 1, 2, 3, 0, 1, 2, 3] { twins.change_menu(at, twins.rng.below(3)) }
+      pitches = twins.shuffled_pitches()
+      twins.toggle_neighbors(pitches[0], pitches[1])
     }
   })
 }

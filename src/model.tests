@@ -9,11 +9,14 @@ pub data Permit { vendor_id: Int, first_day: Int, last_day: Int, is_revoked: Boo
 // Vendors have identical menus if they have the same `dish`. An empty ranking is no entry.
 pub data Vendor { id: Int, dish: Int, ranking: List<Int> = [], losses: Int = 0, wins: Int = 0 }
 
+pub data Win { monday: Int, vendor_id: Int, pitch: Int }
+
 pub data Market {
   vendors: List<Vendor> = [],
   permits: List<Permit> = [],
   offered: Set<Int> = Set(),
   neighbors: Set<(Int, Int)> = Set(),  // It has each pair both ways round.
+  wins: List<Win> = [],
 }
 
 pub data Outcome { turn: Int, vendor_id: Int, result: Text, pitch_id: Int? }
@@ -51,6 +54,7 @@ pub fn Market.draw(edit self, monday: Int, seed: Str) -> List<Outcome> {
 
         if @offered.has(pitch) and not is_barred {
           dish_at[pitch] = vendor.dish
+          @wins.push(Win { monday, vendor_id: vendor.id, pitch })
           outcome = Outcome { ..outcome, result: "won", pitch_id: pitch }
           break
         }
@@ -67,6 +71,20 @@ pub fn Market.draw(edit self, monday: Int, seed: Str) -> List<Outcome> {
   }
 
   outcomes
+}
+
+pub fn Market.may_sell(self, vendor: Vendor, dish: Int, today: Int) -> Bool {
+  held = @wins.filter(win => today <= win.monday + 6)
+  sellers = @vendors.filter(other => other.dish == dish).map(other => other.id)
+  is_next_door = held.any(ours => {
+    ours.vendor_id == vendor.id and held.any(theirs => {
+      sellers.has(theirs.vendor_id)
+        and theirs.monday == ours.monday
+        and @neighbors.has((ours.pitch, theirs.pitch))
+    })
+  })
+
+  dish == vendor.dish or not is_next_door
 }
 
 pub fn Market.unlucky(self, day: Int) -> List<Vendor> {
