@@ -8,10 +8,6 @@
   got no pitch in, even if they won in other weeks. `never_won=true` gives the stricter reading.
 - **May a clerk choose the seed?** For now, no. A clerk can read the rankings by then, and could try
   seeds until a friend won. The service picks it as it draws, and a week is drawn once.
-- **What if a permit, a menu or the map changes after the draw?** For now, the result stands. A winner
-  whose permit is revoked, or who copies a neighbor's menu, keeps the pitch in the record, and the
-  office has to deal with that on the street. So a vendor can list another menu just for the draw.
-  The alternative is to refuse a menu that matches a neighbor's until the week is over.
 - **May a clerk reset a vendor's token while they have an open entry?** For now, yes, so that a vendor
   who loses one can get back in. But a clerk can use the invitation themselves, even after being
   dismissed, and replace or withdraw the entry. Auditors can't see that, and the vendor can't read the
@@ -30,6 +26,8 @@
 4. Two vendors with identical menus never get pitches side by side, even if that leaves one empty.
 5. Nobody else gets my pitch, and I get the best one on my list that I could have when my turn came.
 6. A week is drawn once, and replaying it gives exactly the original result, whatever has changed since.
+7. No change of menu puts me beside an identical menu while I hold my pitch, even if two changes, or a
+   change and a draw, come at once.
 
 ## Other rules
 
@@ -40,7 +38,8 @@
 - Ending or replacing a token waits for the writes that are already using it, and refuses new ones.
   So nothing is written with a token after the office has been told that it ended.
 - Invitations and tokens don't expire. Ending a vendor's token doesn't withdraw their entries.
-- Vendors never see each other's rankings, menus or outcomes, even after the draw.
+- Vendors never see each other's rankings, menus or outcomes, even after the draw. A refused menu
+  only tells them that some neighbor sells it.
 - A deadline has to be in the future, and no later than the end of the week's Monday in UTC. It can be
   changed, even after it has passed, as long as the week has no entries and hasn't been drawn.
 - A change to an entry counts if the database began to save it before the deadline. The draw and the
@@ -54,6 +53,8 @@
 - A ranking may name a pitch that's off offer, which the draw skips. A new pitch is on offer unless the
   clerk says otherwise. Pitches and permits are never deleted.
 - A draw doesn't run by itself, and a clerk may run it late.
+- Revoking a permit or taking a pitch off offer after the draw leaves the result as it was, so the
+  winner still holds the pitch.
 - A vendor gets at most one pitch a week, and past wins and losses don't change their chances.
 - In the report, a week that was lost for want of a permit counts as a loss, "today" is in UTC, vendors
   with no losses are left out, and the newer vendor comes first in a tie.

@@ -48,6 +48,15 @@ as full-width letters count as the plain ones (Unicode's NFKC).
 The seed, the rankings, the permits, a key for each menu and the street map are saved with the result.
 A replay reads only those.
 
+A winner holds their pitch from the draw until that week's Sunday ends in UTC. Until then, they can't
+change to a menu that's identical to the present one of someone who holds a neighboring pitch in the
+same week, by today's map. A menu that's identical to their own present one is always accepted.
+
+## Limits
+
+- A clerk may always correct the map, even if that makes neighbors of identical menus. Both vendors
+  then keep their pitches and their menus.
+
 ## Routes
 
 Send `Authorization: Bearer TOKEN`. "Members" are vendors, clerks and auditors, and "the office" is
@@ -62,7 +71,7 @@ write may have an `Idempotency-Key`. An error is `{error}`, often with a `code`.
 | `DELETE /accounts/:id/token` | the same | Ends the token or the invitation |
 | `POST /token` | whoever has an invitation | Exchanges it, once, for a token |
 | `GET /me` | members | The caller's account |
-| `PUT /me/menu` | vendors | `{menu}`: 1 to 100 items, of up to 100 characters |
+| `PUT /me/menu` | vendors | `{menu}`: 1 to 100 items, of up to 100 characters. A neighbor's gets 409 `same_as_neighbor` |
 | `GET /vendors`, `GET /vendors/:id` | members (own) | Names and menus |
 | `POST /permits` | clerks | `{vendor_id, first_day, last_day}`, with both days included |
 | `PATCH /permits/:id` | clerks | Any of `first_day`, `last_day` and `is_revoked` |
@@ -133,6 +142,8 @@ These hold whichever route writes (src/database.stet):
 - **That a draw reads and saves the right rows,** that a new menu gets its key, that a replay matches
   after things have changed, and the report. Three weeks of random changes are compared with a plain
   market in src/model.tests.
+- **That a winner can't copy a neighbor's menu.** Random changes of menus and the map are compared with
+  the same plain market, and a menu is raced against other menus and against a draw.
 - **Races:** entries at the deadline, two draws at once, a change to a permit, a menu or the map during
   a draw, and crashes during one. A crowd of writes behind a draw holds up no entries, the office's
   first list of a week's entries is final, and nothing is written with a token once it has ended.

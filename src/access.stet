@@ -15,6 +15,7 @@ import server/tables
 import server/verbs
 import ./locks
 import ./lottery { Pair }
+import ./menus { Menu }
 
 // ## Signing in
 
@@ -194,7 +195,50 @@ Vendors is tables.OfMember {
   member_column = "id"
 }
 
-pub fn Vendor.profile(self) -> sql.Writable<Vendors> { Vendors.writable(@caller.owner()) }
+pub fn Vendor.profile(self) -> sql.Rows<Vendors> { Vendors.readable(@caller.owner()) }
+
+// This is the only way to write a menu.
+pub fn Vendor.set_menu(self, edit tx: Tx, menu: Menu) {
+  key = menus.key(menu)
+
+  // These keep the check true until the commit. They wait for a draw, for the vendor's other
+  // changes, and for anyone else who is taking an identical menu, and then hold those off.
+  _ = tx.execute_and_count("lock table vendor in row exclusive mode")
+  own = Vendors.writable(@caller.owner())
+  present = row.required(tx.one<List<Text>>("select menu from {own} for no key update"))
+  locks.wait_for_sharers(edit tx, :menu(key))
+
+  if @is_sold_next_door(edit tx, key) and key != menus.key(present) {
+    fail error.conflict("That menu is sold beside a pitch of yours.", code: "same_as_neighbor")
+  }
+
+  tx.must_change("""
+    update {own} set menu = {menu}::text[], menu_key = {key}, checked_key = {key} where true
+    """)
+}
+
+data Holder is Row { vendor_id: Int }
+data Sold is Row { menu: List<Text> }
+
+// Whether a menu with this key is beside a pitch that the vendor holds, in a week that isn't over.
+// This reads other vendors' rows, so only that answer may leave it.
+fn Vendor.is_sold_next_door(self, edit tx: Tx, key: Str) -> Bool {
+  holders = Outcomes.whole().any_owner_read<Holder>("""
+    (week, pitch_id) in (
+      select held.week,
+        case when held.pitch_id = pair.pitch_id then pair.neighbor_id else pair.pitch_id end
+      from {Outcomes.readable(@caller.owner())} held
+      join {neighbors()} pair on held.pitch_id in (pair.pitch_id, pair.neighbor_id)
+      where held.week >= (now() at time zone 'UTC')::date - 6)
+    """)
+
+  // A key that an earlier release stored can't rule a menu out.
+  candidates = Vendors.whole().any_owner_read<Sold>("""
+    id in (select holder.vendor_id from {holders} holder)
+      and (menu_key = {key} or menu_key is distinct from checked_key)
+    """)
+  tx.all<Sold>("select * from {candidates}").any(sold => menus.key(sold.menu) == key)
+}
 
 pub fn Member.vendors(self) -> sql.Rows<Vendors> {
   staff = @staff else return Vendors.readable(@caller.owner())

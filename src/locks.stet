@@ -5,13 +5,14 @@ import time { Date }
 import server/db { Tx }
 import server/row
 
-pub type Lock = token(Int) | entries(Date)
+pub type Lock = token(Int) | entries(Date) | menu(Text)
 
 // Every copy of the server has to use the same names.
 fn Lock.label(self) -> Text {
   match self {
     :token(account_id) => "/token/{account_id}"
     :entries(week) => "/entries/{week}"
+    :menu(key) => "/menu/{key}"
   }
 }
 

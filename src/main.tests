@@ -13,6 +13,7 @@ import server/scenarios {
 }
 import server/test_db
 import server/two_worlds
+import ./menus
 import ./model
 
 with scenarios
@@ -1197,6 +1198,28 @@ test "when two neighbors send the same menu at once, only one gets it" {
   })
 }
 
+// A trigger holds up each change after its check, and before its commit.
+test "when two neighbors send the same menu at once and it's slow to save, only one gets it" {
+  with_server(() => {
+    (ann, bo, _) = three_holders(open_market())
+    expect not is_refused("""
+      create function stall() returns trigger language plpgsql
+      as 'begin perform pg_advisory_xact_lock_shared(1); return new; end'
+      """)
+    expect not is_refused("create trigger stall after update on vendor execute function stall()")
+
+    (_, statuses) = tasks.all(
+      () => hold_lock("select pg_advisory_xact_lock(1)::text"),
+      () => {
+        wait(500ms)
+        tasks.map_index(2, i => set_menu([ann, bo][i], ["Pie"]).status())
+      },
+    )
+
+    expect statuses.sorted() == [204, 409]
+  })
+}
+
 // Tea stops being Ann's present menu while her request to keep it is under way.
 test "a vendor can't keep a menu that they give up, and a neighbor takes, all at once" {
   set_time_limit(120s)
@@ -1215,6 +1238,23 @@ test "a vendor can't keep a menu that they give up, and a neighbor takes, all at
 
     expect (kept, taken) is (204, 204) | (204, 409) | (409, 204)
     expect menu_of(ann) != menu_of(bo)
+  })
+}
+
+// This is the same race, with both requests for Tea held up by that menu's lock.
+test "a vendor's two changes at once take turns, even if the first is held up" {
+  with_server(() => {
+    (ann, bo, _) = three_holders(open_market())
+    label = "public/menu/{menus.key(["Tea"])}"
+    (_, statuses) = tasks.all(
+      () => hold_lock("select pg_advisory_xact_lock(hashtextextended({label}, 0))::text"),
+      () => tasks.map_index(3, i => {
+        wait(500ms * (i + 1))
+        set_menu([bo, ann, ann][i], [["Tea", "Tea", "Pie"][i]]).status()
+      }),
+    )
+
+    expect statuses == [409, 204, 204] and menu_of(ann) == `["Pie"]`
   })
 }
 

@@ -34,13 +34,7 @@ fn show_vendor(member: Member, edit tx: Tx, id: Int) -> Profile {
 
 data NewMenu is Json { menu: Menu }
 
-fn set_menu(vendor: Vendor, edit tx: Tx, new: NewMenu) {
-  key = menus.key(new.menu)
-  tx.must_change("""
-    update {vendor.profile()} set menu = {new.menu}::text[], menu_key = {key}, checked_key = {key}
-    where true
-    """)
-}
+fn set_menu(vendor: Vendor, edit tx: Tx, new: NewMenu) { vendor.set_menu(edit tx, new.menu) }
 
 data Stale is Row { id: Int, menu: List<Text> }
 
