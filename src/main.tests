@@ -663,6 +663,34 @@ test "one good permit is enough, wherever it comes among a vendor's others" {
   })
 }
 
+// Each permit is a first and a last day of March.
+fn issue_permits(clerk: TestClient, vendor_id: Int, valid: [(Int, Int)], revoked: [(Int, Int)]) {
+  for at, (first_day, last_day) in valid + revoked {
+    id = issue_permit(clerk, vendor_id, march(first_day), march(last_day)).int_at("id")
+    if at >= valid.size {
+      expect clerk.patch("/permits/{id}", `{"is_revoked":true}`).status() == 204
+    }
+  }
+}
+
+test "several permits cover a week if they leave no day out" {
+  (valid, revoked, outcome): (List<(Int, Int)>, List<(Int, Int)>, Str) = each(
+    ([(1, 10), (11, 31)], [], "pitch 1"),
+    (List.filled_by(7, day => (8 + day, 8 + day)), [], "pitch 1"),
+    ([(1, 10), (12, 31)], [], "no_permit"),
+    ([(1, 10), (12, 31)], [(11, 11)], "no_permit"),
+    ([(8, 11), (8, 11)], [], "no_permit"),
+  )
+  with_server(() => {
+    (clerk, cy) = (open_market(), join("Cy", "vendor"))
+    issue_permits(clerk, id_of(cy), valid, revoked)
+    _ = (set_menu(cy, ["Tea"]), enter(cy, [1]))
+    close_entries()
+    expect run_draw(clerk).status() == 201 and outcome_of(cy) == outcome
+    expect clerk.get("{week}/replay").json_at("matches") == "true"
+  })
+}
+
 test "each week has a new seed and a new order, even after a restart" {
   with_server(() => {
     clerk = open_market()
@@ -782,6 +810,24 @@ test "an old draw replays, and one that was rigged doesn't match" {
     expect replayed.int_at("outcomes.1.pitch_id") == 3
     expect replayed.json_at("matches") == "{anns_pitch == 3}"
     expect clerk.get("{week}/inputs").body == first_release_inputs
+  })
+}
+
+test "a week that was drawn when one permit had to cover it replays as it was announced" {
+  inputs: Str = `{"week":"2027-03-08","seed":"old","pitches":[1],"neighbors":[],"entrants":[{"vendor_id":1,"ranking":[1],"menu_key":"tea","permits":[{"id":1,"first_day":"2027-03-01","last_day":"2027-03-10","is_revoked":false},{"id":2,"first_day":"2027-03-11","last_day":"2027-03-31","is_revoked":false}]}]}`
+  inserts: List<Sql> = [
+    "insert into account (name, role) values ('Cy', 'vendor')",
+    "insert into vendor values (1, array['Tea'], 'tea')",
+    "insert into week values ('2027-03-08', '2027-03-05T12:00:00Z')",
+    "insert into entry values ('2027-03-08', 1, array[1], 0)",
+    "insert into draw values ('2027-03-08', 'old', 2, now(), {inputs})",
+    "insert into outcome (week, turn, vendor_id, result) values ('2027-03-08', 1, 1, 'no_permit')",
+  ]
+
+  test_db.run(main, database.Migrations.steps[..first_release_steps], inserts: inserts, () => {
+    replayed = join("Aud", "auditor").get("{week}/replay")
+    expect replayed.text_at("outcomes.0.result") == "no_permit"
+    expect replayed.json_at("matches") == "true"
   })
 }
 
