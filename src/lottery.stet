@@ -49,7 +49,7 @@ pub fn draw(inputs: Inputs) -> List<Turn> uses nothing {
       <= ticket(inputs.seed, result[at].entrant.vendor_id)
   }
 
-  // A pitch goes only to someone who ranked it, and whose permit covers the whole week.
+  // A pitch goes only to someone who ranked it, and who has a permit on every day of the week.
   claim every turn in result {
     if turn.award is :pitch(won) {
       inputs.pitches.has(won)
@@ -140,14 +140,19 @@ fn Street.award_for(self, entrant: Entrant, monday: Date) -> Award {
 
 // ## The terms of the claims
 
+spec fn is_valid_on(permit: Permit, day_number: Int) -> Bool {
+  not permit.is_revoked
+    and permit.first_day.day_number() <= day_number <= permit.last_day.day_number()
+}
+
 spec fn covers_each_day(permit: Permit, monday: Date) -> Bool {
-  not permit.is_revoked and every day in 0..7 {
-    permit.first_day.day_number() <= monday.day_number() + day <= permit.last_day.day_number()
-  }
+  every day in 0..7 { is_valid_on(permit, monday.day_number() + day) }
 }
 
 spec fn is_permitted(entrant: Entrant, monday: Date) -> Bool {
-  any permit in entrant.permits { covers_each_day(permit, monday) }
+  every day in 0..7 {
+    any permit in entrant.permits { is_valid_on(permit, monday.day_number() + day) }
+  }
 }
 
 spec fn are_neighbors(pairs: [Pair], one: Int, other: Int) -> Bool {

@@ -1422,6 +1422,22 @@ test "the database itself needs a winner's permit to run from Monday to Sunday" 
   })
 }
 
+test "the database itself needs a permit on each day, and lets several share the week" {
+  set_time_limit(120s)
+  gap = each(8..=14)
+  with_server(() => {
+    clerk = open_market()
+    cy_id = id_of(three_winners(clerk)[2])
+    expect clerk.patch("/permits/3", `{"is_revoked":true}`).status() == 204
+    issue_permits(clerk, cy_id, [(gap + 1, 31), (1, gap - 1), (1, gap - 1)], [])
+    expect is_draw_refused(["1", "3", "2"])
+
+    issue_permits(clerk, cy_id, [(gap, gap)], [])
+    expect is_draw_refused(["1", "3", "no_permit"])
+    expect not is_draw_refused(["1", "3", "2"])
+  })
+}
+
 test "the database itself keeps identical menus apart, even if a key is stale" {
   with_server(() => {
     _ = three_winners(open_market())
@@ -1600,7 +1616,7 @@ fn Twins.toggle_neighbors(edit self, pitch: Int, other: Int) {
   }
 }
 
-type MarketChange = menu | new_permit | amended_permit | offer | neighbors
+type MarketChange = menu | new_permit | amended_permit | renewal | offer | neighbors
 
 fn Twins.change_market(edit self, monday: Int) {
   at = @rng.below(@vendors.size)
@@ -1630,6 +1646,18 @@ fn Twins.change_market(edit self, monday: Int) {
         .put("is_revoked", permit.is_revoked)
       expect @clerk.patch("/permits/{amended + 1}", terms.finish()).status() == 204
       @market.permits[amended] = permit
+    }
+    :renewal => {
+      // A permit now ends midweek, and the next overlaps it, meets it or leaves a day out.
+      renewed = @rng.below(@market.permits.size)
+      vendor_id = @market.permits[renewed].vendor_id
+      last_day = monday + @rng.below(6)
+      first_day = last_day + @rng.below(3)
+      terms = json.object().put("first_day", march(1)).put("last_day", march(last_day))
+      expect @clerk.patch("/permits/{renewed + 1}", terms.finish()).status() == 204
+      expect issue_permit(@clerk, vendor_id, march(first_day), march(31)).status() == 201
+      @market.permits[renewed] = model.Permit { ..@market.permits[renewed], first_day: 1, last_day }
+      @market.permits.push(model.Permit { vendor_id, first_day, last_day: 31 })
     }
     :offer => {
       body = json.object().put("is_offered", is_on).finish()

@@ -23,11 +23,8 @@ pub data Outcome { turn: Int, vendor_id: Int, result: Text, pitch_id: Int? }
 pub Outcome is Json { writes_null = true }
 
 fn Market.has_permit(self, vendor: Vendor, days: [Int]) -> Bool {
-  @permits.any(permit => {
-    permit.vendor_id == vendor.id
-      and not permit.is_revoked
-      and days.all(day => permit.first_day <= day <= permit.last_day)
-  })
+  valid = @permits.filter(permit => permit.vendor_id == vendor.id and not permit.is_revoked)
+  days.all(day => valid.any(permit => permit.first_day <= day <= permit.last_day))
 }
 
 // Draws the week, counts its wins and losses, and clears the entries for the next.
