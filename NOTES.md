@@ -2,8 +2,6 @@
 
 ## Open questions about the spec
 
-- **Do two permits that meet midweek cover the week?** For now, no: one permit has to run from Monday
-  to Sunday. A clerk who renews a permit can extend its last day.
 - **What does "most often without winning" count?** For now, the drawn weeks that a vendor entered and
   got no pitch in, even if they won in other weeks. `never_won=true` gives the stricter reading.
 - **May a clerk choose the seed?** For now, no. A clerk can read the rankings by then, and could try
@@ -22,10 +20,12 @@
 
 1. Nobody but me sees my ranking until entries close, not even whoever hands out the tokens.
 2. Once entries close, nobody can add, change or withdraw one.
-3. A pitch goes only to someone whose permit covers the whole week.
+3. A pitch goes only to someone who has an unrevoked permit on every day of the week, and nobody who
+   has is told `no_permit`.
 4. Two vendors with identical menus never get pitches side by side, even if that leaves one empty.
 5. Nobody else gets my pitch, and I get the best one on my list that I could have when my turn came.
-6. A week is drawn once, and replaying it gives exactly the original result, whatever has changed since.
+6. A week is drawn once. Every draw, old or new, replays to exactly its original result, whatever has
+   changed since.
 7. No change of menu puts me beside an identical menu while I hold my pitch, even if two changes, or a
    change and a draw, come at once.
 

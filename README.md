@@ -15,6 +15,8 @@ database:
 For production, `stet release` builds it into out/. It needs `DATABASE_URL` and `ADMIN_TOKEN`, and
 listens on `HOST` and `PORT` (127.0.0.1 and 8080). Any number of copies can share a database. Each has
 16 connections, or `SQL_POOL`. Keep that at 8 or more, so that a draw leaves some for entries.
+A release that needs a single permit for the week would replay today's draws wrongly, so it won't start
+on this one's database. Stop any such copies before you upgrade.
 
 Here's a whole week, in bash with GNU date and the same `ADMIN_TOKEN`:
 
@@ -40,13 +42,15 @@ Here's a whole week, in bash with GNU date and the same `ADMIN_TOKEN`:
 ## The draw
 
 The service picks a random seed. Vendors take turns in the order of the SHA-256 of `SEED:VENDOR_ID`,
-lowest first. A vendor whose permit covers Monday to Sunday gets the first pitch on their list that's
-on offer, is still free, and has no neighbor with an identical menu. Menus are identical if they name
-the same items, whatever their order, repeats, case, extra spaces or invisible characters. Forms such
-as full-width letters count as the plain ones (Unicode's NFKC).
+lowest first. Each day from Monday to Sunday has to lie within some unrevoked permit of the vendor's.
+They then get the first pitch on their list that's on offer, is still free, and has no neighbor with an
+identical menu. Menus are identical if they name the same items, whatever their order, repeats, case,
+extra spaces or invisible characters. Forms such as full-width letters count as the plain ones
+(Unicode's NFKC).
 
 The seed, the rankings, the permits, a key for each menu and the street map are saved with the result.
-A replay reads only those.
+A replay reads only those. Draws whose inputs lack `"coverage": "each_day"` needed a single permit for
+the whole week, and are replayed by that rule.
 
 A winner holds their pitch from the draw until that week's Sunday ends in UTC. Until then, they can't
 change to a menu that's identical to the present one of someone who holds a neighboring pitch in the
@@ -99,13 +103,15 @@ Of the draw, for any inputs that it's given (src/lottery.stet):
 
 - Every entrant has exactly one turn, in the order of their tickets. That a ticket is the SHA-256
   described above is only tested.
-- A pitch goes only to someone who ranked it, and who has an unrevoked permit for all seven days.
+- A pitch goes only to someone who ranked it, and who has an unrevoked permit on each of the seven days.
 - No pitch goes to two vendors, and no two with the same menu key get neighboring pitches.
-- A vendor with such a permit gets the best pitch on their list that they could have at their turn.
+- A vendor whose permits cover the week, by that draw's rule, is never told `no_permit`. They get the
+  best pitch on their list that they could have at their turn.
 
 Of the code around it (src/draws.stet, src/audits.stet and src/menus.stet):
 
 - A draw goes by one seed, which is 32 random bytes, and by its inputs just as they were read.
+- A new draw lets each day have a different permit.
 - They're only read after the calls that lock the week, find it closed, and lock the permits, menus
   and map, and the one that works out old menu keys again.
 - Each entry that was read makes one entrant, with its ranking, its menu key, and all of that vendor's
@@ -128,8 +134,8 @@ These hold whichever route writes (src/database.stet):
   The deadline doesn't move while there are entries.
 - A week has one draw, which comes after its deadline and has an outcome for each entry. A draw and its
   outcomes are never changed or deleted.
-- By the tables as they are when a draw is committed, each winner has an unrevoked permit for the whole
-  week, and nobody who has one gets `no_permit`.
+- By the tables as they are when a draw is committed, each winner has an unrevoked permit on every day
+  of the week, and nobody who has gets `no_permit`.
 - By the same tables, a winner's pitch is on offer and in their ranking, and has no other winner. No
   two neighbors have the same menu key, or the very same menu.
 

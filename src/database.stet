@@ -224,5 +224,22 @@ pub Migrations is db.Schema {
     // This is a copy of `menu_key`, if that was worked out by today's rules. A release with the
     // earlier rules doesn't write it, so its keys are noticed even after a rollback.
     db.step("add_checked_key", "alter table vendor add column checked_key text"),
+
+    // Several permits may share a week. An earlier release would replay such a draw wrongly.
+    db_rules.on_insert(
+      "outcomes_follow_each_days_permit",
+      "draw",
+      """
+        not exists (
+          select 1 from outcome
+          where outcome.week = new.week and (outcome.result = 'no_permit') = (
+            select coalesce(
+              range_agg(daterange(permit.first_day, permit.last_day, '[]'))
+                @> daterange(new.week, new.week + 6, '[]'),
+              false)
+            from permit where permit.vendor_id = outcome.vendor_id and not permit.is_revoked))
+        """,
+    ).block_rollback(),
+    db_rules.drop("outcomes_follow_permits"),
   ]
 }

@@ -69,6 +69,9 @@ fn run_draw(clerk: Clerk, edit tx: Tx, week: Monday) -> Created<Draw> {
       and any read_inputs(_, _, _, _) returned found { inputs == found }
   }
 
+  // Only a replay asks for a single permit.
+  claim before outcomes_of(inputs) { inputs.coverage is :each_day }
+
   // Nothing is read for the draw until entries have closed, and its tables are locked.
   claim before read_inputs(_, _, read_week, _) {
     Clerk.freeze_market returned _
@@ -116,6 +119,7 @@ fn read_inputs(clerk: Clerk, edit tx: Tx, week: Date, seed: Str) -> Inputs {
     pitches: tx.all<Int>("select id from {access.pitches()} where is_offered order by id"),
     neighbors: tx.all<Pair>("select * from {access.neighbors()} order by pitch_id, neighbor_id"),
     entrants: read_entrants(clerk, edit tx, week),
+    coverage: :each_day,
   }
 }
 

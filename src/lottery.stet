@@ -24,15 +24,22 @@ pub data Entrant {
 pub data Pair { pitch_id: Int, neighbor_id: Int }
 pub Pair is Row
 
+// Whether one permit has to run all week, or each day may have a different one.
+pub type Coverage = one_permit | each_day
+
 pub data Inputs {
   week: Date,  // Its Monday.
   seed: Text,
   pitches: List<Int>,  // Those on offer.
   neighbors: List<Pair>,
   entrants: List<Entrant>,
+  coverage: Coverage = :one_permit,  // This default is for the draws that were saved without it.
 }
 
-pub Inputs is Json { is_saved = true }
+pub Inputs is Json {
+  is_saved = true
+  omits_defaults = true
+}
 
 pub type Award = pitch(Int) | no_permit | nothing_left
 pub data Turn { entrant: Entrant, award: Award }
@@ -54,7 +61,7 @@ pub fn draw(inputs: Inputs) -> List<Turn> uses nothing {
     if turn.award is :pitch(won) {
       inputs.pitches.has(won)
         and turn.entrant.ranking.has(won)
-        and is_permitted(turn.entrant, inputs.week)
+        and has_permit_each_day(turn.entrant, inputs.week)
     }
   }
 
@@ -79,7 +86,7 @@ pub fn draw(inputs: Inputs) -> List<Turn> uses nothing {
     invariant street.shows(inputs, turns)
     invariant every done in 0..turns.size { is_fair(inputs, turns[..done], turns[done]) }
 
-    award = street.award_for(entrant, inputs.week)
+    award = street.award_for(entrant, inputs)
     prove every pitch: Int {
       street.has_room(pitch, entrant.menu_key) == can_have(inputs, turns, entrant.menu_key, pitch)
     }
@@ -99,12 +106,21 @@ pub fn draw(inputs: Inputs) -> List<Turn> uses nothing {
 // who entered first, and an auditor can work it out with any SHA-256 tool.
 fn ticket(seed: Str, vendor_id: Int) -> Text { codec.hex(sha256.sha256("{seed}:{vendor_id}")) }
 
-fn Permit.covers_week(self, monday: Date) -> Bool {
-  claim result == covers_each_day(self, monday)
+// It takes day numbers, and includes both.
+fn Permit.covers(self, first: Int, last: Int) -> Bool {
+  not @is_revoked and @first_day.day_number() <= first and last <= @last_day.day_number()
+}
 
-  not @is_revoked
-    and @first_day.day_number() <= monday.day_number()
-    and monday.day_number() + 6 <= @last_day.day_number()
+fn Entrant.is_covered(self, inputs: Inputs) -> Bool {
+  claim result == is_permitted(self, inputs)
+
+  monday = inputs.week.day_number()
+  match inputs.coverage {
+    :one_permit => @permits.any(permit => permit.covers(monday, monday + 6))
+    :each_day => every day in 0..7 {
+      @permits.any(permit => permit.covers(monday + day, monday + day))
+    }
+  }
 }
 
 // The street as it fills up. `menus` has the key of the menu on each pitch that has been won.
@@ -130,8 +146,8 @@ fn Street.has_room(self, pitch: Int, menu: Str) -> Bool {
   not beside.any(neighbor => @menus.get(neighbor) is some(sold) and sold == menu)
 }
 
-fn Street.award_for(self, entrant: Entrant, monday: Date) -> Award {
-  if not entrant.permits.any(permit => permit.covers_week(monday)) { return :no_permit }
+fn Street.award_for(self, entrant: Entrant, inputs: Inputs) -> Award {
+  if not entrant.is_covered(inputs) { return :no_permit }
   :pitch(
     entrant.ranking.first_where(pitch => @has_room(pitch, entrant.menu_key))
       else return :nothing_left
@@ -149,9 +165,16 @@ spec fn covers_each_day(permit: Permit, monday: Date) -> Bool {
   every day in 0..7 { is_valid_on(permit, monday.day_number() + day) }
 }
 
-spec fn is_permitted(entrant: Entrant, monday: Date) -> Bool {
+spec fn has_permit_each_day(entrant: Entrant, monday: Date) -> Bool {
   every day in 0..7 {
     any permit in entrant.permits { is_valid_on(permit, monday.day_number() + day) }
+  }
+}
+
+spec fn is_permitted(entrant: Entrant, inputs: Inputs) -> Bool {
+  match inputs.coverage {
+    :one_permit => any permit in entrant.permits { covers_each_day(permit, inputs.week) }
+    :each_day => has_permit_each_day(entrant, inputs.week)
   }
 }
 
@@ -174,9 +197,9 @@ spec fn is_fair(inputs: Inputs, earlier: [Turn], turn: Turn) -> Bool {
   entrant = turn.entrant
   best = entrant.ranking.first_where(pitch => can_have(inputs, earlier, entrant.menu_key, pitch))
   match turn.award {
-    :no_permit => not is_permitted(entrant, inputs.week)
-    :nothing_left => is_permitted(entrant, inputs.week) and best is none
-    :pitch(won) => is_permitted(entrant, inputs.week) and best == won
+    :no_permit => not is_permitted(entrant, inputs)
+    :nothing_left => is_permitted(entrant, inputs) and best is none
+    :pitch(won) => is_permitted(entrant, inputs) and best == won
   }
 }
 

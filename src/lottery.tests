@@ -14,7 +14,7 @@ fn short_street(entrants: [Entrant], seed: Str = "seed") -> Inputs {
     Pair { pitch_id: 1, neighbor_id: 2 },
     Pair { pitch_id: 2, neighbor_id: 3 },
   ]
-  Inputs { week: march(8), seed, pitches: [1, 2, 3], neighbors, entrants }
+  Inputs { week: march(8), seed, pitches: [1, 2, 3], neighbors, entrants, coverage: :each_day }
 }
 
 // With the usual seed, vendors 1, 2 and 3 take their turns in the order 3, 1, 2.
@@ -57,18 +57,25 @@ test "the same menu may be two pitches away" {
 expect awards([]).is_empty()
 expect awards([vendor(1, [9, 3], "tea")]) == [:pitch(3)]  // Pitch 9 isn't on offer.
 
-fn award_with(permits: [Permit]) -> Award {
-  awards([Entrant { ..vendor(1, [1], "tea"), permits }])[0]
+fn award_with(permits: [Permit], coverage: Coverage) -> Award {
+  street = short_street([Entrant { ..vendor(1, [1], "tea"), permits }])
+  draw(Inputs { ..street, coverage })[0].award
 }
 
-test "one permit has to run from Monday to Sunday" {
-  expect award_with([permit(8, 14)]) == :pitch(1)
-  expect award_with([permit(1, 7), permit(8, 14, is_revoked: true), permit(8, 20)]) == :pitch(1)
-  expect award_with([permit(9, 14)]) == :no_permit
-  expect award_with([permit(8, 13)]) == :no_permit
-  expect award_with([permit(1, 10), permit(11, 31)]) == :no_permit
-  expect award_with([permit(8, 14, is_revoked: true)]) == :no_permit
-  expect award_with([]) == :no_permit
+test "unrevoked permits have to run from Monday to Sunday" {
+  rule = each(Coverage.all)
+  expect award_with([permit(8, 14)], rule) == :pitch(1)
+  expect award_with([permit(1, 7), permit(8, 14, is_revoked: true), permit(8, 20)], rule)
+    == :pitch(1)
+  expect award_with([permit(9, 14)], rule) == :no_permit
+  expect award_with([permit(8, 13)], rule) == :no_permit
+  expect award_with([permit(8, 14, is_revoked: true)], rule) == :no_permit
+  expect award_with([], rule) == :no_permit
+}
+
+test "permits that meet midweek cover it, except in a draw that asked for one" {
+  expect award_with([permit(11, 31), permit(1, 10)], :each_day) == :pitch(1)
+  expect award_with([permit(1, 10), permit(11, 31)], :one_permit) == :no_permit
 }
 
 test "a vendor with no permit keeps nobody else from a pitch" {

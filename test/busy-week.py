@@ -64,7 +64,10 @@ def join(name, role):
 
 
 def add_vendor(clerk, number):
-    """Half of the vendors sell one menu, so many pitches are barred. One in ten lacks Sunday."""
+    """Half of the vendors sell one menu, so many pitches are barred.
+
+    One in ten lacks Sunday, and one in three renews their permit on Thursday.
+    """
     account, token = join(f"Vendor {number}", "vendor")
     kind = 0 if number % 2 else number % 14
     menu = [f"{kind} {item} ".ljust(100, "\U0001F32E") for item in range(100)]
@@ -73,8 +76,11 @@ def add_vendor(clerk, number):
 
     is_covered = number % 10 != 0
     last_day = monday + datetime.timedelta(days=6 if is_covered else 5)
-    permit = {"vendor_id": account, "first_day": str(today), "last_day": str(last_day)}
-    call(clerk, "POST", "/permits", permit)
+    wednesday, thursday = (monday + datetime.timedelta(days=days) for days in (2, 3))
+    terms = [(today, last_day)] if number % 3 else [(today, wednesday), (thursday, last_day)]
+    for first, last in terms:
+        permit = {"vendor_id": account, "first_day": str(first), "last_day": str(last)}
+        call(clerk, "POST", "/permits", permit)
     return {"id": account, "token": token, "kind": kind, "is_covered": is_covered}
 
 
