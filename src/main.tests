@@ -104,6 +104,23 @@ test "a clerk manages vendors' accounts and no others" {
   })
 }
 
+// ## Invitations
+
+fn add_vendor(name: Str) -> Int { add_account(admin(), name, "vendor").int_at("id") }
+
+test "a dismissed clerk's unused invitations stop working" {
+  with_server(() => {
+    (max, cleo) = (join("Max", "clerk"), join("Cleo", "clerk"))
+    (for_ann, for_bo) = (invite(max, "Ann", add_vendor("Ann")), invite(max, "Bo", add_vendor("Bo")))
+    for_di = invite(cleo, "Di", add_vendor("Di"))
+    ann = accept(for_ann, "Ann")
+
+    expect admin().delete("/accounts/{id_of(max)}/token").status() == 204
+    expect for_bo.post("/token", "").status() == 401
+    expect for_di.post("/token", "").status() == 201 and ann.get("/me").status() == 200
+  })
+}
+
 // ## Vendors
 
 fn set_menu(vendor: TestClient, menu: [Text]) -> Reply {
