@@ -121,6 +121,118 @@ test "a dismissed clerk's unused invitations stop working" {
   })
 }
 
+// `holder` has the invitation, and then its token. `issuer` is none for the admin.
+type Handout {
+  holder: TestClient,
+  vendor_id: Int,
+  issuer: Int?,
+  is_used: Bool = false,
+  works: Bool = true,
+}
+
+type OfficeStep = invite | exchange | shut_out
+
+// Accounts 1 and 2 are clerks, and 3 to 5 are vendors.
+test "an invitation works until it's used or replaced, or its clerk's token is" (seed: u64) {
+  set_time_limit(5m)
+  with_server(() => {
+    var rng = random.new(seed), handouts = List<Handout>()
+    var clerks = ["Max", "Cleo"].map(name => join(name, "clerk"))
+    for name in ["Ann", "Bo", "Di"] { _ = add_vendor(name) }
+
+    steps: List<OfficeStep> = [:invite, :invite, :exchange, :shut_out]
+    for _ in 0..16 {
+      (vendor_id, at) = (3 + rng.below(3), rng.below(2))
+      match steps[rng.below(steps.size)] {
+        :invite => {
+          for edit earlier in handouts {
+            if earlier.vendor_id == vendor_id { earlier.works = false }
+          }
+
+          (by, issuer): (TestClient, Int?) = if rng.below(4) == 0 {
+            (admin(), none)
+          } else {
+            (clerks[at], at + 1)
+          }
+
+          handouts.push(Handout { holder: invite(by, "invited", vendor_id), vendor_id, issuer })
+        }
+        :exchange => for edit handout in handouts {
+          if handout.vendor_id == vendor_id and handout.works and not handout.is_used {
+            handout.holder = accept(handout.holder, "vendor")
+            handout.is_used = true
+          }
+        }
+        :shut_out => {
+          for edit handout in handouts {
+            if handout.issuer == at + 1 and not handout.is_used { handout.works = false }
+          }
+
+          if rng.below(2) == 0 {
+            expect admin().delete("/accounts/{at + 1}/token").status() == 204
+            check_handouts(handouts)
+          }
+
+          clerks[at] = accept(invite(admin(), "clerk", at + 1), "clerk")
+        }
+      }
+
+      check_handouts(handouts)
+    }
+  })
+}
+
+// An invitation that works signs in, and so gets 403 and not 401.
+fn check_handouts(handouts: [Handout]) {
+  for handout in handouts {
+    status = if not handout.works { 401 } else if handout.is_used { 200 } else { 403 }
+    expect handout.holder.get("/me").status() == status
+  }
+}
+
+test "an invitation that's made as its clerk is dismissed doesn't work afterwards" {
+  set_time_limit(120s)
+  with_server(() => {
+    (max, ann_id) = (join("Max", "clerk"), add_vendor("Ann"))
+    (made, dismissed) = simulate(
+      only: [],
+      () => tasks.all(
+        () => max.post("/accounts/{ann_id}/invitation", ""),
+        () => admin().delete("/accounts/1/token"),
+      ),
+    )
+
+    expect dismissed.status() == 204
+    if made.status() != 401 {
+      expect with_token("Ann", made.text_at("invitation")).post("/token", "").status() == 401
+    }
+  })
+}
+
+// Both wait for Ann's account, and then go in the order that they came.
+test "when an exchange races its clerk's dismissal, the first counts, and a token lasts" {
+  (exchanged_at, status) = each((500ms, 201), (1.5s, 401))
+  with_server(() => {
+    invited = invite(join("Max", "clerk"), "Ann", add_vendor("Ann"))
+    (_, exchanged, dismissed) = tasks.all(
+      () => hold_lock("select id from account where role = 'vendor' for share"),
+      () => {
+        wait(exchanged_at)
+        invited.post("/token", "")
+      },
+      () => {
+        wait(1s)
+        admin().delete("/accounts/1/token")
+      },
+    )
+
+    expect dismissed.status() == 204 and exchanged.status() == status
+    if status == 201 {
+      expect with_token("Ann", exchanged.text_at("token")).get("/me").status() == 200
+    }
+  })
+}
+
 // ## Vendors
 
 fn set_menu(vendor: TestClient, menu: [Text]) -> Reply {
