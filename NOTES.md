@@ -38,6 +38,9 @@
 - Ending or replacing a token waits for the writes that are already using it, and refuses new ones.
   So nothing is written with a token after the office has been told that it ended.
 - Invitations and tokens don't expire. Ending a vendor's token doesn't withdraw their entries.
+- When a clerk's token is ended or replaced, their unused invitations get 401 for good. Tokens that were
+  already made from their invitations go on working.
+- An invitation from before they were recorded has no known clerk, so no dismissal ends it.
 - Vendors never see each other's rankings, menus or outcomes, even after the draw. A refused menu
   only tells them that some neighbor sells it.
 - A deadline has to be in the future, and no later than the end of the week's Monday in UTC. It can be

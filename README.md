@@ -72,7 +72,7 @@ write may have an `Idempotency-Key`. An error is `{error}`, often with a `code`.
 |-|-|-|
 | `POST /accounts`, `GET /accounts` | admin; clerks, for vendors | `{name, role}`: `vendor`, `clerk` or `auditor` |
 | `POST /accounts/:id/invitation` | the same | Ends the account's token, and returns an invitation to pass on |
-| `DELETE /accounts/:id/token` | the same | Ends the token or the invitation |
+| `DELETE /accounts/:id/token` | the same | Ends the token or the invitation. A clerk's unused invitations end whenever their token does |
 | `POST /token` | whoever has an invitation | Exchanges it, once, for a token |
 | `GET /me` | members | The caller's account |
 | `PUT /me/menu` | vendors | `{menu}`: 1 to 100 items, of up to 100 characters. A neighbor's gets 409 `same_as_neighbor` |
@@ -154,6 +154,8 @@ These hold whichever route writes (src/database.stet):
   a draw, and crashes during one. A crowd of writes behind a draw holds up no entries, the office's
   first list of a week's entries is final, and nothing is written with a token once it has ended.
 - **That invisible and full-width characters don't disguise a menu,** even one from an earlier release.
+- **That a clerk's unused invitations end with their token,** and that no others do, over random resets
+  and in races with the dismissal.
 - **Who may call each route,** and that vendors can't reach each other's rows.
 
 test/busy-week.py also checks the built program against a separate lottery in Python. With 10,000

@@ -186,6 +186,31 @@ pub fn Registrar.lock_token(self, edit tx: Tx, id: Int) {
   locks.wait_for_sharers(edit tx, :token(id))
 }
 
+// ## Invitations
+
+pub type Invitations {}
+
+Invitations is tables.OfMember {
+  name = "invitation"
+  member_column = "vendor_id"
+  fixed = ["token_number", "issued_by", "issued_at"]
+}
+
+// This has no row unless the invitation is a vendor's, and was made since those were first
+// recorded.
+pub fn Invited.invitation(self) -> sql.Writable<Invitations> {
+  Invitations.writable(@caller.owner()).where("token_number = {@caller.id.token_number}")
+}
+
+pub fn Registrar.invitations(self) -> sql.Writable<Invitations, sql.Everyone> {
+  Invitations.whole().for_staff(@staff)
+}
+
+// The admin has no account.
+pub fn Registrar.account_id(self) -> Int? {
+  if @staff.id.standing is :admin { none } else { @staff.id.account_id }
+}
+
 // ## Vendors
 
 pub type Vendors {}

@@ -60,12 +60,16 @@ fn show_own_account(member: Member, edit tx: Tx) -> Account {
 
 // The invitation takes the place of the account's token, so its owner notices if it's misused.
 fn invite(registrar: Registrar, edit tx: Tx, id: Int) -> http.Response {
-  registrar.lock_token(edit tx, id)
+  end_token(registrar, edit tx, id)
   invitation = auth.new_token()
   tx.must_change("""
-    update {registrar.accounts()}
-    set token_hash = {invitation.hash}, is_invitation = true, token_number = token_number + 1
+    update {registrar.accounts()} set token_hash = {invitation.hash}, is_invitation = true
     where id = {id}
+    """)
+  tx.execute("""
+    insert into {registrar.invitations()} (vendor_id, token_number, issued_by)
+    select id, token_number, {registrar.account_id()} from {registrar.accounts()}
+    where id = {id} and role = 'vendor'
     """)
   http.json_with_token(201, "invitation", invitation)
 }
@@ -78,13 +82,21 @@ fn accept_invitation(invited: Invited, edit tx: Tx) -> http.Response {
     where is_invitation
     """)
   if changed == 0 { fail error.new(401, code: "token_ended") }
+  tx.execute("update {invited.invitation()} set used_at = clock_timestamp() where true")
   http.json_with_token(201, "token", token)
 }
 
+// A clerk's unused invitations end with their token. Tokens that were made from the others go on.
 fn end_token(registrar: Registrar, edit tx: Tx, id: Int) {
   registrar.lock_token(edit tx, id)
   tx.must_change("""
     update {registrar.accounts()} set token_hash = null, token_number = token_number + 1
     where id = {id}
+    """)
+  tx.execute("""
+    update {registrar.accounts()} set token_hash = null, token_number = token_number + 1
+    where (id, token_number) in (
+      select invitation.vendor_id, invitation.token_number from {registrar.invitations()}
+      where invitation.issued_by = {id})
     """)
 }

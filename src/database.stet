@@ -241,5 +241,22 @@ pub Migrations is db.Schema {
         """,
     ).block_rollback(),
     db_rules.drop("outcomes_follow_permits"),
+
+    // The invitations that were made for vendors. The hash stays in `account`, so one only works
+    // while its account has the same `token_number`. `issued_by` is null for the admin.
+    db.step(
+      "create_invitation",
+      """
+        create table invitation (
+          id bigserial primary key,
+          vendor_id bigint not null references vendor,
+          token_number bigint not null,
+          issued_by bigint,
+          issued_at timestamptz not null default clock_timestamp(),
+          used_at timestamptz,
+          unique (vendor_id, token_number));
+        create index invitation_by_issuer on invitation (issued_by)
+        """,
+    ),
   ]
 }

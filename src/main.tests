@@ -121,6 +121,23 @@ test "a dismissed clerk's unused invitations stop working" {
   })
 }
 
+test "an invitation from before they were recorded still works" {
+  secret = "0123456789abcdef".repeat(4)
+  inserts: List<Sql> = [
+    """
+      insert into account (name, role, token_hash, is_invitation, token_number)
+      values ('Ann', 'vendor', sha256(convert_to({secret}, 'UTF8')), true, 1)
+      """,
+    "insert into vendor (id) values (1)",
+  ]
+
+  test_db.run(main, database.Migrations.steps[..first_release_steps], inserts: inserts, () => {
+    expect admin().delete("/accounts/{id_of(join("Max", "clerk"))}/token").status() == 204
+    ann = accept(with_token("Ann", secret), "Ann")
+    expect id_of(ann) == 1
+  })
+}
+
 // `holder` has the invitation, and then its token. `issuer` is none for the admin.
 type Handout {
   holder: TestClient,
