@@ -6,10 +6,6 @@
   got no pitch in, even if they won in other weeks. `never_won=true` gives the stricter reading.
 - **May a clerk choose the seed?** For now, no. A clerk can read the rankings by then, and could try
   seeds until a friend won. The service picks it as it draws, and a week is drawn once.
-- **May a clerk reset a vendor's token while they have an open entry?** For now, yes, so that a vendor
-  who loses one can get back in. But a clerk can use the invitation themselves, even after being
-  dismissed, and replace or withdraw the entry. Auditors can't see that, and the vendor can't read the
-  entry until it's too late. The alternatives are to leave resets to the admin, or show them to auditors.
 - **How alike may two menus be?** For now, any visible difference counts, such as "hot dog" and "hotdog"
   or a curly apostrophe. So does a look-alike from another alphabet, such as a Cyrillic "е" in "Tea". The
   alternative is for vendors to choose from the office's list of dishes.
@@ -38,9 +34,11 @@
 - Ending or replacing a token waits for the writes that are already using it, and refuses new ones.
   So nothing is written with a token after the office has been told that it ended.
 - Invitations and tokens don't expire. Ending a vendor's token doesn't withdraw their entries.
+- A clerk may reset a vendor's token, even while they have an open entry. A clerk who uses that
+  invitation themselves can replace or withdraw the entry, so the list of invitations says who made it.
 - When a clerk's token is ended or replaced, their unused invitations get 401 for good. Tokens that were
   already made from their invitations go on working.
-- An invitation from before they were recorded has no known clerk, so no dismissal ends it.
+- An invitation from before they were recorded isn't listed, and no clerk's dismissal ends it.
 - Vendors never see each other's rankings, menus or outcomes, even after the draw. A refused menu
   only tells them that some neighbor sells it.
 - A deadline has to be in the future, and no later than the end of the week's Monday in UTC. It can be

@@ -74,6 +74,7 @@ write may have an `Idempotency-Key`. An error is `{error}`, often with a `code`.
 | `POST /accounts/:id/invitation` | the same | Ends the account's token, and returns an invitation to pass on |
 | `DELETE /accounts/:id/token` | the same | Ends the token or the invitation. A clerk's unused invitations end whenever their token does |
 | `POST /token` | whoever has an invitation | Exchanges it, once, for a token |
+| `GET /invitations` | members (own) | Those made for vendors, oldest first: `{id, vendor_id, issued_by, issued_at, used_at}`. `issued_by` is null for the admin, and `used_at` until it's exchanged. Takes `vendor_id` |
 | `GET /me` | members | The caller's account |
 | `PUT /me/menu` | vendors | `{menu}`: 1 to 100 items, of up to 100 characters. A neighbor's gets 409 `same_as_neighbor` |
 | `GET /vendors`, `GET /vendors/:id` | members (own) | Names and menus |
@@ -138,6 +139,7 @@ These hold whichever route writes (src/database.stet):
   of the week, and nobody who has gets `no_permit`.
 - By the same tables, a winner's pitch is on offer and in their ranking, and has no other winner. No
   two neighbors have the same menu key, or the very same menu.
+- A recorded invitation is never deleted.
 
 ### Only tested
 
@@ -155,7 +157,7 @@ These hold whichever route writes (src/database.stet):
   first list of a week's entries is final, and nothing is written with a token once it has ended.
 - **That invisible and full-width characters don't disguise a menu,** even one from an earlier release.
 - **That a clerk's unused invitations end with their token,** and that no others do, over random resets
-  and in races with the dismissal.
+  and in races with the dismissal. The same resets check the list of invitations.
 - **Who may call each route,** and that vendors can't reach each other's rows.
 
 test/busy-week.py also checks the built program against a separate lottery in Python. With 10,000

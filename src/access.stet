@@ -202,6 +202,11 @@ pub fn Invited.invitation(self) -> sql.Writable<Invitations> {
   Invitations.writable(@caller.owner()).where("token_number = {@caller.id.token_number}")
 }
 
+pub fn Member.invitations(self) -> sql.Rows<Invitations> {
+  staff = @staff else return Invitations.readable(@caller.owner())
+  Invitations.whole().for_staff(staff).read_only()
+}
+
 pub fn Registrar.invitations(self) -> sql.Writable<Invitations, sql.Everyone> {
   Invitations.whole().for_staff(@staff)
 }

@@ -17,6 +17,7 @@ pub fn add_routes(edit router: http.Router<User>) {
   router.query("GET /accounts", list_accounts)
   router.query("GET /me", show_own_account)
   router.change("DELETE /accounts/:id/token", end_token)
+  router.query("GET /invitations", list_invitations)
 
   // Only their hashes are stored, so a retry can't be sent the same one.
   router.change("POST /accounts/:id/invitation", invite, key: :ignored)
@@ -99,4 +100,21 @@ fn end_token(registrar: Registrar, edit tx: Tx, id: Int) {
       select invitation.vendor_id, invitation.token_number from {registrar.invitations()}
       where invitation.issued_by = {id})
     """)
+}
+
+data Invitation { id: Int, vendor_id: Int, issued_by: Int?, issued_at: Moment, used_at: Moment? }
+Invitation is Json { writes_null = true }
+Invitation is Row
+
+data Filter is http.Query { vendor_id: Int? = none }
+
+fn list_invitations(
+  member: Member,
+  edit tx: Tx,
+  filter: Filter,
+  paging: Paging,
+) -> Page<Invitation> {
+  var rows = member.invitations()
+  if filter.vendor_id is some(vendor_id) { rows = rows.where("vendor_id = {vendor_id}") }
+  tx.page<Invitation>(rows, "id", paging.page())
 }

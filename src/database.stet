@@ -258,5 +258,6 @@ pub Migrations is db.Schema {
         create index invitation_by_issuer on invitation (issued_by)
         """,
     ),
+    db_rules.on_delete("invitation_is_kept", "invitation", "false"),
   ]
 }

@@ -108,6 +108,15 @@ test "a clerk manages vendors' accounts and no others" {
 
 fn add_vendor(name: Str) -> Int { add_account(admin(), name, "vendor").int_at("id") }
 
+// Returns a line for each, such as "3 by 1, used".
+fn invitations(client: TestClient, query: Str = "") -> List<Text> {
+  reply = client.get("/invitations?{query}")
+  List.filled_by(reply.int_at("items.size"), at => {
+    use = if reply.json_at("items.{at}.used_at") == "null" { "unused" } else { "used" }
+    "{reply.int_at("items.{at}.vendor_id")} by {reply.json_at("items.{at}.issued_by")}, {use}"
+  })
+}
+
 test "a dismissed clerk's unused invitations stop working" {
   with_server(() => {
     (max, cleo) = (join("Max", "clerk"), join("Cleo", "clerk"))
@@ -118,10 +127,40 @@ test "a dismissed clerk's unused invitations stop working" {
     expect admin().delete("/accounts/{id_of(max)}/token").status() == 204
     expect for_bo.post("/token", "").status() == 401
     expect for_di.post("/token", "").status() == 201 and ann.get("/me").status() == 200
+
+    expect invitations(join("Aud", "auditor")) == ["3 by 1, used", "4 by 1, unused", "5 by 2, used"]
+    expect invitations(ann) == ["3 by 1, used"] and invitations(ann, "vendor_id=4").is_empty()
+    expect admin().get("/invitations").status() == 403
   })
 }
 
-test "an invitation from before they were recorded still works" {
+test "each invitation for a vendor is listed, with its times and no secret" {
+  with_server(() => {
+    (clerk, ann_id) = (join("Cleo", "clerk"), add_vendor("Ann"))
+    invited = invite(admin(), "Ann", ann_id)
+    expect invited.get("/invitations").status() == 403
+
+    unused = clerk.get("/invitations")
+    issued_at = unused.text_at("items.0.issued_at")
+    expect issued_at.starts_with("2027-03-01T09:00:")
+    expect unused.body.replace(issued_at, "TIME")
+      == `{"items":[{"id":1,"vendor_id":2,"issued_by":null,"issued_at":"TIME","used_at":null}]}`
+
+    move_clock_to("2027-03-02T10:00:00Z")
+    _ = accept(invited, "Ann")
+    move_clock(1h)
+    _ = (invite(clerk, "Ann", ann_id), accept(invite(clerk, "Ann", ann_id), "Ann"))
+    _ = join("Bo", "vendor")
+    page = clerk.get("/invitations?limit=2")
+    expect page.text_at("items.0.used_at").starts_with("2027-03-02T10:00:")
+    expect invitations(clerk, "after={page.text_at("next")}") == ["2 by 1, used", "3 by null, used"]
+    expect invitations(clerk, "vendor_id=2")
+      == ["2 by null, used", "2 by 1, unused", "2 by 1, used"]
+    expect is_refused("delete from invitation where id = 2")
+  })
+}
+
+test "an invitation from before they were recorded still works, and isn't listed" {
   secret = "0123456789abcdef".repeat(4)
   inserts: List<Sql> = [
     """
@@ -134,7 +173,7 @@ test "an invitation from before they were recorded still works" {
   test_db.run(main, database.Migrations.steps[..first_release_steps], inserts: inserts, () => {
     expect admin().delete("/accounts/{id_of(join("Max", "clerk"))}/token").status() == 204
     ann = accept(with_token("Ann", secret), "Ann")
-    expect id_of(ann) == 1
+    expect id_of(ann) == 1 and invitations(ann).is_empty()
   })
 }
 
@@ -196,6 +235,11 @@ test "an invitation works until it's used or replaced, or its clerk's token is" 
 
       check_handouts(handouts)
     }
+
+    expect invitations(clerks[0]) == handouts.map(handout => {
+      use = if handout.is_used { "used" } else { "unused" }
+      "{handout.vendor_id} by {json.encode(handout.issuer)}, {use}"
+    })
   })
 }
 
@@ -1890,9 +1934,11 @@ fn with_market(scene: fn()) {
 
 fn set_up_vendor(name: Str) -> Customer {
   (clerk, auditor) = (join("clerk", "clerk"), join("auditor", "auditor"))
-  vendor = trader(clerk, name, ["{name}'s pie"])
+  vendor = accept(invite(clerk, name, id_of(trader(clerk, name, ["{name}'s pie"]))), name)
   _ = issue_permit(clerk, id_of(vendor))
-  _ = vendor.get("/permits?after={vendor.get("/permits?limit=1").text_at("next")}")
+  for list in ["/permits", "/invitations"] {
+    _ = vendor.get("{list}?after={vendor.get("{list}?limit=1").text_at("next")}")
+  }
 
   monday = if name == access_test.names[0] { "2027-03-15" } else { "2027-03-22" }
   _ = open_week(clerk, monday, time.format(Moment.from_ms(checkpoint().at) + 1m))
