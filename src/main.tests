@@ -973,6 +973,24 @@ test "a replay gives the original result after permits, menus and the map have c
   })
 }
 
+// With one entrant, any seed gives the same outcome.
+test "a replay doesn't match if the published seed isn't the one that was used" {
+  with_server(() => {
+    clerk = open_market()
+    _ = enter(trader(clerk, "Ann", ["Tea"]), [1])
+    close_entries()
+    seed = run_draw(clerk).text_at("seed")
+
+    expect not is_refused("alter table draw disable trigger user")
+    expect not is_refused("update draw set seed = reverse(seed)")
+    expect clerk.get("{week}/draw").text_at("seed") != seed
+
+    replayed = clerk.get("{week}/replay")
+    expect replayed.json_at("outcomes") == clerk.get("{week}/outcomes").json_at("items")
+    expect replayed.text_at("seed") == seed and replayed.json_at("matches") == "false"
+  })
+}
+
 // This is a draw as the first release saved it, in which Bo's ticket is the lower.
 const first_release_inputs: Str = `{"week":"2027-03-08","seed":"other","pitches":[1,2,3],"neighbors":[{"pitch_id":1,"neighbor_id":2}],"entrants":[{"vendor_id":1,"ranking":[2,3],"menu_key":"tea","permits":[{"id":1,"first_day":"2027-01-01","last_day":"2027-12-31","is_revoked":false}]},{"vendor_id":2,"ranking":[1],"menu_key":"tea","permits":[{"id":2,"first_day":"2027-01-01","last_day":"2027-12-31","is_revoked":false}]}]}`
 
