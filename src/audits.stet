@@ -27,7 +27,7 @@ fn show_inputs(official: Official, edit tx: Tx, week: Monday) -> Inputs {
 data Replay is Json { week: Date, seed: Text, matches: Bool, outcomes: List<Outcome> }
 
 fn replay(official: Official, edit tx: Tx, week: Monday) -> Replay {
-  // It's the draw of the saved inputs, and matches only if each announced outcome is the same.
+  // It's the draw of the saved inputs.
   claim if succeeds {
     any show_inputs(_, _, saved_week) returned saved {
       saved_week == week
@@ -36,9 +36,14 @@ fn replay(official: Official, edit tx: Tx, week: Monday) -> Replay {
     }
   }
 
+  // It matches just if it has the published seed, and each announced outcome is the same.
   claim if succeeds {
     any read_announced(_, _, announced_week) returned announced {
-      announced_week == week and result.matches == (result.outcomes == announced)
+      any draws.find(_, published_week) returned published {
+        announced_week == week
+          and published_week == week
+          and result.matches == (result.seed == published.seed and result.outcomes == announced)
+      }
     }
   }
 

@@ -170,7 +170,8 @@ spec fn held_by(permits: [Held], vendor_id: Int) -> [Permit] {
   permits.filter(held => held.vendor_id == vendor_id).map(held => held.permit)
 }
 
-fn find(edit tx: Tx, week: Date) -> Draw {
+// The draw as it's published.
+pub fn find(edit tx: Tx, week: Date) -> Draw {
   error.found(tx.one<Draw>("select * from {access.draws()} where week = {week}"))
 }
 
