@@ -119,13 +119,14 @@ Of the code around it (src/draws.stet, src/audits.stet and src/menus.stet):
   permits that were read.
 - The outcomes that are worked out for saving and for a replay are the draw's own, turn for turn.
 - Inputs that are written as JSON read back the same. A replay draws from the saved inputs that it
-  read, and `matches` says whether that gives exactly the announced outcomes that it read.
+  read, and `matches` says whether they have the published seed that it read, and give exactly the
+  announced outcomes that it read.
 - Menus that name the same items have the same key, whatever their order and repeats. When two
   spellings are the same item, and that different menus get different keys, are only tested.
 
 The proofs stop at SQL. They don't show which rows a statement reads, writes or locks, or that a
 request succeeds. So it's only tested that the seed which is published is the one that the draw used.
-A replay's `matches` compares just the outcomes, so an auditor should compare its `seed` too.
+If it weren't, the replay wouldn't match.
 
 ### Checked by the database on every write
 

@@ -23,7 +23,8 @@ fn show_inputs(official: Official, edit tx: Tx, week: Monday) -> Inputs {
   error.found(saved).value
 }
 
-// `outcomes` are worked out afresh, and `matches` says whether they're those that were announced.
+// `outcomes` are worked out afresh, and `matches` says whether they and their seed are those that
+// were announced.
 data Replay is Json { week: Date, seed: Text, matches: Bool, outcomes: List<Outcome> }
 
 fn replay(official: Official, edit tx: Tx, week: Monday) -> Replay {
@@ -50,7 +51,9 @@ fn replay(official: Official, edit tx: Tx, week: Monday) -> Replay {
   inputs = show_inputs(official, edit tx, week)
   outcomes = draws.outcomes_of(inputs)
   announced = read_announced(official, edit tx, week)
-  Replay { week, seed: inputs.seed, matches: outcomes == announced, outcomes }
+  published = draws.find(edit tx, week)
+  matches = inputs.seed == published.seed and outcomes == announced
+  Replay { week, seed: inputs.seed, matches, outcomes }
 }
 
 fn read_announced(official: Official, edit tx: Tx, week: Date) -> List<Outcome> {
