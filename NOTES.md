@@ -2,15 +2,7 @@
 
 ## Open questions about the spec
 
-- **What does "most often without winning" count?** For now, the drawn weeks that a vendor entered and
-  got no pitch in, even if they won in other weeks. `never_won=true` gives the stricter reading.
-- **May a clerk choose the seed?** For now, no. A clerk can read the rankings by then, and could try
-  seeds until a friend won. The service picks it as it draws, and a week is drawn once.
-- **How alike may two menus be?** For now, any visible difference counts, such as "hot dog" and "hotdog"
-  or a curly apostrophe. So does a look-alike from another alphabet, such as a Cyrillic "е" in "Tea". The
-  alternative is for vendors to choose from the office's list of dishes.
-- **Should a caller's rate be limited?** For now, no. Each write's `Idempotency-Key` is kept for a day,
-  so an account that writes flat out can take tens of GB, until the office ends its token.
+None.
 
 ## What must always hold
 
@@ -53,9 +45,13 @@
   its turn gets 503 `busy`, and isn't done.
 - A ranking may name a pitch that's off offer, which the draw skips. A new pitch is on offer unless the
   clerk says otherwise. Pitches and permits are never deleted.
+- The service alone picks the seed. A clerk can read the rankings by then, and could otherwise try seeds
+  until a friend won.
 - A draw doesn't run by itself, and a clerk may run it late.
 - Revoking a permit or taking a pitch off offer after the draw leaves the result as it was, so the
   winner still holds the pitch.
 - A vendor gets at most one pitch a week, and past wins and losses don't change their chances.
+- The report counts the drawn weeks that a vendor entered and got no pitch in, even if they won in other
+  weeks. `never_won=true` leaves out anyone who has ever won.
 - In the report, a week that was lost for want of a permit counts as a loss, "today" is in UTC, vendors
   with no losses are left out, and the newer vendor comes first in a tie.

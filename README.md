@@ -60,6 +60,10 @@ same week, by today's map. A menu that's identical to their own present one is a
 
 - A clerk may always correct the map, even if that makes neighbors of identical menus. Both vendors
   then keep their pitches and their menus.
+- Spellings, punctuation and look-alike letters from other alphabets make menus differ. So "hot dog"
+  may stand beside "hotdog", and "Tea" beside "Tea" with a Cyrillic "е".
+- There's no rate limit. Each write's `Idempotency-Key` is kept for a day, so an account that writes
+  flat out can take tens of GB. The remedy is to end its token.
 
 ## Routes
 
