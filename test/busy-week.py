@@ -132,6 +132,24 @@ def plain_lottery(seed, vendors, row):
     return outcomes
 
 
+def race_for_one_menu(vendors, outcomes, row):
+    """All the winners send the same menu, with neighbors' requests close together."""
+    tokens = {vendor["id"]: vendor["token"] for vendor in vendors}
+    holders = {outcome["pitch_id"]: tokens[outcome["vendor_id"]] for outcome in outcomes}
+    places = [at for at, pitch in enumerate(row) if pitch in holders]
+    body = {"menu": [f"new {item} ".ljust(100, "\U0001F32E") for item in range(100)]}
+
+    began = time.time()
+    replies = in_parallel(lambda at: send(holders[row[at]], "PUT", "/me/menu", body), places)
+    print(f"{len(places)} changes of menu took {time.time() - began:.2f} s")
+    accepted = {at for at, (status, _) in zip(places, replies) if status == 204}
+    for at, (status, reply) in zip(places, replies):
+        if accepted & {at - 1, at + 1}:
+            assert status == 409 and reply["code"] == "same_as_neighbor", (status, reply)
+        else:
+            assert status == 204, (status, reply)
+
+
 def run_week():
     (_, clerk), (_, auditor) = join("Cleo", "clerk"), join("Aud", "auditor")
     row = [call(clerk, "POST", "/pitches", {"name": f"P{n}"})["id"] for n in range(PITCHES)]
@@ -163,8 +181,10 @@ def run_week():
     losers = sorted((o["vendor_id"] for o in expected if o["result"] != "won"), reverse=True)
     report = timed(clerk, "/reports/unlucky-vendors")["items"]
     assert [line["vendor_id"] for line in report] == losers[:100]
-    for path in ["/vendors", "/pitches", "/permits", f"{WEEK}/entries", f"{WEEK}/outcomes"]:
+    for path in ["/vendors", "/pitches", "/permits", "/invitations", f"{WEEK}/entries", f"{WEEK}/outcomes"]:
         assert timed(clerk, path)["items"]
+
+    race_for_one_menu(vendors, expected, row)
 
 
 servers = []
