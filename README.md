@@ -167,4 +167,5 @@ These hold whichever route writes (src/database.stet):
 
 test/busy-week.py also checks the built program against a separate lottery in Python. With 10,000
 vendors who each rank 500 pitches, a draw took about 5 s and a replay about 1 s. One that first had to
-work out 10,000 old keys for the largest menus took 17 s.
+work out 10,000 old keys for the largest menus took 17 s. The script also has every winner ask for
+the same menu, through two copies of the program.

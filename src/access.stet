@@ -247,27 +247,40 @@ pub fn Vendor.set_menu(self, edit tx: Tx, menu: Menu) {
     """)
 }
 
-data Holder is Row { vendor_id: Int }
+data Holder is Row { week: Date, pitch_id: Int?, vendor_id: Int }
 data Sold is Row { menu: List<Text> }
 
 // Whether a menu with this key is beside a pitch that the vendor holds, in a week that isn't over.
 // This reads other vendors' rows, so only that answer may leave it.
 fn Vendor.is_sold_next_door(self, edit tx: Tx, key: Str) -> Bool {
-  holders = Outcomes.whole().any_owner_read<Holder>("""
-    (week, pitch_id) in (
-      select held.week,
-        case when held.pitch_id = pair.pitch_id then pair.neighbor_id else pair.pitch_id end
-      from {Outcomes.readable(@caller.owner())} held
-      join {neighbors()} pair on held.pitch_id in (pair.pitch_id, pair.neighbor_id)
-      where held.week >= (now() at time zone 'UTC')::date - 6)
+  holders = Outcomes.whole().any_owner_read<Holder>("result = 'won'")
+
+  // Postgres expects a new week to have few outcomes. The `limit` keeps it from scanning them all.
+  next_door = tx.all<Int>("""
+    select distinct holder.vendor_id
+    from {Outcomes.readable(@caller.owner())} own
+    cross join lateral (
+      select pair.neighbor_id as id from {neighbors()} pair where pair.pitch_id = own.pitch_id
+      union all
+      select pair.pitch_id from {neighbors()} pair where pair.neighbor_id = own.pitch_id) beside
+    cross join lateral (
+      select won.vendor_id from {holders} won
+      where won.week = own.week and won.pitch_id = beside.id limit 1) holder
+    where (now() at time zone 'UTC')::date <= own.week + 6
     """)
 
-  // A key that an earlier release stored can't rule a menu out.
-  candidates = Vendors.whole().any_owner_read<Sold>("""
-    id in (select holder.vendor_id from {holders} holder)
-      and (menu_key = {key} or menu_key is distinct from checked_key)
-    """)
-  tx.all<Sold>("select * from {candidates}").any(sold => menus.key(sold.menu) == key)
+  // A key that an earlier release stored can't rule a menu out. Working out many at a stretch would
+  // pass the request's limit on CPU time.
+  for batch in next_door.chunks(20) {
+    candidates = Vendors.whole().any_owner_read<Sold>("""
+      id = any({batch}) and (menu_key = {key} or menu_key is distinct from checked_key)
+      """)
+    for sold in tx.all<Sold>("select * from {candidates}") {
+      if menus.key(sold.menu) == key { return true }
+    }
+  }
+
+  false
 }
 
 pub fn Member.vendors(self) -> sql.Rows<Vendors> {

@@ -1442,6 +1442,28 @@ test "a menu counts as it's written, even if its key is from an earlier release"
   })
 }
 
+test "every neighbor's menu counts, even if they're read in several batches" {
+  with_server(() => {
+    clerk = open_market()
+    vendors = List.filled_by(25, at => trader(clerk, "Vendor {at}", ["Dish {at}"]))
+    for at, vendor in vendors {
+      _ = add_pitch(clerk, "Stall {at}")
+      expect enter(vendor, [at + 1]).status() == 204
+      if at > 0 {
+        expect clerk.put("/pitches/1/neighbors/{at + 1}", "").status() == 204
+      }
+    }
+
+    close_entries()
+    expect run_draw(clerk).status() == 201 and not is_refused("update vendor set menu_key = 'old'")
+    for at in 1..25 {
+      expect is_same_as_neighbor(set_menu(vendors[0], ["Dish {at}"]))
+    }
+
+    expect set_menu(vendors[0], ["Pie"]).status() == 204
+  })
+}
+
 test "when two neighbors send the same menu at once, only one gets it" {
   set_time_limit(120s)
   with_server(() => {
