@@ -49,8 +49,9 @@ extra spaces or invisible characters. Forms such as full-width letters count as 
 (Unicode's NFKC).
 
 The seed, the rankings, the permits, a key for each menu and the street map are saved with the result.
-A replay reads only those. Draws whose inputs lack `"coverage": "each_day"` needed a single permit for
-the whole week, and are replayed by that rule.
+A replay draws only from those, and `matches` if it has the published seed and the announced outcomes.
+Draws whose inputs lack `"coverage": "each_day"` needed a single permit for the whole week, and are
+replayed by that rule.
 
 A winner holds their pitch from the draw until that week's Sunday ends in UTC. Until then, they can't
 change to a menu that's identical to the present one of someone who holds a neighboring pitch in the
@@ -116,9 +117,9 @@ Of the draw, for any inputs that it's given (src/lottery.stet):
 Of the code around it (src/draws.stet, src/audits.stet and src/menus.stet):
 
 - A draw goes by one seed, which is 32 random bytes, and by its inputs just as they were read.
-- A new draw lets each day have a different permit.
 - They're only read after the calls that lock the week, find it closed, and lock the permits, menus
   and map, and the one that works out old menu keys again.
+- A new draw lets each day have a different permit.
 - Each entry that was read makes one entrant, with its ranking, its menu key, and all of that vendor's
   permits that were read.
 - The outcomes that are worked out for saving and for a replay are the draw's own, turn for turn.
