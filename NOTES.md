@@ -11,11 +11,18 @@ None.
 3. A pitch goes only to someone who has an unrevoked permit on every day of the week, and nobody who
    has is told `no_permit`.
 4. Two vendors with identical menus never get pitches side by side, even if that leaves one empty.
-5. Nobody else gets my pitch, and I get the best one on my list that I could have when my turn came.
+5. Nobody else gets my pitch until I'm released, and I get the best one on my list that I could have
+   when my turn came.
 6. A week is drawn once. Every draw, old or new, replays to exactly its original result, whatever has
    changed since.
 7. No change of menu puts me beside an identical menu while I hold my pitch, even if two changes, or a
-   change and a draw, come at once.
+   change and a draw or a fill, come at once.
+8. A fill never gives someone behind me on the waiting list a pitch that I could have had and would
+   have preferred.
+9. No fill leaves a pitch with two holders or a vendor with two pitches in a week, grants a pitch
+   without permits for the whole week, or puts identical menus side by side, whatever comes at once.
+10. The draw's outcomes, with the listed changes applied in order, give exactly the holders on the
+    street. A listed change is never altered or removed.
 
 ## Other rules
 
@@ -27,20 +34,21 @@ None.
   So nothing is written with a token after the office has been told that it ended.
 - Invitations and tokens don't expire. Ending a vendor's token doesn't withdraw their entries.
 - A clerk may reset a vendor's token, even while they have an open entry. A clerk who uses that
-  invitation themselves can replace or withdraw the entry, so the list of invitations says who made it.
+  invitation themselves can replace or withdraw the entry, or release the vendor with no `clerk_id`, so
+  the list of invitations says who made it.
 - When a clerk's token is ended or replaced, their unused invitations get 401 for good. Tokens that were
   already made from their invitations go on working.
 - An invitation from before they were recorded isn't listed, and no clerk's dismissal ends it.
-- Vendors never see each other's rankings, menus or outcomes, even after the draw. A refused menu
-  only tells them that some neighbor sells it.
+- Vendors never see each other's rankings, menus or outcomes, even after the draw. A refused menu, or
+  `same_as_neighbor` on their row of the street, only tells them that some neighbor sells it.
 - A deadline has to be in the future, and no later than the end of the week's Monday in UTC. It can be
   changed, even after it has passed, as long as the week has no entries and hasn't been drawn.
 - A change to an entry counts if the database began to save it before the deadline. The draw and the
   office's list of entries wait for those, so what they show is final.
 - A vendor needs a menu to enter, but not a permit. Permits, menus and the map count as they are when
   the draw is run, and not as they were at the deadline.
-- While a draw is running, a change to a permit, a menu or the map, or a new vendor, waits for it, and
-  so comes after it. Reads and other weeks' entries go on, however many changes are waiting.
+- While a draw, a release or a fill is running, a change to a permit, a menu or the map, or a new vendor,
+  waits for it, and so comes after it. Reads and other weeks' entries go on, however many are waiting.
 - Apart from entries, each copy of the service runs four writes at a time. One that has waited 20 s for
   its turn gets 503 `busy`, and isn't done.
 - A ranking may name a pitch that's off offer, which the draw skips. A new pitch is on offer unless the
@@ -49,9 +57,13 @@ None.
   until a friend won.
 - A draw doesn't run by itself, and a clerk may run it late.
 - Revoking a permit or taking a pitch off offer after the draw leaves the result as it was, so the
-  winner still holds the pitch.
+  winner holds the pitch until they're released.
+- A week's releases and fills take turns. One that's still waiting for its turn when Sunday ends gets
+  `week_over`.
+- The street shows `no_permit` if any of that week's seven days lacks a permit, even a day that's past.
 - A vendor gets at most one pitch a week, and past wins and losses don't change their chances.
-- The report counts the drawn weeks that a vendor entered and got no pitch in, even if they won in other
-  weeks. `never_won=true` leaves out anyone who has ever won.
+- The report counts the drawn weeks that a vendor entered and got no pitch in, from the draw or a
+  fill, even if they won in other weeks. `never_won=true` leaves out anyone who has ever got one. Being
+  released changes neither count.
 - In the report, a week that was lost for want of a permit counts as a loss, "today" is in UTC, vendors
   with no losses are left out, and the newer vendor comes first in a tie.
