@@ -1,6 +1,8 @@
 // Who is calling, and which rows they may reach. A statement takes each table from one of these
 // functions, so a handler can't forget a rule.
 
+part holdings
+
 import error
 import json { Json }
 import keys

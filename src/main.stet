@@ -19,6 +19,7 @@ import ./entries
 import ./permits
 import ./pitches
 import ./reports
+import ./streets
 import ./vendors
 import ./weeks
 import ./write_queue { WriteQueue }
@@ -32,6 +33,7 @@ fn add_routes(edit router: http.Router<User>) {
   entries.add_routes(edit router)
   draws.add_routes(edit router)
   audits.add_routes(edit router)
+  streets.add_routes(edit router)
   reports.add_routes(edit router)
   router.health("/healthz", () => true)
 }

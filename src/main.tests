@@ -1759,6 +1759,99 @@ test "the report ranks vendors with valid permits by the draws that they lost" {
   })
 }
 
+// ## After the draw
+
+// The vendors have the ids 1 to 6, and the clerk has 7.
+type Cast {
+  ann: TestClient,
+  bo: TestClient,
+  cy: TestClient,
+  di: TestClient,
+  ed: TestClient,
+  flo: TestClient,
+  clerk: TestClient,
+  auditor: TestClient,
+}
+
+const vendor_names: List<Text> = ["Ann", "Bo", "Cy", "Di", "Ed", "Flo"]
+
+// Pitches 1, 2 and 3 are on offer and 4 isn't, and only 1 and 2 are neighbors. Ed has no permit.
+// The service won't let a test pick the seed, so these save the draw. Its turns go by id.
+const drawn_week: List<Sql> = [
+  """
+    create table given (id, name, dish, ranking, result, pitch_id) as values
+      (1, 'Ann', 'Tea', array[1], 'won', 1),
+      (2, 'Bo', 'Soup', array[2, 1], 'won', 2),
+      (3, 'Cy', 'Pie', array[2, 3], 'won', 3),
+      (4, 'Di', 'Tea', array[2, 3], 'nothing_left', null),
+      (5, 'Ed', 'Jam', array[4, 2, 1], 'no_permit', null),
+      (6, 'Flo', 'Pie', array[4, 2], 'nothing_left', null)
+    """,
+  "insert into account (name, role) select name, 'vendor' from given order by id",
+  """
+    insert into vendor select id, array[dish], key, key
+    from given, encode(sha256(convert_to(lower(dish), 'UTF8')), 'hex') key
+    """,
+  """
+    insert into permit (vendor_id, first_day, last_day)
+    select id, '2027-01-01', '2027-12-31' from given where name <> 'Ed' order by id
+    """,
+  """
+    insert into pitch (name, is_offered)
+    values ('North', true), ('Middle', true), ('South', true), ('Yard', false)
+    """,
+  "insert into neighbor values (1, 2)",
+  "alter table entry disable trigger user",  // The rules would refuse entries this late.
+  "insert into week values ('2027-03-08', now())",
+  "insert into entry select '2027-03-08', id, ranking, 0 from given",
+  """
+    with saved as (insert into outcome select '2027-03-08', id, id, result, pitch_id from given)
+    insert into draw select '2027-03-08', 'seed-167', 7, now(), json_build_object(
+      'week', '2027-03-08', 'seed', 'seed-167', 'coverage', 'each_day', 'pitches', array[1, 2, 3],
+      'neighbors', array(select neighbor from neighbor),
+      'entrants', json_agg(json_build_object(
+        'vendor_id', id, 'ranking', ranking, 'menu_key', menu_key,
+        'permits', array(select permit from permit where vendor_id = given.id))))::text
+    from given join vendor using (id)
+    """,
+  "alter table entry enable trigger user",
+  "drop table given",
+]
+
+// The week is drawn after that many migrations, and the server runs the rest.
+fn with_drawn_week(steps: Int = database.Migrations.steps.size, scene: fn(Cast)) {
+  test_db.run(main, database.Migrations.steps[..steps], inserts: drawn_week, () => {
+    [ann, bo, cy, di, ed, flo] = List.filled_by(6, at => {
+      accept(invite(admin(), vendor_names[at], at + 1), vendor_names[at])
+    }) else panic("there are six")
+
+    (clerk, auditor) = (join("Cleo", "clerk"), join("Aud", "auditor"))
+    scene(Cast { ann, bo, cy, di, ed, flo, clerk, auditor })
+  })
+}
+
+fn name_at(reply: Reply, at: Int) -> Text { vendor_names[reply.int_at("items.{at}.vendor_id") - 1] }
+
+// Returns a line for each, such as "1 Di".
+fn waiting(client: TestClient, query: Str = "") -> List<Text> {
+  reply = client.get("{week}/waiting?{query}")
+  List.filled_by(reply.int_at("items.size"), at => {
+    "{reply.int_at("items.{at}.place")} {name_at(reply, at)}"
+  })
+}
+
+test "whoever got no pitch waits, in the order of their turns" {
+  with_drawn_week(scene: cast => {
+    expect cast.auditor.get("{week}/replay").json_at("matches") == "true"
+    expect waiting(cast.auditor) == ["1 Di", "2 Ed", "3 Flo"]
+    expect cast.flo.get("{week}/waiting").body == `{"items":[{"place":3,"vendor_id":6}]}`
+    expect waiting(cast.ann).is_empty()
+
+    next = cast.clerk.get("{week}/waiting?limit=2").text_at("next")
+    expect waiting(cast.clerk, "after={next}") == ["3 Flo"]
+  })
+}
+
 // ## Against a plain market
 
 // Each dish has two menus that are identical.
