@@ -249,40 +249,32 @@ pub fn Vendor.set_menu(self, edit tx: Tx, menu: Menu) {
     """)
 }
 
-data Holder is Row { week: Date, pitch_id: Int?, vendor_id: Int }
-data Sold is Row { menu: List<Text> }
+data StoredKey is Row { id: Int, menu_key: Text?, checked_key: Text? }
+data Sold is Row { id: Int, menu: List<Text> }
 
-// Whether a menu with this key is beside a pitch that the vendor holds, in a week that isn't over.
-// This reads other vendors' rows, so only that answer may leave it.
-fn Vendor.is_sold_next_door(self, edit tx: Tx, key: Str) -> Bool {
-  holders = Outcomes.whole().any_owner_read<Holder>("result = 'won'")
+// Returns the key of each one's present menu, by today's rules. These may be any vendors, so only
+// what comes of comparing the keys may reach a reply.
+fn menu_keys(edit tx: Tx, vendor_ids: [Int]) -> Map<Int, Text> {
+  var found = Map<Int, Text>(), stale = List<Int>()
+  if vendor_ids.is_empty() { return found }
 
-  // Postgres expects a new week to have few outcomes. The `limit` keeps it from scanning them all.
-  next_door = tx.all<Int>("""
-    select distinct holder.vendor_id
-    from {Outcomes.readable(@caller.owner())} own
-    cross join lateral (
-      select pair.neighbor_id as id from {neighbors()} pair where pair.pitch_id = own.pitch_id
-      union all
-      select pair.pitch_id from {neighbors()} pair where pair.neighbor_id = own.pitch_id) beside
-    cross join lateral (
-      select won.vendor_id from {holders} won
-      where won.week = own.week and won.pitch_id = beside.id limit 1) holder
-    where (now() at time zone 'UTC')::date <= own.week + 6
-    """)
-
-  // A key that an earlier release stored can't rule a menu out. Working out many at a stretch would
-  // pass the request's limit on CPU time.
-  for batch in next_door.chunks(20) {
-    candidates = Vendors.whole().any_owner_read<Sold>("""
-      id = any({batch}) and (menu_key = {key} or menu_key is distinct from checked_key)
-      """)
-    for sold in tx.all<Sold>("select * from {candidates}") {
-      if menus.key(sold.menu) == key { return true }
+  stored = Vendors.whole().any_owner_read<StoredKey>("id = any({vendor_ids})")
+  for vendor in tx.all<StoredKey>("select * from {stored}") {
+    if vendor.menu_key is some(key) and vendor.checked_key == key {
+      found[vendor.id] = key
+    } else {
+      stale.push(vendor.id)
     }
   }
 
-  false
+  // An earlier release stored these. Working out many at a stretch would pass the request's limit
+  // on CPU time.
+  for batch in stale.chunks(20) {
+    sellers = Vendors.whole().any_owner_read<Sold>("id = any({batch})")
+    for sold in tx.all<Sold>("select * from {sellers}") { found[sold.id] = menus.key(sold.menu) }
+  }
+
+  found
 }
 
 pub fn Member.vendors(self) -> sql.Rows<Vendors> {

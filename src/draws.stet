@@ -124,7 +124,8 @@ fn read_inputs(clerk: Clerk, edit tx: Tx, week: Date, seed: Str) -> Inputs {
 }
 
 data Entered is Row { vendor_id: Int, ranking: List<Int>, menu_key: Text? }
-data Held is Row { vendor_id: Int, permit: Permit }
+pub data Held { vendor_id: Int, permit: Permit }
+pub Held is Row
 
 // Each comes with the permits that touch the week, so that an auditor can see why one fell short.
 fn read_entrants(clerk: Clerk, edit tx: Tx, week: Date) -> List<Entrant> {

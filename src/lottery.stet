@@ -111,15 +111,20 @@ fn Permit.covers(self, first: Int, last: Int) -> Bool {
   not @is_revoked and @first_day.day_number() <= first and last <= @last_day.day_number()
 }
 
+pub fn is_week_covered(permits: [Permit], week: Date) -> Bool {
+  monday = week.day_number()
+  every day in 0..7 {
+    permits.any(permit => permit.covers(monday + day, monday + day))
+  }
+}
+
 fn Entrant.is_covered(self, inputs: Inputs) -> Bool {
   claim result == is_permitted(self, inputs)
 
   monday = inputs.week.day_number()
   match inputs.coverage {
     :one_permit => @permits.any(permit => permit.covers(monday, monday + 6))
-    :each_day => every day in 0..7 {
-      @permits.any(permit => permit.covers(monday + day, monday + day))
-    }
+    :each_day => is_week_covered(@permits, inputs.week)
   }
 }
 

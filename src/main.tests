@@ -1852,6 +1852,58 @@ test "whoever got no pitch waits, in the order of their turns" {
   })
 }
 
+// Returns a line for each pitch, such as "1 Ann" or "2 empty".
+fn street(client: TestClient, query: Str = "") -> List<Text> {
+  reply = client.get("{week}/street?{query}")
+  List.filled_by(reply.int_at("items.size"), at => {
+    is_empty = reply.json_at("items.{at}.vendor_id") == "null"
+    "{reply.int_at("items.{at}.pitch_id")} {if is_empty { "empty" } else { name_at(reply, at) }}"
+  })
+}
+
+// Returns each pitch's, as JSON.
+fn problems(client: TestClient) -> List<Text> {
+  reply = client.get("{week}/street")
+  List.filled_by(reply.int_at("items.size"), at => reply.json_at("items.{at}.problems"))
+}
+
+test "the street shows the office who stands where, and a vendor their own pitch" {
+  with_drawn_week(scene: cast => {
+    expect street(cast.auditor) == ["1 Ann", "2 Bo", "3 Cy"]
+    expect problems(cast.auditor) == ["[]", "[]", "[]"]
+
+    bos_row = cast.auditor.get("{week}/street").json_at("items.1")
+    expect bos_row
+      == `{"pitch_id":2,"pitch_name":"Middle","vendor_id":2,"vendor_name":"Bo","menu":["Soup"],"problems":[]}`
+    expect cast.bo.get("{week}/street").json_at("items") == "[{bos_row}]"
+    expect street(cast.di).is_empty()
+
+    next = cast.clerk.get("{week}/street?limit=2").text_at("next")
+    expect street(cast.clerk, "after={next}") == ["3 Cy"]
+  })
+}
+
+test "the street lists each holder's problems, which free no pitch" {
+  has_old_keys = each(false, true)
+  with_drawn_week(scene: cast => {
+    clerk = cast.clerk
+    expect set_menu(cast.ann, ["PIE"]).status() == 204
+    expect clerk.put("/pitches/1/neighbors/3", "").status() == 204
+    expect clerk.patch("/permits/3", `{"is_revoked":true}`).status() == 204
+    expect clerk.patch("/pitches/3", `{"is_offered":false}`).status() == 204
+    if has_old_keys {
+      expect not is_refused("update vendor set menu_key = 'old' where id < 3")
+    }
+
+    all_three = `["no_permit","not_offered","same_as_neighbor"]`
+    expect problems(clerk) == [`["same_as_neighbor"]`, "[]", all_three]
+    expect problems(cast.cy) == [all_three] and street(clerk) == ["1 Ann", "2 Bo", "3 Cy"]
+
+    // The neighbor needn't be on the same page.
+    expect clerk.get("{week}/street?limit=1").json_at("items.0.problems") == `["same_as_neighbor"]`
+  })
+}
+
 // ## Against a plain market
 
 // Each dish has two menus that are identical.

@@ -1,18 +1,68 @@
 // How a drawn week stands now.
+import json { Json }
+import sql { Row }
 import server/db { Page, Tx }
 import server/http
 import server/verbs { Verbs }
 import ./access { Member, User, Waiting }
 import ./accounts { Paging }
-import ./draws
+import ./draws { Held }
+import ./lottery
 import ./weeks { Monday }
 
 pub fn add_routes(edit router: http.Router<User>) {
   router.query("GET /weeks/:week/waiting", list_waiting)
+  router.query("GET /weeks/:week/street", list_street)
 }
 
 // A page goes by turns, since places move up when someone leaves, and the next page would skip one.
 fn list_waiting(member: Member, edit tx: Tx, week: Monday, paging: Paging) -> Page<Waiting> {
   _ = draws.find(edit tx, week)
   tx.page<Waiting>(member.waiting_list(week), "turn", paging.page())
+}
+
+type Problem = no_permit | not_offered | same_as_neighbor
+
+data Stall {
+  pitch_id: Int,
+  pitch_name: Text,
+  is_offered: Bool = true,
+  vendor_id: Int?,
+  vendor_name: Text?,
+  menu: List<Text>?,
+  problems: List<Problem> = [],
+}
+
+Stall is Json {
+  writes_null = true
+  skip is_offered
+}
+
+Stall is Row { skip problems }
+
+fn list_street(member: Member, edit tx: Tx, week: Monday, paging: Paging) -> Page<Stall> {
+  _ = draws.find(edit tx, week)
+  rows: sql.Rows<Stall> = """
+    select spot.*, account.name as vendor_name, vendor.menu
+    from {member.street(week)} spot
+    left join {member.vendors()} on vendor.id = spot.vendor_id
+    left join {member.accounts()} on account.id = spot.vendor_id
+    """
+  var page = tx.page<Stall>(rows, "pitch_id", paging.page())
+
+  vendor_ids = page.items.filter_map(stall => stall.vendor_id)
+  clashing = member.beside_same_menu(edit tx, week, vendor_ids)
+  permits = tx.all<Held>("""
+    select * from {member.permits()}
+    where vendor_id = any({vendor_ids}) and first_day <= {week}::date + 6 and last_day >= {week}
+    """)
+  for edit stall in page.items {
+    vendor_id = stall.vendor_id else continue
+    own = permits.filter(held => held.vendor_id == vendor_id).map(held => held.permit)
+    if not lottery.is_week_covered(own, week) { stall.problems.push(:no_permit) }
+    if not stall.is_offered { stall.problems.push(:not_offered) }
+    if clashing.has(vendor_id) { stall.problems.push(:same_as_neighbor) }
+  }
+
+  page
 }
