@@ -139,6 +139,17 @@ pub Official is verbs.Caller<User> {
   }
 }
 
+// A vendor, who may release themselves from a week, or a clerk, who may release anyone.
+pub check Releaser { caller: SignedIn<User> }
+
+pub Releaser is verbs.Caller<User> {
+  checks = refused([:vendor, :clerk])
+  fn admit(take by: SignedIn<User>, _: (), edit tx: Tx) -> Releaser {
+    let_in(edit tx, by, [:vendor, :clerk])
+    Releaser { caller: by }
+  }
+}
+
 // Someone who hands out accounts.
 pub check Registrar { staff: Staff<User> }
 
@@ -482,9 +493,11 @@ pub fn Clerk.account_id(self) -> Int { @staff.id.account_id }
 // Waits for any change to a permit, a menu or the map, and holds off the next until the commit.
 // These are locks on whole tables, so they cover new rows, and a writer needn't know of them. They
 // don't hold up reads or entries.
-pub fn Clerk.freeze_market(self, edit tx: Tx) {
+fn lock_market(edit tx: Tx) {
   _ = tx.execute_and_count("lock table permit, vendor, pitch, neighbor in share mode")
 }
+
+pub fn Clerk.freeze_market(self, edit tx: Tx) { lock_market(edit tx) }
 
 pub fn Clerk.draws(self) -> sql.Writable<Draws, sql.Everyone> { Draws.whole().for_staff(@staff) }
 

@@ -259,5 +259,27 @@ pub Migrations is db.Schema {
         """,
     ),
     db_rules.on_delete("invitation_is_kept", "invitation", "false"),
+
+    // What has happened since a week's draw. Its holders aren't stored, and are worked out from
+    // these and the outcomes. An earlier build would check a new menu against the wrong neighbors.
+    db.step(
+      "create_change",
+      """
+        create table change (
+          id bigserial primary key,
+          week date not null,
+          kind text not null check (kind in ('released', 'granted')),
+          vendor_id bigint not null,
+          pitch_id bigint references pitch check (pitch_id is not null or kind = 'released'),
+          clerk_id bigint,
+          made_at timestamptz not null default clock_timestamp(),
+          foreign key (vendor_id, week) references outcome,
+          unique (vendor_id, week, kind));
+        create index change_by_week on change (week, id);
+        create index change_by_pitch on change (pitch_id, week)
+        """,
+    ).block_rollback(),
+    db_rules.on_update("change_is_final", "change", "false"),
+    db_rules.on_delete("change_is_kept", "change", "false"),
   ]
 }

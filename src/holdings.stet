@@ -2,12 +2,39 @@
 // so each function that's exported narrows its answer to what the caller may know.
 part of access
 
+// ## Changes since the draw
+
+pub type Changes {}
+
+Changes is tables.OfMember {
+  name = "change"
+  member_column = "vendor_id"
+}
+
+pub fn Member.changes(self) -> sql.Rows<Changes> {
+  staff = @staff else return Changes.readable(@caller.owner())
+  Changes.whole().for_staff(staff).read_only()
+}
+
 // ## Holders
 
 pub data Holder { week: Date, pitch_id: Int?, vendor_id: Int }
 pub Holder is Row
 
-fn holders() -> sql.Rows<Holder> { Outcomes.whole().any_owner_read<Holder>("result = 'won'") }
+fn released() -> sql.Rows<Holder> { Changes.whole().any_owner_read<Holder>("kind = 'released'") }
+
+// Those who won or were granted a pitch, and haven't been released. Postgres expects a new week to
+// have few changes, and with `not exists` it might scan them all for each holder.
+fn holders() -> sql.Rows<Holder> {
+  won = Outcomes.whole().any_owner_read<Holder>("result = 'won'")
+  granted = Changes.whole().any_owner_read<Holder>("kind = 'granted'")
+  """
+    select got.* from (select * from {won} union all select * from {granted}) got
+    where (
+      select gone.vendor_id from {released()} gone
+      where gone.vendor_id = got.vendor_id and gone.week = got.week) is null
+    """
+}
 
 fn held_by(vendor_id: Int) -> sql.Rows<Holder> { holders().where("vendor_id = {vendor_id}") }
 
@@ -65,9 +92,14 @@ pub fn Member.beside_same_menu(self, edit tx: Tx, week: Date, vendor_ids: [Int])
 
 data Taken is Row { week: Date, turn: Int, vendor_id: Int }
 
-// Everyone on the week's waiting list.
+// Everyone on the week's waiting list. Either kind of change takes a vendor off it for good.
 fn waiting(week: Date) -> sql.Rows<Taken> {
-  Outcomes.whole().any_owner_read<Taken>("week = {week} and result <> 'won'")
+  changed = Changes.whole().any_owner_read<Holder>("week = {week}")
+  lost = Outcomes.whole().any_owner_read<Taken>("week = {week} and result <> 'won'")
+  """
+    select lost.* from {lost} lost
+    where lost.vendor_id not in (select changed.vendor_id from {changed} changed)
+    """
 }
 
 // `place` counts from 1.
@@ -81,4 +113,48 @@ pub fn Member.waiting_list(self, week: Date) -> sql.Rows<Waiting> {
     from {waiting(week)} listed
     """
   if @staff is none { all.where("vendor_id = {@caller.id.account_id}") } else { all }
+}
+
+// ## Releasing and filling
+
+// A drawn week that isn't over. Until the commit, no other request can change who holds or waits in
+// it, or any permit, menu or pitch. A change can only be added through one of these.
+pub type LockedStreet { pub readonly week: Date, clerk_id: Int? }
+
+// The week has to have been drawn. Its locks are taken in the same order as a draw's.
+fn lock_street(edit tx: Tx, week: Date, clerk_id: Int?) -> LockedStreet {
+  _ = tx.one<Date>("select starts_on from {Weeks.rows()} where starts_on = {week} for update")
+  lock_market(edit tx)
+
+  // `now()` is from before the wait for those locks.
+  today = row.required(tx.one<Date>("select (clock_timestamp() at time zone 'UTC')::date"))
+  if today.day_number() > week.day_number() + 6 {
+    fail error.conflict("That week is over.", code: "week_over")
+  }
+
+  LockedStreet { week, clerk_id }
+}
+
+// Takes the vendor out of the week. Fails with 404 unless they had a turn in its draw, and the
+// caller may release them.
+pub fn Releaser.release(self, edit tx: Tx, week: Date, vendor_id: Int) -> LockedStreet {
+  user = @caller.id
+  clerk_id: Int? = if user.standing is :clerk { user.account_id } else { none }
+  if clerk_id is none and vendor_id != user.account_id { fail error.not_found() }
+
+  turn = Outcomes.whole().any_owner_read<Taken>("week = {week} and vendor_id = {vendor_id}")
+  _ = error.found(tx.one<Taken>("select * from {turn}"))
+
+  street = lock_street(edit tx, week, clerk_id)
+  earlier = released().where("week = {week} and vendor_id = {vendor_id}")
+  if tx.one<Holder>("select * from {earlier}") is not none {
+    fail error.conflict("That vendor has been released.", code: "already_released")
+  }
+
+  held = tx.one<Holder>("select * from {held_by(vendor_id)} held where held.week = {week}")
+  tx.execute("""
+    insert into {Changes.whole().any_owner_insert()} (week, kind, vendor_id, pitch_id, clerk_id)
+    values ({week}, 'released', {vendor_id}, {held?.pitch_id}, {clerk_id})
+    """)
+  street
 }

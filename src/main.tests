@@ -1901,6 +1901,75 @@ test "the street lists each holder's problems, which free no pitch" {
 
     // The neighbor needn't be on the same page.
     expect clerk.get("{week}/street?limit=1").json_at("items.0.problems") == `["same_as_neighbor"]`
+
+    expect release(clerk, "Cy").status() == 204 and changes(clerk) == ["released Cy 3 by 7"]
+    expect street(clerk) == ["1 Ann", "2 Bo"] and problems(clerk) == ["[]", "[]"]
+  })
+}
+
+// ## Releases
+
+fn release(by: TestClient, name: Str, week_path: Str = week) -> Reply {
+  at = vendor_names.find(name) else panic("that's one of the cast")
+  by.post("{week_path}/vendors/{at + 1}/release", "")
+}
+
+// Returns a line for each, such as "released Bo 2", with " by 7" if that clerk caused it.
+fn changes(client: TestClient, query: Str = "") -> List<Text> {
+  reply = client.get("{week}/changes?{query}")
+  List.filled_by(reply.int_at("items.size"), at => {
+    (kind, pitch) = (reply.text_at("items.{at}.kind"), reply.json_at("items.{at}.pitch_id"))
+    line = "{kind} {name_at(reply, at)} {pitch} by {reply.json_at("items.{at}.clerk_id")}"
+    line.replace(" by null", "")
+  })
+}
+
+fn is_conflict(reply: Reply, code: Str) -> Bool {
+  reply.status() == 409 and reply.text_at("code") == code
+}
+
+test "a holder gives up their pitch for good" {
+  with_drawn_week(scene: cast => {
+    expect changes(cast.auditor).is_empty() and release(cast.ann, "Ann").status() == 204
+    expect cast.auditor.get("{week}/street").json_at("items.0")
+      == `{"pitch_id":1,"pitch_name":"North","vendor_id":null,"vendor_name":null,"menu":null,"problems":[]}`
+    expect street(cast.ann).is_empty() and waiting(cast.ann).is_empty()
+    expect is_conflict(release(cast.ann, "Ann"), "already_released")
+    expect is_conflict(release(cast.clerk, "Ann"), "already_released")
+
+    listed = cast.ann.get("{week}/changes")
+    made_at = listed.text_at("items.0.made_at")
+    expect made_at.starts_with("2027-03-01T09:00:")
+    expect listed.json_at("items").replace(made_at, "TIME")
+      == `[{"id":1,"kind":"released","vendor_id":1,"pitch_id":1,"clerk_id":null,"made_at":"TIME"}]`
+    expect changes(cast.bo).is_empty()
+    expect is_refused("update change set clerk_id = 7") and is_refused("delete from change")
+  })
+}
+
+test "when a vendor leaves the list the rest move up, and no page skips one" {
+  with_drawn_week(scene: cast => {
+    next = cast.clerk.get("{week}/waiting?limit=1").text_at("next")
+    expect release(cast.clerk, "Di").status() == 204
+    expect waiting(cast.clerk, "after={next}") == ["1 Ed", "2 Flo"]
+    expect waiting(cast.flo) == ["2 Flo"] and changes(cast.di) == ["released Di null by 7"]
+    expect is_conflict(release(cast.di, "Di"), "already_released")
+  })
+}
+
+test "only the vendor or a clerk can release someone, who has to have had a turn" {
+  with_drawn_week(scene: cast => {
+    expect release(cast.di, "Ann").status() == 404
+    for other in [cast.auditor, admin()] { expect release(other, "Ann").status() == 403 }
+
+    gus = trader(cast.clerk, "Gus", ["Nuts"])
+    for by in [gus, cast.clerk] {
+      for id in [id_of(gus), id_of(cast.clerk), 99] {
+        expect by.post("{week}/vendors/{id}/release", "").status() == 404
+      }
+    }
+
+    expect changes(cast.clerk).is_empty()
   })
 }
 

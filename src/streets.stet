@@ -1,18 +1,24 @@
-// How a drawn week stands now.
+// What happens to a week after its draw, and how it stands now.
 import json { Json }
 import sql { Row }
 import server/db { Page, Tx }
 import server/http
 import server/verbs { Verbs }
-import ./access { Member, User, Waiting }
+import ./access { Member, Releaser, User, Waiting }
 import ./accounts { Paging }
 import ./draws { Held }
 import ./lottery
 import ./weeks { Monday }
 
 pub fn add_routes(edit router: http.Router<User>) {
+  router.change("POST /weeks/:week/vendors/:id/release", release)
   router.query("GET /weeks/:week/waiting", list_waiting)
   router.query("GET /weeks/:week/street", list_street)
+  router.query("GET /weeks/:week/changes", list_changes)
+}
+
+fn release(releaser: Releaser, edit tx: Tx, week: Monday, id: Int) {
+  _ = releaser.release(edit tx, week, id)
 }
 
 // A page goes by turns, since places move up when someone leaves, and the next page would skip one.
@@ -65,4 +71,17 @@ fn list_street(member: Member, edit tx: Tx, week: Monday, paging: Paging) -> Pag
   }
 
   page
+}
+
+type Kind = released | granted
+Kind is Row
+
+data Change { id: Int, kind: Kind, vendor_id: Int, pitch_id: Int?, clerk_id: Int?, made_at: Moment }
+Change is Json { writes_null = true }
+Change is Row
+
+// A week's changes are added under its lock, so their ids are in the order that they happened.
+fn list_changes(member: Member, edit tx: Tx, week: Monday, paging: Paging) -> Page<Change> {
+  _ = draws.find(edit tx, week)
+  tx.page<Change>(member.changes().where("week = {week}"), "id", paging.page())
 }
