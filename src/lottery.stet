@@ -4,6 +4,8 @@
 // Every past draw is replayed by this code. To draw by other rules, keep these for the old weeks,
 // and record which rules each draw used.
 
+part filling
+
 import codec
 import json { Json }
 import sha256
@@ -80,7 +82,7 @@ pub fn draw(inputs: Inputs) -> List<Turn> uses nothing {
   claim every at in 0..result.size { is_fair(inputs, result[..at], result[at]) }
 
   queue = inputs.entrants.sorted_by(entrant => ticket(inputs.seed, entrant.vendor_id))
-  var street = Street.of(inputs), turns = List<Turn>()
+  var street = Street.of(inputs.pitches, inputs.neighbors, Map()), turns = List<Turn>()
   for at, entrant in queue {
     invariant turns.map(turn => turn.entrant) == queue[..at]
     invariant street.shows(inputs, turns)
@@ -128,21 +130,23 @@ fn Entrant.is_covered(self, inputs: Inputs) -> Bool {
   }
 }
 
-// The street as it fills up. `menus` has the key of the menu on each pitch that has been won.
+// The street as it fills up. `menus` has the key of the menu on each pitch that's held.
 type Street { offered: Set<Int>, neighbors: Map<Int, List<Int>>, menus: Map<Int, Text> }
 
-fn Street.of(inputs: Inputs) -> Street {
-  claim result.shows(inputs, [])
+fn Street.of(pitches: [Int], pairs: [Pair], take menus: Map<Int, Text>) -> Street {
+  claim lists(result.neighbors, pairs)
+  claim every pitch: Int { result.offered.has(pitch) == pitches.has(pitch) }
+  claim identical(result.menus, menus)
 
   var neighbors = Map<Int, List<Int>>()
-  for at, pair in inputs.neighbors {
-    invariant lists(neighbors, inputs.neighbors[..at])
+  for at, pair in pairs {
+    invariant lists(neighbors, pairs[..at])
 
     neighbors.get_or_insert(pair.pitch_id, []).push(pair.neighbor_id)
     neighbors.get_or_insert(pair.neighbor_id, []).push(pair.pitch_id)
   }
 
-  Street { offered: Set.of(inputs.pitches), neighbors, menus: Map() }
+  Street { offered: Set.of(pitches), neighbors, menus }
 }
 
 fn Street.has_room(self, pitch: Int, menu: Str) -> Bool {
@@ -151,12 +155,13 @@ fn Street.has_room(self, pitch: Int, menu: Str) -> Bool {
   not beside.any(neighbor => @menus.get(neighbor) is some(sold) and sold == menu)
 }
 
+fn Street.best_for(self, entrant: Entrant) -> Int? {
+  entrant.ranking.first_where(pitch => @has_room(pitch, entrant.menu_key))
+}
+
 fn Street.award_for(self, entrant: Entrant, inputs: Inputs) -> Award {
   if not entrant.is_covered(inputs) { return :no_permit }
-  :pitch(
-    entrant.ranking.first_where(pitch => @has_room(pitch, entrant.menu_key))
-      else return :nothing_left
-  )
+  :pitch(@best_for(entrant) else return :nothing_left)
 }
 
 // ## The terms of the claims

@@ -82,3 +82,27 @@ test "a vendor with no permit keeps nobody else from a pitch" {
   unlicensed = Entrant { ..vendor(3, [1], "tea"), permits: [] }
   expect awards([unlicensed, vendor(1, [1], "tea")]) == [:no_permit, :pitch(1)]
 }
+
+// ## Fills
+
+// `held` has the dish on each pitch of the short street that's taken.
+fn grants(held: [(Int, Text)], waiting: [Entrant]) -> List<Int?> {
+  Inputs { week, pitches, neighbors, .. } = short_street([])
+  fill(FillInputs { week, pitches, neighbors, held: Map.of_pairs(held), waiting })
+}
+
+test "a fill goes down the list, and gives each vendor their best pitch that's free" {
+  waiting = [vendor(1, [9, 2, 3, 1], "soup"), vendor(2, [3, 1], "pie"), vendor(3, [1, 3], "jam")]
+  expect grants([(2, "tea")], waiting) == [3, 1, none]
+}
+
+test "a fill keeps a menu away from a holder's, and from one that it has just granted" {
+  expect grants([(1, "tea")], [vendor(1, [2], "tea"), vendor(2, [2, 3], "tea")]) == [none, 3]
+  expect grants([], [vendor(1, [2], "tea"), vendor(2, [1, 3], "tea")]) == [2, none]
+}
+
+test "a fill needs a permit on each day, and goes on past holders whose menus clash" {
+  with_gap = Entrant { ..vendor(1, [3], "pie"), permits: [permit(8, 10), permit(12, 14)] }
+  renewed = Entrant { ..vendor(2, [3], "pie"), permits: [permit(8, 10), permit(11, 14)] }
+  expect grants([(1, "tea"), (2, "tea")], [with_gap, renewed]) == [none, 3]
+}
