@@ -15,6 +15,7 @@ import server/row
 import server/row_ids
 import server/tables
 import server/verbs
+import ./draws { Entered, Held }
 import ./locks
 import ./lottery { Pair }
 import ./menus { Menu }

@@ -123,7 +123,9 @@ fn read_inputs(clerk: Clerk, edit tx: Tx, week: Date, seed: Str) -> Inputs {
   }
 }
 
-data Entered is Row { vendor_id: Int, ranking: List<Int>, menu_key: Text? }
+pub data Entered { vendor_id: Int, ranking: List<Int>, menu_key: Text? }
+pub Entered is Row
+
 pub data Held { vendor_id: Int, permit: Permit }
 pub Held is Row
 
@@ -141,7 +143,7 @@ fn read_entrants(clerk: Clerk, edit tx: Tx, week: Date) -> List<Entrant> {
   entrants_of(entries, permits)
 }
 
-fn entrants_of(entries: [Entered], permits: [Held]) -> List<Entrant> uses nothing {
+pub fn entrants_of(entries: [Entered], permits: [Held]) -> List<Entrant> uses nothing {
   // Each entry makes one entrant, who has all of that vendor's permits and nobody else's.
   claim result.size == entries.size
   claim every at, entry in entries {

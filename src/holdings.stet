@@ -4,6 +4,9 @@ part of access
 
 // ## Changes since the draw
 
+pub type Kind = released | granted
+pub Kind is Row
+
 pub type Changes {}
 
 Changes is tables.OfMember {
@@ -135,6 +138,19 @@ fn lock_street(edit tx: Tx, week: Date, clerk_id: Int?) -> LockedStreet {
   LockedStreet { week, clerk_id }
 }
 
+// Fails with 404 unless the week has been drawn.
+pub fn Clerk.lock_street(self, edit tx: Tx, week: Date) -> LockedStreet {
+  if find_week(edit tx, week).phase is not :drawn { fail error.not_found() }
+  lock_street(edit tx, week, @account_id())
+}
+
+fn LockedStreet.add_change(self, edit tx: Tx, kind: Kind, vendor_id: Int, pitch_id: Int?) {
+  tx.execute("""
+    insert into {Changes.whole().any_owner_insert()} (week, kind, vendor_id, pitch_id, clerk_id)
+    values ({@week}, {kind}, {vendor_id}, {pitch_id}, {@clerk_id})
+    """)
+}
+
 // Takes the vendor out of the week. Fails with 404 unless they had a turn in its draw, and the
 // caller may release them.
 pub fn Releaser.release(self, edit tx: Tx, week: Date, vendor_id: Int) -> LockedStreet {
@@ -152,9 +168,48 @@ pub fn Releaser.release(self, edit tx: Tx, week: Date, vendor_id: Int) -> Locked
   }
 
   held = tx.one<Holder>("select * from {held_by(vendor_id)} held where held.week = {week}")
-  tx.execute("""
-    insert into {Changes.whole().any_owner_insert()} (week, kind, vendor_id, pitch_id, clerk_id)
-    values ({week}, 'released', {vendor_id}, {held?.pitch_id}, {clerk_id})
-    """)
+  street.add_change(edit tx, :released, vendor_id, held?.pitch_id)
   street
+}
+
+// The rest is for a fill. A vendor's release runs one too, so nothing that these read may reach a
+// reply.
+
+// The key of the menu on each pitch that's held.
+pub fn LockedStreet.held_menus(self, edit tx: Tx) -> Map<Int, Text> {
+  held = tx.all<Holder>("select * from {holders()} held where held.week = {@week}")
+  sold = menu_keys(edit tx, held.map(holder => holder.vendor_id))
+  Map.of(held, holder => {
+    (holder.pitch_id else panic("a win or a grant has a pitch"), sold[holder.vendor_id])
+  })
+}
+
+data Ranked is Row { vendor_id: Int, ranking: List<Int> }
+
+// These are in the waiting list's order.
+pub fn LockedStreet.waiting_entries(self, edit tx: Tx) -> List<Entered> {
+  entries = Entries.whole().any_owner_read<Ranked>("week = {@week}")
+  listed = tx.all<Ranked>("""
+    select ranked.* from {waiting(@week)} listed
+    cross join lateral (
+      select * from {entries} entered where entered.vendor_id = listed.vendor_id limit 1) ranked
+    order by listed.turn
+    """)
+  sold = menu_keys(edit tx, listed.map(entry => entry.vendor_id))
+  listed.map(entry => Entered {
+    vendor_id: entry.vendor_id,
+    ranking: entry.ranking,
+    menu_key: sold[entry.vendor_id],
+  })
+}
+
+// Those that touch the week.
+pub fn LockedStreet.permits(self, edit tx: Tx) -> List<Held> {
+  permits =
+    Permits.whole().any_owner_read<Held>("first_day <= {@week}::date + 6 and last_day >= {@week}")
+  tx.all<Held>("select * from {permits}")
+}
+
+pub fn LockedStreet.grant(self, edit tx: Tx, vendor_id: Int, pitch_id: Int) {
+  @add_change(edit tx, :granted, vendor_id, pitch_id)
 }

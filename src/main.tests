@@ -1973,6 +1973,127 @@ test "only the vendor or a clerk can release someone, who has to have had a turn
   })
 }
 
+// ## Fills
+
+fn fill(by: TestClient, week_path: Str = week) -> Reply { by.post("{week_path}/fill", "") }
+
+const steps_before_releases = 31
+
+test "a released pitch goes to the first on the list who can have it, even in an old week" {
+  with_drawn_week(each(steps_before_releases, database.Migrations.steps.size), cast => {
+    Cast { ann, bo, flo, auditor, .. } = cast
+    parts = ["draw", "outcomes", "inputs", "replay"]
+    announced = parts.map(part => auditor.get("{week}/{part}").body)
+    expect waiting(auditor) == ["1 Di", "2 Ed", "3 Flo"] and waiting(flo) == ["3 Flo"]
+    expect street(auditor) == ["1 Ann", "2 Bo", "3 Cy"] and changes(auditor).is_empty()
+
+    expect release(bo, "Bo").status() == 204
+    expect street(auditor) == ["1 Ann", "2 Flo", "3 Cy"] and waiting(auditor) == ["1 Di", "2 Ed"]
+    expect changes(auditor) == ["released Bo 2", "granted Flo 2"]
+    expect changes(flo) == ["granted Flo 2"]
+    expect parts.map(part => auditor.get("{week}/{part}").body) == announced
+    expect auditor.get("{week}/replay").json_at("matches") == "true"
+
+    // Menus go by the present holders.
+    expect is_same_as_neighbor(set_menu(flo, ["Tea"])) and set_menu(bo, ["Tea"]).status() == 204
+    expect is_same_as_neighbor(set_menu(ann, ["Pie"]))
+
+    expect release(ann, "Ann").status() == 204 and street(auditor) == ["1 empty", "2 Flo", "3 Cy"]
+    expect release(flo, "Flo").status() == 204 and street(auditor) == ["1 empty", "2 Di", "3 Cy"]
+    expect is_conflict(release(bo, "Bo"), "already_released")
+
+    next = auditor.get("{week}/changes?limit=2").text_at("next")
+    expect changes(auditor, "after={next}") == ["released Ann 1", "released Flo 2", "granted Di 2"]
+  })
+}
+
+test "a pitch that nobody could have stays empty until the next fill" {
+  with_drawn_week(scene: cast => {
+    Cast { bo, di, flo, clerk, .. } = cast
+    expect release(di, "Di").status() == 204 and waiting(clerk) == ["1 Ed", "2 Flo"]
+    expect set_menu(flo, ["Tea"]).status() == 204 and release(bo, "Bo").status() == 204
+    expect set_menu(flo, ["Pie"]).status() == 204 and waiting(flo) == ["2 Flo"]
+
+    // Nor does a request that's refused fill it.
+    expect release(bo, "Bo").status() == 409
+    for other in [flo, cast.auditor, admin()] { expect fill(other).status() == 403 }
+    expect street(clerk) == ["1 Ann", "2 empty", "3 Cy"]
+
+    filled = fill(clerk)
+    expect filled.status() == 200 and filled.body == `{"granted":1}`
+    expect fill(clerk).body == `{"granted":0}`
+    expect changes(clerk) == ["released Di null", "released Bo 2", "granted Flo 2 by 7"]
+  })
+}
+
+test "a fill goes by today's offer and permits, which have to cover the days that are past too" {
+  (permits, granted): (List<(Int, Int)>, List<Text>) = each(
+    ([(8, 10), (11, 14)], ["granted Ed 4 by 7", "granted Flo 2 by 7"]),
+    ([(11, 14)], ["granted Flo 4 by 7"]),
+  )
+  with_drawn_week(scene: cast => {
+    clerk = cast.clerk
+    move_clock_to("2027-03-11T12:00:00Z")
+    expect clerk.patch("/pitches/4", `{"is_offered":true}`).status() == 204
+    issue_permits(clerk, id_of(cast.ed), permits, [])
+    expect release(clerk, "Bo").status() == 204
+    expect changes(clerk) == ["released Bo 2 by 7"] + granted
+  })
+}
+
+test "a vendor who leaves the list sets off a fill too" {
+  with_drawn_week(scene: cast => {
+    expect cast.clerk.patch("/pitches/4", `{"is_offered":true}`).status() == 204
+    expect release(cast.di, "Di").status() == 204
+    expect changes(cast.clerk) == ["released Di null", "granted Flo 4"]
+  })
+}
+
+test "a fill compares menus as they're written, even if their keys are from an earlier release" {
+  old_key: Sql = each("'old'", "'old ' || id")
+  with_drawn_week(scene: cast => {
+    expect not is_refused("update vendor set menu_key = {old_key}, checked_key = null")
+    expect release(cast.bo, "Bo").status() == 204
+    expect changes(cast.clerk) == ["released Bo 2", "granted Flo 2"]
+  })
+}
+
+test "releases and fills stop when the week's Sunday ends in UTC" {
+  with_drawn_week(scene: cast => {
+    Cast { ann, bo, clerk, .. } = cast
+    move_clock_to("2027-03-14T23:59:59Z")
+    expect release(bo, "Bo").status() == 204
+
+    move_clock_to("2027-03-15T00:00:00Z")
+    for reply in [release(ann, "Ann"), release(bo, "Bo"), fill(clerk)] {
+      expect is_conflict(reply, "week_over")
+    }
+
+    expect release(ann, "Bo").status() == 404
+    expect clerk.post("{week}/vendors/99/release", "").status() == 404
+    expect street(clerk) == ["1 Ann", "2 Flo", "3 Cy"]
+  })
+}
+
+// Calls each of the five routes that are for a drawn week.
+fn street_statuses(by: TestClient, week_path: Str) -> List<Int> {
+  reads = ["waiting", "street", "changes"].map(list => by.get("{week_path}/{list}"))
+  (reads + [release(by, "Ann", week_path), fill(by, week_path)]).map(reply => reply.status())
+}
+
+test "a week has no street until it's drawn, and the admin never sees it" {
+  with_drawn_week(scene: cast => {
+    expect street_statuses(admin(), week) == [403; 5]
+    expect street_statuses(cast.clerk, next_week) == [404; 5]
+
+    expect open_week(cast.clerk, "2027-03-15").status() == 204
+    expect enter(cast.ann, [1], next_week).status() == 204
+    expect street_statuses(cast.clerk, next_week) == [404; 5]
+    close_entries()
+    expect street_statuses(cast.clerk, next_week) == [404; 5]
+  })
+}
+
 // ## Against a plain market
 
 // Each dish has two menus that are identical.

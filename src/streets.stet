@@ -4,21 +4,56 @@ import sql { Row }
 import server/db { Page, Tx }
 import server/http
 import server/verbs { Verbs }
-import ./access { Member, Releaser, User, Waiting }
+import ./access { Clerk, Kind, LockedStreet, Member, Releaser, User, Waiting }
 import ./accounts { Paging }
 import ./draws { Held }
-import ./lottery
+import ./lottery { FillInputs, Pair }
 import ./weeks { Monday }
 
 pub fn add_routes(edit router: http.Router<User>) {
-  router.change("POST /weeks/:week/vendors/:id/release", release)
+  router.with(draws.whole_week, group => {
+    group.change("POST /weeks/:week/vendors/:id/release", release)
+    group.change("POST /weeks/:week/fill", run_fill)
+  })
+
   router.query("GET /weeks/:week/waiting", list_waiting)
   router.query("GET /weeks/:week/street", list_street)
   router.query("GET /weeks/:week/changes", list_changes)
 }
 
 fn release(releaser: Releaser, edit tx: Tx, week: Monday, id: Int) {
-  _ = releaser.release(edit tx, week, id)
+  street = releaser.release(edit tx, week, id)
+  _ = fill(street, edit tx)
+}
+
+data Filled is Json { granted: Int }
+
+fn run_fill(clerk: Clerk, edit tx: Tx, week: Monday) -> Filled {
+  street = clerk.lock_street(edit tx, week)
+  fill(street, edit tx)
+}
+
+fn fill(street: LockedStreet, edit tx: Tx) -> Filled {
+  inputs = read_inputs(street, edit tx)
+  granted = lottery.fill(inputs)
+  for at, pitch in granted {
+    if pitch is some(pitch_id) {
+      street.grant(edit tx, inputs.waiting[at].vendor_id, pitch_id)
+    }
+  }
+
+  Filled { granted: granted.count(pitch => pitch is not none) }
+}
+
+fn read_inputs(street: LockedStreet, edit tx: Tx) -> FillInputs {
+  entries = street.waiting_entries(edit tx)
+  FillInputs {
+    week: street.week,
+    pitches: tx.all<Int>("select id from {access.pitches()} where is_offered"),
+    neighbors: tx.all<Pair>("select * from {access.neighbors()}"),
+    held: street.held_menus(edit tx),
+    waiting: draws.entrants_of(entries, street.permits(edit tx)),
+  }
 }
 
 // A page goes by turns, since places move up when someone leaves, and the next page would skip one.
@@ -72,9 +107,6 @@ fn list_street(member: Member, edit tx: Tx, week: Monday, paging: Paging) -> Pag
 
   page
 }
-
-type Kind = released | granted
-Kind is Row
 
 data Change { id: Int, kind: Kind, vendor_id: Int, pitch_id: Int?, clerk_id: Int?, made_at: Moment }
 Change is Json { writes_null = true }
