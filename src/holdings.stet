@@ -19,6 +19,8 @@ pub fn Member.changes(self) -> sql.Rows<Changes> {
   Changes.whole().for_staff(staff).read_only()
 }
 
+pub fn Clerk.changes(self) -> sql.Rows<Changes> { Changes.whole().for_staff(@staff).read_only() }
+
 // ## Holders
 
 pub data Holder { week: Date, pitch_id: Int?, vendor_id: Int }

@@ -2094,6 +2094,25 @@ test "a week has no street until it's drawn, and the admin never sees it" {
   })
 }
 
+test "the report counts a granted week as a win, and a release changes neither count" {
+  with_drawn_week(each(steps_before_releases, database.Migrations.steps.size), cast => {
+    clerk = cast.clerk
+    expect unlucky(clerk) == ["Flo 1", "Di 1"]
+    expect release(cast.bo, "Bo").status() == 204 and unlucky(clerk) == ["Di 1"]
+
+    // Pitch 4 is off offer, so both lose the next week.
+    _ = open_week(clerk, "2027-03-15")
+    _ = (enter(cast.bo, [4], next_week), enter(cast.flo, [4], next_week))
+    close_entries()
+    expect run_draw(clerk, next_week).status() == 201
+    for name in ["Di", "Flo"] { expect release(clerk, name).status() == 204 }
+
+    expect unlucky(clerk) == ["Flo 1", "Di 1", "Bo 1"]
+    expect unlucky(clerk, "never_won=true") == ["Di 1"]
+    expect clerk.get(report).int_at("items.0.wins") == 1
+  })
+}
+
 // ## Against a plain market
 
 // Each dish has two menus that are identical.
