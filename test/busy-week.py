@@ -3,6 +3,7 @@
 
 Vendors keep changing their entries right through the deadline, while clerks race to draw. The result
 has to be what a plain lottery, written here from README.md, makes of the entries that were accepted.
+Vendors then race to give their pitches back, and each fill has to be what a plain one makes it.
 Set VENDORS for a larger city, and ENTRY_SECONDS to give them all time to enter.
 """
 import datetime
@@ -16,7 +17,7 @@ import threading
 import time
 from concurrent.futures import ThreadPoolExecutor
 
-VENDORS = int(os.environ.get("VENDORS", 400))
+VENDORS = int(os.environ.get("VENDORS", 700))
 ENTRY_SECONDS = int(os.environ.get("ENTRY_SECONDS", 10))
 PITCHES = max(500, VENDORS // 4)
 ADMIN = "the-admin-token-for-this-script"
@@ -132,10 +133,82 @@ def plain_lottery(seed, vendors, row):
     return outcomes
 
 
-def race_for_one_menu(vendors, outcomes, row):
-    """All the winners send the same menu, with neighbors' requests close together."""
+def all_rows(token, path):
+    rows, after = [], ""
+    while after is not None:
+        page = call(token, "GET", f"{path}?after={after}")
+        rows, after = rows + page["items"], page.get("next")
+    return rows
+
+
+def plain_fill(holders, waiting, row):
+    """Moves vendors from `waiting` to `holders`, which is by pitch, and returns those changes."""
+    place = {pitch: at for at, pitch in enumerate(row)}
+    changes = []
+    for vendor in [vendor for vendor in waiting.values() if vendor["is_covered"]]:
+        for pitch in (pitch for pitch in vendor["ranking"] if pitch not in holders):
+            beside = row[max(place[pitch] - 1, 0) : place[pitch] + 2]
+            if all(holders[other]["kind"] != vendor["kind"] for other in beside if other in holders):
+                holders[pitch] = waiting.pop(vendor["id"])
+                changes.append(("granted", vendor["id"], pitch))
+                break
+    return changes
+
+
+def slowest_call_during(tasks, vendor, pitches):
+    slowest = 0
+    while not all(task.done() for task in tasks):
+        for request in [("GET", WEEK), ("PUT", f"{NEXT_WEEK}/entry", {"ranking": pitches[:3]})]:
+            began = time.time()
+            call(vendor["token"], *request)
+            slowest = max(slowest, time.time() - began)
+        time.sleep(0.01)
+    return slowest
+
+
+def race_to_release(clerk, vendors, outcomes, row):
+    """Each leaver is released twice at once, by themselves and by a clerk. Returns the new street."""
+    by_id = {vendor["id"]: vendor for vendor in vendors}
+    holders = {o["pitch_id"]: by_id[o["vendor_id"]] for o in outcomes if o["pitch_id"]}
+    waiting = {o["vendor_id"]: by_id[o["vendor_id"]] for o in outcomes if not o["pitch_id"]}
+    leavers = [holders[pitch] for pitch in row if pitch in holders][:16] + list(waiting.values())[:4]
+    random.shuffle(leavers)
+
+    began = time.time()
+    with ThreadPoolExecutor(8) as pool:
+        releasing = [
+            pool.submit(send, token, "POST", f"{WEEK}/vendors/{vendor['id']}/release")
+            for vendor in leavers
+            for token in (vendor["token"], clerk)
+        ]
+        slowest = max(in_parallel(lambda vendor: slowest_call_during(releasing, vendor, row), vendors[:8]))
+    print(f"{len(leavers)} releases took {time.time() - began:.2f} s")
+    print(f"the slowest read or entry meanwhile took {slowest:.2f} s")
+    for pair in zip(releasing[::2], releasing[1::2]):
+        assert sorted(task.result()[0] for task in pair) == [204, 409], [task.result() for task in pair]
+
+    listed, street, still_waiting = in_parallel(
+        lambda name: all_rows(clerk, f"{WEEK}/{name}"), ["changes", "street", "waiting"]
+    )
+    expected = []
+    for leaver in [change["vendor_id"] for change in listed if change["kind"] == "released"]:
+        pitch = next((pitch for pitch, vendor in holders.items() if vendor["id"] == leaver), None)
+        assert holders.pop(pitch) if pitch else waiting.pop(leaver)
+        expected += [("released", leaver, pitch)] + plain_fill(holders, waiting, row)
+
+    print(f"their fills granted {len(listed) - len(leavers)} pitches")
+    assert [(c["kind"], c["vendor_id"], c["pitch_id"]) for c in listed] == expected
+    assert [(line["place"], line["vendor_id"]) for line in still_waiting] == list(enumerate(waiting, 1))
+    assert [(stall["pitch_id"], stall["vendor_id"], stall["problems"]) for stall in street] == [
+        (pitch, holders[pitch]["id"] if pitch in holders else None, []) for pitch in sorted(row)
+    ]
+    return street
+
+
+def race_for_one_menu(vendors, street, row):
+    """All the holders send the same menu, with neighbors' requests close together."""
     tokens = {vendor["id"]: vendor["token"] for vendor in vendors}
-    holders = {outcome["pitch_id"]: tokens[outcome["vendor_id"]] for outcome in outcomes}
+    holders = {stall["pitch_id"]: tokens[stall["vendor_id"]] for stall in street if stall["vendor_id"]}
     places = [at for at, pitch in enumerate(row) if pitch in holders]
     body = {"menu": [f"new {item} ".ljust(100, "\U0001F32E") for item in range(100)]}
 
@@ -184,7 +257,11 @@ def run_week():
     for path in ["/vendors", "/pitches", "/permits", "/invitations", f"{WEEK}/entries", f"{WEEK}/outcomes"]:
         assert timed(clerk, path)["items"]
 
-    race_for_one_menu(vendors, expected, row)
+    street = race_to_release(clerk, vendors, expected, row)
+    for name in ["waiting", "street", "changes"]:
+        timed(clerk, f"{WEEK}/{name}")
+
+    race_for_one_menu(vendors, street, row)
 
 
 servers = []
