@@ -281,5 +281,72 @@ pub Migrations is db.Schema {
     ).block_rollback(),
     db_rules.on_update("change_is_final", "change", "false"),
     db_rules.on_delete("change_is_kept", "change", "false"),
+    db_rules.on_insert(
+      "release_names_the_pitch_held",
+      "change",
+      """
+        new.kind <> 'released' or new.pitch_id is not distinct from coalesce(
+          (select pitch_id from outcome where vendor_id = new.vendor_id and week = new.week),
+          (select pitch_id from change
+            where vendor_id = new.vendor_id and week = new.week and kind = 'granted'))
+        """,
+    ),
+    db_rules.on_insert(
+      "grant_is_to_someone_waiting",
+      "change",
+      """
+        new.kind <> 'granted' or (
+          (select result <> 'won' from outcome where vendor_id = new.vendor_id and week = new.week)
+          and not exists (
+            select 1 from change
+            where vendor_id = new.vendor_id and week = new.week and kind = 'released'))
+        """,
+    ),
+
+    // Each holder but the new one has given the pitch up.
+    db_rules.on_insert(
+      "granted_pitch_was_free",
+      "change",
+      """
+        new.kind <> 'granted' or 1 =
+          (select count(*) from outcome where week = new.week and pitch_id = new.pitch_id)
+          + (select sum(case kind when 'granted' then 1 else -1 end) from change
+            where pitch_id = new.pitch_id and week = new.week)
+        """,
+    ),
+    db_rules.on_insert(
+      "grant_has_each_days_permit",
+      "change",
+      """
+        new.kind <> 'granted' or daterange(new.week, new.week + 6, '[]') <@ (
+          select range_agg(daterange(first_day, last_day, '[]'))
+          from permit where vendor_id = new.vendor_id and not is_revoked)
+        """,
+    ),
+
+    // Keys from an earlier release don't count, so the menus themselves are compared too.
+    db_rules.on_insert(
+      "granted_menus_are_apart",
+      "change",
+      """
+        new.kind <> 'granted' or not exists (
+          select 1
+          from (
+            select neighbor_id as id from neighbor where pitch_id = new.pitch_id
+            union all
+            select pitch_id from neighbor where neighbor_id = new.pitch_id) beside
+          where (
+            select ours.menu = theirs.menu
+              or ours.menu_key = all(array[ours.checked_key, theirs.menu_key, theirs.checked_key])
+            from vendor ours, vendor theirs
+            where ours.id = new.vendor_id and theirs.id = (
+              select vendor_id from outcome where week = new.week and pitch_id = beside.id
+              union
+              select vendor_id from change where week = new.week and pitch_id = beside.id
+              except
+              select vendor_id from change
+              where week = new.week and pitch_id = beside.id and kind = 'released')))
+        """,
+    ),
   ]
 }

@@ -2113,6 +2113,54 @@ test "the report counts a granted week as a win, and a release changes neither c
   })
 }
 
+// ## Changes that the database refuses
+
+// Saves a change as a route with a bug might.
+fn is_change_refused(kind: Str, name: Str, pitch_id: Int?) -> Bool {
+  is_refused("""
+    insert into change (week, kind, vendor_id, pitch_id)
+    select '2027-03-08', {kind}, id, {pitch_id} from account where name = {name}
+    """)
+}
+
+test "the database itself refuses a change that doesn't follow from who holds what" {
+  with_drawn_week(scene: _ => {
+    expect is_change_refused("released", "Cy", 1) and is_change_refused("released", "Cy", none)
+    expect is_change_refused("released", "Di", 3) and is_change_refused("granted", "Di", 3)
+    expect not is_change_refused("released", "Cy", 3)
+
+    expect is_change_refused("released", "Cy", 3)
+    expect is_change_refused("granted", "Cy", 3) and is_change_refused("granted", "Bo", 3)
+    expect not is_change_refused("granted", "Di", 3)
+
+    expect is_change_refused("granted", "Flo", 3) and is_change_refused("granted", "Di", 4)
+    expect not is_change_refused("released", "Flo", none)
+    expect is_change_refused("granted", "Flo", 4)
+  })
+}
+
+test "the database itself refuses a grant that lacks a day's permit" {
+  gap = each(8, 11, 14)
+  with_drawn_week(scene: cast => {
+    expect is_change_refused("granted", "Ed", 4)
+    issue_permits(cast.clerk, 5, [(1, gap - 1), (gap + 1, 31)], [(gap, gap)])
+    expect is_change_refused("granted", "Ed", 4)
+    issue_permits(cast.clerk, 5, [(gap, gap)], [])
+    expect not is_change_refused("granted", "Ed", 4)
+  })
+}
+
+test "the database itself refuses a grant beside a present holder's menu" {
+  with_drawn_week(scene: cast => {
+    _ = (set_menu(cast.di, ["TEA"]), set_menu(cast.flo, ["tea"]))
+    expect not is_change_refused("released", "Bo", 2)
+    expect is_change_refused("granted", "Di", 2)
+    expect not is_change_refused("released", "Ann", 1)
+    expect not is_change_refused("granted", "Di", 2)
+    expect is_change_refused("granted", "Flo", 1)
+  })
+}
+
 // ## Against a plain market
 
 // Each dish has two menus that are identical.
