@@ -2161,6 +2161,157 @@ test "the database itself refuses a grant beside a present holder's menu" {
   })
 }
 
+// ## Releases that race
+
+test "two releases at once end as if the one that's listed first had come first" {
+  set_time_limit(120s)
+  with_drawn_week(scene: cast => {
+    statuses = simulate(
+      only: [],
+      () => tasks.all(
+        () => release(cast.ann, "Ann").status(),
+        () => release(cast.bo, "Bo").status(),
+      ),
+    )
+
+    listed = changes(cast.clerk)
+    expect statuses == (204, 204) and street(cast.clerk)[0] == "1 empty"
+    expect listed == ["released Ann 1", "released Bo 2", "granted Di 2"]
+      or listed == ["released Bo 2", "granted Flo 2", "released Ann 1"]
+  })
+}
+
+test "a vendor who copies a menu during a release gets the menu or the pitch beside it" {
+  set_time_limit(120s)
+  with_drawn_week(scene: cast => {
+    (released, copied) = simulate(
+      only: [],
+      () => tasks.all(() => release(cast.bo, "Bo"), () => set_menu(cast.flo, ["Tea"])),
+    )
+
+    expect released.status() == 204
+    expect (copied.status(), street(cast.clerk)[1]) is (409, "2 Flo") | (204, "2 empty")
+  })
+}
+
+// Bo's release is held up as it saves Flo's grant, and after it has read everything.
+fn during_bos_release(cast: Cast, act: concurrent fn()) {
+  (_, released, _) = tasks.all(
+    () => hold_lock("select turn from outcome where vendor_id = 6 for update"),
+    () => {
+      wait(500ms)
+      release(cast.bo, "Bo")
+    },
+    () => {
+      wait(1s)
+      act()
+    },
+  )
+
+  expect released.status() == 204
+  expect changes(cast.clerk).first_items(2) == ["released Bo 2", "granted Flo 2"]
+}
+
+type Rival =
+  | same_release
+  | next_release
+  | fill
+  | copied_menu
+  | revoked_permit
+  | new_neighbors
+  | off_offer
+
+test "whatever could alter a release's fill waits for it, and comes after it" {
+  set_time_limit(120s)
+  rival = each(Rival.all)
+  with_drawn_week(scene: cast => during_bos_release(cast, () => {
+    clerk = cast.clerk
+    match rival {
+      :same_release => expect is_conflict(release(clerk, "Bo"), "already_released")
+      :next_release => expect release(cast.ann, "Ann").status() == 204
+      :fill => expect fill(clerk).body == `{"granted":0}`
+      :copied_menu => expect is_same_as_neighbor(set_menu(cast.flo, ["Tea"]))
+      :revoked_permit => expect clerk.patch("/permits/5", `{"is_revoked":true}`).status() == 204
+      :new_neighbors => expect clerk.put("/pitches/2/neighbors/3", "").status() == 204
+      :off_offer => expect clerk.patch("/pitches/2", `{"is_offered":false}`).status() == 204
+    }
+
+    expect street(cast.flo) == ["2 Flo"]
+  }))
+}
+
+test "a release waits for a menu that's still being saved" {
+  with_drawn_week(scene: cast => {
+    (_, released) = tasks.all(
+      () => hold_lock("update vendor set menu = array['Tea'], checked_key = null where id = 6"),
+      () => {
+        wait(500ms)
+        release(cast.bo, "Bo")
+      },
+    )
+
+    expect released.status() == 204 and street(cast.clerk)[1] == "2 empty"
+  })
+}
+
+// The crowd is larger than the server's 16 connections.
+test "a release and a crowd behind it hold up no reads, and no entries for another week" {
+  set_time_limit(120s)
+  with_drawn_week(scene: cast => {
+    clerk = cast.clerk
+    _ = open_week(clerk, "2027-03-15")
+    during_bos_release(cast, () => {
+      _ = tasks.all(
+        () => tasks.map_index(20, at => if at % 2 == 0 {
+          fill(clerk)
+        } else {
+          release(clerk, "Cy")
+        }),
+        () => {
+          wait(200ms)
+          for part in ["", "/waiting", "/changes", "/entries", "/outcomes", "/replay"] {
+            expect clerk.get("{week}{part}").status() == 200
+          }
+
+          for path in ["/permits", "/vendors", "/pitches", report] {
+            expect clerk.get(path).status() == 200
+          }
+
+          for vendor in [cast.bo, cast.flo] { expect enter(vendor, [2], next_week).status() == 204 }
+          expect street(clerk) == ["1 Ann", "2 Bo", "3 Cy"]
+        },
+      )
+    })
+  })
+}
+
+test "a release that's still waiting for its turn when Sunday ends is too late" {
+  with_drawn_week(scene: cast => {
+    move_clock_to("2027-03-14T23:59:59Z")
+    (_, released) = tasks.all(
+      () => hold_lock("select starts_on from week for update"),
+      () => {
+        wait(500ms)
+        release(cast.bo, "Bo")
+      },
+    )
+
+    expect is_conflict(released, "week_over")
+  })
+}
+
+test "a release and its fill both happen or neither does, whatever fails" {
+  set_time_limit(120s)
+  with_drawn_week(scene: cast => {
+    retrying = with_key(cast.bo, "release-1")
+    first = simulate(() => release(retrying, "Bo"))
+    both: List<Text> = ["released Bo 2", "granted Flo 2"]
+    listed = changes(cast.clerk)
+    expect listed == both or (listed.is_empty() and first.end is not :status(204))
+    expect release(retrying, "Bo").status() == 204 and changes(cast.clerk) == both
+  })
+}
+
 // ## Against a plain market
 
 // Each dish has two menus that are identical.
