@@ -2326,7 +2326,7 @@ fn march(day: Int) -> Text { "2027-03-{day.zero_pad(2)}" }
 // The server's callers beside the model. A vendor has the same position in both.
 type Twins { clerk: TestClient, vendors: List<TestClient>, market: model.Market, rng: random.Rng }
 
-fn Twins.open(seed: u64) -> Twins {
+fn Twins.open(seed: u64, vendor_count: Int = 4) -> Twins {
   var twins = Twins {
     clerk: open_market(),
     vendors: [],
@@ -2336,7 +2336,7 @@ fn Twins.open(seed: u64) -> Twins {
 
   twins.market.offered = Set.of([1, 2, 3])
   twins.market.neighbors = Set.of([(1, 2), (2, 1), (2, 3), (3, 2)])
-  for name in ["Ann", "Bo", "Cy", "Di"] {
+  for name in vendor_names[..vendor_count] {
     vendor = trader(twins.clerk, name, ["Tea"])
     id = id_of(vendor)
     twins.vendors.push(vendor)
@@ -2515,12 +2515,91 @@ test "menus that change after two draws agree with a plain market" (seed: u64) {
   })
 }
 
+fn Twins.check_street(self, monday: Int) {
+  week_path = "/weeks/{march(monday)}"
+  stalls = json.decode<List<model.Stall>>(@clerk.get("{week_path}/street").json_at("items"))
+  expect stalls == [1, 2, 3].filter_map(pitch => @market.stall(monday, pitch))
+
+  queue = @clerk.get("{week_path}/waiting")
+  expect List.filled_by(queue.int_at("items.size"), at => queue.int_at("items.{at}.vendor_id"))
+    == @market.waiting.filter(waiter => waiter.monday == monday).map(waiter => waiter.vendor_id)
+
+  reply = @clerk.get("{week_path}/changes")
+  listed = List.filled_by(reply.int_at("items.size"), at => model.Change {
+    monday,
+    kind: reply.text_at("items.{at}.kind"),
+    vendor_id: reply.int_at("items.{at}.vendor_id"),
+    pitch: reply.json_at("items.{at}.pitch_id").to_int(),
+    clerk_id: reply.json_at("items.{at}.clerk_id").to_int(),
+  })
+
+  expect listed == @market.changes.filter(change => change.monday == monday)
+
+  // An auditor who applies the changes to the outcomes gets the street, with no help from the
+  // model.
+  outcomes = json.decode<List<model.Outcome>>(@clerk.get("{week_path}/outcomes").json_at("items"))
+  var holders =
+    Map.of_pairs(outcomes.filter_map(outcome => (try outcome.pitch_id, outcome.vendor_id)))
+  for change in listed {
+    pitch = change.pitch else continue
+    if change.kind == "released" {
+      expect holders.swap_remove(pitch) == change.vendor_id
+    } else {
+      expect not holders.has(pitch) and not holders.values().has(change.vendor_id)
+      holders[pitch] = change.vendor_id
+    }
+  }
+
+  expect holders == Map.of_pairs(stalls.filter_map(stall => (stall.pitch_id, try stall.vendor_id)))
+}
+
+// Both weeks are drawn first, so that one's changes could be mistaken for the other's.
+test "releases and fills in a changing market agree with a plain one" (seed: u64) {
+  set_time_limit(5m)
+  with_server(() => {
+    var twins = Twins.open(seed, vendor_count: 6)
+    clerk_id = id_of(twins.clerk)
+    for at in 0..6 { twins.change_menu(at, twins.rng.below(3)) }
+    for (monday, closing_day) in [(8, 4), (15, 5)] {
+      (week_path, deadline) = ("/weeks/{march(monday)}", "{march(closing_day)}T12:00:00Z")
+      expect open_week(twins.clerk, march(monday), deadline).status() == 204
+      for at in 0..6 { twins.change_entry(at, week_path) }
+      move_clock_to(deadline)
+      _ = twins.market.draw(monday, run_draw(twins.clerk, week_path).text_at("seed"))
+    }
+
+    for monday in [8, 15, 8, 15, 8, 15, 8, 15] {
+      for _ in 0..2 { twins.change_market(monday) }
+      twins.change_menu(twins.rng.below(6), twins.rng.below(3))
+
+      (week_path, at) = ("/weeks/{march(monday)}", twins.rng.below(8))
+      if twins.market.vendors.get(at)?.id is some(id) {
+        (by, by_id): (TestClient, Int?) = if twins.rng.below(2) == 0 {
+          (twins.clerk, clerk_id)
+        } else {
+          (twins.vendors[at], none)
+        }
+
+        status = by.post("{week_path}/vendors/{id}/release", "").status()
+        expect status == twins.market.release(monday, id, by_id)
+      } else {
+        granted = fill(twins.clerk, week_path).int_at("granted")
+        expect granted == twins.market.fill(monday, clerk_id)
+      }
+
+      twins.check_street(monday)
+      twins.check_report(monday)
+    }
+  })
+}
+
 // ## Every route
 
-// Both vendors share the street and an open week. Each has a drawn week of their own.
+// Both vendors share the street and an open week. Each has drawn weeks of their own: one that they
+// won, one that they wait in, and one that they left.
 fn with_market(scene: fn()) {
   with_server(() => {
-    _ = open_market()
+    _ = open_market().post("/pitches", `{"name":"Yard","is_offered":false}`)
     scene()
   })
 }
@@ -2533,12 +2612,24 @@ fn set_up_vendor(name: Str) -> Customer {
     _ = vendor.get("{list}?after={vendor.get("{list}?limit=1").text_at("next")}")
   }
 
-  monday = if name == access_test.names[0] { "2027-03-15" } else { "2027-03-22" }
-  _ = open_week(clerk, monday, time.format(Moment.from_ms(checkpoint().at) + 1m))
-  _ = enter(vendor, [1, 2], "/weeks/{monday}")
-  move_clock(2m)
-  _ = run_draw(clerk, "/weeks/{monday}")
-  for path in ["draw", "outcomes"] { _ = vendor.get("/weeks/{monday}/{path}") }
+  (won, lost, left) = if name == access_test.names[0] {
+    ("2027-03-15", "2027-04-05", "2027-04-19")
+  } else {
+    ("2027-03-22", "2027-04-12", "2027-04-26")
+  }
+
+  entered: List<(Text, List<Int>)> = [(won, [1, 2]), (lost, [4]), (left, [1])]
+  for (monday, ranking) in entered {
+    _ = open_week(clerk, monday, time.format(Moment.from_ms(checkpoint().at) + 1m))
+    _ = enter(vendor, ranking, "/weeks/{monday}")
+    move_clock(2m)
+    _ = run_draw(clerk, "/weeks/{monday}")
+  }
+
+  _ = vendor.post("/weeks/{left}/vendors/{id_of(vendor)}/release", "")
+  for path in ["draw", "outcomes", "street"] { _ = vendor.get("/weeks/{won}/{path}") }
+  _ = (vendor.get("/weeks/{lost}/waiting"), vendor.get("/weeks/{left}/changes"))
+  _ = fill(clerk, "/weeks/{lost}")
   _ = (enter(vendor, [3, 1]), vendor.get("{week}/entry"))
 
   Customer {
@@ -2551,6 +2642,7 @@ fn set_up_vendor(name: Str) -> Customer {
       "POST PUT PATCH DELETE /pitches/*",
       "PUT /weeks/:week",
       "POST /weeks/:week/draw",
+      "POST /weeks/:week/fill",
       "/weeks/:week/entries",
       "/weeks/:week/inputs",
       "/weeks/:week/replay",

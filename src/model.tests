@@ -10,13 +10,17 @@ pub data Permit { vendor_id: Int, first_day: Int, last_day: Int, is_revoked: Boo
 pub data Vendor { id: Int, dish: Int, ranking: List<Int> = [], losses: Int = 0, wins: Int = 0 }
 
 pub data Win { monday: Int, vendor_id: Int, pitch: Int }
+pub data Waiter { monday: Int, vendor_id: Int, ranking: List<Int> }
+pub data Change { monday: Int, kind: Text, vendor_id: Int, pitch: Int?, clerk_id: Int? }
 
 pub data Market {
   vendors: List<Vendor> = [],
   permits: List<Permit> = [],
   offered: Set<Int> = Set(),
   neighbors: Set<(Int, Int)> = Set(),  // It has each pair both ways round.
-  wins: List<Win> = [],
+  wins: List<Win> = [],                // Those that haven't been given up.
+  waiting: List<Waiter> = [],
+  changes: List<Change> = [],
 }
 
 pub data Outcome { turn: Int, vendor_id: Int, result: Text, pitch_id: Int? }
@@ -58,6 +62,10 @@ pub fn Market.draw(edit self, monday: Int, seed: Str) -> List<Outcome> {
       }
     }
 
+    if outcome.pitch_id is none {
+      @waiting.push(Waiter { monday, vendor_id: vendor.id, ranking: vendor.ranking })
+    }
+
     outcomes.push(outcome)
   }
 
@@ -68,6 +76,77 @@ pub fn Market.draw(edit self, monday: Int, seed: Str) -> List<Outcome> {
   }
 
   outcomes
+}
+
+fn Market.vendor(self, id: Int) -> edit Vendor {
+  @vendors.first_where(vendor => vendor.id == id) else panic("there's such a vendor")
+}
+
+fn Market.is_covered(self, vendor_id: Int, monday: Int) -> Bool {
+  @has_permit(@vendor(vendor_id), List.filled_by(7, day => monday + day))
+}
+
+fn Market.clashes(self, ours: Win) -> Bool {
+  @wins.any(theirs => {
+    theirs.monday == ours.monday
+      and @neighbors.has((ours.pitch, theirs.pitch))
+      and @vendor(theirs.vendor_id).dish == @vendor(ours.vendor_id).dish
+  })
+}
+
+// Returns how many pitches were granted.
+pub fn Market.fill(edit self, monday: Int, clerk_id: Int?) -> Int {
+  var granted = 0
+  for waiter in @waiting.filter(waiter => waiter.monday == monday) {
+    vendor_id = waiter.vendor_id
+    if not @is_covered(vendor_id, monday) { continue }
+    pitch = waiter.ranking.first_where(pitch => {
+      @offered.has(pitch)
+        and not @wins.any(win => win.monday == monday and win.pitch == pitch)
+        and not @clashes(Win { monday, vendor_id, pitch })
+    }) else continue
+
+    @wins.push(Win { monday, vendor_id, pitch })
+    @waiting.retain(other => other != waiter)
+    @changes.push(Change { monday, kind: "granted", vendor_id, pitch, clerk_id })
+    @vendor(vendor_id).losses -= 1
+    @vendor(vendor_id).wins += 1
+    granted += 1
+  }
+
+  granted
+}
+
+// Returns the reply's status, in a week that isn't over.
+pub fn Market.release(edit self, monday: Int, vendor_id: Int, clerk_id: Int?) -> Int {
+  var pitch: Int? = none
+  if @wins.find_where(win => win.monday == monday and win.vendor_id == vendor_id) is some(at) {
+    pitch = @wins.remove(at).pitch
+  } else if @waiting.find_where(waiter => waiter.monday == monday and waiter.vendor_id == vendor_id)
+      is some(at) {
+    _ = @waiting.remove(at)
+  } else {
+    has_left = @changes.any(change => change.monday == monday and change.vendor_id == vendor_id)
+    return if has_left { 409 } else { 404 }
+  }
+
+  @changes.push(Change { monday, kind: "released", vendor_id, pitch, clerk_id })
+  _ = @fill(monday, clerk_id)
+  204
+}
+
+pub data Stall { pitch_id: Int, vendor_id: Int? = none, problems: List<Text> = [] }
+pub Stall is Json
+
+pub fn Market.stall(self, monday: Int, pitch_id: Int) -> Stall? {
+  win = @wins.first_where(win => win.monday == monday and win.pitch == pitch_id)
+    else return if @offered.has(pitch_id) { Stall { pitch_id } } else { none }
+
+  var problems = List<Text>()
+  if not @is_covered(win.vendor_id, monday) { problems.push("no_permit") }
+  if not @offered.has(pitch_id) { problems.push("not_offered") }
+  if @clashes(win) { problems.push("same_as_neighbor") }
+  Stall { pitch_id, vendor_id: win.vendor_id, problems }
 }
 
 pub fn Market.may_sell(self, vendor: Vendor, dish: Int, today: Int) -> Bool {
