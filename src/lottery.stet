@@ -63,7 +63,7 @@ pub fn draw(inputs: Inputs) -> List<Turn> uses nothing {
     if turn.award is :pitch(won) {
       inputs.pitches.has(won)
         and turn.entrant.ranking.has(won)
-        and has_permit_each_day(turn.entrant, inputs.week)
+        and has_permit_each_day(turn.entrant.permits, inputs.week)
     }
   }
 
@@ -114,6 +114,8 @@ fn Permit.covers(self, first: Int, last: Int) -> Bool {
 }
 
 pub fn is_week_covered(permits: [Permit], week: Date) -> Bool {
+  claim result == has_permit_each_day(permits, week)
+
   monday = week.day_number()
   every day in 0..7 {
     permits.any(permit => permit.covers(monday + day, monday + day))
@@ -175,16 +177,16 @@ spec fn covers_each_day(permit: Permit, monday: Date) -> Bool {
   every day in 0..7 { is_valid_on(permit, monday.day_number() + day) }
 }
 
-spec fn has_permit_each_day(entrant: Entrant, monday: Date) -> Bool {
+spec fn has_permit_each_day(permits: [Permit], monday: Date) -> Bool {
   every day in 0..7 {
-    any permit in entrant.permits { is_valid_on(permit, monday.day_number() + day) }
+    any permit in permits { is_valid_on(permit, monday.day_number() + day) }
   }
 }
 
 spec fn is_permitted(entrant: Entrant, inputs: Inputs) -> Bool {
   match inputs.coverage {
     :one_permit => any permit in entrant.permits { covers_each_day(permit, inputs.week) }
-    :each_day => has_permit_each_day(entrant, inputs.week)
+    :each_day => has_permit_each_day(entrant.permits, inputs.week)
   }
 }
 

@@ -22,6 +22,11 @@ pub fn add_routes(edit router: http.Router<User>) {
 }
 
 fn release(releaser: Releaser, edit tx: Tx, week: Monday, id: Int) {
+  // Every release also fills that street.
+  claim if succeeds {
+    any Releaser.release(_, _, _, _) returned locked { fill(locked, _) returned _ }
+  }
+
   street = releaser.release(edit tx, week, id)
   _ = fill(street, edit tx)
 }
@@ -34,6 +39,15 @@ fn run_fill(clerk: Clerk, edit tx: Tx, week: Monday) -> Filled {
 }
 
 fn fill(street: LockedStreet, edit tx: Tx) -> Filled {
+  // Each grant that's saved is one that the fill made of the inputs, just as they were read.
+  claim before LockedStreet.grant(_, _, vendor_id, pitch_id) {
+    any read_inputs(_, _) returned found {
+      any at, entrant in found.waiting {
+        entrant.vendor_id == vendor_id and lottery.fill(found)[at] == pitch_id
+      }
+    }
+  }
+
   inputs = read_inputs(street, edit tx)
   granted = lottery.fill(inputs)
   for at, pitch in granted {
