@@ -2,7 +2,8 @@
 
 An HTTP service on Postgres that hands out street vending pitches in a weekly lottery. Vendors rank
 the pitches that they want, sealed until a deadline. A clerk runs the draw, and an auditor can replay
-it at any later time. NOTES.md has the open questions and the smaller rules.
+it at any later time. A pitch that's given back goes down a waiting list. NOTES.md has the open
+questions and the smaller rules.
 
 ## Running it
 
@@ -15,7 +16,7 @@ database:
 For production, `stet release` builds it into out/. It needs `DATABASE_URL` and `ADMIN_TOKEN`, and
 listens on `HOST` and `PORT` (127.0.0.1 and 8080). Any number of copies can share a database. Each has
 16 connections, or `SQL_POOL`. Keep that at 8 or more, so that a draw leaves some for entries.
-A release that needs a single permit for the week would replay today's draws wrongly, so it won't start
+A build from before the waiting list would check menus against the wrong neighbors, so it won't start
 on this one's database. Stop any such copies before you upgrade.
 
 Here's a whole week, in bash with GNU date and the same `ADMIN_TOKEN`:
@@ -38,6 +39,8 @@ Here's a whole week, in bash with GNU date and the same `ADMIN_TOKEN`:
     api $clerk POST $week/draw
     api $ann GET $week/outcomes
     api $auditor GET $week/replay
+    api $ann POST $week/vendors/1/release
+    api $clerk GET $week/street
 
 ## The draw
 
@@ -53,12 +56,25 @@ A replay draws only from those, and `matches` if it has the published seed and t
 Draws whose inputs lack `"coverage": "each_day"` needed a single permit for the whole week, and are
 replayed by that rule.
 
-A winner holds their pitch from the draw until that week's Sunday ends in UTC. Until then, they can't
+## After the draw
+
+A vendor holds a pitch until they're released, or that week's Sunday ends in UTC. Until then, they can't
 change to a menu that's identical to the present one of someone who holds a neighboring pitch in the
 same week, by today's map. A menu that's identical to their own present one is always accepted.
 
+Entrants who got no pitch, even for want of a permit, wait in the order of their turns. A release takes a
+holder or a waiting vendor out of the week for good, and then fills the street. A clerk can also ask for
+a fill, and nothing else causes one.
+
+A fill goes once down the waiting list, by the permits, menus and map as they are then. Each vendor whose
+permits cover all seven days gets the first pitch in their ranking that's on offer, is unheld, and has no
+neighbor with an identical menu. The rest go on waiting, and holders never move. Once the Sunday has
+ended, releases and fills get 409 `week_over`, and the street shows its last holders.
+
 ## Limits
 
+- Fills aren't replayed. A replay covers only the draw. The list of changes shows what each fill granted,
+  but the permits, menus and map that it went by aren't saved.
 - A clerk may always correct the map, even if that makes neighbors of identical menus. Both vendors
   then keep their pitches and their menus.
 - Spellings, punctuation and look-alike letters from other alphabets make menus differ. So "hot dog"
@@ -98,6 +114,11 @@ write may have an `Idempotency-Key`. An error is `{error}`, often with a `code`.
 | `GET /weeks/:week/outcomes` | members (own) | Each turn's `result`: `won`, `no_permit` or `nothing_left` |
 | `GET /weeks/:week/inputs` | the office | All that the draw went by |
 | `GET /weeks/:week/replay` | the office | The outcomes worked out again, and whether that `matches` |
+| `POST /weeks/:week/vendors/:id/release` | that vendor; clerks | Takes them out of a drawn week, and fills it. A second gets 409 `already_released` |
+| `POST /weeks/:week/fill` | clerks | Returns `{granted}`, the number of pitches handed out |
+| `GET /weeks/:week/waiting` | members (own) | `{place, vendor_id}`, from place 1 |
+| `GET /weeks/:week/street` | members (own) | Each pitch that's held or on offer: `{pitch_id, pitch_name, vendor_id, vendor_name, menu, problems}`. A holder's `problems` are any of `no_permit`, `not_offered` and `same_as_neighbor`, as things are today |
+| `GET /weeks/:week/changes` | members (own) | Oldest first: `{id, kind, vendor_id, pitch_id, clerk_id, made_at}`. `kind` is `released` or `granted`. `pitch_id` is null for someone who left the list, and `clerk_id` if a vendor's request caused it |
 | `GET /reports/unlucky-vendors` | clerks | Vendors with a valid permit and their menus, most losses first. Takes `on=DATE` and `never_won=true` |
 | `GET /healthz` | anyone | Whether it's serving |
 
@@ -129,6 +150,17 @@ Of the code around it (src/draws.stet, src/audits.stet and src/menus.stet):
 - Menus that name the same items have the same key, whatever their order and repeats. When two
   spellings are the same item, and that different menus get different keys, are only tested.
 
+Of a fill, for any inputs that it's given (src/filling.stet and src/streets.stet):
+
+- A pitch is granted only if it's on offer and unheld, and only to someone who ranked it and has an
+  unrevoked permit on each of the seven days.
+- No pitch is granted twice, or beside the same menu key, whether that's a holder's or another grant's.
+  Each place on the list gets at most one.
+- A vendor whose permits cover the week gets the best pitch that they could have at their turn. So if
+  someone behind them gets one that they prefer, their own menu was already sold beside it.
+- A release that succeeds has run a fill, and each grant that's passed on for saving is one that the
+  fill made of the inputs that were read. That all of them are saved is only tested.
+
 The proofs stop at SQL. They don't show which rows a statement reads, writes or locks, or that a
 request succeeds. So it's only tested that the seed which is published is the one that the draw used.
 If it weren't, the replay wouldn't match.
@@ -146,6 +178,10 @@ These hold whichever route writes (src/database.stet):
 - By the same tables, a winner's pitch is on offer and in their ranking, and has no other winner. No
   two neighbors have the same menu key, or the very same menu.
 - A recorded invitation is never deleted.
+- A release or a grant is never changed or deleted, and a vendor has at most one of each in a week. A
+  release names the pitch that they held.
+- A grant goes to someone who was waiting, and has an unrevoked permit on every day of the week. Its
+  pitch has no other holder, and no neighbor with the very same menu, or the same up-to-date key.
 
 ### Only tested
 
@@ -158,6 +194,11 @@ These hold whichever route writes (src/database.stet):
   market in src/model.tests.
 - **That a winner can't copy a neighbor's menu.** Random changes of menus and the map are compared with
   the same plain market, and a menu is raced against other menus and against a draw.
+- **Who holds and who waits,** and so that a fill reads the right rows, the three lists and `week_over`.
+  Random releases and fills in two weeks are compared with the plain market, and each time the listed
+  changes are applied to the outcomes and have to give the street.
+- **That a release and its fill happen together,** through crashes, and in races with other releases,
+  fills and changes to permits, menus and the map. They hold up no reads, or other weeks' entries.
 - **Races:** entries at the deadline, two draws at once, a change to a permit, a menu or the map during
   a draw, and crashes during one. A crowd of writes behind a draw holds up no entries, the office's
   first list of a week's entries is final, and nothing is written with a token once it has ended.
@@ -168,5 +209,6 @@ These hold whichever route writes (src/database.stet):
 
 test/busy-week.py also checks the built program against a separate lottery in Python. With 10,000
 vendors who each rank 500 pitches, a draw took about 5 s and a replay about 1 s. One that first had to
-work out 10,000 old keys for the largest menus took 17 s. The script also has every winner ask for
-the same menu, through two copies of the program.
+work out 10,000 old keys for the largest menus took 17 s. The script also races releases, and has
+every holder ask for the same menu, through two copies of the program. At that size, on a faster machine,
+a release took 0.3 s, or 4 s with those old keys, and a fill of 2,500 pitches took 1.3 s.

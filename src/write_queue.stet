@@ -1,6 +1,6 @@
-// A write that waits for a draw's locks holds a database connection meanwhile. So only a few writes
-// run at once, and the rest queue here, where they hold none. Reads don't queue, and nor do
-// entries, which have a deadline to meet and don't wait for a draw.
+// A write that waits for a draw's or a fill's locks holds a database connection meanwhile. So only
+// a few writes run at once, and the rest queue here, where they hold none. Reads don't queue, and
+// nor do entries, which have a deadline to meet and wait for neither.
 import error
 import server/http
 import server/slots
