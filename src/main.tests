@@ -2308,6 +2308,9 @@ test "a release and its fill both happen or neither does, whatever fails" {
     both: List<Text> = ["released Bo 2", "granted Flo 2"]
     listed = changes(cast.clerk)
     expect listed == both or (listed.is_empty() and first.end is not :status(204))
+
+    // If its connection stalled, the first try holds its key until Postgres ends it for being idle.
+    wait(61s)
     expect release(retrying, "Bo").status() == 204 and changes(cast.clerk) == both
   })
 }
