@@ -210,5 +210,5 @@ These hold whichever route writes (src/database.stet):
 test/busy-week.py also checks the built program against a separate lottery in Python. With 10,000
 vendors who each rank 500 pitches, a draw took about 5 s and a replay about 1 s. One that first had to
 work out 10,000 old keys for the largest menus took 17 s. The script also races releases, and has
-every holder ask for the same menu, through two copies of the program. At that size, on a faster machine,
+every holder ask for the same menu, through two copies of the program. At that size, where a draw took 1.6 s,
 a release took 0.3 s, or 4 s with those old keys, and a fill of 2,500 pitches took 1.3 s.
