@@ -2,7 +2,11 @@
 
 ## Open questions about the spec
 
-None.
+- Is it right to refuse a repeat whose last entry is still sealed from the caller? That's an entry in
+  a week that's still open, made with an earlier token. The ticket would have it copied and shown, but
+  a clerk can get a token for any vendor, so that would break rule 1. For now it gets 403 `sealed` and
+  changes nothing, and no older entry is used in its place. A vendor who really has a new token can
+  send the ranking in full, or repeat once that week has closed, if their own is still open.
 
 ## What must always hold
 
@@ -23,13 +27,19 @@ None.
    without permits for the whole week, or puts identical menus side by side, whatever comes at once.
 10. The draw's outcomes, with the listed changes applied in order, give exactly the holders on the
     street. A listed change is never altered or removed.
+11. A repeat enters exactly the ranking that it answers with, and that ranking was my own.
+12. Changing or withdrawing one week's entry never changes another week's.
+13. A repeat that's refused changes nothing.
 
 ## Other rules
 
 - The admin only manages accounts, and can't read or do anything else.
 - While entries are open, a ranking is shown only to the token that entered it. A vendor who gets a new
-  token keeps the entry and can replace it, but can't read it until entries close.
-- An entry's `Idempotency-Key` belongs to the token that sent it, so under a new token it counts as new.
+  token keeps the entry and can replace it, but can't read or repeat it until entries close.
+- An entry's or a repeat's `Idempotency-Key` belongs to the token that sent it, so under a new token it
+  counts as new. A repeat that's retried under its key gets its first answer, and copies nothing again.
+- A repeated entry is unsealed when its own week closes, even if the week that it came from closes
+  later. Nothing in the office's list says that it was a repeat.
 - Ending or replacing a token waits for the writes that are already using it, and refuses new ones.
   So nothing is written with a token after the office has been told that it ended.
 - Invitations and tokens don't expire. Ending a vendor's token doesn't withdraw their entries.
@@ -49,8 +59,8 @@ None.
   the draw is run, and not as they were at the deadline.
 - While a draw, a release or a fill is running, a change to a permit, a menu or the map, or a new vendor,
   waits for it, and so comes after it. Reads and other weeks' entries go on, however many are waiting.
-- Apart from entries, each copy of the service runs four writes at a time. One that has waited 20 s for
-  its turn gets 503 `busy`, and isn't done.
+- Apart from entries and repeats, each copy of the service runs four writes at a time. One that has
+  waited 20 s for its turn gets 503 `busy`, and isn't done.
 - A ranking may name a pitch that's off offer, which the draw skips. A new pitch is on offer unless the
   clerk says otherwise. Pitches and permits are never deleted.
 - The service alone picks the seed. A clerk can read the rankings by then, and could otherwise try seeds
