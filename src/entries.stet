@@ -7,7 +7,7 @@ import server/db { Page, Tx }
 import server/http
 import server/repeats
 import server/verbs { Verbs }
-import ./access { Official, User, Vendor }
+import ./access { Entries, Official, User, Vendor }
 import ./accounts { Paging }
 import ./locks
 import ./pitches
@@ -28,24 +28,32 @@ type Ranking = List<Int>
 data NewEntry is Json { ranking: Ranking }
 
 // The library's idempotency keys belong to an account, so whoever took one over could try rankings
-// under a used key until one counted as a repeat. An entry's key belongs to the token instead.
-fn enter_once(vendor: Vendor, edit tx: Tx, request: http.Request, week: Monday, new: NewEntry) {
+// under a used key until one counted as a retry. An entry's key belongs to the token instead.
+fn once_per_token<T: Json, R: Json + Owned>(
+  vendor: Vendor,
+  edit tx: Tx,
+  request: http.Request,
+  compared: T,
+  write: fn(edit Tx) -> R fails error.Error,
+) -> R {
   sent = request.header("idempotency-key")
   if sent == "" or sent == `""` {
     fail error.bad_request("Idempotency-Key can't be empty.", code: "odd_key")
   }
 
-  key = sent.map(text => repeats.key(request, whose: vendor.token_name(), text, compared: new))
-  done = tx.once(key, same => {
-    enter(vendor, edit same, week, new)
-    true
-  })
-
-  match done {
-    :first(_) | :repeat(_) => {}
+  key = sent.map(text => repeats.key(request, whose: vendor.token_name(), text, compared))
+  match tx.once(key, write) {
+    :first(result) | :repeat(result) => result
     :different => fail error.conflict("That key was for another request.", code: "key_reused")
     :running => fail repeats.still_running()
   }
+}
+
+fn enter_once(vendor: Vendor, edit tx: Tx, request: http.Request, week: Monday, new: NewEntry) {
+  _ = once_per_token(vendor, edit tx, request, compared: new, same => {
+    enter(vendor, edit same, week, new)
+    true
+  })
 }
 
 // A permit isn't needed yet, since one may be issued before the draw.
@@ -59,9 +67,13 @@ fn enter(vendor: Vendor, edit tx: Tx, week: Monday, new: NewEntry) {
     fail error.conflict("Set your menu before you enter.", code: "no_menu")
   }
 
+  save(vendor, edit tx, entry, week, new.ranking)
+}
+
+fn save(vendor: Vendor, edit tx: Tx, entry: sql.Writable<Entries>, week: Monday, ranking: [Int]) {
   tx.execute("""
     insert into {entry} (week, ranking, token_number)
-    values ({week}, {new.ranking}::bigint[], {vendor.token_number()})
+    values ({week}, {ranking}::bigint[], {vendor.token_number()})
     on conflict (week, vendor_id) do update
     set ranking = excluded.ranking, token_number = excluded.token_number
     """)
