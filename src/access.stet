@@ -449,6 +449,20 @@ pub fn Vendor.unsealed_entries(self) -> sql.Rows<Entries> {
   Entries.readable(@caller.owner()).where_any(["token_number = {@token_number()}", is_closed()])
 }
 
+// `ranking` is none if it's sealed from the caller's token.
+pub data EarlierEntry { week: Date, ranking: List<Int>? }
+pub EarlierEntry is Row
+
+// It's one statement, so that an entry which is withdrawn meanwhile isn't taken for a sealed one.
+pub fn Vendor.last_entry_before(self, edit tx: Tx, week: Date) -> EarlierEntry? {
+  tx.one<EarlierEntry>("""
+    select own.week,
+      (select shown.ranking from {@unsealed_entries()} shown where shown.week = own.week) as ranking
+    from {Entries.readable(@caller.owner())} own
+    where own.week < {week} order by own.week desc limit 1
+    """)
+}
+
 // The office has no way to the entries of a week that's still open.
 fn closed_entries(staff: Staff<User>) -> sql.Rows<Entries> {
   Entries.whole().for_staff(staff).read_only().where(is_closed())

@@ -3,6 +3,7 @@
 import error
 import json { Json }
 import sql { Row }
+import time { Date }
 import server/db { Page, Tx }
 import server/http
 import server/repeats
@@ -15,6 +16,7 @@ import ./weeks { Monday }
 
 pub fn add_routes(edit router: http.Router<User>) {
   router.change("PUT /weeks/:week/entry", enter_once, key: :ignored)
+  router.change("POST /weeks/:week/entry/repeat", repeat_once, key: :ignored)
   router.change("DELETE /weeks/:week/entry", withdraw)
   router.query("GET /weeks/:week/entry", show_own_entry)
   router.read("GET /weeks/:week/entries", list_entries)
@@ -68,6 +70,30 @@ fn enter(vendor: Vendor, edit tx: Tx, week: Monday, new: NewEntry) {
   }
 
   save(vendor, edit tx, entry, week, new.ranking)
+}
+
+// `from` is the week that the ranking was taken from.
+data Repeated { from: Date, ranking: List<Int> }
+Repeated is Json { is_saved = true }  // It's kept with the request's key.
+
+fn repeat_once(vendor: Vendor, edit tx: Tx, request: http.Request, week: Monday) -> Repeated {
+  once_per_token(vendor, edit tx, request, compared: week, same => repeat(vendor, edit same, week))
+}
+
+// The last entry passed `enter`'s checks, and neither a pitch nor a menu can be removed.
+fn repeat(vendor: Vendor, edit tx: Tx, week: Monday) -> Repeated {
+  entry = vendor.open_entry(edit tx, week)
+  earlier = vendor.last_entry_before(edit tx, week)
+    else fail error.conflict("You have no entry before that week.", code: "no_earlier_entry")
+
+  // A sealed ranking can't be copied even unseen, since this week may close before its own does.
+  ranking = earlier.ranking else fail error.forbidden(
+    "Your last entry was made with an earlier token, and is sealed until its week closes.",
+    code: "sealed",
+  )
+
+  save(vendor, edit tx, entry, week, ranking)
+  Repeated { from: earlier.week, ranking }
 }
 
 fn save(vendor: Vendor, edit tx: Tx, entry: sql.Writable<Entries>, week: Monday, ranking: [Int]) {

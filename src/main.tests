@@ -2315,6 +2315,192 @@ test "a release and its fill both happen or neither does, whatever fails" {
   })
 }
 
+// ## Repeating an entry
+
+const week_a: Str = week
+const week_b: Str = next_week
+const week_c: Str = "/weeks/2027-03-22"
+const week_d: Str = "/weeks/2027-03-29"
+
+fn repeat(vendor: TestClient, week_path: Str) -> Reply {
+  vendor.post("{week_path}/entry/repeat", "")
+}
+
+fn is_repeat_of(reply: Reply, week_path: Str, ranking: [Int]) -> Bool {
+  body = json.object().put("from", week_path.trim_prefix("/weeks/")).put("ranking", ranking)
+  reply.status() == 200 and reply.body == body.finish()
+}
+
+// An empty ranking is no entry.
+fn ranking_in(vendor: TestClient, week_path: Str) -> List<Int> {
+  reply = vendor.get("{week_path}/entry")
+  if reply.status() == 404 { [] } else { json.decode<List<Int>>(reply.json_at("ranking")) }
+}
+
+fn pitch_won(vendor: TestClient, week_path: Str) -> Int {
+  vendor.get("{week_path}/outcomes").int_at("items.0.pitch_id")
+}
+
+// Returns a clerk, Ann and Bo. Week A has been drawn, and B, C and D are open. Each closes at noon
+// on the Friday before it.
+fn four_weeks() -> (TestClient, TestClient, TestClient) {
+  clerk = join("Cleo", "clerk")
+  for name in ["North", "Middle", "South"] { expect add_pitch(clerk, name).status() == 201 }
+  for monday in [8, 15, 22, 29] {
+    expect open_week(clerk, march(monday), "{march(monday - 3)}T12:00:00Z").status() == 204
+  }
+
+  (ann, bo) = (trader(clerk, "Ann", ["Tea"]), trader(clerk, "Bo", ["Pie"]))
+  expect enter(ann, [3, 1, 2]).status() == 204 and enter(bo, [2]).status() == 204
+  close_entries()
+  expect run_draw(clerk).status() == 201
+  expect pitch_won(ann, week_a) == 3 and pitch_won(bo, week_a) == 2
+  (clerk, ann, bo)
+}
+
+test "a repeat makes an ordinary entry, in that week alone" {
+  with_server(() => {
+    (clerk, ann, bo) = four_weeks()
+    expect repeat(ann, week_b).body == `{"from":"2027-03-08","ranking":[3,1,2]}`
+    expect ranking_in(ann, week_b) == [3, 1, 2]
+    expect is_repeat_of(repeat(bo, week_b), week_a, [2])
+    expect ranking_in(ann, week_c) == [] and ranking_in(bo, week_c) == []
+
+    move_clock_to("2027-03-12T12:00:00Z")
+    expect clerk.get("{week_b}/entries").json_at("items")
+      == `[{"vendor_id":2,"ranking":[3,1,2]},{"vendor_id":3,"ranking":[2]}]`
+    expect run_draw(clerk, week_b).status() == 201
+    expect pitch_won(ann, week_b) == 3 and pitch_won(bo, week_b) == 2
+    expect clerk.get("{week_b}/replay").json_at("matches") == "true"
+  })
+}
+
+test "a repeat reaches past skipped weeks and a release, and keeps a pitch that's off offer" {
+  with_server(() => {
+    (clerk, ann, _) = four_weeks()
+    expect ann.post("{week_a}/vendors/{id_of(ann)}/release", "").status() == 204
+    expect clerk.patch("/pitches/3", `{"is_offered":false}`).status() == 204
+    expect is_repeat_of(repeat(ann, week_d), week_a, [3, 1, 2])
+
+    move_clock_to("2027-03-26T12:00:00Z")
+    expect run_draw(clerk, week_d).status() == 201 and pitch_won(ann, week_d) == 1
+  })
+}
+
+test "a repeat is a copy, which doesn't follow the entry that it came from" {
+  with_server(() => {
+    (_, ann, _) = four_weeks()
+    _ = enter(ann, [2, 1], week_b)
+    expect is_repeat_of(repeat(ann, week_c), week_b, [2, 1])
+    expect enter(ann, [1], week_b).status() == 204 and ranking_in(ann, week_c) == [2, 1]
+    expect is_repeat_of(repeat(ann, week_c), week_b, [1]) and ranking_in(ann, week_c) == [1]
+    expect ann.delete("{week_b}/entry").status() == 204 and ranking_in(ann, week_c) == [1]
+    expect is_repeat_of(repeat(ann, week_c), week_a, [3, 1, 2])
+    expect ranking_in(ann, week_c) == [3, 1, 2]
+  })
+}
+
+test "the last entry goes by the weeks' dates, and not by when it was made" {
+  with_server(() => {
+    (_, ann, _) = four_weeks()
+    _ = (enter(ann, [1], week_b), enter(ann, [2], week_c))
+    expect is_repeat_of(repeat(ann, week_b), week_a, [3, 1, 2])
+    expect ranking_in(ann, week_b) == [3, 1, 2] and ranking_in(ann, week_c) == [2]
+    expect is_repeat_of(repeat(ann, week_d), week_c, [2])
+  })
+}
+
+test "a repeat needs an entry of one's own in an earlier week" {
+  with_server(() => {
+    (clerk, _, _) = four_weeks()
+    (cy, di) = (trader(clerk, "Cy", ["Jam"]), join("Di", "vendor"))
+    _ = (enter(cy, [1], week_b), enter(cy, [2], week_c))
+    expect is_conflict(repeat(cy, week_b), "no_earlier_entry") and ranking_in(cy, week_b) == [1]
+    expect is_conflict(repeat(di, week_b), "no_earlier_entry")
+  })
+}
+
+test "a closed week takes no repeat, but can be repeated before it's drawn" {
+  with_server(() => {
+    (clerk, ann, _) = four_weeks()
+    cy = trader(clerk, "Cy", ["Jam"])
+    _ = enter(ann, [1], week_b)
+    move_clock_to("2027-03-12T12:00:00Z")
+    expect is_conflict(repeat(ann, week_b), "entries_closed") and ranking_in(ann, week_b) == [1]
+    expect is_conflict(repeat(cy, week_b), "entries_closed")
+    expect is_repeat_of(repeat(ann, week_c), week_b, [1])
+  })
+}
+
+test "a repeat needs a week that has been opened, and a vendor" {
+  with_server(() => {
+    (clerk, ann, _) = four_weeks()
+    for vendor in [ann, join("Di", "vendor")] {
+      expect repeat(vendor, "/weeks/2027-04-05").status() == 404
+    }
+
+    for other in [clerk, join("Aud", "auditor"), admin()] {
+      expect repeat(other, week_b).status() == 403
+    }
+
+    expect repeat(anonymous(), week_b).status() == 401
+  })
+}
+
+// C is made to close before B, so a copy would show the office B's ranking early.
+test "a clerk who takes over a vendor's account can't repeat a ranking that's still sealed" {
+  with_server(() => {
+    (clerk, ann, _) = four_weeks()
+    expect open_week(clerk, "2027-03-22", "2027-03-06T12:00:00Z").status() == 204
+    _ = (enter(ann, [2, 1], week_b), enter(ann, [3], week_c))
+
+    impostor = accept(invite(clerk, "Cleo", id_of(ann)), "Cleo")
+    refused = repeat(impostor, week_c)
+    expect refused.status() == 403 and refused.text_at("code") == "sealed"
+    expect impostor.get("{week_c}/entry").text_at("code") == "sealed"
+    move_clock_to("2027-03-06T12:00:00Z")
+    expect clerk.get("{week_c}/entries").json_at("items") == `[{"vendor_id":2,"ranking":[3]}]`
+  })
+}
+
+test "a vendor with a new token can repeat a closed week's entry, and read the copy" {
+  with_server(() => {
+    (clerk, earlier, _) = four_weeks()
+    _ = enter(earlier, [2, 1], week_b)
+    ann = accept(invite(clerk, "Ann", id_of(earlier)), "Ann")
+
+    move_clock_to("2027-03-12T11:59:59Z")
+    expect repeat(ann, week_c).text_at("code") == "sealed" and ranking_in(ann, week_c) == []
+    move_clock_to("2027-03-12T12:00:00Z")
+    expect is_repeat_of(repeat(ann, week_c), week_b, [2, 1]) and ranking_in(ann, week_c) == [2, 1]
+    expect is_repeat_of(repeat(ann, week_d), week_c, [2, 1])
+  })
+}
+
+test "a retried repeat gets its first answer, and doesn't undo a later entry" {
+  with_server(() => {
+    (_, ann, _) = four_weeks()
+    retrying = with_key(ann, "repeat-1")
+    expect is_repeat_of(repeat(retrying, week_c), week_a, [3, 1, 2])
+    _ = (enter(ann, [1], week_b), enter(ann, [2], week_c))
+    expect is_repeat_of(repeat(retrying, week_c), week_a, [3, 1, 2])
+    expect is_conflict(repeat(retrying, week_d), "key_reused")
+    expect is_conflict(enter(retrying, [3], week_c), "key_reused")
+    expect ranking_in(ann, week_c) == [2] and ranking_in(ann, week_d) == []
+  })
+}
+
+test "a clerk who takes over an account isn't sent a repeat's answer under the vendor's key" {
+  with_server(() => {
+    (clerk, ann, _) = four_weeks()
+    _ = enter(ann, [2, 1], week_b)
+    expect is_repeat_of(repeat(with_key(ann, "repeat-1"), week_c), week_b, [2, 1])
+
+    impostor = accept(invite(clerk, "Cleo", id_of(ann)), "Cleo")
+    expect repeat(with_key(impostor, "repeat-1"), week_c).text_at("code") == "sealed"
+  })
+}
+
 // ## Against a plain market
 
 // Each dish has two menus that are identical.
@@ -2598,11 +2784,13 @@ test "releases and fills in a changing market agree with a plain one" (seed: u64
 
 // ## Every route
 
-// Both vendors share the street and an open week. Each has drawn weeks of their own: one that they
-// won, one that they wait in, and one that they left.
+// Both vendors share the street and two open weeks. Each has drawn weeks of their own: one that
+// they won, one that they wait in, and one that they left.
 fn with_market(scene: fn()) {
   with_server(() => {
-    _ = open_market().post("/pitches", `{"name":"Yard","is_offered":false}`)
+    clerk = open_market()
+    _ = clerk.post("/pitches", `{"name":"Yard","is_offered":false}`)
+    _ = open_week(clerk, "2027-05-03")
     scene()
   })
 }
@@ -2634,6 +2822,7 @@ fn set_up_vendor(name: Str) -> Customer {
   _ = (vendor.get("/weeks/{lost}/waiting"), vendor.get("/weeks/{left}/changes"))
   _ = fill(clerk, "/weeks/{lost}")
   _ = (enter(vendor, [3, 1]), vendor.get("{week}/entry"))
+  expect is_repeat_of(repeat(vendor, "/weeks/2027-05-03"), "/weeks/{left}", [1])
 
   Customer {
     people: [vendor],
