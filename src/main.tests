@@ -1353,6 +1353,7 @@ test "a crowd of any write that waits for a draw holds up no reads or entries" {
         wait(1.5s)
         expect enter(cy, [1], next_week).status() == 204
         expect cy.delete("{next_week}/entry").status() == 204
+        expect is_repeat_of(repeat(cy, next_week), week, [2])
         clerk.get(week).text_at("phase")
       },
     )
@@ -2278,6 +2279,11 @@ test "a release and a crowd behind it hold up no reads, and no entries for anoth
           }
 
           for vendor in [cast.bo, cast.flo] { expect enter(vendor, [2], next_week).status() == 204 }
+          expect street(clerk) == ["1 Ann", "2 Bo", "3 Cy"]
+        },
+        () => {
+          wait(200ms)
+          expect is_repeat_of(repeat(cast.di, next_week), week, [2, 3])
           expect street(clerk) == ["1 Ann", "2 Bo", "3 Cy"]
         },
       )

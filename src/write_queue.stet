@@ -15,7 +15,7 @@ pub WriteQueue is http.Order<User> {
   fn answer(self, edit arrived: http.Arrived<User>, steps: http.OrderSteps<User>) -> http.Response {
     arrived.require_path()
     route = arrived.require_route()
-    is_entry = arrived.pattern(route) == "/weeks/:week/entry"
+    is_entry = arrived.pattern(route) is "/weeks/:week/entry" | "/weeks/:week/entry/repeat"
     if not route.writes or is_entry or arrived.caller() is none { return arrived.run(steps, route) }
 
     // A client that's slow to send its body mustn't hold a place.
