@@ -1116,8 +1116,12 @@ test "the office isn't shown a ranking that was withdrawn in time" {
 }
 
 // An empty ranking is no entry.
-fn set_entry(vendor: TestClient, ranking: [Int]) -> Reply {
-  if ranking.is_empty() { vendor.delete("{week}/entry") } else { enter(vendor, ranking) }
+fn set_entry(vendor: TestClient, ranking: [Int], week_path: Str = week) -> Reply {
+  if ranking.is_empty() {
+    vendor.delete("{week_path}/entry")
+  } else {
+    enter(vendor, ranking, week_path)
+  }
 }
 
 // The change is held up past the deadline, either as it's saved or before it has reached the week.
@@ -2504,6 +2508,101 @@ test "a clerk who takes over an account isn't sent a repeat's answer under the v
 
     impostor = accept(invite(clerk, "Cleo", id_of(ann)), "Cleo")
     expect repeat(with_key(impostor, "repeat-1"), week_c).text_at("code") == "sealed"
+  })
+}
+
+test "a repeat that races a change to the last entry enters just what it answers with" {
+  set_time_limit(120s)
+  changed: List<Int> = each([1], [])
+  with_server(() => {
+    (_, ann, bo) = four_weeks()
+    _ = enter(ann, [2, 1], week_b)
+    (anns, change, bos) = simulate(
+      only: [],
+      () => tasks.all(
+        () => repeat(ann, week_c),
+        () => set_entry(ann, changed, week_b),
+        () => repeat(bo, week_c),
+      ),
+    )
+
+    entered = ranking_in(ann, week_c)
+    expect entered == [2, 1] or entered == if changed.is_empty() { [3, 1, 2] } else { changed }
+    expect is_repeat_of(anns, if entered == [3, 1, 2] { week_a } else { week_b }, entered)
+    expect change.status() == 204 and ranking_in(ann, week_b) == changed
+    expect is_repeat_of(bos, week_a, [2]) and ranking_in(bo, week_c) == [2]
+  })
+}
+
+// The repeat has read B, and is held up as it saves C.
+test "a repeat that's slow to save enters what it read, though the last entry has changed" {
+  with_server(() => {
+    (_, ann, _) = four_weeks()
+    _ = (enter(ann, [2, 1], week_b), enter(ann, [3], week_c))
+    (_, repeated, _) = tasks.all(
+      () => hold_lock("select vendor_id from entry where week = '2027-03-22' for no key update"),
+      () => {
+        wait(500ms)
+        repeat(ann, week_c)
+      },
+      () => {
+        wait(1s)
+        expect enter(ann, [1], week_b).status() == 204 and ranking_in(ann, week_c) == [3]
+      },
+    )
+
+    expect is_repeat_of(repeated, week_b, [2, 1]) and ranking_in(ann, week_c) == [2, 1]
+  })
+}
+
+// It's held up either as it's saved, or before it has reached the week.
+test "a repeat that's held up past the deadline is in the first list, or else changes nothing" {
+  (stall, is_in_time): (Sql, Bool) =
+    each(("lock table entry in share mode", true), ("lock table week", false))
+  with_server(() => {
+    (clerk, ann, _) = four_weeks()
+    _ = enter(ann, [1], week_b)
+    move_clock_to("2027-03-12T11:59:59Z")
+
+    (_, repeated, shown) = tasks.all(
+      () => hold_lock(stall),
+      () => {
+        wait(500ms)
+        repeat(ann, week_b)
+      },
+      () => {
+        wait(1.2s)
+        clerk.get("{week_b}/entries")
+      },
+    )
+
+    expect clerk.get("{week_b}/entries").body == shown.body
+    listed = shown.json_at("items.0.ranking")
+    if is_in_time {
+      expect is_repeat_of(repeated, week_a, [3, 1, 2]) and listed == "[3,1,2]"
+    } else {
+      expect is_conflict(repeated, "entries_closed") and listed == "[1]"
+    }
+  })
+}
+
+test "a repeat is saved whole or not at all, and only once, whatever fails" {
+  set_time_limit(120s)
+  with_server(() => {
+    (_, ann, _) = four_weeks()
+    _ = enter(ann, [1], week_c)
+    retrying = with_key(ann, "repeat-1")
+    first = simulate(() => repeat(retrying, week_c))
+
+    // If its connection stalled, the first try holds its key until Postgres ends it for being idle.
+    wait(61s)
+    is_saved = ranking_in(ann, week_c) == [3, 1, 2]
+    expect is_saved or (ranking_in(ann, week_c) == [1] and first.end is not :status(200))
+
+    _ = enter(ann, [2], week_b)
+    (source, ranking): (Str, List<Int>) = if is_saved { (week_a, [3, 1, 2]) } else { (week_b, [2]) }
+    expect is_repeat_of(repeat(retrying, week_c), source, ranking)
+    expect ranking_in(ann, week_c) == ranking
   })
 }
 
