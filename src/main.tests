@@ -2656,17 +2656,20 @@ fn Twins.any_permit(edit self, vendor_id: Int, monday: Int) -> model.Permit {
   }
 }
 
-// The vendor enters, or withdraws if the ranking that's picked is empty.
-fn Twins.change_entry(edit self, at: Int, week_path: Str) {
+// The vendor enters, or withdraws if the ranking that's picked is empty. Some then repeat.
+fn Twins.change_entry(edit self, at: Int, monday: Int) {
   ranking = copy @shuffled_pitches().first_items(min(@rng.below(8), 3))
-  if ranking.is_empty() {
-    status = @vendors[at].delete("{week_path}/entry").status()
-    expect status == if @market.vendors[at].ranking.is_empty() { 404 } else { 204 }
-  } else {
-    expect enter(@vendors[at], ranking, week_path).status() == 204
-  }
+  status = set_entry(@vendors[at], ranking, "/weeks/{march(monday)}").status()
+  expect status == @market.set_entry(monday, @market.vendors[at].id, ranking)
+  if @rng.below(4) == 0 { @repeat_entry(at, monday) }
+}
 
-  @market.vendors[at].ranking = ranking
+fn Twins.repeat_entry(edit self, at: Int, monday: Int) {
+  reply = repeat(@vendors[at], "/weeks/{march(monday)}")
+  match @market.repeat(monday, @market.vendors[at].id) {
+    :copied(last) => expect is_repeat_of(reply, "/weeks/{march(last.monday)}", last.ranking)
+    :refused(status, code) => expect reply.status() == status and reply.text_at("code") == code
+  }
 }
 
 fn Twins.change_menu(edit self, at: Int, dish: Int) {
@@ -2763,7 +2766,7 @@ test "three weeks of changes, draws, replays and reports agree with a plain mark
       (week_path, deadline) = ("/weeks/{march(monday)}", "{march(monday - 3)}T12:00:00Z")
       expect open_week(twins.clerk, march(monday), deadline).status() == 204
       for at in [0, 1, 2, 3, 0, 1] {
-        twins.change_entry(at, week_path)
+        twins.change_entry(at, monday)
         twins.change_market(monday)
       }
 
@@ -2786,6 +2789,49 @@ test "three weeks of changes, draws, replays and reports agree with a plain mark
   })
 }
 
+// This reads the table, since some entries are sealed from everyone.
+fn Twins.check_entries(self) {
+  rows = test_db.rows("""
+    select concat_ws(' ', week, vendor_id, to_json(ranking)) from entry order by week, vendor_id
+    """)
+  expect rows.map(row => row[0] else panic("it isn't null"))
+    == @market.entries
+      .sorted_by(entry => (entry.monday, entry.vendor_id))
+      .map(entry => "{march(entry.monday)} {entry.vendor_id} {json.encode(entry.ranking)}")
+}
+
+// The weeks close in any order, and every week's entries are compared after each step.
+test "entries, repeats and new tokens in four weeks agree with a plain market" (seed: u64) {
+  set_time_limit(5m)
+  with_server(() => {
+    var twins = Twins.open(seed, vendor_count: 2), mondays: List<Int> = [8, 15, 22, 29]
+    twins.rng.shuffle(edit mondays)
+    for turn, monday in mondays {
+      expect open_week(twins.clerk, march(monday), "{march(2 + turn)}T12:00:00Z").status() == 204
+    }
+
+    for turn, closing in mondays {
+      for _ in 0..12 {
+        (at, monday) = (twins.rng.below(2), mondays[twins.rng.below(4)])
+        match twins.rng.below(7) {
+          0..=2 => twins.change_entry(at, monday)
+          3..=5 => twins.repeat_entry(at, monday)
+          else => {
+            (id, name) = (twins.market.vendors[at].id, vendor_names[at])
+            twins.vendors[at] = accept(invite(twins.clerk, name, id), name)
+            twins.market.replace_token(id)
+          }
+        }
+
+        twins.check_entries()
+      }
+
+      move_clock_to("{march(2 + turn)}T12:00:00Z")
+      twins.market.closed.add(closing)
+    }
+  })
+}
+
 // Both weeks are drawn before either begins, so a vendor may hold two pitches at once.
 test "menus that change after two draws agree with a plain market" (seed: u64) {
   set_time_limit(5m)
@@ -2795,7 +2841,7 @@ test "menus that change after two draws agree with a plain market" (seed: u64) {
     for (monday, closing_day) in [(8, 4), (15, 5)] {
       (week_path, deadline) = ("/weeks/{march(monday)}", "{march(closing_day)}T12:00:00Z")
       expect open_week(twins.clerk, march(monday), deadline).status() == 204
-      for at in 0..4 { twins.change_entry(at, week_path) }
+      for at in 0..4 { twins.change_entry(at, monday) }
       move_clock_to(deadline)
       _ = twins.market.draw(monday, run_draw(twins.clerk, week_path).text_at("seed"))
     }
@@ -2857,7 +2903,7 @@ test "releases and fills in a changing market agree with a plain one" (seed: u64
     for (monday, closing_day) in [(8, 4), (15, 5)] {
       (week_path, deadline) = ("/weeks/{march(monday)}", "{march(closing_day)}T12:00:00Z")
       expect open_week(twins.clerk, march(monday), deadline).status() == 204
-      for at in 0..6 { twins.change_entry(at, week_path) }
+      for at in 0..6 { twins.change_entry(at, monday) }
       move_clock_to(deadline)
       _ = twins.market.draw(monday, run_draw(twins.clerk, week_path).text_at("seed"))
     }

@@ -6,9 +6,11 @@ import sha256
 
 pub data Permit { vendor_id: Int, first_day: Int, last_day: Int, is_revoked: Bool = false }
 
-// Vendors have identical menus if they have the same `dish`. An empty ranking is no entry.
-pub data Vendor { id: Int, dish: Int, ranking: List<Int> = [], losses: Int = 0, wins: Int = 0 }
+// Vendors have identical menus if they have the same `dish`.
+pub data Vendor { id: Int, dish: Int, losses: Int = 0, wins: Int = 0 }
 
+// `has_old_token` is set once the token that it was made with has been replaced.
+pub data Entry { monday: Int, vendor_id: Int, ranking: List<Int>, has_old_token: Bool = false }
 pub data Win { monday: Int, vendor_id: Int, pitch: Int }
 pub data Waiter { monday: Int, vendor_id: Int, ranking: List<Int> }
 pub data Change { monday: Int, kind: Text, vendor_id: Int, pitch: Int?, clerk_id: Int? }
@@ -18,7 +20,9 @@ pub data Market {
   permits: List<Permit> = [],
   offered: Set<Int> = Set(),
   neighbors: Set<(Int, Int)> = Set(),  // It has each pair both ways round.
-  wins: List<Win> = [],                // Those that haven't been given up.
+  entries: List<Entry> = [],
+  closed: Set<Int> = Set(),
+  wins: List<Win> = [],  // Those that haven't been given up.
   waiting: List<Waiter> = [],
   changes: List<Change> = [],
 }
@@ -31,14 +35,42 @@ fn Market.has_permit(self, vendor: Vendor, days: [Int]) -> Bool {
   days.all(day => valid.any(permit => permit.first_day <= day <= permit.last_day))
 }
 
-// Draws the week, counts its wins and losses, and clears the entries for the next.
+// An empty ranking withdraws the entry. Returns the reply's status.
+pub fn Market.set_entry(edit self, monday: Int, vendor_id: Int, ranking: List<Int>) -> Int {
+  if @closed.has(monday) { return 409 }
+  at = @entries.find_where(entry => entry.monday == monday and entry.vendor_id == vendor_id)
+  if at is some(found) { _ = @entries.remove(found) }
+  if not ranking.is_empty() { @entries.push(Entry { monday, vendor_id, ranking }) }
+  if at is none and ranking.is_empty() { 404 } else { 204 }
+}
+
+pub type Repeat = copied(Entry) | refused(status: Int, code: Text)
+
+pub fn Market.repeat(edit self, monday: Int, vendor_id: Int) -> Repeat {
+  if @closed.has(monday) { return :refused(409, "entries_closed") }
+  earlier = @entries.filter(entry => entry.vendor_id == vendor_id and entry.monday < monday)
+  last = earlier.max_by(entry => entry.monday) else return :refused(409, "no_earlier_entry")
+  if last.has_old_token and not @closed.has(last.monday) { return :refused(403, "sealed") }
+  _ = @set_entry(monday, vendor_id, last.ranking)
+  :copied(last)
+}
+
+pub fn Market.replace_token(edit self, vendor_id: Int) {
+  for edit entry in @entries {
+    if entry.vendor_id == vendor_id { entry.has_old_token = true }
+  }
+}
+
+// Draws the week, and counts its wins and losses.
 pub fn Market.draw(edit self, monday: Int, seed: Str) -> List<Outcome> {
-  queue = @vendors
-    .filter(vendor => not vendor.ranking.is_empty())
-    .sorted_by(vendor => codec.hex(sha256.sha256("{seed}:{vendor.id}")))
+  @closed.add(monday)
+  queue = @entries
+    .filter(entry => entry.monday == monday)
+    .sorted_by(entry => codec.hex(sha256.sha256("{seed}:{entry.vendor_id}")))
 
   var dish_at = Map<Int, Int>(), outcomes = List<Outcome>()
-  for at, vendor in queue {
+  for at, entry in queue {
+    vendor = @vendor(entry.vendor_id)
     var outcome = Outcome {
       turn: at + 1,
       vendor_id: vendor.id,
@@ -48,7 +80,7 @@ pub fn Market.draw(edit self, monday: Int, seed: Str) -> List<Outcome> {
 
     if @has_permit(vendor, List.filled_by(7, day => monday + day)) {
       outcome.result = "nothing_left"
-      for pitch in vendor.ranking {
+      for pitch in entry.ranking {
         is_barred = dish_at.any((taken, dish) => {
           taken == pitch or (dish == vendor.dish and @neighbors.has((taken, pitch)))
         })
@@ -63,14 +95,13 @@ pub fn Market.draw(edit self, monday: Int, seed: Str) -> List<Outcome> {
     }
 
     if outcome.pitch_id is none {
-      @waiting.push(Waiter { monday, vendor_id: vendor.id, ranking: vendor.ranking })
+      @waiting.push(Waiter { monday, vendor_id: vendor.id, ranking: entry.ranking })
     }
 
     outcomes.push(outcome)
   }
 
   for edit vendor in @vendors {
-    vendor.ranking = []
     outcome = outcomes.first_where(outcome => outcome.vendor_id == vendor.id) else continue
     if outcome.result == "won" { vendor.wins += 1 } else { vendor.losses += 1 }
   }
