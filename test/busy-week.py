@@ -4,6 +4,7 @@
 Vendors keep changing their entries right through the deadline, while clerks race to draw. The result
 has to be what a plain lottery, written here from README.md, makes of the entries that were accepted.
 Vendors then race to give their pitches back, and each fill has to be what a plain one makes it.
+Last, they all repeat their entries in a later week.
 Set VENDORS for a larger city, and ENTRY_SECONDS to give them all time to enter.
 """
 import datetime
@@ -100,7 +101,9 @@ def enter_both_weeks(vendors, pitches, drawing):
     """Entries for the next week keep coming during the draw, and mustn't starve it."""
     enter_until_closed(vendors, pitches)
     while not all(task.done() for task in drawing):
-        call(random.choice(vendors)["token"], "PUT", f"{NEXT_WEEK}/entry", {"ranking": pitches[:3]})
+        vendor = random.choice(vendors)
+        call(vendor["token"], "PUT", f"{NEXT_WEEK}/entry", {"ranking": pitches[:3]})
+        vendor["is_in_next_week"] = True
         time.sleep(0.05)
 
 
@@ -162,6 +165,7 @@ def slowest_call_during(tasks, vendor, pitches):
             began = time.time()
             call(vendor["token"], *request)
             slowest = max(slowest, time.time() - began)
+        vendor["is_in_next_week"] = True
         time.sleep(0.01)
     return slowest
 
@@ -223,6 +227,35 @@ def race_for_one_menu(vendors, street, row):
             assert status == 204, (status, reply)
 
 
+def race_to_repeat(clerk, entrants, pitches):
+    """Each vendor repeats while they replace their last entry, so either ranking may be entered."""
+    source, target = (monday + datetime.timedelta(days=days) for days in (14, 21))
+    deadline = {"closes_at": f"{monday}T00:00:00Z"}
+    in_parallel(lambda week: call(clerk, "PUT", f"/weeks/{week}", deadline), [source, target])
+
+    began = time.time()
+    replies = in_parallel(lambda v: call(v["token"], "POST", f"/weeks/{source}/entry/repeat"), entrants)
+    print(f"{len(entrants)} repeats took {time.time() - began:.2f} s")
+    for vendor, reply in zip(entrants, replies):
+        last = (NEXT_WEEK, pitches[:3]) if vendor.get("is_in_next_week") else (WEEK, vendor["ranking"])
+        assert (f"/weeks/{reply['from']}", reply["ranking"]) == last
+
+    changed = [random.sample(pitches, 500) for _ in entrants]
+    requests = [
+        (vendor["token"], *request)
+        for vendor, ranking in zip(entrants, changed)
+        for request in [
+            ("PUT", f"/weeks/{source}/entry", {"ranking": ranking}),
+            ("POST", f"/weeks/{target}/entry/repeat"),
+        ]
+    ]
+    raced = in_parallel(lambda request: call(*request), requests)[1::2]
+    saved = in_parallel(lambda vendor: call(vendor["token"], "GET", f"/weeks/{target}/entry"), entrants)
+    for before, after, reply, entry in zip(replies, changed, raced, saved):
+        assert reply == {"from": str(source), "ranking": entry["ranking"]}
+        assert entry["ranking"] in (before["ranking"], after)
+
+
 def run_week():
     (_, clerk), (_, auditor) = join("Cleo", "clerk"), join("Aud", "auditor")
     row = [call(clerk, "POST", "/pitches", {"name": f"P{n}"})["id"] for n in range(PITCHES)]
@@ -262,6 +295,7 @@ def run_week():
         timed(clerk, f"{WEEK}/{name}")
 
     race_for_one_menu(vendors, street, row)
+    race_to_repeat(clerk, entrants, row)
 
 
 servers = []
