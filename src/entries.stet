@@ -8,7 +8,7 @@ import server/db { Page, Tx }
 import server/http
 import server/repeats
 import server/verbs { Verbs }
-import ./access { Entries, Official, User, Vendor }
+import ./access { EarlierEntry, Entries, Official, User, Vendor }
 import ./accounts { Paging }
 import ./locks
 import ./pitches
@@ -82,6 +82,23 @@ fn repeat_once(vendor: Vendor, edit tx: Tx, request: http.Request, week: Monday)
 
 // The last entry passed `enter`'s checks, and neither a pitch nor a menu can be removed.
 fn repeat(vendor: Vendor, edit tx: Tx, week: Monday) -> Repeated {
+  // The answer is the entry that was found, and its ranking was saved in this week.
+  claim if succeeds {
+    (any Vendor.last_entry_before(_, _, asked) returned found {
+      asked == week and found == EarlierEntry { week: result.from, ranking: result.ranking }
+    })
+      and any save(_, _, _, saved_week, saved) returned _ {
+        saved_week == week and saved == result.ranking
+      }
+  }
+
+  // It's saved once, and only after the week was found open and the ranking was read.
+  claim save.calls.size <= 1
+  claim before save(_, _, _, _, saved) {
+    (any Vendor.open_entry(_, _, opened) returned _ { opened == week })
+      and any Vendor.last_entry_before(_, _, _) returned found { found?.ranking == saved }
+  }
+
   entry = vendor.open_entry(edit tx, week)
   earlier = vendor.last_entry_before(edit tx, week)
     else fail error.conflict("You have no entry before that week.", code: "no_earlier_entry")
