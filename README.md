@@ -42,6 +42,17 @@ Here's a whole week, in bash with GNU date and the same `ADMIN_TOKEN`:
     api $ann POST $week/vendors/1/release
     api $clerk GET $week/street
 
+## Repeating an entry
+
+A vendor can enter a week with the ranking from their last entry, which is the one in the latest earlier
+week, by date, where they have one. It counts however old it is and whatever came of it, unless it was
+withdrawn. The ranking is copied whole, even pitches that are off offer, and replaces any entry that they
+have in that week. The copy is an ordinary entry, and doesn't follow later changes to the original.
+
+After the usual 404 and 409 `entries_closed`, a vendor with no earlier entry gets 409 `no_earlier_entry`.
+If their last entry was made with an earlier token and its week is still open, they get 403 `sealed`, as
+they would for reading it.
+
 ## The draw
 
 The service picks a random seed. Vendors take turns in the order of the SHA-256 of `SEED:VENDOR_ID`,
@@ -108,6 +119,7 @@ write may have an `Idempotency-Key`. An error is `{error}`, often with a `code`.
 | `PUT /weeks/:week` | clerks | `{closes_at}` opens the week |
 | `GET /weeks`, `GET /weeks/:week` | members | `phase` is `open`, `closed` or `drawn` |
 | `PUT`, `GET`, `DELETE /weeks/:week/entry` | vendors | `{ranking}`: 1 to 500 pitches' ids, best first |
+| `POST /weeks/:week/entry/repeat` | vendors | Enters with their last entry's ranking. Returns `{from, ranking}`, where `from` is that entry's week |
 | `GET /weeks/:week/entries` | the office | Every ranking, once entries close |
 | `POST /weeks/:week/draw` | clerks | Runs the draw, once entries close |
 | `GET /weeks/:week/draw` | members | Its seed, and who ran it when |
@@ -161,6 +173,13 @@ Of a fill, for any inputs that it's given (src/filling.stet and src/streets.stet
 - A release that succeeds has run a fill, and each grant that's passed on for saving is one that the
   fill made of the inputs that were read. That all of them are saved is only tested.
 
+Of a repeat (src/entries.stet):
+
+- It answers with the week and the ranking of the entry that it found, and passes just that ranking on
+  for saving, once, in the week that was asked for.
+- It only does so after the call that finds that week open. That the entry it found is the caller's own
+  last one, and that a retry gets the first answer, are only tested.
+
 The proofs stop at SQL. They don't show which rows a statement reads, writes or locks, or that a
 request succeeds. So it's only tested that the seed which is published is the one that the draw used.
 If it weren't, the replay wouldn't match.
@@ -188,7 +207,12 @@ These hold whichever route writes (src/database.stet):
 - **That rankings stay sealed.** One test plays a scene twice, with different open rankings. It calls
   every route as a clerk, an auditor, another vendor, the admin and a clerk who has taken over an
   account, and each has to be sent the same bytes both times. It doesn't compare how long replies take.
-  Rankings aren't sealed from someone who can read the database.
+  Rankings aren't sealed from someone who can read the database, and the server's log shows that a
+  caller asked for a repeat.
+- **That a repeat copies the caller's own last entry,** unless it's sealed from their token, that a
+  refused one changes nothing, and that no week's entry changes with another's. Random entries, repeats
+  and new tokens, in four weeks that close in any order, are compared with the plain market after each
+  step. Repeats are also tried in races, at the deadline, through crashes, and behind a draw or a release.
 - **That a draw reads and saves the right rows,** that a new menu gets its key, that a replay matches
   after things have changed, and the report. Three weeks of random changes are compared with a plain
   market in src/model.tests.
@@ -211,4 +235,5 @@ test/busy-week.py also checks the built program against a separate lottery in Py
 vendors who each rank 500 pitches, a draw took about 5 s and a replay about 1 s. One that first had to
 work out 10,000 old keys for the largest menus took 17 s. The script also races releases, and has
 every holder ask for the same menu, through two copies of the program. At that size, where a draw took 1.6 s,
-a release took 0.3 s, or 4 s with those old keys, and a fill of 2,500 pitches took 1.3 s.
+a release took 0.3 s, or 4 s with those old keys, and a fill of 2,500 pitches took 1.3 s. A repeat by
+each of those vendors, eight at a time, took 9 s in all.
