@@ -6,7 +6,7 @@
   a week that's still open, made with an earlier token. The ticket would have it copied and shown, but
   a clerk can get a token for any vendor, so that would break rule 1. For now it gets 403 `sealed` and
   changes nothing, and no older entry is used in its place. A vendor who really has a new token can
-  send the ranking in full, or repeat once that week has closed, if their own is still open.
+  send the ranking in full, or repeat once the earlier week has closed.
 
 ## What must always hold
 
