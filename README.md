@@ -138,51 +138,58 @@ write may have an `Idempotency-Key`. An error is `{error}`, often with a `code`.
 
 ### Proved
 
-Of the draw, for any inputs that it's given (src/lottery.stet):
+These rules are about the permits, menus and map that a draw or a fill is given. "Limits" and "After the
+draw" say what can change later. Menus are compared by their keys, where a key is a hash of a menu's items.
 
-- Every entrant has exactly one turn, in the order of their tickets. That a ticket is the SHA-256
-  described above is only tested.
+The draw (src/lottery.stet):
+
+- Every entrant has exactly one turn, lowest ticket first. That a ticket is the SHA-256 described above
+  is only tested.
 - A pitch goes only to someone who ranked it, and who has an unrevoked permit on each of the seven days.
 - No pitch goes to two vendors, and no two with the same menu key get neighboring pitches.
-- A vendor whose permits cover the week, by that draw's rule, is never told `no_permit`. They get the
-  best pitch on their list that they could have at their turn.
+- A vendor whose permits cover the week is never told `no_permit`. They get the best pitch on their list
+  that they could have at their turn. Only the replay of an old draw asks for a single permit.
 
-Of the code around it (src/draws.stet, src/audits.stet and src/menus.stet):
+Running a draw, and replaying it (src/draws.stet and src/audits.stet):
 
-- A draw goes by one seed, which is 32 random bytes, and by its inputs just as they were read.
-- They're only read after the calls that lock the week, find it closed, and lock the permits, menus
-  and map, and the one that works out old menu keys again.
-- A new draw lets each day have a different permit.
-- Each entry that was read makes one entrant, with its ranking, its menu key, and all of that vendor's
-  permits that were read.
-- The outcomes that are worked out for saving and for a replay are the draw's own, turn for turn.
-- Inputs that are written as JSON read back the same. A replay draws from the saved inputs that it
-  read, and `matches` says whether they have the published seed that it read, and give exactly the
-  announced outcomes that it read.
-- Menus that name the same items have the same key, whatever their order and repeats. When two
-  spellings are the same item, and that different menus get different keys, are only tested.
+- A draw picks one seed, of 32 random bytes, and changes nothing in the inputs that were gathered for it.
+- Before it gathers them, it asks for the locks on the week, permits, menus and map, is told that entries
+  have closed, and asks for old menu keys to be worked out again.
+- Given the entries and permits, each entry makes one entrant, with its own ranking and menu key, and
+  just that vendor's permits.
+- The list of outcomes says what the draw decided, turn for turn.
+- Inputs that are written as JSON read back the same.
+- A replay draws again from the saved inputs. It `matches` just if their seed is the published one, and
+  its outcomes are exactly those that were announced.
 
-Of a fill, for any inputs that it's given (src/filling.stet and src/streets.stet):
+Menus (src/menus.stet):
+
+- Order and repeats never change a menu's key. That case, spaces and invisible characters don't either,
+  and that different menus get different keys, are only tested.
+
+A fill (src/filling.stet and src/streets.stet):
 
 - A pitch is granted only if it's on offer and unheld, and only to someone who ranked it and has an
   unrevoked permit on each of the seven days.
 - No pitch is granted twice, or beside the same menu key, whether that's a holder's or another grant's.
-  Each place on the list gets at most one.
+  Each place on the waiting list gets at most one pitch.
 - A vendor whose permits cover the week gets the best pitch that they could have at their turn. So if
   someone behind them gets one that they prefer, their own menu was already sold beside it.
-- A release that succeeds has run a fill, and each grant that's passed on for saving is one that the
-  fill made of the inputs that were read. That all of them are saved is only tested.
+- Every release that succeeds runs a fill, and only the fill's own grants are sent to be saved. That all
+  of them are is only tested.
 
-Of a repeat (src/entries.stet):
+A repeat (src/entries.stet):
 
-- It answers with the week and the ranking of the entry that it found, and passes just that ranking on
-  for saving, once, in the week that was asked for.
-- It only does so after the call that finds that week open. That the entry it found is the caller's own
-  last one, and that a retry gets the first answer, are only tested.
+- It answers with the week and the ranking of the entry that it found. It sends just that ranking to be
+  saved, once, in the week that was asked for.
+- It first runs the same check of the deadline as any entry. That the check refuses a closed week is only
+  tested. So is that the entry is the caller's own last one, and isn't sealed from them.
 
-The proofs stop at SQL. They don't show which rows a statement reads, writes or locks, or that a
-request succeeds. So it's only tested that the seed which is published is the one that the draw used.
-If it weren't, the replay wouldn't match.
+The proofs don't cover the SQL, the code that gathers its rows for a draw or a fill, or retries. So it
+isn't proved that the right rows are read, locked and saved, or that a request succeeds. That includes
+saving the seed, inputs and outcomes that a draw really used, so **it's only tested that a real draw's
+replay matches.** If the published seed or outcomes didn't agree with the saved inputs, the replay would
+say so.
 
 ### Checked by the database on every write
 
