@@ -61,3 +61,71 @@ All of it ran against the built program on Postgres, except README.md's example,
 - **Slow callers:** 40 half-sent entries held up nobody, and were refused when they ended too late.
 - **Size:** 25,000 vendors who each ranked 500 pitches were drawn in 9 s, and replayed in 1 s. With
   10,000 vendors, ten weeks of history slowed nothing. Both had their entries loaded by SQL.
+
+## 2027-01-07, at f91bbe9
+
+This one looked where the review above didn't. It found one bug, which needs an unusual load. The code
+hasn't changed, so the Turkish bug above is still open too.
+
+### Bug: a crowd of writes behind a draw makes another week's entries miss their deadline
+
+- **Input:** Start a copy, and send it no entries yet, as after a restart. Week A has closed, with 10,000
+  entries of 500 pitches (loaded by SQL), so its draw takes about 5 s. Week B closes in 3 s. A clerk
+  draws A. After 0.3 s, one vendor sends `PUT /me/menu` on 700 connections at once. Half a second later,
+  with 2 s to spare, 20 other vendors each send `PUT /weeks/B/entry`.
+- **Right answer:** All 20 get 204 at once. NOTES.md says that during a draw "reads and other weeks'
+  entries go on, however many are waiting", and README.md that a crowd of writes holds up no entries.
+- **What it did:** 17 to 19 of them waited until the draw was over, and then got 409 `entries_closed`, so
+  those vendors missed the week. That happened in all seven runs, with 700 writes from one vendor, or one
+  each from 550 or 700 vendors. With 450 it didn't.
+- **On a copy that had already served entries,** it didn't happen in ten draws with 700 to 2,500 writes
+  waiting. But with the draw's table locks held for 8 s from psql, an entry waited 8 s behind 1,500
+  writes, and `GET /me` waited 9 s behind 3,000.
+
+The server's log said that requests were being delayed, so this is close to the library's way of holding
+off callers. It's counted because NOTES.md rules it out, and one vendor can do it to the rest.
+
+### For the owner to decide
+
+These go on from the nine above. Each was tried, and none is counted as a bug.
+
+10. **A clerk can pick the winner of the draw itself.** Four vendors ranked one pitch, which the office
+    can see once entries close. A clerk moved three of their permits to 2030, drew, and moved them back.
+    The fourth won, and the replay matches. The inputs show the three with no permits, and no route shows
+    that those were changed, or by whom, so it looks just as if they had been issued late.
+11. **An auditor's replays can hold up entries.** With 20 or 52 replays of large draws at once, an entry
+    waited over a second. One that waits past its deadline is refused.
+12. **Many releases at once are mostly refused, and hold up the office.** Of 100 holders in a week with
+    10,000 entries of 500 pitches, 63 got 503 `busy`, and kept their pitches. Revoking a permit and ending
+    a token each took 15 s meanwhile.
+13. **An invitation ignores its `Idempotency-Key`,** though README.md says that a write may have one. A
+    clerk's retry ended the token that the vendor had just made, which seals their open entries from them.
+14. **A withdrawal's key outlives its token, unlike an entry's.** Ann entered under key `1` and withdrew
+    under key `2`. With a new token she did the same again, as an app that counts from 1 would. Both got
+    204, but she was still entered.
+15. **Restoring a backup undoes what came after it, with no warning.** A dismissed clerk's token worked
+    again, and a week that had been drawn was drawn again with a new seed. README.md doesn't mention
+    backups.
+16. **An auditor can't tell who a clerk is.** A draw, a change and an invitation give only the clerk's id,
+    and `GET /accounts` is 403 for an auditor. Nor is it listed when the admin takes over a clerk's account.
+
+### What else was tried, and held
+
+All of it ran against the built program on Postgres.
+
+- **Upgrades:** The first release (2ea7e52) made a drawn week, open entries, and menus with old keys and
+  blank items. Two of today's copies took them over. The replay and inputs were the same, and fills,
+  repeats and two draws at once went by today's rules. That build and 789027a then refused to start. An
+  entry's key didn't carry over from the first release, so its retry replaced a later entry.
+- **Backups:** After `pg_dump` and `pg_restore`, three replays and a street were the same.
+- **Five years of history,** loaded by SQL, with 5,000 vendors and 1.3 million outcomes: a draw took 2 s,
+  and a release, a repeat, a menu or a page of a week's lists or the report took under 0.4 s. The report's
+  pages had each vendor once, in order.
+- **A draw that goes wrong:** One whose clerk hung up was saved once. When a copy froze during one, entries
+  went on at the other copy, which drew the week about a minute later. Both replays matched.
+- **Races:** In 300 races on two copies between a week's first entry and an earlier deadline, the entry was
+  always kept, and was only unsealed if the new deadline was accepted. A vendor who sent 3,000 repeats at
+  once was shut out as soon as their token was ended.
+- **Odd requests:** unknown and doubled fields, a seed sent with a draw, HEAD, deadlines with offsets, leap
+  seconds or no zone, one key used for two weeks or two vendors, the item `NULL`, and menus that NFKC makes
+  18 times as long.
