@@ -803,6 +803,23 @@ test "a control character or wide letters don't get the same menu next door" {
   })
 }
 
+test "Turkish capitals don't get the same menu next door, but another accent does" {
+  (anns, bos, winners): (Text, Text, Int) = each(
+    ("Balık ekmek", "BALIK EKMEK", 1),
+    ("Tavuk şiş", "TAVUK ŞİŞ", 1),
+    ("İskender", "iskender", 1),
+    ("Phở bò", "Phở bơ", 2),
+  )
+  with_server(() => {
+    clerk = open_market()
+    (ann, bo) = (trader(clerk, "Ann", [anns]), trader(clerk, "Bo", [bos]))
+    _ = (enter(ann, [1]), enter(bo, [2]))
+    close_entries()
+    expect run_draw(clerk).status() == 201 and count_winners(clerk) == winners
+    expect clerk.get("{week}/outcomes").text_at("items.0.result") == "won"
+  })
+}
+
 // That release set Bo's menu either before an upgrade, or after a rollback.
 test "two draws at once both work out a key from an earlier release again" {
   earlier_write: Sql = each(
@@ -1394,6 +1411,14 @@ test "a winner can't copy a neighbor's present menu" {
   })
 }
 
+test "a winner can't copy a neighbor's menu in Turkish capitals" {
+  with_server(() => {
+    (ann, bo, _) = three_holders(open_market())
+    expect set_menu(ann, ["Balık ekmek"]).status() == 204
+    expect is_same_as_neighbor(set_menu(bo, ["BALIK EKMEK"]))
+  })
+}
+
 test "a clerk may make neighbors of identical menus, which can be kept but not gone back to" {
   with_server(() => {
     clerk = open_market()
@@ -1909,6 +1934,40 @@ test "the street lists each holder's problems, which free no pitch" {
 
     expect release(clerk, "Cy").status() == 204 and changes(clerk) == ["released Cy 3 by 7"]
     expect street(clerk) == ["1 Ann", "2 Bo"] and problems(clerk) == ["[]", "[]"]
+  })
+}
+
+const steps_before_one_i = 39
+
+// Ann and Bo won neighboring pitches when their menus' keys differed, and want them next week too.
+// `folded` is what each key was the hash of.
+test "Turkish menus from an earlier release are now identical, and their draw stands" {
+  (dishes, folded): (List<Text>, List<Text>) = each(
+    (["Balık ekmek", "BALIK EKMEK"], ["balık ekmek", "balik ekmek"]),
+    (["İskender", "iskender"], ["i\u{307}skender", "iskender"]),
+    (["Bal\u{1d6a4}k", "Balik"], ["balık", "balik"]),
+  )
+  sold: Sql = """
+    update vendor set menu = array[dish], menu_key = key, checked_key = key
+    from unnest({dishes}::text[], {folded}::text[]) with ordinality as sold (dish, plain, id),
+      encode(sha256(convert_to(plain, 'UTF8')), 'hex') key
+    where vendor.id = sold.id
+    """
+  inserts = drawn_week[..3] + [sold] + drawn_week[3..]
+  test_db.run(main, database.Migrations.steps[..steps_before_one_i], inserts: inserts, () => {
+    clerk = join("Cleo", "clerk")
+    expect problems(clerk) == [`["same_as_neighbor"]`, `["same_as_neighbor"]`, "[]"]
+
+    expect open_week(clerk, "2027-03-15").status() == 204
+    for id in [1, 2] {
+      expect enter(accept(invite(clerk, "vendor", id), "vendor"), [id], next_week).status() == 204
+    }
+
+    close_entries()
+    expect run_draw(clerk, next_week).status() == 201
+    expect clerk.get("{next_week}/outcomes").body.count(`"won"`) == 1
+    expect clerk.get("{week}/replay").json_at("matches") == "true"
+    expect street(clerk) == ["1 Ann", "2 Bo", "3 Cy"]
   })
 }
 
