@@ -85,6 +85,30 @@ test "case, spaces and invisible characters don't disguise an item" (first: Text
   expect key(["\u{feff}{first}\u{ad} \u{200b} {second}\u{fe0f}"]) == plain
 }
 
+// Each letter is tried bare, and with an accent that goes above it, below it or both.
+test "every letter is the same in capitals and in small letters, by Turkish rules too" {
+  for code in 0..=0x10ffff {
+    c = Char.of(u32(code)) else continue
+    if not unicode.is_upper(c) and not unicode.is_lower(c) { continue }
+    for accents in ["", "\u{301}", "\u{307}", "\u{323}", "\u{328}\u{302}"] {
+      item = unicode.nfkc("{c}{accents}")
+      capitals = [item, item.replace("i", "İ")].map(text => unicode.upper(text))
+      small = [item, item.replace("I", "ı").replace("İ", "i")].map(text => unicode.lower(text))
+      for spelling in capitals + small { expect item_key(spelling) == item_key(item) }
+    }
+  }
+}
+
+test "an accent makes a difference to any letter, unless it's the dot of an i" {
+  for letter in "aeiıIİsz".chars {
+    for code in 0x300..=0x33f {
+      accent = Char.of(u32(code)) else panic("that's a character")
+      is_dot_of_i = "iıIİ".contains("{letter}") and code == 0x307
+      expect (key(["{letter}{accent}"]) == key(["{letter}"])) == is_dot_of_i
+    }
+  }
+}
+
 test "no invisible character disguises an item, or makes one" {
   blank_symbols = "\u{2800}\u{fffc}\u{1d159}"  // These count as printable, but show nothing.
   plain = key(["Fish tacos"])
