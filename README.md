@@ -16,8 +16,8 @@ database:
 For production, `stet release` builds it into out/. It needs `DATABASE_URL` and `ADMIN_TOKEN`, and
 listens on `HOST` and `PORT` (127.0.0.1 and 8080). Any number of copies can share a database. Each has
 16 connections, or `SQL_POOL`. Keep that at 8 or more, so that a draw leaves some for entries.
-A build from before the waiting list would check menus against the wrong neighbors, so it won't start
-on this one's database. Stop any such copies before you upgrade.
+Earlier builds don't keep all of this one's rules, so they won't start on its database. Stop any such
+copies before you upgrade.
 
 Here's a whole week, in bash with GNU date and the same `ADMIN_TOKEN`:
 
@@ -60,7 +60,7 @@ lowest first. Each day from Monday to Sunday has to lie within some unrevoked pe
 They then get the first pitch on their list that's on offer, is still free, and has no neighbor with an
 identical menu. Menus are identical if they name the same items, whatever their order, repeats, case,
 extra spaces or invisible characters. Forms such as full-width letters count as the plain ones
-(Unicode's NFKC).
+(Unicode's NFKC), and i, ı, I and İ count as one letter.
 
 The seed, the rankings, the permits, a key for each menu and the street map are saved with the result.
 A replay draws only from those, and `matches` if it has the published seed and the announced outcomes.
@@ -87,9 +87,11 @@ ended, releases and fills get 409 `week_over`, and the street shows its last hol
 - Fills aren't replayed. A replay covers only the draw. The list of changes shows what each fill granted,
   but the permits, menus and map that it went by aren't saved.
 - A clerk may always correct the map, even if that makes neighbors of identical menus. Both vendors
-  then keep their pitches and their menus.
-- Spellings, punctuation and look-alike letters from other alphabets make menus differ. So "hot dog"
-  may stand beside "hotdog", and "Tea" beside "Tea" with a Cyrillic "е".
+  then keep their pitches and their menus. So do neighbors who won when an earlier release told their
+  menus apart. The street shows `same_as_neighbor` for both.
+- Accents other than the dot of an i, punctuation, spellings and look-alike letters from other alphabets
+  make menus differ. So "Phở bò" may stand beside "Phở bơ", "hot dog" beside "hotdog", and "Tea" beside
+  "Tea" with a Cyrillic "е".
 - There's no rate limit. Each write's `Idempotency-Key` is kept for a day, so an account that writes
   flat out can take tens of GB. The remedy is to end its token.
 
@@ -233,7 +235,8 @@ These hold whichever route writes (src/database.stet):
 - **Races:** entries at the deadline, two draws at once, a change to a permit, a menu or the map during
   a draw, and crashes during one. A crowd of writes behind a draw holds up no entries, the office's
   first list of a week's entries is final, and nothing is written with a token once it has ended.
-- **That invisible and full-width characters don't disguise a menu,** even one from an earlier release.
+- **That invisible characters, full-width ones and any letter's capital don't disguise a menu,** even
+  in Turkish, or in a menu from an earlier release.
 - **That a clerk's unused invitations end with their token,** and that no others do, over random resets
   and in races with the dismissal. The same resets check the list of invitations.
 - **Who may call each route,** and that vendors can't reach each other's rows.

@@ -348,5 +348,15 @@ pub Migrations is db.Schema {
               where week = new.week and pitch_id = beside.id and kind = 'released')))
         """,
     ),
+
+    // These menus have an ı or a dot above a letter, so their keys have to be worked out again. An
+    // earlier build would vouch for a key that tells the forms of i apart.
+    db.step(
+      "count_i_as_one_letter",
+      """
+        update vendor set checked_key = null
+        where normalize(array_to_string(menu, ' '), nfkd) ~ '[\u{131}\u{307}]'
+        """,
+    ).block_rollback(),
   ]
 }

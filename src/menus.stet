@@ -10,7 +10,8 @@ pub type Item = Text
 pub type Menu = List<Item> where 1 <= it.size <= 100, "must have 1 to 100 items"
 
 // Two menus are identical if their keys are equal, which is when they name the same items. Order,
-// repeats, case, extra spaces, invisible characters and a letter's width make no difference.
+// repeats, case, extra spaces, invisible characters, a letter's width and the dot of an i make no
+// difference.
 //
 // A key is stored with each menu, so that a draw needn't read the menus. To compare them another
 // way, add a migration that has `vendors.refresh_keys` work them out again. Past draws have their
@@ -51,9 +52,24 @@ fn item_key(item: Str) -> Text {
     }
   }
 
-  unicode.name_key(unicode.words(unicode.nfkc(visible)).join(" "))
+  with_plain_i(unicode.name_key(unicode.words(unicode.nfkc(visible)).join(" ")))
 }
 
+// Turkish pairs I with ı and İ with i, so all four have to be one letter. In a name's key, İ is an
+// i and a separate dot, which may have other accents between them.
+fn with_plain_i(take folded: Text) -> Text {
+  if not folded.contains("ı") and not folded.contains("{dot_above}") { return folded }
+
+  var plain = "", is_on_i = false
+  for c in unicode.nfd(folded.replace("ı", "i")).chars {
+    if unicode.category(c) is not :nonspacing_mark { is_on_i = c == 'i' }
+    if not is_on_i or c != dot_above { plain.push_char(c) }
+  }
+
+  unicode.name_key(plain)
+}
+
+const dot_above: Char = '\u{307}'
 const braille_blank: Char = '\u{2800}'
 const object_placeholder: Char = '\u{fffc}'
 const null_notehead: Char = '\u{1d159}'
@@ -70,6 +86,7 @@ expect key(["Cr\u{ea}pe"]) == key(["CRE\u{302}PE"])
 expect key(["fish\u{a0}ta\u{200b}cos"]) == key(["fish tacos"])
 expect key(["fish\u{2800}ta\u{7f}cos"]) == key(["fish tacos"])
 expect key(["tea"]) != key(["tea", "soup"])
+expect key(["ż ıi"]) != key(["z ii"])
 expect key(["fish", "tacos"]) != key(["fish\ntacos"])
 expect Item.of(" \u{200b}") is none
 
@@ -91,7 +108,7 @@ test "every letter is the same in capitals and in small letters, by Turkish rule
     c = Char.of(u32(code)) else continue
     if not unicode.is_upper(c) and not unicode.is_lower(c) { continue }
     for accents in ["", "\u{301}", "\u{307}", "\u{323}", "\u{328}\u{302}"] {
-      item = unicode.nfkc("{c}{accents}")
+      item = unicode.nfkd("{c}{accents}")
       capitals = [item, item.replace("i", "İ")].map(text => unicode.upper(text))
       small = [item, item.replace("I", "ı").replace("İ", "i")].map(text => unicode.lower(text))
       for spelling in capitals + small { expect item_key(spelling) == item_key(item) }
