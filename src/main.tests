@@ -2665,6 +2665,40 @@ test "a repeat is saved whole or not at all, and only once, whatever fails" {
   })
 }
 
+// ## Keys and new tokens
+
+fn with_new_token(client: TestClient) -> TestClient {
+  accept(invite(admin(), "renewed", id_of(client)), "renewed")
+}
+
+fn withdraw(vendor: TestClient) -> Reply { vendor.delete("{week}/entry") }
+
+test "a withdrawal is done again under a new token, though its key was used before" {
+  with_server(() => {
+    var ann = trader(open_market(), "Ann", ["Pie"])
+    for _ in 0..2 {
+      ann = with_new_token(ann)
+      expect enter(with_key(ann, "1"), [1]).status() == 204
+      expect withdraw(with_key(ann, "2")).status() == 204
+      expect ann.get("{week}/entry").status() == 404
+    }
+
+    expect enter(ann, [1]).status() == 204 and withdraw(with_key(ann, "2")).status() == 204
+    expect ranking_in(ann, week) == [1]
+  })
+}
+
+test "a menu is set again under a new token, though its key was used before" {
+  with_server(() => {
+    earlier = join("Ann", "vendor")
+    expect set_menu(with_key(earlier, "3"), ["tea"]).status() == 204
+    expect set_menu(earlier, ["soup"]).status() == 204
+
+    ann = with_new_token(earlier)
+    expect set_menu(with_key(ann, "3"), ["tea"]).status() == 204 and menu_of(ann) == `["tea"]`
+  })
+}
+
 // ## Against a plain market
 
 // Each dish has two menus that are identical.
