@@ -2699,6 +2699,104 @@ test "a menu is set again under a new token, though its key was used before" {
   })
 }
 
+// `undo` is a method and a body for the same path, after which the write has something to do again.
+type KeyedWrite { route: Text, body: Text, undo: (Text, Text)? }
+
+fn keyed(route: Str, body: Str = "", undo: (Text, Text)? = none) -> KeyedWrite {
+  KeyedWrite { route, body, undo }
+}
+
+const admins_writes: List<KeyedWrite> = [
+  keyed("POST /accounts", `{"name":"Gus","role":"vendor"}`),
+  keyed("DELETE /accounts/2/token"),
+]
+
+const clerks_writes: List<KeyedWrite> = admins_writes + [
+  keyed("POST /permits", `{"vendor_id":1,"first_day":"2028-01-01","last_day":"2028-01-02"}`),
+  keyed("PATCH /permits/1", `{"is_revoked":true}`, ("PATCH", `{"is_revoked":false}`)),
+  keyed("POST /pitches", `{"name":"Quay"}`),
+  keyed("PATCH /pitches/4", `{"name":"Quay"}`, ("PATCH", `{"name":"Yard"}`)),
+  keyed("PUT /pitches/2/neighbors/3", undo: ("DELETE", "")),
+  keyed("DELETE /pitches/1/neighbors/2"),
+  keyed("PUT {week_d}", closing_on(20), ("PUT", closing_on(21))),
+  keyed("POST {week_b}/draw"),
+  keyed("POST {week_a}/fill"),
+  keyed("POST {week_a}/vendors/1/release"),
+]
+
+const vendors_writes: List<KeyedWrite> = [
+  keyed("POST {week_a}/vendors/1/release"),
+  keyed("PUT /me/menu", `{"menu":["Nuts"]}`, ("PUT", `{"menu":["Tea"]}`)),
+  keyed("PUT {week_c}/entry", `{"ranking":[2]}`, ("DELETE", "")),
+  keyed("POST {week_c}/entry/repeat"),
+  keyed("DELETE {week_c}/entry"),
+]
+
+fn closing_on(day: Int) -> Text { `{"closes_at":"` + "{march(day)}T12:00:00Z" + `"}` }
+
+fn all_rows() -> List<List<Text?>> {
+  test_db.rows("""
+    select concat(
+      array(select (id, token_number) from account order by id),
+      array(select vendor from vendor order by 1), array(select permit from permit order by 1),
+      array(select pitch from pitch order by 1), array(select neighbor from neighbor order by 1),
+      array(select week from week order by 1), array(select entry from entry order by 1),
+      array(select change from change order by 1))
+    """)
+}
+
+// A retry gets the first reply and does nothing. The same request under a new token is carried out.
+fn KeyedWrite.check(self, by: TestClient, renew: fn() -> TestClient) {
+  [method, path] = @route.words().list() else panic("a route has two words")
+  first = with_key(by, "k").call(method, path, @body)
+  expect first.status() < 300
+  if @undo is some((undoing, body)) { expect by.call(undoing, path, body).status() == 204 }
+
+  before_retry = all_rows()
+  retry = with_key(by, "k").call(method, path, @body)
+  expect retry.status() == first.status() and retry.body == first.body
+  expect all_rows() == before_retry
+
+  renewed = renew()
+  before_again = all_rows()
+  again = with_key(renewed, "k").call(method, path, @body)
+  expect again.status() != first.status() or again.body != first.body or all_rows() != before_again
+  expect again.status() is 200..=204 | 404 | 409 and not again.contains("key_reused")
+}
+
+// Week A has been drawn, and has a pitch to fill. B has closed, and Ann has entered C.
+fn with_three_weeks(scene: fn(Cast)) {
+  with_drawn_week(scene: cast => {
+    expect open_week(cast.clerk, "2027-03-15").status() == 204
+    expect open_week(cast.clerk, "2027-03-22", "2027-03-19T12:00:00Z").status() == 204
+    expect cast.clerk.patch("/pitches/4", `{"is_offered":true}`).status() == 204
+    expect enter(cast.ann, [3], week_c).status() == 204
+    close_entries()
+    scene(cast)
+  })
+}
+
+test "each vendor's write has keys that belong to the token" {
+  write = each(vendors_writes)
+  with_three_weeks(cast => write.check(cast.ann, () => with_new_token(cast.ann)))
+}
+
+test "each clerk's write has keys that belong to the token" {
+  write = each(clerks_writes)
+  with_three_weeks(cast => write.check(cast.clerk, () => with_new_token(cast.clerk)))
+}
+
+test "each of the admin's writes has keys that belong to the token, which is a setting" {
+  write = each(admins_writes)
+  with_three_weeks(_ => write.check(admin(), () => {
+    token = "the admin's next token for tests"
+    Keys.put("ADMIN_TOKEN", token.bytes)
+    kill()
+    start([])
+    with_token("admin", token)
+  }))
+}
+
 // ## Against a plain market
 
 // Each dish has two menus that are identical.
