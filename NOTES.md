@@ -30,14 +30,18 @@
 11. A repeat enters exactly the ranking that it answers with, and that ranking was my own.
 12. Changing or withdrawing one week's entry never changes another week's.
 13. A repeat that's refused changes nothing.
+14. A write that's answered with success was done, by that request or by an earlier one with the same
+    token and key.
 
 ## Other rules
 
 - The admin only manages accounts, and can't read or do anything else.
 - While entries are open, a ranking is shown only to the token that entered it. A vendor who gets a new
   token keeps the entry and can replace it, but can't read or repeat it until entries close.
-- An entry's or a repeat's `Idempotency-Key` belongs to the token that sent it, so under a new token it
-  counts as new. A repeat that's retried under its key gets its first answer, and copies nothing again.
+- An `Idempotency-Key` belongs to the token that sent it, even the admin's, so under a new token it counts
+  as new. So does one that an earlier release kept for a whole account. Entries and repeats share one set
+  of keys, and all other writes another. Making or exchanging an invitation ignores its key.
+- A repeat that's retried under its key gets its first answer, and copies nothing again.
 - A repeated entry is unsealed when its own week closes, even if the week that it came from closes
   later. Nothing in the office's list says that it was a repeat.
 - Ending or replacing a token waits for the writes that are already using it, and refuses new ones.

@@ -100,7 +100,7 @@ ended, releases and fills get 409 `week_over`, and the street shows its last hol
 Send `Authorization: Bearer TOKEN`. "Members" are vendors, clerks and auditors, and "the office" is
 clerks and auditors. Where a route says "own", a vendor sees only their own rows. `:week` is a Monday,
 such as 2027-03-08. A list is `{items, next}`, and takes `after=NEXT` and a `limit` of up to 100. A
-write may have an `Idempotency-Key`. An error is `{error}`, often with a `code`.
+write may have an `Idempotency-Key`, which belongs to the token that sent it. An error is `{error}`, often with a `code`.
 
 | Route | Who | What |
 |-|-|-|
@@ -237,6 +237,8 @@ These hold whichever route writes (src/database.stet):
   first list of a week's entries is final, and nothing is written with a token once it has ended.
 - **That invisible characters, full-width ones and any letter's capital don't disguise a menu,** even
   in Turkish, or in a menu from an earlier release.
+- **That a key belongs to its token.** Each write that takes one is retried, which has to do nothing, and
+  is then sent under a new token, which has to carry it out.
 - **That a clerk's unused invitations end with their token,** and that no others do, over random resets
   and in races with the dismissal. The same resets check the list of invitations.
 - **Who may call each route,** and that vendors can't reach each other's rows.

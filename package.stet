@@ -9,3 +9,6 @@ limits src/main.stet
   only src/access may use server/tables
   only src/access may use http.SignedIn.admit, http.Staff.admit, http.MaybeStaff.admit
   nobody may use db.unchecked
+
+  // The library's idempotency keys belong to an account, so these only add routes that ignore them.
+  only src/accounts, src/entries may use verbs.Verbs.change

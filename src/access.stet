@@ -33,8 +33,14 @@ pub type Standing = invited | vendor | auditor | clerk | admin
 // An account's `token_number` goes up each time that its token is replaced or ended.
 pub data User { account_id: Int, standing: Standing, token_number: Int }
 
-// The admin's token is a setting, so no account has this id.
-const admin = User { account_id: 0, standing: :admin, token_number: 0 }
+// The admin's token is a setting, so no account has this id, and its number comes from its hash.
+fn admin(token_hash: [u8; 32]) -> User {
+  token_number = Int((token_hash.be64(0) else panic("a hash has 32 bytes")) >> 1)
+  User { account_id: 0, standing: :admin, token_number }
+}
+
+// Each token has a name of its own, for its idempotency keys to belong to.
+pub fn User.token_name(self) -> Text { "{@account_id}/{@token_number}" }
 
 fn User.owner_id(self) -> Text { "{@account_id}" }
 
@@ -56,7 +62,14 @@ pub fn sign_in(request: http.SignInRequest, admin_token: keys.Key) -> auth.SignI
   }
 
   if proof is not none {
-    return auth.by_proof_lookup_with_id(proof, _ => admin.found(), User.owner_id)
+    // Only a lookup is given the hash, and only a proof has the log say that the admin called.
+    var token_hash = [u8(0); 32]
+    _ = auth.by_hash_with_id(request.bearer(), hash => {
+      token_hash = hash
+      admin(hash).found()
+    }, User.owner_id)
+
+    return auth.by_proof_lookup_with_id(proof, _ => admin(token_hash).found(), User.owner_id)
   }
 
   auth.by_hash_with_id(request.bearer(), hash => {
@@ -411,8 +424,7 @@ fn is_closed() -> sql.Where<Entries> {
 
 pub fn Vendor.token_number(self) -> Int { @caller.id.token_number }
 
-// No other token has had this name, or will.
-pub fn Vendor.token_name(self) -> Text { "{@caller.id.account_id}/{@token_number()}" }
+pub fn Vendor.token_name(self) -> Text { @caller.id.token_name() }
 
 // This is the only way to write an entry. It keeps the week locked until the commit, so a draw or a
 // change of deadline waits for the entries that are being saved.

@@ -11,12 +11,13 @@ import server/owned
 import server/row
 import server/verbs { Verbs }
 import ./access { Invited, Member, Registrar, Role, User }
+import ./retries
 
 pub fn add_routes(edit router: http.Router<User>) {
-  router.change("POST /accounts", add_account)
+  retries.change(edit router, "POST /accounts", add_account)
   router.query("GET /accounts", list_accounts)
   router.query("GET /me", show_own_account)
-  router.change("DELETE /accounts/:id/token", end_token)
+  retries.change(edit router, "DELETE /accounts/:id/token", end_token)
   router.query("GET /invitations", list_invitations)
 
   // Only their hashes are stored, so a retry can't be sent the same one.

@@ -14,9 +14,10 @@ import ./accounts { Paging }
 import ./lottery { Entrant, Inputs, Pair, Permit }
 import ./vendors
 import ./weeks { Monday }
+import ./retries
 
 pub fn add_routes(edit router: http.Router<User>) {
-  router.with(whole_week, group => group.change("POST /weeks/:week/draw", run_draw))
+  router.with(whole_week, group => retries.change(edit group, "POST /weeks/:week/draw", run_draw))
   router.query("GET /weeks/:week/draw", show_draw)
   router.query("GET /weeks/:week/outcomes", list_outcomes)
 }

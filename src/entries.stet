@@ -13,11 +13,12 @@ import ./accounts { Paging }
 import ./locks
 import ./pitches
 import ./weeks { Monday }
+import ./retries
 
 pub fn add_routes(edit router: http.Router<User>) {
   router.change("PUT /weeks/:week/entry", enter_once, key: :ignored)
   router.change("POST /weeks/:week/entry/repeat", repeat_once, key: :ignored)
-  router.change("DELETE /weeks/:week/entry", withdraw)
+  retries.change(edit router, "DELETE /weeks/:week/entry", withdraw)
   router.query("GET /weeks/:week/entry", show_own_entry)
   router.read("GET /weeks/:week/entries", list_entries)
 }
@@ -29,8 +30,8 @@ type Ranking = List<Int>
 
 data NewEntry is Json { ranking: Ranking }
 
-// The library's idempotency keys belong to an account, so whoever took one over could try rankings
-// under a used key until one counted as a retry. An entry's key belongs to the token instead.
+// A key belongs to its token, or whoever took an account over could try rankings under a used key
+// until one counted as a retry. Unlike `retries.change`, this compares a request as it was read.
 fn once_per_token<T: Json, R: Json + Owned>(
   vendor: Vendor,
   edit tx: Tx,

@@ -9,10 +9,11 @@ import server/row
 import server/verbs { Verbs }
 import ./access { Clerk, Member, User }
 import ./accounts { Added, Paging }
+import ./retries
 
 pub fn add_routes(edit router: http.Router<User>) {
-  router.change("POST /permits", issue)
-  router.change("PATCH /permits/:id", amend)
+  retries.change(edit router, "POST /permits", issue)
+  retries.change(edit router, "PATCH /permits/:id", amend)
   router.query("GET /permits", list_permits)
 }
 

@@ -9,13 +9,14 @@ import server/verbs { Verbs }
 import ./access { Clerk, Member, User }
 import ./accounts { Added, Name, Paging }
 import ./lottery { Pair }
+import ./retries
 
 pub fn add_routes(edit router: http.Router<User>) {
-  router.change("POST /pitches", add_pitch)
-  router.change("PATCH /pitches/:id", amend)
+  retries.change(edit router, "POST /pitches", add_pitch)
+  retries.change(edit router, "PATCH /pitches/:id", amend)
   router.query("GET /pitches", list_pitches)
-  router.change("PUT /pitches/:id/neighbors/:neighbor_id", add_neighbor)
-  router.change("DELETE /pitches/:id/neighbors/:neighbor_id", remove_neighbor)
+  retries.change(edit router, "PUT /pitches/:id/neighbors/:neighbor_id", add_neighbor)
+  retries.change(edit router, "DELETE /pitches/:id/neighbors/:neighbor_id", remove_neighbor)
 }
 
 data Details is Json, Row { name: Name, is_offered: Bool = true }

@@ -9,11 +9,12 @@ import ./accounts { Paging }
 import ./draws { Held }
 import ./lottery { FillInputs, Pair }
 import ./weeks { Monday }
+import ./retries
 
 pub fn add_routes(edit router: http.Router<User>) {
   router.with(draws.whole_week, group => {
-    group.change("POST /weeks/:week/vendors/:id/release", release)
-    group.change("POST /weeks/:week/fill", run_fill)
+    retries.change(edit group, "POST /weeks/:week/vendors/:id/release", release)
+    retries.change(edit group, "POST /weeks/:week/fill", run_fill)
   })
 
   router.query("GET /weeks/:week/waiting", list_waiting)

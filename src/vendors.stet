@@ -8,11 +8,12 @@ import server/verbs { Verbs }
 import ./access { Clerk, Member, User, Vendor }
 import ./accounts { Paging }
 import ./menus { Menu }
+import ./retries
 
 pub fn add_routes(edit router: http.Router<User>) {
   router.query("GET /vendors", list_vendors)
   router.query("GET /vendors/:id", show_vendor)
-  router.change("PUT /me/menu", set_menu)
+  retries.change(edit router, "PUT /me/menu", set_menu)
 }
 
 data Profile is Json, Row { id: Int, name: Text, menu: List<Text> }

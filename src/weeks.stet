@@ -8,9 +8,10 @@ import server/verbs { Verbs }
 import ./access { Clerk, Member, User, Week }
 import ./accounts { Paging }
 import ./permits { Day }
+import ./retries
 
 pub fn add_routes(edit router: http.Router<User>) {
-  router.change("PUT /weeks/:week", set_deadline)
+  retries.change(edit router, "PUT /weeks/:week", set_deadline)
   router.query("GET /weeks", list_weeks)
   router.query("GET /weeks/:week", show_week)
 }
