@@ -2797,6 +2797,89 @@ test "each of the admin's writes has keys that belong to the token, which is a s
   }))
 }
 
+// ## Changes to permits
+
+// Returns a line for each, such as "1 of 2: new > 2027-01-01..2027-12-31, by 1 Cleo".
+fn permit_changes(client: TestClient, query: Str = "") -> List<Text> {
+  reply = client.get("/permit-changes?{query}")
+  List.filled_by(reply.int_at("items.size"), at => {
+    [permit, vendor, clerk] = ["permit", "vendor", "clerk"].map(name => {
+      reply.int_at("items.{at}.{name}_id")
+    }) else panic("there are three")
+
+    terms = "{terms_at(reply, "items.{at}.before")} > {terms_at(reply, "items.{at}.after")}"
+    "{permit} of {vendor}: {terms}, by {clerk} {reply.text_at("items.{at}.clerk_name")}"
+  })
+}
+
+fn terms_at(reply: Reply, path: Str) -> Text {
+  if reply.json_at(path) == "null" { return "new" }
+  days = "{reply.text_at("{path}.first_day")}..{reply.text_at("{path}.last_day")}"
+  if reply.json_at("{path}.is_revoked") == "true" { "{days} revoked" } else { days }
+}
+
+fn moment_at(reply: Reply, path: Str) -> Moment {
+  time.parse(reply.text_at(path)) else panic("that's a time")
+}
+
+fn move_permit(clerk: TestClient, id: Int, first_day: Str, last_day: Str) -> Reply {
+  terms = json.object().put("first_day", first_day).put("last_day", last_day)
+  clerk.patch("/permits/{id}", terms.finish())
+}
+
+test "a permit that's moved for a draw and then moved back is listed, on either side of the draw" {
+  with_server(() => {
+    (clerk, ann, bo) = (open_market(), join("Ann", "vendor"), join("Bo", "vendor"))
+    for (vendor, dish) in [(ann, "Tea"), (bo, "Pie")] {
+      expect issue_permit(clerk, id_of(vendor), "2027-01-01", "2029-12-31").status() == 201
+      expect set_menu(vendor, [dish]).status() == 204 and enter(vendor, [1]).status() == 204
+    }
+
+    close_entries()
+    expect move_permit(clerk, 1, "2030-01-01", "2030-12-31").status() == 204
+    drawn_at = moment_at(run_draw(clerk), "drawn_at")
+    expect move_permit(clerk, 1, "2027-01-01", "2029-12-31").status() == 204
+    expect outcome_of(bo) == "pitch 1"
+
+    auditor = join("Aud", "auditor")
+    all = permit_changes(auditor)
+    expect all == [
+      "1 of 2: new > 2027-01-01..2029-12-31, by 1 Cleo",
+      "2 of 3: new > 2027-01-01..2029-12-31, by 1 Cleo",
+      "1 of 2: 2027-01-01..2029-12-31 > 2030-01-01..2030-12-31, by 1 Cleo",
+      "1 of 2: 2030-01-01..2030-12-31 > 2027-01-01..2029-12-31, by 1 Cleo",
+    ]
+
+    page = auditor.get("/permit-changes")
+    expect moment_at(page, "items.2.made_at") < drawn_at < moment_at(page, "items.3.made_at")
+    expect page.json_at("items.0").replace(page.text_at("items.0.made_at"), "TIME")
+      == `{"id":1,"permit_id":1,"vendor_id":2,"before":null,"after":{"first_day":"2027-01-01","last_day":"2029-12-31","is_revoked":false},"clerk_id":1,"clerk_name":"Cleo","made_at":"TIME"}`
+
+    expect permit_changes(ann) == [all[0], all[2], all[3]] and permit_changes(bo) == [all[1]]
+    expect permit_changes(bo, "vendor_id=2").is_empty()
+    expect permit_changes(clerk, "vendor_id=3") == [all[1]]
+    next = clerk.get("/permit-changes?limit=3").text_at("next")
+    expect permit_changes(clerk, "after={next}") == [all[3]]
+    expect admin().get("/permit-changes").status() == 403
+  })
+}
+
+const steps_before_permit_changes = 40
+
+test "an older permit is listed once it's edited, and an edit that changes nothing isn't" {
+  with_drawn_week(steps_before_permit_changes, cast => {
+    clerk = cast.clerk
+    expect permit_changes(clerk).is_empty()
+    for _ in 0..2 {
+      expect clerk.patch("/permits/2", `{"is_revoked":true}`).status() == 204
+    }
+
+    expect clerk.patch("/permits/2", `{"last_day":"2026-12-31"}`).status() == 400
+    expect permit_changes(clerk)
+      == ["2 of 2: 2027-01-01..2027-12-31 > 2027-01-01..2027-12-31 revoked, by 7 Cleo"]
+  })
+}
+
 // ## Against a plain market
 
 // Each dish has two menus that are identical.
