@@ -2880,6 +2880,112 @@ test "an older permit is listed once it's edited, and an edit that changes nothi
   })
 }
 
+test "the database itself refuses a change to a permit that isn't listed just as it was" {
+  with_server(() => {
+    clerk = open_market()
+    _ = (trader(clerk, "Ann", ["Tea"]), trader(clerk, "Bo", ["Pie"]))
+    for is_revoked in [true, false] {
+      _ = clerk.patch("/permits/1", json.object().put("is_revoked", is_revoked).finish())
+    }
+
+    expect is_refused("update permit set is_revoked = true where id = 1")
+    expect is_refused("update permit set first_day = '2027-01-02' where id = 1")
+    expect is_refused("update permit set last_day = '2027-01-02' where id = 1")
+    expect is_refused("update permit set vendor_id = 3 where id = 1")
+    expect is_refused("insert into permit select 9, 2, first_day, last_day from permit limit 1")
+    expect is_refused("delete from permit")
+
+    expect is_refused("update permit_change set clerk_name = 'Max'")
+    expect is_refused("delete from permit_change")
+    expect is_refused("""
+      with moved as (update permit set last_day = '2027-01-02' where id = 2) {revocation(2)}
+      """)
+    expect not is_refused("""
+      with revoked as (update permit set is_revoked = true where id = 2) {revocation(2)}
+      """)
+  })
+}
+
+// Adds the row that lists a permit's revocation by Cleo.
+fn revocation(permit_id: Int) -> Sql {
+  """
+    insert into permit_change (
+      permit_id, vendor_id, old_first_day, old_last_day, old_is_revoked,
+      first_day, last_day, is_revoked, clerk_id, clerk_name)
+    select id, vendor_id, first_day, last_day, false, first_day, last_day, true, 1, 'Cleo'
+    from permit where id = {permit_id}
+    """
+}
+
+// Flo wins the next week, or is granted Bo's pitch, unless her permit is revoked first. A lock
+// holds up one of the two requests, so the one that began first needn't be the one that counts
+// first.
+test "a revocation is listed as before a draw or a fill just if that went by it" {
+  set_time_limit(120s)
+  (is_draw, revoked_at) = (each(true, false), each(500ms, 1.5s))
+  stall: Sql = each(
+    "select id from permit for update",
+    "select starts_on from week for update",
+    "lock table outcome, change in share mode",
+  )
+  with_drawn_week(scene: cast => {
+    clerk = cast.clerk
+    _ = (open_week(clerk, "2027-03-15"), enter(cast.flo, [1], next_week))
+    close_entries()
+    _ = tasks.all(
+      () => hold_lock(stall),
+      () => {
+        wait(revoked_at)
+        expect clerk.patch("/permits/5", `{"is_revoked":true}`).status() == 204
+      },
+      () => {
+        wait(1s)
+        reply = if is_draw { run_draw(clerk, next_week) } else { release(clerk, "Bo") }
+        expect reply.status() < 300
+      },
+    )
+
+    (has_pitch, decided_at) = if is_draw {
+      drawn_at = moment_at(clerk.get("{next_week}/draw"), "drawn_at")
+      (cast.flo.get("{next_week}/outcomes").contains(`"won"`), drawn_at)
+    } else {
+      last = changes(clerk).size - 1
+      (
+        street(cast.flo) == ["2 Flo"],
+        moment_at(clerk.get("{week}/changes"), "items.{last}.made_at"),
+      )
+    }
+
+    made_at = moment_at(clerk.get("/permit-changes"), "items.0.made_at")
+    expect if has_pitch { decided_at < made_at } else { made_at < decided_at }
+  })
+}
+
+test "edits to permits at once are listed in order, each from where the last left its permit" {
+  set_time_limit(120s)
+  with_drawn_week(scene: cast => {
+    edits: List<(Int, Text)> = [
+      (1, `{"is_revoked":true}`),
+      (1, `{"last_day":"2028-01-01"}`),
+      (2, `{"is_revoked":true}`),
+    ]
+    _ = simulate(only: [], () => tasks.map(edits, ((id, terms)) => {
+      expect cast.clerk.patch("/permits/{id}", terms).status() == 204
+    }))
+
+    page = cast.auditor.get("/permit-changes")
+    var terms: Map<Int, Text> = Map.of([1, 2], id => (id, "2027-01-01..2027-12-31"))
+    for at in 0..3 {
+      edit present = terms.get(page.int_at("items.{at}.permit_id")) else panic("it's one of those")
+      expect terms_at(page, "items.{at}.before") == present
+      present = terms_at(page, "items.{at}.after")
+    }
+
+    expect terms.values() == ["2027-01-01..2028-01-01 revoked", "2027-01-01..2027-12-31 revoked"]
+    expect List.filled_by(3, at => moment_at(page, "items.{at}.made_at")).is_sorted()
+  })
+}
+
 // ## Against a plain market
 
 // Each dish has two menus that are identical.
