@@ -32,6 +32,8 @@
 13. A repeat that's refused changes nothing.
 14. A write that's answered with success was done, by that request or by an earlier one with the same
     token and key.
+15. No permit changes without a row that says who changed it, when, and from what. That row is never
+    altered or removed, and its time shows truly whether it came before or after a draw or a grant.
 
 ## Other rules
 
@@ -69,6 +71,9 @@
   clerk says otherwise. Pitches and permits are never deleted.
 - The service alone picks the seed. A clerk can read the rankings by then, and could otherwise try seeds
   until a friend won.
+- A draw's `drawn_at` is when it was saved, and not when it was asked for. It, and the times of grants
+  and of changes to permits, go by the database's clock.
+- The list of changes to permits shows a vendor the name of the clerk who made each of theirs.
 - A draw doesn't run by itself, and a clerk may run it late.
 - Revoking a permit or taking a pitch off offer after the draw leaves the result as it was, so the
   winner holds the pitch until they're released.

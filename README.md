@@ -86,6 +86,8 @@ ended, releases and fills get 409 `week_over`, and the street shows its last hol
 
 - Fills aren't replayed. A replay covers only the draw. The list of changes shows what each fill granted,
   but the permits, menus and map that it went by aren't saved.
+- A clerk can still steer a draw or a fill by editing permits, but `GET /permit-changes` shows it. Edits
+  from before that list was added aren't in it, and nor are edits to the map.
 - A clerk may always correct the map, even if that makes neighbors of identical menus. Both vendors
   then keep their pitches and their menus. So do neighbors who won when an earlier release told their
   menus apart. The street shows `same_as_neighbor` for both.
@@ -115,6 +117,7 @@ write may have an `Idempotency-Key`, which belongs to the token that sent it. An
 | `POST /permits` | clerks | `{vendor_id, first_day, last_day}`, with both days included |
 | `PATCH /permits/:id` | clerks | Any of `first_day`, `last_day` and `is_revoked` |
 | `GET /permits` | members (own) | Takes `vendor_id` |
+| `GET /permit-changes` | members (own) | Each issue and edit of a permit, oldest first: `{id, permit_id, vendor_id, before, after, clerk_id, clerk_name, made_at}`. `before` and `after` are `{first_day, last_day, is_revoked}`, and `before` is null for a new permit. An edit that changes nothing isn't listed. Takes `vendor_id` |
 | `POST /pitches`, `PATCH /pitches/:id` | clerks | `{name, is_offered}` |
 | `PUT`, `DELETE /pitches/:id/neighbors/:other` | clerks | Being neighbors is mutual |
 | `GET /pitches` | members | The street map |
@@ -206,6 +209,8 @@ These hold whichever route writes (src/database.stet):
 - By the same tables, a winner's pitch is on offer and in their ranking, and has no other winner. No
   two neighbors have the same menu key, or the very same menu.
 - A recorded invitation is never deleted.
+- A permit is only added or changed along with a row that has its old terms, its new ones, a clerk and a
+  time. Neither a permit nor that row is ever deleted, and the row is never changed.
 - A release or a grant is never changed or deleted, and a vendor has at most one of each in a week. A
   release names the pitch that they held.
 - A grant goes to someone who was waiting, and has an unrevoked permit on every day of the week. Its
@@ -237,6 +242,8 @@ These hold whichever route writes (src/database.stet):
   first list of a week's entries is final, and nothing is written with a token once it has ended.
 - **That invisible characters, full-width ones and any letter's capital don't disguise a menu,** even
   in Turkish, or in a menu from an earlier release.
+- **That a change to a permit names the right clerk, and is timed on the right side of a draw or a fill,**
+  whichever of them is held up, and that edits at once are listed in order.
 - **That a key belongs to its token.** Each write that takes one is retried, which has to do nothing, and
   is then sent under a new token, which has to carry it out.
 - **That a clerk's unused invitations end with their token,** and that no others do, over random resets

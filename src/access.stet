@@ -339,6 +339,22 @@ pub fn Clerk.permits(self) -> sql.Writable<Permits, sql.Everyone> {
   Permits.whole().for_staff(@staff)
 }
 
+pub type PermitChanges {}
+
+PermitChanges is tables.OfMember {
+  name = "permit_change"
+  member_column = "vendor_id"
+}
+
+pub fn Member.permit_changes(self) -> sql.Rows<PermitChanges> {
+  staff = @staff else return PermitChanges.readable(@caller.owner())
+  PermitChanges.whole().for_staff(staff).read_only()
+}
+
+pub fn Clerk.permit_changes(self) -> sql.Writable<PermitChanges, sql.Everyone> {
+  PermitChanges.whole().for_staff(@staff)
+}
+
 // ## The street map, which anyone may read
 
 pub type Pitches {}

@@ -358,5 +358,66 @@ pub Migrations is db.Schema {
         where normalize(array_to_string(menu, ' '), nfkd) ~ '[\u{131}\u{307}]'
         """,
     ).block_rollback(),
+
+    // Each issue and edit of a permit. The old terms are null for a new one. An earlier build would
+    // have all of its changes to permits refused.
+    db.step(
+      "create_permit_change",
+      """
+        drop index permit_by_vendor;
+        create unique index permit_by_vendor on permit (vendor_id, id);
+        create table permit_change (
+          id bigserial primary key,
+          permit_id bigint not null,
+          vendor_id bigint not null references vendor,
+          old_first_day date,
+          old_last_day date,
+          old_is_revoked boolean,
+          first_day date not null,
+          last_day date not null,
+          is_revoked boolean not null,
+          clerk_id bigint not null,
+          clerk_name text not null,
+          made_at timestamptz not null default clock_timestamp(),
+          foreign key (vendor_id, permit_id) references permit (vendor_id, id));
+        create index permit_change_by_vendor on permit_change (vendor_id, id);
+        create index permit_change_by_permit on permit_change (permit_id, id)
+        """,
+    ).block_rollback(),
+    db_rules.on_update("permit_change_is_final", "permit_change", "false"),
+    db_rules.on_delete("permit_change_is_kept", "permit_change", "false"),
+    db_rules.on_delete("permit_is_kept", "permit", "false"),
+    db_rules.on_insert(
+      "new_permit_is_listed",
+      "permit",
+      """
+        exists (
+          select 1 from permit_change
+          where permit_id = new.id and vendor_id = new.vendor_id and old_first_day is null
+            and (first_day, last_day, is_revoked) = (new.first_day, new.last_day, new.is_revoked))
+        """,
+    ),
+
+    // Only the permit's latest row counts, so an edit can't be made again on the strength of an old
+    // one.
+    db_rules.on_update(
+      "permit_edit_is_listed",
+      "permit",
+      """
+        (new.id, new.vendor_id) = (old.id, old.vendor_id) and exists (
+          select 1 from permit_change
+          where id = (select max(id) from permit_change where permit_id = new.id)
+            and permit_id = new.id and vendor_id = new.vendor_id
+            and (old_first_day, old_last_day, old_is_revoked)
+              = (old.first_day, old.last_day, old.is_revoked)
+            and (first_day, last_day, is_revoked) = (new.first_day, new.last_day, new.is_revoked))
+        """,
+    ),
+
+    // `now()` is from before the draw has its locks, and a permit may change in between.
+    db.step(
+      "time_draw_under_its_locks",
+      "alter table draw alter column drawn_at set default clock_timestamp()",
+    ),
   ]
 }

@@ -5,7 +5,7 @@ import time { Date }
 import server/db { Tx }
 import server/row
 
-pub type Lock = token(Int) | entries(Date) | menu(Text)
+pub type Lock = token(Int) | entries(Date) | menu(Text) | permit_changes
 
 // Every copy of the server has to use the same names.
 fn Lock.label(self) -> Text {
@@ -13,6 +13,7 @@ fn Lock.label(self) -> Text {
     :token(account_id) => "/token/{account_id}"
     :entries(week) => "/entries/{week}"
     :menu(key) => "/menu/{key}"
+    :permit_changes => "/permit-changes"
   }
 }
 

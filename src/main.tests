@@ -1248,7 +1248,9 @@ test "a draw waits for a permit that's still being revoked" {
     cy = three_winners(clerk)[2]
 
     (_, drawn) = tasks.all(
-      () => hold_lock("update permit set is_revoked = true where id = 3"),
+      () => hold_lock("""
+        with revoked as (update permit set is_revoked = true where id = 3) {revocation(3)}
+        """),
       () => {
         wait(500ms)
         run_draw(clerk)
@@ -1822,10 +1824,12 @@ const drawn_week: List<Sql> = [
     insert into vendor select id, array[dish], key, key
     from given, encode(sha256(convert_to(lower(dish), 'UTF8')), 'hex') key
     """,
+  "alter table permit disable trigger user",  // These are from before changes were listed.
   """
     insert into permit (vendor_id, first_day, last_day)
     select id, '2027-01-01', '2027-12-31' from given where name <> 'Ed' order by id
     """,
+  "alter table permit enable trigger user",
   """
     insert into pitch (name, is_offered)
     values ('North', true), ('Middle', true), ('South', true), ('Yard', false)
@@ -3330,7 +3334,7 @@ fn set_up_vendor(name: Str) -> Customer {
   (clerk, auditor) = (join("clerk", "clerk"), join("auditor", "auditor"))
   vendor = accept(invite(clerk, name, id_of(trader(clerk, name, ["{name}'s pie"]))), name)
   _ = issue_permit(clerk, id_of(vendor))
-  for list in ["/permits", "/invitations"] {
+  for list in ["/permits", "/permit-changes", "/invitations"] {
     _ = vendor.get("{list}?after={vendor.get("{list}?limit=1").text_at("next")}")
   }
 

@@ -1,4 +1,5 @@
-// Clerks issue, correct and revoke permits. A permit is never deleted.
+// Clerks issue, correct and revoke permits. A permit is never deleted, and the database refuses any
+// change to one that isn't listed.
 import error
 import json { Json }
 import sql { Row }
@@ -10,11 +11,13 @@ import server/verbs { Verbs }
 import ./access { Clerk, Member, User }
 import ./accounts { Added, Paging }
 import ./retries
+import ./locks
 
 pub fn add_routes(edit router: http.Router<User>) {
   retries.change(edit router, "POST /permits", issue)
   retries.change(edit router, "PATCH /permits/:id", amend)
   router.query("GET /permits", list_permits)
+  router.query("GET /permit-changes", list_changes)
 }
 
 // Postgres has no year 0.
@@ -36,10 +39,12 @@ fn issue(clerk: Clerk, edit tx: Tx, new: NewPermit) -> Created<Added> {
     fail error.bad_request("There's no such vendor.", code: "unknown_vendor")
   }
 
-  Created(row.required(tx.execute_one<Added>("""
+  added = row.required(tx.execute_one<Added>("""
     insert into {clerk.permits()} (vendor_id, first_day, last_day)
     values ({new.vendor_id}, {new.first_day}, {new.last_day}) returning id
-    """)))
+    """))
+  record_change(clerk, edit tx, added.id, before: none)
+  Created(added)
 }
 
 data Editable is Row { id: Int, terms: Terms }
@@ -48,7 +53,27 @@ fn amend(clerk: Clerk, edit tx: Tx, id: Int, patch: http.Patch<Terms>) {
   before = error.found(tx.find_for_update<Editable>(clerk.permits(), id))
   terms = patch.applied_to(before.terms)
   check_days(terms.first_day, terms.last_day)
+  if terms == before.terms { return }
+
   tx.save(clerk.permits(), before, Editable { id, terms })
+  record_change(clerk, edit tx, id, before.terms)
+}
+
+// Call this once the permit is written. That waits for any draw or fill, and holds off the next, so
+// the row's time is on the right side of theirs.
+fn record_change(clerk: Clerk, edit tx: Tx, id: Int, before: Terms?) {
+  // Rows are added in turn, so that their ids, their times and their commits are in one order.
+  locks.wait_for_sharers(edit tx, :permit_changes)
+  tx.execute("""
+    insert into {clerk.permit_changes()} (
+      permit_id, vendor_id, old_first_day, old_last_day, old_is_revoked,
+      first_day, last_day, is_revoked, clerk_id, clerk_name)
+    select permit.id, permit.vendor_id,
+      {before?.first_day}::date, {before?.last_day}::date, {before?.is_revoked}::boolean,
+      permit.first_day, permit.last_day, permit.is_revoked, account.id, account.name
+    from {clerk.permits()}, {clerk.accounts()}
+    where permit.id = {id} and account.id = {clerk.account_id()}
+    """)
 }
 
 data Listed is Json, Row {
@@ -65,4 +90,30 @@ fn list_permits(member: Member, edit tx: Tx, filter: Filter, paging: Paging) -> 
   var rows = member.permits()
   if filter.vendor_id is some(vendor_id) { rows = rows.where("vendor_id = {vendor_id}") }
   tx.page<Listed>(rows, "id", paging.page())
+}
+
+data Change {
+  id: Int,
+  permit_id: Int,
+  vendor_id: Int,
+  before: json.AsText<Terms>?,
+  after: Terms,
+  clerk_id: Int,
+  clerk_name: Text,
+  made_at: Moment,
+}
+
+Change is Json { writes_null = true }
+Change is Row
+
+fn list_changes(member: Member, edit tx: Tx, filter: Filter, paging: Paging) -> Page<Change> {
+  var rows: sql.Rows<Change> = """
+    select permit_change.*,
+      case when old_first_day is not null then json_build_object(
+        'first_day', old_first_day, 'last_day', old_last_day, 'is_revoked', old_is_revoked)
+      end as before
+    from {member.permit_changes()}
+    """
+  if filter.vendor_id is some(vendor_id) { rows = rows.where("vendor_id = {vendor_id}") }
+  tx.page<Change>(rows, "id", paging.page())
 }
