@@ -689,6 +689,30 @@ test "a vendor with a new token can replace their entry, and read that" {
   })
 }
 
+test "an open week's deadline can be put off, and its entries stay sealed until then" {
+  with_server(() => {
+    clerk = open_market()
+    (ann, bo) = (trader(clerk, "Ann", ["Tea"]), trader(clerk, "Bo", ["Pie"]))
+    expect enter(ann, [1]).status() == 204
+
+    move_clock_to("2027-03-05T11:59:57Z")
+    expect open_week(clerk, closes_at: "2027-03-05T12:00:03Z").status() == 204
+    expect open_week(clerk, closes_at: "2027-03-05T12:00:02Z").status() == 409
+    expect open_week(clerk, closes_at: "2027-03-09T00:00:00Z").status() == 400
+
+    move_clock_to("2027-03-05T12:00:01Z")
+    expect enter(bo, [2]).status() == 204
+    expect clerk.get("{week}/entries").text_at("code") == "sealed"
+    expect with_new_token(ann).get("{week}/entry").text_at("code") == "sealed"
+    expect is_conflict(run_draw(clerk), "entries_open")
+
+    move_clock_to("2027-03-05T12:00:04Z")
+    expect open_week(clerk, closes_at: "2027-03-06T12:00:00Z").status() == 409
+    expect clerk.get("{week}/entries").json_at("items")
+      == `[{"vendor_id":2,"ranking":[1]},{"vendor_id":3,"ranking":[2]}]`
+  })
+}
+
 test "once a vendor has entered, the deadline can't be brought forward or reopened" {
   with_server(() => {
     clerk = open_market()
