@@ -3014,6 +3014,143 @@ test "edits to permits at once are listed in order, each from where the last lef
   })
 }
 
+// ## Moving a deadline
+
+// The deadline is at noon. Each is tried through the route, and straight in the database.
+test "a deadline moves if nobody has entered, or else only later and while entries are open" {
+  set_time_limit(120s)
+  (has_entry, is_direct) = (each(false, true), each(false, true))
+  (now, target): (Str, Str) = each(
+    ("11:59:58", "11:59:59"),
+    ("11:59:59", "12:00:00"),
+    ("11:59:59", "12:00:00.000001"),
+    ("12:00:00", "12:00:01"),
+  )
+  with_server(() => {
+    clerk = open_market()
+    _ = set_entry(trader(clerk, "Ann", ["Tea"]), if has_entry { [1] } else { [] })
+    move_clock_to("2027-03-05T{now}Z")
+
+    closes_at = "2027-03-05T{target}Z"
+    is_allowed = not has_entry or now < "12:00:00" <= target
+    if is_direct {
+      expect is_refused("update week set closes_at = {closes_at}::text::timestamptz") != is_allowed
+    } else {
+      expect open_week(clerk, closes_at: closes_at).status() == if is_allowed { 204 } else { 409 }
+    }
+
+    kept = if is_allowed { closes_at } else { "2027-03-05T12:00:00Z" }
+    expect time.parse(clerk.get(week).text_at("closes_at")) == time.parse(kept)
+  })
+}
+
+// The ways for someone else to come by Ann's ranking, once her week has closed.
+type Peek = list | old_entry | repeat | draw
+
+// Returns whether it gave the ranking away. `impostor` has a new token for her account.
+fn Peek.works(self, clerk: TestClient, impostor: TestClient) -> Bool {
+  reply = match self {
+    :list => clerk.get("{week}/entries")
+    :old_entry => impostor.get("{week}/entry")
+    :repeat => repeat(impostor, next_week)
+    :draw => run_draw(clerk)
+  }
+
+  if reply.status() < 300 { return true }
+  expect reply.text_at("code") == if self is :draw { "entries_open" } else { "sealed" }
+  false
+}
+
+// Ann has entered, and a clerk has taken her account over. Entries close in a second.
+fn at_last_instant(scene: fn(TestClient, TestClient)) {
+  with_server(() => {
+    clerk = open_market()
+    ann = trader(clerk, "Ann", ["Tea"])
+    _ = (open_week(clerk, "2027-03-15", "2027-03-12T12:00:00Z"), enter(ann, [3, 1]))
+    impostor = with_new_token(ann)
+    move_clock_to("2027-03-05T11:59:59Z")
+    scene(clerk, impostor)
+  })
+}
+
+fn put_off(clerk: TestClient) -> Int {
+  open_week(clerk, closes_at: "2027-03-06T12:00:00Z").status()
+}
+
+// A trigger holds the move up until after the old deadline. That's either as the week is written,
+// or in the commit, where triggers go by name and this one comes after the database's rules.
+test "a deadline that's slow to move either stays, or nobody has seen a ranking" {
+  set_time_limit(120s)
+  peek = each(Peek.all)
+  (timing, status): (Sql, Int) = each(("immediate", 409), ("deferred", 204))
+  at_last_instant((clerk, impostor) => {
+    expect not is_refused("""
+      create function stall() returns trigger language plpgsql
+      as 'begin perform pg_advisory_xact_lock_shared(1); return new; end'
+      """)
+    expect not is_refused("""
+      create constraint trigger zz_stall after update on week deferrable initially {timing}
+      for each row execute function stall()
+      """)
+
+    (_, moved, is_seen) = tasks.all(
+      () => hold_lock("select pg_advisory_xact_lock(1)::text"),
+      () => {
+        wait(500ms)
+        put_off(clerk)
+      },
+      () => {
+        wait(1.5s)
+        peek.works(clerk, impostor)
+      },
+    )
+
+    expect moved == status and is_seen == (moved == 409)
+  })
+}
+
+test "when a move and a look race the deadline, a ranking is only seen if the move is refused" {
+  set_time_limit(120s)
+  peek = each(Peek.all)
+  at_last_instant((clerk, impostor) => {
+    move_clock_to("2027-03-05T11:59:59.99Z")
+    (moved, is_seen) = simulate(
+      only: [],
+      () => tasks.all(() => put_off(clerk), () => [0, 1].any(_ => peek.works(clerk, impostor))),
+    )
+
+    expect (moved, is_seen) is (204, false) | (409, _)
+  })
+}
+
+// Bo's is the first entry, and is held up as it's saved.
+test "an entry that's being saved doesn't hold up a later deadline, and stops any other" {
+  (sent_at, closes_at, status): (Duration, Str, Int) = each(
+    (700ms, "2027-03-06T12:00:00Z", 204),
+    (700ms, "2027-03-05T11:59:59.9Z", 409),
+    (1.5s, "2027-03-06T12:00:00Z", 409),
+  )
+  with_server(() => {
+    clerk = open_market()
+    bo = trader(clerk, "Bo", ["Pie"])
+    move_clock_to("2027-03-05T11:59:59Z")
+
+    (_, entered, moved) = tasks.all(
+      () => hold_lock("select id from vendor for update"),
+      () => {
+        wait(500ms)
+        enter(bo, [1])
+      },
+      () => {
+        wait(sent_at)
+        open_week(clerk, closes_at: closes_at)
+      },
+    )
+
+    expect entered.status() == 204 and moved.status() == status
+  })
+}
+
 // ## Against a plain market
 
 // Each dish has two menus that are identical.
