@@ -2,15 +2,12 @@
 
 ## Open questions about the spec
 
-- Is it right to refuse a repeat whose last entry is still sealed from the caller? That's an entry in
-  a week that's still open, made with an earlier token. The ticket would have it copied and shown, but
-  a clerk can get a token for any vendor, so that would break rule 1. For now it gets 403 `sealed` and
-  changes nothing, and no older entry is used in its place. A vendor who really has a new token can
-  send the ranking in full, or repeat once the earlier week has closed.
+None.
 
 ## What must always hold
 
-1. Nobody but me sees my ranking until entries close, not even whoever hands out the tokens.
+1. Nobody but me sees my ranking until entries close for good, not even whoever hands out the tokens,
+   and even if the deadline is moved at the last instant.
 2. Once entries close, nobody can add, change or withdraw one.
 3. A pitch goes only to someone who has an unrevoked permit on every day of the week, and nobody who
    has is told `no_permit`.
@@ -58,7 +55,10 @@
 - Vendors never see each other's rankings, menus or outcomes, even after the draw. A refused menu, or
   `same_as_neighbor` on their row of the street, only tells them that some neighbor sells it.
 - A deadline has to be in the future, and no later than the end of the week's Monday in UTC. It can be
-  changed, even after it has passed, as long as the week has no entries and hasn't been drawn.
+  changed, even after it has passed, as long as the week has no entries and hasn't been drawn. With
+  entries it can only move later, and only if the database saves that before it passes.
+- While a last-instant move is being committed, the week may look `closed` and refuse an entry, and then
+  be open again. Anything that would show a ranking waits for the move.
 - A change to an entry counts if the database began to save it before the deadline. The draw and the
   office's list of entries wait for those, so what they show is final.
 - A vendor needs a menu to enter, but not a permit. Permits, menus and the map count as they are when

@@ -51,7 +51,7 @@ have in that week. The copy is an ordinary entry, and doesn't follow later chang
 
 After the usual 404 and 409 `entries_closed`, a vendor with no earlier entry gets 409 `no_earlier_entry`.
 If their last entry was made with an earlier token and its week is still open, they get 403 `sealed`, as
-they would for reading it.
+they would for reading it, and no older entry is used in its place.
 
 ## The draw
 
@@ -121,7 +121,7 @@ write may have an `Idempotency-Key`, which belongs to the token that sent it. An
 | `POST /pitches`, `PATCH /pitches/:id` | clerks | `{name, is_offered}` |
 | `PUT`, `DELETE /pitches/:id/neighbors/:other` | clerks | Being neighbors is mutual |
 | `GET /pitches` | members | The street map |
-| `PUT /weeks/:week` | clerks | `{closes_at}` opens the week |
+| `PUT /weeks/:week` | clerks | `{closes_at}` opens the week, or moves its deadline. Once it has entries, that can only move later, while they're open. Any other move gets 409 |
 | `GET /weeks`, `GET /weeks/:week` | members | `phase` is `open`, `closed` or `drawn` |
 | `PUT`, `GET`, `DELETE /weeks/:week/entry` | vendors | `{ranking}`: 1 to 500 pitches' ids, best first |
 | `POST /weeks/:week/entry/repeat` | vendors | Enters with their last entry's ranking. Returns `{from, ranking}`, where `from` is that entry's week |
@@ -201,7 +201,7 @@ say so.
 These hold whichever route writes (src/database.stet):
 
 - Entries aren't changed by a transaction that began after the deadline, or once the week is drawn.
-  The deadline doesn't move while there are entries.
+  While there are entries, the deadline only moves later, and only before it has passed.
 - A week has one draw, which comes after its deadline and has an outcome for each entry. A draw and its
   outcomes are never changed or deleted.
 - By the tables as they are when a draw is committed, each winner has an unrevoked permit on every day
@@ -223,6 +223,8 @@ These hold whichever route writes (src/database.stet):
   account, and each has to be sent the same bytes both times. It doesn't compare how long replies take.
   Rankings aren't sealed from someone who can read the database, and the server's log shows that a
   caller asked for a repeat.
+- **That moving a deadline unseals nothing.** A move is held up past the old deadline, and raced against
+  it, while the office lists the entries or draws, or a new token reads or repeats one.
 - **That a repeat copies the caller's own last entry,** unless it's sealed from their token, that a
   refused one changes nothing, and that no week's entry changes with another's. Random entries, repeats
   and new tokens, in four weeks that close in any order, are compared with the plain market after each

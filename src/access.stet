@@ -414,15 +414,57 @@ pub fn find_week(edit tx: Tx, week: Date) -> Week {
   error.found(tx.one<Week>("select * from {weeks()} w where w.starts_on = {week}"))
 }
 
-// Waits for any entry or draw that's being saved, and returns the week as it then is.
+// Waits for any entry, deadline or draw that's being saved, and returns the week as it then is.
 pub fn Clerk.lock_week(self, edit tx: Tx, week: Date) -> Week {
   _ = error.found(
-    tx.one<Date>("select starts_on from {@weeks()} where starts_on = {week} for update")
+    tx.one<Date>("select starts_on from {Weeks.rows()} where starts_on = {week} for update")
   )
   find_week(edit tx, week)
 }
 
-pub fn Clerk.weeks(self) -> sql.Writable<Weeks, sql.Everyone> { Weeks.rows() }
+// This is the only way to write a week. The rules in database.stet say which moves are refused, and
+// these locks keep what they find true until the commit is seen.
+pub fn Clerk.set_deadline(self, edit tx: Tx, week: Date, closes_at: Moment) {
+  added = tx.execute_and_count("""
+    insert into {Weeks.rows()} (starts_on, closes_at) values ({week}, {closes_at})
+    on conflict do nothing
+    """)
+  if added == 1 { return }
+
+  // A draw is waited for first, so that nobody waits for it behind the deadline's lock.
+  present = row.required(tx.one<Moment>("""
+    select closes_at from {Weeks.rows()} where starts_on = {week} for no key update
+    """))
+  locks.wait_for_sharers(edit tx, :deadline(week))
+
+  // Any other move needs a week with no entries. This one mustn't wait for them, or a rush of them
+  // could keep it out until it was too late.
+  is_put_off = row.required(tx.one<Moment>("select clock_timestamp()")) < present <= closes_at
+  if not is_put_off { _ = @lock_week(edit tx, week) }
+
+  tx.must_change("update {Weeks.rows()} set closes_at = {closes_at} where starts_on = {week}")
+}
+
+// A week looks closed while a move that was made in time is being committed. So this is a deadline
+// that has passed, with any such move waited for. If a later read finds that the week still has it,
+// the week's entries have closed for good.
+pub type PassedDeadline { week: Date, closes_at: Moment }
+
+fn wait_for_moves(edit tx: Tx, week: Date) -> PassedDeadline? {
+  found = find_week(edit tx, week)
+  if found.phase is :open { return none }
+  locks.share(edit tx, :deadline(week))
+  PassedDeadline { week, closes_at: found.closes_at }
+}
+
+// Returns none if the week is open. It has a snapshot of its own, which wouldn't show the move.
+pub fn passed_deadline(week: Date) -> PassedDeadline? {
+  db.snapshot(tx => wait_for_moves(edit tx, week))
+}
+
+pub fn PassedDeadline.stands(self, edit tx: Tx) -> Bool {
+  find_week(edit tx, @week).closes_at == @closes_at
+}
 
 // ## Entries
 
@@ -434,26 +476,33 @@ Entries is tables.OfMember {
   fixed = ["week"]
 }
 
-fn is_closed() -> sql.Where<Entries> {
-  "exists (select 1 from {weeks()} w where w.starts_on = entry.week and w.phase <> 'open')"
+fn is_closed_for_good(passed: PassedDeadline?) -> sql.Where<Entries> {
+  """
+    entry.week = {passed?.week} and exists (
+      select 1 from {Weeks.rows()} w
+      where w.starts_on = entry.week and w.closes_at = {passed?.closes_at})
+    """
 }
+
+pub fn Vendor.account_id(self) -> Int { @caller.id.account_id }
 
 pub fn Vendor.token_number(self) -> Int { @caller.id.token_number }
 
 pub fn Vendor.token_name(self) -> Text { @caller.id.token_name() }
 
-// This is the only way to write an entry. It keeps the week locked until the commit, so a draw or a
-// change of deadline waits for the entries that are being saved.
+// This is the only way to write an entry. It keeps the week locked until the commit, so a draw or
+// an earlier deadline waits for the entries that are being saved.
 pub fn Vendor.open_entry(self, edit tx: Tx, week: Date) -> sql.Writable<Entries> {
   check_open(edit tx, week)  // Latecomers take no lock, so they can't hold up the draw.
 
   // `now()` is when this transaction began, and the office may have read the entries since then.
-  is_in_time = locks.try_share(edit tx, :entries(week)) and row.required(tx.one<Bool>("""
-    select clock_timestamp() < closes_at from {Weeks.rows()} where starts_on = {week}
-    """))
-  if not is_in_time { fail entries_closed() }
+  if not locks.try_share(edit tx, :entries(week)) { fail entries_closed() }
+  _ = tx.one<Date>("""
+    select starts_on from {Weeks.rows()}
+    where starts_on = {week} and clock_timestamp() < closes_at for key share
+    """)
+    else fail entries_closed()
 
-  _ = tx.one<Date>("select starts_on from {Weeks.rows()} where starts_on = {week} for share")
   check_open(edit tx, week)
   Entries.writable(@caller.owner()).restrict_to("week = {week}")
 }
@@ -466,39 +515,60 @@ fn entries_closed() -> error.Error {
   error.conflict("Entries for that week have closed.", code: "entries_closed")
 }
 
-pub fn Vendor.has_entered(self, edit tx: Tx, week: Date) -> Bool {
-  tx.one<Int>("select vendor_id from {Entries.readable(@caller.owner())} where week = {week}")
-    is not none
-}
-
 // A clerk can get a token for any vendor, by using the invitation themselves. So until entries
 // close, a ranking is only shown to the token that it was entered with.
-pub fn Vendor.unsealed_entries(self) -> sql.Rows<Entries> {
-  Entries.readable(@caller.owner()).where_any(["token_number = {@token_number()}", is_closed()])
+fn Vendor.unsealed_entries(self, passed: PassedDeadline?) -> sql.Rows<Entries> {
+  Entries.readable(@caller.owner())
+    .where_any(["token_number = {@token_number()}", is_closed_for_good(passed)])
 }
 
 // `ranking` is none if it's sealed from the caller's token.
-pub data EarlierEntry { week: Date, ranking: List<Int>? }
-pub EarlierEntry is Row
+pub data OwnEntry { week: Date, ranking: List<Int>? }
+pub OwnEntry is Row
 
 // It's one statement, so that an entry which is withdrawn meanwhile isn't taken for a sealed one.
-pub fn Vendor.last_entry_before(self, edit tx: Tx, week: Date) -> EarlierEntry? {
-  tx.one<EarlierEntry>("""
+fn Vendor.own_entries(self, passed: PassedDeadline?) -> sql.Rows<OwnEntry> {
+  """
     select own.week,
-      (select shown.ranking from {@unsealed_entries()} shown where shown.week = own.week) as ranking
+      (select shown.ranking from {@unsealed_entries(passed)} shown where shown.week = own.week)
+        as ranking
     from {Entries.readable(@caller.owner())} own
-    where own.week < {week} order by own.week desc limit 1
-    """)
+    """
+}
+
+pub fn Vendor.find_entry(self, week: Date) -> OwnEntry? {
+  found = try db.one<OwnEntry>("select * from {@own_entries(none)} listed where week = {week}")
+  if found.ranking is not none { return found }
+
+  passed = passed_deadline(week)
+  db.one<OwnEntry>("select * from {@own_entries(passed)} listed where week = {week}")
+}
+
+pub fn Vendor.last_entry_before(self, edit tx: Tx, week: Date) -> OwnEntry? {
+  var passed: PassedDeadline? = none
+  loop {
+    found = try tx.one<OwnEntry>("""
+      select * from {@own_entries(passed)} listed where week < {week} order by week desc limit 1
+      """)
+    if found.ranking is not none or passed?.week == found.week { return found }
+    passed = wait_for_moves(edit tx, found.week) else return found
+  }
 }
 
 // The office has no way to the entries of a week that's still open.
-fn closed_entries(staff: Staff<User>) -> sql.Rows<Entries> {
-  Entries.whole().for_staff(staff).read_only().where(is_closed())
+pub fn Official.unsealed_entries(self, passed: PassedDeadline) -> sql.Rows<Entries> {
+  Entries.whole().for_staff(@staff).read_only().where(is_closed_for_good(passed))
 }
 
-pub fn Official.unsealed_entries(self) -> sql.Rows<Entries> { closed_entries(@staff) }
-
-pub fn Clerk.unsealed_entries(self) -> sql.Rows<Entries> { closed_entries(@staff) }
+// This is for a draw, which has locked its week, so that the deadline can't be moving.
+pub fn Clerk.unsealed_entries(self) -> sql.Rows<Entries> {
+  Entries.whole()
+    .for_staff(@staff)
+    .read_only()
+    .where(
+      "exists (select 1 from {weeks()} w where w.starts_on = entry.week and w.phase <> 'open')"
+    )
+}
 
 // ## Draws
 

@@ -419,5 +419,19 @@ pub Migrations is db.Schema {
       "time_draw_under_its_locks",
       "alter table draw alter column drawn_at set default clock_timestamp()",
     ),
+
+    // A later deadline unseals nothing, if it's committed while entries are open. An earlier build
+    // wouldn't wait for that commit before it showed the rankings.
+    db_rules.on_update(
+      "deadline_is_only_put_off",
+      "week",
+      """
+        new.closes_at = old.closes_at
+          or (new.closes_at > old.closes_at and clock_timestamp() < old.closes_at)
+          or not exists (select 1 from entry where week = old.starts_on)
+        """,
+      message: "Once a vendor has entered, the deadline can only move later, while entries are open.",
+    ).block_rollback(),
+    db_rules.drop("deadline_is_kept"),
   ]
 }

@@ -8,7 +8,7 @@ import server/db { Page, Tx }
 import server/http
 import server/repeats
 import server/verbs { Verbs }
-import ./access { EarlierEntry, Entries, Official, User, Vendor }
+import ./access { OwnEntry, Entries, Official, User, Vendor }
 import ./accounts { Paging }
 import ./locks
 import ./pitches
@@ -19,7 +19,7 @@ pub fn add_routes(edit router: http.Router<User>) {
   router.change("PUT /weeks/:week/entry", enter_once, key: :ignored)
   router.change("POST /weeks/:week/entry/repeat", repeat_once, key: :ignored)
   retries.change(edit router, "DELETE /weeks/:week/entry", withdraw)
-  router.query("GET /weeks/:week/entry", show_own_entry)
+  router.read("GET /weeks/:week/entry", show_own_entry)
   router.read("GET /weeks/:week/entries", list_entries)
 }
 
@@ -86,7 +86,7 @@ fn repeat(vendor: Vendor, edit tx: Tx, week: Monday) -> Repeated {
   // The answer is the entry that was found, and its ranking was saved in this week.
   claim if succeeds {
     (any Vendor.last_entry_before(_, _, asked) returned found {
-      asked == week and found == EarlierEntry { week: result.from, ranking: result.ranking }
+      asked == week and found == OwnEntry { week: result.from, ranking: result.ranking }
     })
       and any save(_, _, _, saved_week, saved) returned _ {
         saved_week == week and saved == result.ranking
@@ -130,31 +130,30 @@ fn withdraw(vendor: Vendor, edit tx: Tx, week: Monday) {
 
 data Entry is Json, Row { vendor_id: Int, ranking: List<Int> }
 
-fn show_own_entry(vendor: Vendor, edit tx: Tx, week: Monday) -> Entry {
-  if not vendor.has_entered(edit tx, week) { fail error.not_found() }
-  tx.one<Entry>("select * from {vendor.unsealed_entries()} where week = {week}")
-    else fail error.forbidden(
-      "That entry was made with an earlier token. It still counts, and you can replace it.",
-      code: "sealed",
-    )
+fn show_own_entry(vendor: Vendor, week: Monday) -> Entry {
+  ranking = error.found(vendor.find_entry(week)).ranking else fail error.forbidden(
+    "That entry was made with an earlier token. It still counts, and you can replace it.",
+    code: "sealed",
+  )
+
+  Entry { vendor_id: vendor.account_id(), ranking }
 }
 
 // Changes that began in time may still be being saved. This waits for them, and then needs a new
 // snapshot to see them.
 fn list_entries(official: Official, week: Monday, paging: Paging) -> Page<Entry> {
+  passed = access.passed_deadline(week) else fail still_sealed()
   db.snapshot(tx => {
-    check_unsealed(edit tx, week)
+    if not passed.stands(edit tx) { fail still_sealed() }
     locks.wait_for_sharers(edit tx, :entries(week))
   })
 
   db.snapshot(tx => {
-    check_unsealed(edit tx, week)  // A week with no entries can be opened again.
-    tx.page<Entry>(official.unsealed_entries().where("week = {week}"), "vendor_id", paging.page())
+    if not passed.stands(edit tx) { fail still_sealed() }  // An empty week can be opened again.
+    tx.page<Entry>(official.unsealed_entries(passed), "vendor_id", paging.page())
   })
 }
 
-fn check_unsealed(edit tx: Tx, week: Monday) {
-  if access.find_week(edit tx, week).phase is :open {
-    fail error.forbidden("Rankings are sealed until entries close.", code: "sealed")
-  }
+fn still_sealed() -> error.Error {
+  error.forbidden("Rankings are sealed until entries close.", code: "sealed")
 }

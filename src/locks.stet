@@ -5,13 +5,14 @@ import time { Date }
 import server/db { Tx }
 import server/row
 
-pub type Lock = token(Int) | entries(Date) | menu(Text) | permit_changes
+pub type Lock = token(Int) | entries(Date) | deadline(Date) | menu(Text) | permit_changes
 
 // Every copy of the server has to use the same names.
 fn Lock.label(self) -> Text {
   match self {
     :token(account_id) => "/token/{account_id}"
     :entries(week) => "/entries/{week}"
+    :deadline(week) => "/deadline/{week}"
     :menu(key) => "/menu/{key}"
     :permit_changes => "/permit-changes"
   }
@@ -22,6 +23,13 @@ pub fn try_share(edit tx: Tx, lock: Lock) -> Bool {
   row.required(tx.one<Bool>("""
     select pg_try_advisory_xact_lock_shared(hashtextextended(current_schema() || {lock.label()}, 0))
     """))
+}
+
+// Waits for whoever has all of the lock, or is waiting for that.
+pub fn share(edit tx: Tx, lock: Lock) {
+  _ = tx.one<Text>("""
+    select pg_advisory_xact_lock_shared(hashtextextended(current_schema() || {lock.label()}, 0))::text
+    """)
 }
 
 // Waits for those who share the lock, and keeps new ones out until the commit.

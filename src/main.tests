@@ -3077,24 +3077,25 @@ fn put_off(clerk: TestClient) -> Int {
   open_week(clerk, closes_at: "2027-03-06T12:00:00Z").status()
 }
 
-// A trigger holds the move up until after the old deadline. That's either as the week is written,
-// or in the commit, where triggers go by name and this one comes after the database's rules.
+// The move is held up until after the old deadline. That's either before it writes the week, or by
+// a trigger in its commit. Triggers go by name, so that one comes after the database's rules.
 test "a deadline that's slow to move either stays, or nobody has seen a ranking" {
   set_time_limit(120s)
   peek = each(Peek.all)
-  (timing, status): (Sql, Int) = each(("immediate", 409), ("deferred", 204))
+  (stall, status): (Sql, Int) =
+    each(("lock table week in share mode", 409), ("select pg_advisory_xact_lock(1)::text", 204))
   at_last_instant((clerk, impostor) => {
     expect not is_refused("""
       create function stall() returns trigger language plpgsql
       as 'begin perform pg_advisory_xact_lock_shared(1); return new; end'
       """)
     expect not is_refused("""
-      create constraint trigger zz_stall after update on week deferrable initially {timing}
+      create constraint trigger zz_stall after update on week deferrable initially deferred
       for each row execute function stall()
       """)
 
     (_, moved, is_seen) = tasks.all(
-      () => hold_lock("select pg_advisory_xact_lock(1)::text"),
+      () => hold_lock(stall),
       () => {
         wait(500ms)
         put_off(clerk)

@@ -30,10 +30,7 @@ fn set_deadline(clerk: Clerk, edit tx: Tx, week: Monday, new: Deadline) {
     fail error.bad_request("closes_at can't be after the week's Monday, in UTC.")
   }
 
-  tx.execute("""
-    insert into {clerk.weeks()} (starts_on, closes_at) values ({week}, {new.closes_at})
-    on conflict (starts_on) do update set closes_at = excluded.closes_at
-    """)
+  clerk.set_deadline(edit tx, week, new.closes_at)
 }
 
 fn list_weeks(_: Member, edit tx: Tx, paging: Paging) -> Page<Week> {
