@@ -3152,6 +3152,43 @@ test "an entry that's being saved doesn't hold up a later deadline, and stops an
   })
 }
 
+// ## Crowds
+
+// Sends `size` requests at once, which the statement's locks hold up. Di then withdraws, enters and
+// repeats in week C, all within a second. Returns the crowd's replies.
+fn serve_di_during(
+  cast: Cast,
+  stall: Sql,
+  size: Int,
+  send: concurrent fn(Int) -> Reply,
+) -> List<Reply> {
+  (_, replies, _) = tasks.all(
+    () => hold_lock(stall),
+    () => {
+      wait(200ms)
+      tasks.map_index(size, at => send(at))
+    },
+    () => {
+      wait(700ms)
+      began = checkpoint().at
+      expect cast.di.delete("{week_c}/entry").status() == 404
+      expect enter(cast.di, [1], week_c).status() == 204
+      expect is_repeat_of(repeat(cast.di, week_c), week_a, [2, 3])
+      expect checkpoint().at - began < 1000
+    },
+  )
+
+  replies
+}
+
+test "52 slow replays hold up no entry" {
+  with_three_weeks(cast => {
+    replies =
+      serve_di_during(cast, "lock table outcome", 52, _ => cast.auditor.get("{week}/replay"))
+    expect replies.all(reply => reply.json_at("matches") == "true")
+  })
+}
+
 // ## Against a plain market
 
 // Each dish has two menus that are identical.
