@@ -123,11 +123,21 @@ async def scene(name, requests, allowed, drawn=None):
 
 
 BUSY = "503 busy"
+LARGEST_MENU = {"menu": [f"{item} ".ljust(100, "\U0001F32E") for item in range(100)]}
 others = range(21, 21 + CROWD)
 SCENES = [
     ("one vendor's menus", [(21, "PUT", "/me/menu", {"menu": ["Tea"]})] * 700, ["204", BUSY], FIRST),
     ("100 vendors' menus", [(v, "PUT", "/me/menu", {"menu": [f"Pie {v}"]}) for v in others[:100]], ["204"], SECOND),
     ("52 replays", [(AUDITOR, "GET", f"{FIRST}/replay")] * 52, ["200", BUSY]),
+    ("the largest menus", [(21, "PUT", "/me/menu", LARGEST_MENU)] * CROWD, ["204", BUSY], THIRD),
+    ("replays", [(AUDITOR, "GET", f"{FIRST}/replay")] * CROWD, ["200", BUSY]),
+    ("inputs", [(AUDITOR, "GET", f"{FIRST}/inputs")] * CROWD, ["200", BUSY]),
+    ("reports", [(CLERK, "GET", "/reports/unlucky-vendors")] * CROWD, ["200", BUSY]),
+    ("lists of entries", [(CLERK, "GET", f"{FIRST}/entries")] * CROWD, ["200", BUSY]),
+    ("releases", [(v, "POST", f"{[FIRST, SECOND, THIRD][v % 3]}/vendors/{v}/release") for v in others], ["204", BUSY]),
+    ("later deadlines", [(CLERK, "PUT", OPEN, {"closes_at": f"{mondays[0]}T00:00:00Z"})] * CROWD, ["204", BUSY]),
+    ("one vendor's entries", [(21, "PUT", f"{OPEN}/entry", RANKING)] * CROWD, ["204", BUSY]),
+    ("strangers", [(AUDITOR + v, "GET", "/me") for v in others], ["401 None"]),
 ]
 
 _, most_files = resource.getrlimit(resource.RLIMIT_NOFILE)

@@ -1097,12 +1097,14 @@ test "a draw is saved whole or not at all, whatever fails" {
   })
 }
 
-// Takes the statement's locks, and keeps them for 2 s.
-fn hold_lock(statement: Sql) {
-  with db.Pool = db.new_pool(), Db = test_db.of_scene() {
+// Takes the statement's locks, and keeps them for a while.
+fn hold_lock(statement: Sql, held_for: Duration = 2s) {
+  var patient = test_db.of_scene()
+  patient.idle_transaction_timeout = none
+  with db.Pool = db.new_pool(), Db = patient {
     db.transaction_no_retry(tx => {
       _ = tx.execute_and_count(db.unchecked(statement))
-      wait(2s)
+      wait(held_for)
     })
   }
 }
@@ -3186,6 +3188,83 @@ test "52 slow replays hold up no entry" {
     replies =
       serve_di_during(cast, "lock table outcome", 52, _ => cast.auditor.get("{week}/replay"))
     expect replies.all(reply => reply.json_at("matches") == "true")
+  })
+}
+
+// These read tables that an entry doesn't, so they can be held up without it.
+const slow_reads: List<Text> = [
+  "/permits",
+  "/permit-changes",
+  "/invitations",
+  "/pitches",
+  "{week}/outcomes",
+  "{week}/replay",
+  "{week}/waiting",
+  "{week}/street",
+  "{week}/changes",
+  "{report}",
+]
+
+// Those reads, writes to the permits, and Ann's entry in week C all have to wait for this.
+const stall_all: Sql = """
+  do 'begin
+    lock table permit, permit_change, invitation, neighbor, outcome, change;
+    perform from entry where vendor_id = 1 for update;
+  end'
+  """
+
+// Each crowd is larger than the server's 16 connections.
+test "a crowd of any slow read holds up no entry" {
+  set_time_limit(120s)
+  path = each(slow_reads)
+  with_three_weeks(cast => {
+    replies = serve_di_during(cast, stall_all, 20, _ => cast.clerk.get(path))
+    expect replies.all(reply => reply.status() == 200)
+  })
+}
+
+test "a crowd of one vendor's entries, repeats or withdrawals holds up no entry of another's" {
+  (method, path, body): (Str, Str, Str) =
+    each(("PUT", "entry", `{"ranking":[1]}`), ("POST", "entry/repeat", ""), ("DELETE", "entry", ""))
+  with_three_weeks(cast => {
+    replies =
+      serve_di_during(cast, stall_all, 20, _ => cast.ann.call(method, "{week_c}/{path}", body))
+    expect replies.count(reply => reply.status() < 300) == if method == "DELETE" { 1 } else { 20 }
+  })
+}
+
+test "a crowd of every kind of request at once, much of it the vendor's own, holds up no entry" {
+  with_three_weeks(cast => {
+    replies = serve_di_during(cast, stall_all, 100, at => match at % 5 {
+      0 => cast.clerk.get(slow_reads[at / 5 % slow_reads.size])
+      1 => cast.di.get("/permits")
+      2 => cast.auditor.get("{week}/replay")
+      3 => issue_permit(cast.clerk, 1)
+      else => enter(cast.ann, [1], week_c)
+    })
+
+    expect replies.all(reply => reply.status() < 300)
+  })
+}
+
+test "a request that waits too long for its turn gets 503, and isn't done" {
+  with_three_weeks(cast => {
+    (_, replies) = tasks.all(
+      () => hold_lock(stall_all, 25s),
+      () => {
+        wait(200ms)
+        tasks.map_index(10, at => if at < 5 {
+          issue_permit(cast.clerk, 5)
+        } else {
+          cast.ed.get("/permits")
+        })
+      },
+    )
+
+    refused = replies.filter(reply => reply.status() >= 300)
+    expect refused.map(reply => "{reply.status()} {reply.text_at("code")}")
+      == ["503 busy", "503 busy"]
+    expect cast.ed.get("/permits").int_at("items.size") == 4
   })
 }
 
