@@ -64,9 +64,10 @@ None.
 - A vendor needs a menu to enter, but not a permit. Permits, menus and the map count as they are when
   the draw is run, and not as they were at the deadline.
 - While a draw, a release or a fill is running, a change to a permit, a menu or the map, or a new vendor,
-  waits for it, and so comes after it. Reads and other weeks' entries go on, however many are waiting.
-- Apart from entries and repeats, each copy of the service runs four writes at a time. One that has
-  waited 20 s for its turn gets 503 `busy`, and isn't done.
+  waits for it, and so comes after it. Reads and other weeks' entries go on.
+- At a time, each copy of the service runs two entries, repeats or withdrawals for each vendor, four other
+  writes, two reads of a replay or a draw's inputs, and four other reads. A request that has waited 20 s
+  for its turn gets 503 `busy`, and isn't done.
 - A ranking may name a pitch that's off offer, which the draw skips. A new pitch is on offer unless the
   clerk says otherwise. Pitches and permits are never deleted.
 - The service alone picks the seed. A clerk can read the rankings by then, and could otherwise try seeds

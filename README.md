@@ -15,7 +15,8 @@ database:
 
 For production, `stet release` builds it into out/. It needs `DATABASE_URL` and `ADMIN_TOKEN`, and
 listens on `HOST` and `PORT` (127.0.0.1 and 8080). Any number of copies can share a database. Each has
-16 connections, or `SQL_POOL`. Keep that at 8 or more, so that a draw leaves some for entries.
+16 connections, or `SQL_POOL`. Don't lower that, or a crowd may leave none for entries. A crowd also needs
+room to wait, so give each copy 2 GB of memory and 16,384 open files (`ulimit -Hn`), or more.
 Earlier builds don't keep all of this one's rules, so they won't start on its database. Stop any such
 copies before you upgrade.
 
@@ -84,6 +85,11 @@ ended, releases and fills get 409 `week_over`, and the street shows its last hol
 
 ## Limits
 
+- With up to 1,000 other requests waiting at one copy, an entry, a repeat or a withdrawal is answered
+  within a second. The crowd's requests wait their turn, or else get 503 `busy` and aren't done.
+  The exception is a rush of entries themselves, since a week's are committed one at a time. On four cores
+  that was about 500 a second, so when 1,000 vendors entered at once, the last waited about 2 s. A
+  vendor's entry also waits behind their own earlier ones.
 - Fills aren't replayed. A replay covers only the draw. The list of changes shows what each fill granted,
   but the permits, menus and map that it went by aren't saved.
 - A clerk can still steer a draw or a fill by editing permits, but `GET /permit-changes` shows it. Edits
@@ -240,8 +246,12 @@ These hold whichever route writes (src/database.stet):
 - **That a release and its fill happen together,** through crashes, and in races with other releases,
   fills and changes to permits, menus and the map. They hold up no reads, or other weeks' entries.
 - **Races:** entries at the deadline, two draws at once, a change to a permit, a menu or the map during
-  a draw, and crashes during one. A crowd of writes behind a draw holds up no entries, the office's
-  first list of a week's entries is final, and nothing is written with a token once it has ended.
+  a draw, and crashes during one. The office's first list of a week's entries is final, and nothing is
+  written with a token once it has ended.
+- **That a crowd holds up no entries,** whether it's of writes behind a draw, slow reads or one vendor's
+  entries. slow/crowds.py sends the built program crowds of 1,000, in a city of 10,000 vendors who each
+  rank 500 pitches. The slowest entry took 0.4 s. The gate doesn't run it, since it takes minutes and
+  needs an idle machine.
 - **That invisible characters, full-width ones and any letter's capital don't disguise a menu,** even
   in Turkish, or in a menu from an earlier release.
 - **That a change to a permit names the right clerk, and is timed on the right side of a draw or a fill,**

@@ -1,5 +1,6 @@
 // Auditors replay a past draw. That reads only what was saved with the draw, and none of today's
 // permits, menus or pitches.
+import cores
 import error
 import json { Json }
 import time { Date }
@@ -19,8 +20,11 @@ pub fn add_routes(edit router: http.Router<User>) {
 }
 
 fn show_inputs(official: Official, edit tx: Tx, week: Monday) -> Inputs {
-  saved = tx.one<json.AsText<Inputs>>("select inputs from {official.draws()} where week = {week}")
-  error.found(saved).value
+  saved = error.found(tx.one<Text>("select inputs from {official.draws()} where week = {week}"))
+
+  // A large week has tens of MB, and the entries on this core mustn't wait for them to be read.
+  cores.compute(() => json.try_decode<Inputs>(saved) else panic("saved inputs read back"))
+    else fail error.unavailable("too much work is waiting", code: "busy")
 }
 
 // `outcomes` are worked out afresh, and `matches` says whether they and their seed are those that

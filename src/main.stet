@@ -18,11 +18,11 @@ import ./draws
 import ./entries
 import ./permits
 import ./pitches
+import ./queues { Queues }
 import ./reports
 import ./streets
 import ./vendors
 import ./weeks
-import ./write_queue { WriteQueue }
 
 fn add_routes(edit router: http.Router<User>) {
   accounts.add_routes(edit router)
@@ -49,7 +49,11 @@ fn main() {
   }
 
   // The longest menu is about 120 KB, if each of its characters is sent as a JSON escape.
-  http_config = http.Config { max_body: 256 << 10, staff_role: Int(Standing.auditor) }
+  http_config = http.Config {
+    max_body: 256 << 10,
+    max_running: queues.max_running,
+    staff_role: Int(Standing.auditor),
+  }
 
   // Check the settings first, since a migration can't be undone.
   http_config.validate(host)
@@ -75,7 +79,7 @@ fn main() {
           request => access.sign_in(request, admin_token),
           http.json_errors,
           add_routes,
-          order: WriteQueue { max_body: http_config.max_body },
+          order: Queues { max_body: http_config.max_body },
         )
       }
     })

@@ -3156,16 +3156,30 @@ test "an entry that's being saved doesn't hold up a later deadline, and stops an
 
 // ## Crowds
 
-// Sends `size` requests at once, which the statement's locks hold up. Di then withdraws, enters and
-// repeats in week C, all within a second. Returns the crowd's replies.
-fn serve_di_during(
-  cast: Cast,
-  stall: Sql,
-  size: Int,
-  send: concurrent fn(Int) -> Reply,
-) -> List<Reply> {
+// Holds up Ann's entry in week C, and whatever uses these tables or reads an outcome. A lock on the
+// outcomes' table would hold up every entry, since the database's rules name it.
+fn stall_crowds(held_for: Duration) {
+  expect not is_refused("alter table outcome enable row level security, force row level security")
+  expect not is_refused(
+    "create policy stall on outcome using (pg_advisory_xact_lock_shared(1)::text = '')"
+  )
+  hold_lock(
+    """
+      do 'begin
+        lock table permit, permit_change, invitation, neighbor, change;
+        perform pg_advisory_xact_lock(1);
+        perform from entry where vendor_id = 1 for update;
+      end'
+      """,
+    held_for,
+  )
+}
+
+// Sends `size` requests at once, which are held up. Di then enters, repeats and withdraws in week
+// C, all within a second. Returns the crowd's replies.
+fn serve_di_during(cast: Cast, size: Int, send: concurrent fn(Int) -> Reply) -> List<Reply> {
   (_, replies, _) = tasks.all(
-    () => hold_lock(stall),
+    () => stall_crowds(2s),
     () => {
       wait(200ms)
       tasks.map_index(size, at => send(at))
@@ -3173,9 +3187,9 @@ fn serve_di_during(
     () => {
       wait(700ms)
       began = checkpoint().at
-      expect cast.di.delete("{week_c}/entry").status() == 404
       expect enter(cast.di, [1], week_c).status() == 204
       expect is_repeat_of(repeat(cast.di, week_c), week_a, [2, 3])
+      expect cast.di.delete("{week_c}/entry").status() == 204
       expect checkpoint().at - began < 1000
     },
   )
@@ -3185,13 +3199,11 @@ fn serve_di_during(
 
 test "52 slow replays hold up no entry" {
   with_three_weeks(cast => {
-    replies =
-      serve_di_during(cast, "lock table outcome", 52, _ => cast.auditor.get("{week}/replay"))
+    replies = serve_di_during(cast, 52, _ => cast.auditor.get("{week}/replay"))
     expect replies.all(reply => reply.json_at("matches") == "true")
   })
 }
 
-// These read tables that an entry doesn't, so they can be held up without it.
 const slow_reads: List<Text> = [
   "/permits",
   "/permit-changes",
@@ -3205,20 +3217,12 @@ const slow_reads: List<Text> = [
   "{report}",
 ]
 
-// Those reads, writes to the permits, and Ann's entry in week C all have to wait for this.
-const stall_all: Sql = """
-  do 'begin
-    lock table permit, permit_change, invitation, neighbor, outcome, change;
-    perform from entry where vendor_id = 1 for update;
-  end'
-  """
-
 // Each crowd is larger than the server's 16 connections.
 test "a crowd of any slow read holds up no entry" {
   set_time_limit(120s)
   path = each(slow_reads)
   with_three_weeks(cast => {
-    replies = serve_di_during(cast, stall_all, 20, _ => cast.clerk.get(path))
+    replies = serve_di_during(cast, 20, _ => cast.clerk.get(path))
     expect replies.all(reply => reply.status() == 200)
   })
 }
@@ -3227,15 +3231,14 @@ test "a crowd of one vendor's entries, repeats or withdrawals holds up no entry 
   (method, path, body): (Str, Str, Str) =
     each(("PUT", "entry", `{"ranking":[1]}`), ("POST", "entry/repeat", ""), ("DELETE", "entry", ""))
   with_three_weeks(cast => {
-    replies =
-      serve_di_during(cast, stall_all, 20, _ => cast.ann.call(method, "{week_c}/{path}", body))
+    replies = serve_di_during(cast, 20, _ => cast.ann.call(method, "{week_c}/{path}", body))
     expect replies.count(reply => reply.status() < 300) == if method == "DELETE" { 1 } else { 20 }
   })
 }
 
 test "a crowd of every kind of request at once, much of it the vendor's own, holds up no entry" {
   with_three_weeks(cast => {
-    replies = serve_di_during(cast, stall_all, 100, at => match at % 5 {
+    replies = serve_di_during(cast, 100, at => match at % 5 {
       0 => cast.clerk.get(slow_reads[at / 5 % slow_reads.size])
       1 => cast.di.get("/permits")
       2 => cast.auditor.get("{week}/replay")
@@ -3250,7 +3253,7 @@ test "a crowd of every kind of request at once, much of it the vendor's own, hol
 test "a request that waits too long for its turn gets 503, and isn't done" {
   with_three_weeks(cast => {
     (_, replies) = tasks.all(
-      () => hold_lock(stall_all, 25s),
+      () => stall_crowds(25s),
       () => {
         wait(200ms)
         tasks.map_index(10, at => if at < 5 {
