@@ -2,7 +2,9 @@
 
 ## Open questions about the spec
 
-None.
+- Does an entry have to be answered within a second even when the 1,000 waiting requests are other
+  vendors' entries? For now they're served in order, at about 500 a second on four cores, so the last of
+  such a rush waits about 2 s, and is refused if the deadline passes first.
 
 ## What must always hold
 

@@ -108,7 +108,8 @@ ended, releases and fills get 409 `week_over`, and the street shows its last hol
 Send `Authorization: Bearer TOKEN`. "Members" are vendors, clerks and auditors, and "the office" is
 clerks and auditors. Where a route says "own", a vendor sees only their own rows. `:week` is a Monday,
 such as 2027-03-08. A list is `{items, next}`, and takes `after=NEXT` and a `limit` of up to 100. A
-write may have an `Idempotency-Key`, which belongs to the token that sent it. An error is `{error}`, often with a `code`.
+write may have an `Idempotency-Key`, which belongs to the token that sent it. An error is `{error}`,
+often with a `code`.
 
 | Route | Who | What |
 |-|-|-|

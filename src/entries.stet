@@ -8,7 +8,7 @@ import server/db { Page, Tx }
 import server/http
 import server/repeats
 import server/verbs { Verbs }
-import ./access { OwnEntry, Entries, Official, User, Vendor }
+import ./access { Entries, Official, OwnEntry, User, Vendor }
 import ./accounts { Paging }
 import ./locks
 import ./pitches
