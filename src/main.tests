@@ -421,12 +421,24 @@ test "a clerk renames a pitch or takes it off offer, and no two have one name" {
 // ## Weeks
 // A scene begins on Monday 2027-03-01, just after 09:00.
 
+const week_a: Str = "/weeks/2027-03-08"
+const week_b: Str = "/weeks/2027-03-15"
+const week_c: Str = "/weeks/2027-03-22"
+const week_d: Str = "/weeks/2027-03-29"
+
+fn march(day: Int) -> Text { "2027-03-{day.zero_pad(2)}" }
+
+fn noon_on(day: Int) -> Text { "{march(day)}T12:00:00Z" }
+
+// Returns the path of the week that starts on that day of March.
+fn week_of(monday: Int) -> Text { "/weeks/{march(monday)}" }
+
 fn open_week(
   clerk: TestClient,
-  monday: Str = "2027-03-08",
+  week_path: Str = week_a,
   closes_at: Str = "2027-03-05T12:00:00Z",
 ) -> Reply {
-  clerk.put("/weeks/{monday}", json.object().put("closes_at", closes_at).finish())
+  clerk.put(week_path, json.object().put("closes_at", closes_at).finish())
 }
 
 fn move_clock_to(moment: Str) {
@@ -437,14 +449,14 @@ fn move_clock_to(moment: Str) {
 test "a week is open until its deadline" {
   with_server(() => {
     (clerk, ann) = (join("Cleo", "clerk"), join("Ann", "vendor"))
-    expect ann.get("/weeks/2027-03-08").status() == 404
+    expect ann.get(week_a).status() == 404
     expect open_week(clerk).status() == 204
-    expect open_week(clerk, "2027-03-15", "2027-03-12T12:00:00Z").status() == 204
+    expect open_week(clerk, week_b, "2027-03-12T12:00:00Z").status() == 204
 
     move_clock_to("2027-03-05T11:59:59Z")
-    expect ann.get("/weeks/2027-03-08").text_at("phase") == "open"
+    expect ann.get(week_a).text_at("phase") == "open"
     move_clock_to("2027-03-05T12:00:00Z")
-    expect ann.get("/weeks/2027-03-08").text_at("phase") == "closed"
+    expect ann.get(week_a).text_at("phase") == "closed"
     expect ann.get("/weeks").text_at("items.0.phase") == "open"
   })
 }
@@ -452,19 +464,16 @@ test "a week is open until its deadline" {
 test "a week starts on a Monday, and its deadline is between now and then" {
   with_server(() => {
     clerk = join("Cleo", "clerk")
-    expect open_week(clerk, "2027-03-09").status() == 404
+    expect open_week(clerk, "/weeks/2027-03-09").status() == 404
     expect open_week(clerk, closes_at: "2027-03-01T08:00:00Z").status() == 400
     expect open_week(clerk, closes_at: "2027-03-09T00:00:00Z").status() == 400
     expect open_week(clerk, closes_at: "2027-03-07T23:00:00-08:00").status() == 204
-    expect open_week(clerk, "9999-12-27").status() == 204
+    expect open_week(clerk, "/weeks/9999-12-27").status() == 204
     expect open_week(join("Aud", "auditor")).status() == 403
   })
 }
 
 // ## Entries
-
-const week: Str = "/weeks/2027-03-08"
-const next_week: Str = "/weeks/2027-03-15"
 
 fn close_entries() { move_clock_to("2027-03-05T12:00:00Z") }
 
@@ -484,7 +493,7 @@ fn trader(clerk: TestClient, name: Str, menu: [Text]) -> TestClient {
   vendor
 }
 
-fn enter(vendor: TestClient, ranking: [Int], week_path: Str = week) -> Reply {
+fn enter(vendor: TestClient, ranking: [Int], week_path: Str = week_a) -> Reply {
   vendor.put("{week_path}/entry", json.object().put("ranking", ranking).finish())
 }
 
@@ -505,13 +514,13 @@ test "a vendor enters, changes and withdraws until the deadline, and not after i
 
     move_clock_to("2027-03-05T11:59:59Z")
     expect enter(ann, [3, 1]).status() == 204
-    expect bo.delete("{week}/entry").status() == 204
+    expect withdraw(bo).status() == 204
 
     close_entries()
     expect enter(ann, [2]).text_at("code") == "entries_closed"
     expect enter(bo, [2]).text_at("code") == "entries_closed"
-    expect ann.delete("{week}/entry").text_at("code") == "entries_closed"
-    expect clerk.get("{week}/entries").json_at("items") == `[{"vendor_id":2,"ranking":[3,1]}]`
+    expect withdraw(ann).text_at("code") == "entries_closed"
+    expect clerk.get("{week_a}/entries").json_at("items") == `[{"vendor_id":2,"ranking":[3,1]}]`
   })
 }
 
@@ -536,9 +545,9 @@ test "an entry needs a menu, an open week, and real pitches that are each ranked
     _ = set_menu(ann, ["Tea"])
     expect enter(ann, []).status() == 400 and enter(ann, [1, 2, 1]).status() == 400
     expect enter(ann, [1, 9]).text_at("code") == "unknown_pitch"
-    expect enter(ann, [1], "/weeks/2027-03-15").status() == 404
+    expect enter(ann, [1], week_b).status() == 404
     expect enter(clerk, [1]).status() == 403
-    expect ann.get("{week}/entry").status() == 404
+    expect ann.get("{week_a}/entry").status() == 404
   })
 }
 
@@ -549,18 +558,18 @@ test "only the vendor sees a ranking until entries close, and then the office do
     _ = enter(ann, [3, 1])
 
     move_clock_to("2027-03-05T11:59:59Z")
-    expect ann.get("{week}/entry").json_at("ranking") == "[3,1]"
-    expect bo.get("{week}/entry").status() == 404
+    expect ann.get("{week_a}/entry").json_at("ranking") == "[3,1]"
+    expect bo.get("{week_a}/entry").status() == 404
     for other in [clerk, auditor, bo, admin()] {
-      expect other.get("{week}/entries").status() == 403
+      expect other.get("{week_a}/entries").status() == 403
     }
 
     close_entries()
     for other in [clerk, auditor] {
-      expect other.get("{week}/entries").json_at("items.0.ranking") == "[3,1]"
+      expect other.get("{week_a}/entries").json_at("items.0.ranking") == "[3,1]"
     }
 
-    for other in [bo, admin()] { expect other.get("{week}/entries").status() == 403 }
+    for other in [bo, admin()] { expect other.get("{week_a}/entries").status() == 403 }
   })
 }
 
@@ -571,9 +580,9 @@ test "a clerk who takes over a vendor's account still can't read the ranking" {
     _ = enter(ann, [3, 1])
 
     impostor = accept(invite(clerk, "Cleo", id_of(ann)), "Cleo")
-    expect impostor.get("{week}/entry").text_at("code") == "sealed"
+    expect impostor.get("{week_a}/entry").text_at("code") == "sealed"
     close_entries()
-    expect impostor.get("{week}/entry").json_at("ranking") == "[3,1]"
+    expect impostor.get("{week_a}/entry").json_at("ranking") == "[3,1]"
   })
 }
 
@@ -590,7 +599,7 @@ test "a retried entry is saved once, and doesn't undo a later one" {
     retrying = with_key(ann, "entry-1")
     _ = simulate(only: [:lost_reply], () => enter(retrying, [3, 1]))
     expect enter(retrying, [3, 1]).status() == 204
-    expect ann.get("{week}/entry").json_at("ranking") == "[3,1]"
+    expect ann.get("{week_a}/entry").json_at("ranking") == "[3,1]"
 
     expect enter(ann, [2]).status() == 204 and enter(retrying, [3, 1]).status() == 204
     expect enter(retrying, [1, 3]).text_at("code") == "key_reused"
@@ -598,7 +607,7 @@ test "a retried entry is saved once, and doesn't undo a later one" {
 
     close_entries()
     expect enter(retrying, [3, 1]).status() == 204
-    expect clerk.get("{week}/entries").json_at("items")
+    expect clerk.get("{week_a}/entries").json_at("items")
       == `[{"vendor_id":2,"ranking":[2]},{"vendor_id":3,"ranking":[1]}]`
   })
 }
@@ -606,9 +615,9 @@ test "a retried entry is saved once, and doesn't undo a later one" {
 test "an entry with an empty key is only confirmed if it's saved" {
   with_server(() => {
     ann = trader(open_market(), "Ann", ["Tea"])
-    _ = (enter(with_key(ann, " "), [1]), ann.delete("{week}/entry"))
+    _ = (enter(with_key(ann, " "), [1]), withdraw(ann))
     is_confirmed = enter(with_key(ann, " "), [1]).status() == 204
-    expect is_confirmed == (ann.get("{week}/entry").status() == 200)
+    expect is_confirmed == (ann.get("{week_a}/entry").status() == 200)
   })
 }
 
@@ -634,13 +643,13 @@ test "a clerk who takes over an account can't test a guess with the vendor's key
     expect enter(impostor, guess).status() == 204
 
     // The guess was saved like any new entry, so this shows nothing of Ann's.
-    expect impostor.get("{week}/entry").json_at("ranking") == json.encode(guess)
+    expect impostor.get("{week_a}/entry").json_at("ranking") == json.encode(guess)
   })
 }
 
 fn enter_both_weeks(vendor: TestClient, ranking: [Int]) -> Reply {
   expect enter(vendor, ranking).status() == 204
-  enter(with_key(vendor, "entry-1"), ranking, next_week)
+  enter(with_key(vendor, "entry-1"), ranking, week_b)
 }
 
 // Ann and Cy rank the pitches one way in the first world, and another way in the second. A clerk
@@ -653,7 +662,7 @@ test "no reply to anyone else depends on an open ranking" {
     (ann, bo) = (trader(clerk, "Ann", ["Tea"]), trader(clerk, "Bo", ["Tea"]))
     cy = trader(clerk, "Cy", ["Pie"])
     cy_id = id_of(cy)
-    expect open_week(clerk, "2027-03-15").status() == 204 and enter(bo, [3]).status() == 204
+    expect open_week(clerk, week_b).status() == 204 and enter(bo, [3]).status() == 204
     move_clock_to("2027-03-05T11:00:00Z")
 
     // A guess replaces an entry, so Cy has a second one for the impostor to guess at.
@@ -672,7 +681,7 @@ test "no reply to anyone else depends on an open ranking" {
       () => enter(ann, [2]),
     )
 
-    _ = enter(with_key(impostor, "entry-1"), [3, 1], next_week)
+    _ = enter(with_key(impostor, "entry-1"), [3, 1], week_b)
     for outsider in outsiders { _ = run_draw(outsider) }
   })
 }
@@ -685,7 +694,7 @@ test "a vendor with a new token can replace their entry, and read that" {
 
     ann = accept(invite(clerk, "Ann", id_of(earlier)), "Ann")
     expect enter(ann, [2]).status() == 204
-    expect ann.get("{week}/entry").json_at("ranking") == "[2]"
+    expect ann.get("{week_a}/entry").json_at("ranking") == "[2]"
   })
 }
 
@@ -702,13 +711,13 @@ test "an open week's deadline can be put off, and its entries stay sealed until 
 
     move_clock_to("2027-03-05T12:00:01Z")
     expect enter(bo, [2]).status() == 204
-    expect clerk.get("{week}/entries").text_at("code") == "sealed"
-    expect with_new_token(ann).get("{week}/entry").text_at("code") == "sealed"
+    expect clerk.get("{week_a}/entries").text_at("code") == "sealed"
+    expect with_new_token(ann).get("{week_a}/entry").text_at("code") == "sealed"
     expect is_conflict(run_draw(clerk), "entries_open")
 
     move_clock_to("2027-03-05T12:00:04Z")
     expect open_week(clerk, closes_at: "2027-03-06T12:00:00Z").status() == 409
-    expect clerk.get("{week}/entries").json_at("items")
+    expect clerk.get("{week_a}/entries").json_at("items")
       == `[{"vendor_id":2,"ranking":[1]},{"vendor_id":3,"ranking":[2]}]`
   })
 }
@@ -734,32 +743,34 @@ test "when the first entry races a change of deadline, the deadline is the same 
       () => tasks.all(
         () => {
           expect enter(ann, [1]).status() == 204
-          ann.get(week).text_at("closes_at")
+          ann.get(week_a).text_at("closes_at")
         },
         () => open_week(clerk, closes_at: "2027-03-02T12:00:00Z").status(),
       ),
     )
 
-    expect ann.get(week).text_at("closes_at") == seen
+    expect ann.get(week_a).text_at("closes_at") == seen
     expect moved == if seen.starts_with("2027-03-02") { 204 } else { 409 }
   })
 }
 
 // ## Draws
 
-fn run_draw(clerk: TestClient, week_path: Str = week) -> Reply {
+fn run_draw(clerk: TestClient, week_path: Str = week_a) -> Reply {
   clerk.post("{week_path}/draw", "")
 }
 
 // Returns the pitch that the vendor won, or why they didn't.
-fn outcome_of(vendor: TestClient) -> Text {
-  reply = vendor.get("{week}/outcomes")
+fn outcome_of(vendor: TestClient, week_path: Str = week_a) -> Text {
+  reply = vendor.get("{week_path}/outcomes")
   expect reply.int_at("items.size") == 1
   result = reply.text_at("items.0.result")
   if result == "won" { "pitch {reply.int_at("items.0.pitch_id")}" } else { result }
 }
 
-fn count_winners(clerk: TestClient) -> Int { clerk.get("{week}/outcomes").body.count(`"won"`) }
+fn count_winners(client: TestClient, week_path: Str = week_a) -> Int {
+  client.get("{week_path}/outcomes").body.count(`"won"`)
+}
 
 test "a clerk draws a week once, after entries close" {
   with_server(() => {
@@ -769,12 +780,12 @@ test "a clerk draws a week once, after entries close" {
     expect run_draw(clerk).text_at("code") == "entries_open"
 
     close_entries()
-    expect ann.get("{week}/draw").status() == 404 and ann.get("{week}/outcomes").status() == 404
+    expect ann.get("{week_a}/draw").status() == 404 and ann.get("{week_a}/outcomes").status() == 404
     for other in [ann, join("Aud", "auditor"), admin()] { expect run_draw(other).status() == 403 }
 
     drawn = run_draw(clerk)
     expect drawn.status() == 201 and drawn.text_at("seed").size == 64
-    expect ann.get("{week}/draw").body == drawn.body
+    expect ann.get("{week_a}/draw").body == drawn.body
     expect outcome_of(ann) == "pitch 2"
     expect run_draw(clerk).text_at("code") == "already_drawn"
 
@@ -840,7 +851,7 @@ test "Turkish capitals don't get the same menu next door, but another accent doe
     _ = (enter(ann, [1]), enter(bo, [2]))
     close_entries()
     expect run_draw(clerk).status() == 201 and count_winners(clerk) == winners
-    expect clerk.get("{week}/outcomes").text_at("items.0.result") == "won"
+    expect clerk.get("{week_a}/outcomes").text_at("items.0.result") == "won"
   })
 }
 
@@ -852,15 +863,15 @@ test "two draws at once both work out a key from an earlier release again" {
   )
   with_server(() => {
     clerk = open_market()
-    _ = open_week(clerk, "2027-03-15")
+    _ = open_week(clerk, week_b)
     (ann, bo) = (trader(clerk, "Ann", ["Tea"]), trader(clerk, "Bo", ["Pie"]))
     _ = (enter_both_weeks(ann, [1]), enter_both_weeks(bo, [2]))
     expect not is_refused(earlier_write)
     close_entries()
 
-    (first, second) = tasks.all(() => run_draw(clerk), () => run_draw(clerk, next_week))
+    (first, second) = tasks.all(() => run_draw(clerk), () => run_draw(clerk, week_b))
     expect first.status() == 201 and count_winners(clerk) == 1
-    expect second.status() == 201 and clerk.get("{next_week}/outcomes").body.count(`"won"`) == 1
+    expect second.status() == 201 and count_winners(clerk, week_b) == 1
   })
 }
 
@@ -890,7 +901,7 @@ test "one good permit is enough, wherever it comes among a vendor's others" {
 
     close_entries()
     expect run_draw(clerk).status() == 201 and outcome_of(ann) == "pitch 1"
-    expect clerk.get("{week}/inputs").int_at("entrants.0.permits.size") == 3
+    expect clerk.get("{week_a}/inputs").int_at("entrants.0.permits.size") == 3
   })
 }
 
@@ -918,7 +929,7 @@ test "several permits cover a week if they leave no day out" {
     _ = (set_menu(cy, ["Tea"]), enter(cy, [1]))
     close_entries()
     expect run_draw(clerk).status() == 201 and outcome_of(cy) == outcome
-    expect clerk.get("{week}/replay").json_at("matches") == "true"
+    expect clerk.get("{week_a}/replay").json_at("matches") == "true"
   })
 }
 
@@ -928,7 +939,7 @@ test "each week has a new seed and a new order, even after a restart" {
     vendors = List.filled_by(8, at => trader(clerk, "Vendor {at}", ["Tea"]))
     mondays = ["2027-03-08", "2027-03-15", "2027-03-22"]
     for monday in mondays {
-      _ = open_week(clerk, monday)
+      _ = open_week(clerk, "/weeks/{monday}")
       for vendor in vendors { expect enter(vendor, [1], "/weeks/{monday}").status() == 204 }
     }
 
@@ -949,7 +960,7 @@ test "a week that nobody entered can be drawn, and then stays drawn" {
     clerk = open_market()
     close_entries()
     expect run_draw(clerk).status() == 201
-    expect clerk.get("{week}/outcomes").json_at("items") == "[]"
+    expect clerk.get("{week_a}/outcomes").json_at("items") == "[]"
     expect open_week(clerk, closes_at: "2027-03-06T12:00:00Z").status() == 409
   })
 }
@@ -962,7 +973,7 @@ test "when two clerks draw at once, only one draw happens" {
 
     replies = simulate(only: [], () => tasks.map_index(2, i => run_draw(clerks[i])))
     expect replies.map(reply => reply.status()).sorted() == [201, 409]
-    expect replies.any(reply => reply.body == clerks[0].get("{week}/draw").body)
+    expect replies.any(reply => reply.body == clerks[0].get("{week_a}/draw").body)
   })
 }
 
@@ -970,9 +981,9 @@ test "the database itself refuses to change a draw" {
   with_server(() => {
     clerk = open_market()
     _ = enter(trader(clerk, "Ann", ["Tea"]), [1])
-    _ = open_week(clerk, "2027-03-15")
+    _ = open_week(clerk, week_b)
     close_entries()
-    _ = (run_draw(clerk), run_draw(clerk, "/weeks/2027-03-15"))
+    _ = (run_draw(clerk), run_draw(clerk, week_b))
 
     expect is_refused("update draw set seed = 'mine'")
     expect is_refused("delete from draw where week = '2027-03-15'")
@@ -989,10 +1000,10 @@ test "a replay gives the original result after permits, menus and the map have c
     vendors = ["Ann", "Bo", "Cy", "Di"].map(name => trader(clerk, name, ["Tea"]))
     for vendor in vendors { _ = enter(vendor, [1, 2, 3]) }
     close_entries()
-    expect auditor.get("{week}/replay").status() == 404
+    expect auditor.get("{week_a}/replay").status() == 404
 
     seed = run_draw(clerk).text_at("seed")
-    original = auditor.get("{week}/outcomes").json_at("items")
+    original = auditor.get("{week_a}/outcomes").json_at("items")
     expect original.count(`"won"`) == 2
 
     for at, vendor in vendors {
@@ -1006,11 +1017,11 @@ test "a replay gives the original result after permits, menus and the map have c
     kill()
     start([])
 
-    replayed = auditor.get("{week}/replay")
+    replayed = auditor.get("{week_a}/replay")
     expect replayed.json_at("outcomes") == original and replayed.text_at("seed") == seed
     expect replayed.json_at("matches") == "true"
-    expect vendors[0].get("{week}/replay").status() == 403
-    expect vendors[0].get("{week}/inputs").status() == 403
+    expect vendors[0].get("{week_a}/replay").status() == 403
+    expect vendors[0].get("{week_a}/inputs").status() == 403
   })
 }
 
@@ -1024,10 +1035,10 @@ test "a replay doesn't match if the published seed isn't the one that was used" 
 
     expect not is_refused("alter table draw disable trigger user")
     expect not is_refused("update draw set seed = reverse(seed)")
-    expect clerk.get("{week}/draw").text_at("seed") != seed
+    expect clerk.get("{week_a}/draw").text_at("seed") != seed
 
-    replayed = clerk.get("{week}/replay")
-    expect replayed.json_at("outcomes") == clerk.get("{week}/outcomes").json_at("items")
+    replayed = clerk.get("{week_a}/replay")
+    expect replayed.json_at("outcomes") == clerk.get("{week_a}/outcomes").json_at("items")
     expect replayed.text_at("seed") == seed and replayed.json_at("matches") == "false"
   })
 }
@@ -1055,10 +1066,10 @@ test "an old draw replays, and one that was rigged doesn't match" {
 
   test_db.run(main, database.Migrations.steps[..first_release_steps], inserts: inserts, () => {
     clerk = join("Cleo", "clerk")
-    replayed = clerk.get("{week}/replay")
+    replayed = clerk.get("{week_a}/replay")
     expect replayed.int_at("outcomes.1.pitch_id") == 3
     expect replayed.json_at("matches") == "{anns_pitch == 3}"
-    expect clerk.get("{week}/inputs").body == first_release_inputs
+    expect clerk.get("{week_a}/inputs").body == first_release_inputs
   })
 }
 
@@ -1074,7 +1085,7 @@ test "a week that was drawn when one permit had to cover it replays as it was an
   ]
 
   test_db.run(main, database.Migrations.steps[..first_release_steps], inserts: inserts, () => {
-    replayed = join("Aud", "auditor").get("{week}/replay")
+    replayed = join("Aud", "auditor").get("{week_a}/replay")
     expect replayed.text_at("outcomes.0.result") == "no_permit"
     expect replayed.json_at("matches") == "true"
   })
@@ -1091,7 +1102,7 @@ test "a draw is saved whole or not at all, whatever fails" {
     second = run_draw(clerk)
     expect second.status() == 201 or second.text_at("code") == "already_drawn"
 
-    replayed = clerk.get("{week}/replay")
+    replayed = clerk.get("{week_a}/replay")
     expect replayed.json_at("matches") == "true" and replayed.int_at("outcomes.size") == 1
     if first.end is :status(201) { expect first.text_at("seed") == replayed.text_at("seed") }
   })
@@ -1131,7 +1142,7 @@ test "a change that's still being saved when the draw begins is waited for" {
     )
 
     expect drawn.status() == 201 and changed.status() == 204
-    expect ann.get("{week}/entry").json_at("ranking") == "[3]" and outcome_of(ann) == "pitch 3"
+    expect ann.get("{week_a}/entry").json_at("ranking") == "[3]" and outcome_of(ann) == "pitch 3"
   })
 }
 
@@ -1146,11 +1157,11 @@ test "the office isn't shown a ranking that was withdrawn in time" {
       () => hold_lock("select vendor_id from entry for no key update"),
       () => {
         wait(500ms)
-        ann.delete("{week}/entry")
+        withdraw(ann)
       },
       () => {
         wait(1.5s)
-        clerk.get("{week}/entries")
+        clerk.get("{week_a}/entries")
       },
     )
 
@@ -1159,12 +1170,8 @@ test "the office isn't shown a ranking that was withdrawn in time" {
 }
 
 // An empty ranking is no entry.
-fn set_entry(vendor: TestClient, ranking: [Int], week_path: Str = week) -> Reply {
-  if ranking.is_empty() {
-    vendor.delete("{week_path}/entry")
-  } else {
-    enter(vendor, ranking, week_path)
-  }
+fn set_entry(vendor: TestClient, ranking: [Int], week_path: Str = week_a) -> Reply {
+  if ranking.is_empty() { withdraw(vendor, week_path) } else { enter(vendor, ranking, week_path) }
 }
 
 // The change is held up past the deadline, either as it's saved or before it has reached the week.
@@ -1190,11 +1197,11 @@ test "the first list of a week's entries is final, and has just the changes that
       },
       () => {
         wait(1.2s)
-        clerk.get("{week}/entries")
+        clerk.get("{week_a}/entries")
       },
     )
 
-    expect clerk.get("{week}/entries").body == shown.body and changed.status() == status
+    expect clerk.get("{week_a}/entries").body == shown.body and changed.status() == status
     if status == 409 { expect changed.text_at("code") == "entries_closed" }
 
     kept = if status == 204 { later } else { earlier }
@@ -1259,7 +1266,7 @@ test "a change during a draw isn't confirmed until the draw is saved" {
       () => {
         wait(1s)
         setback.check_too_late(clerk, cy)
-        clerk.get(week).text_at("phase")
+        clerk.get(week_a).text_at("phase")
       },
     )
 
@@ -1298,7 +1305,7 @@ test "a draw goes by every change that was confirmed before it was saved" {
       only: [],
       () => tasks.all(
         () => run_draw(clerk),
-        () => (setback.send(clerk, cy), clerk.get(week).text_at("phase")),
+        () => (setback.send(clerk, cy), clerk.get(week_a).text_at("phase")),
       ),
     )
 
@@ -1315,7 +1322,7 @@ test "a draw goes by every change that was confirmed before it was saved" {
 test "a draw holds up no reads, and no entries for another week" {
   with_server(() => {
     clerk = open_market()
-    _ = open_week(clerk, "2027-03-15", "2027-03-12T12:00:00Z")
+    _ = open_week(clerk, week_b, "2027-03-12T12:00:00Z")
     cy = three_winners(clerk)[2]
 
     (_, drawn, phase_once_entered) = tasks.all(
@@ -1327,8 +1334,8 @@ test "a draw holds up no reads, and no entries for another week" {
       () => {
         wait(1s)
         for path in ["/permits", "/vendors", "/pitches"] { expect cy.get(path).status() == 200 }
-        expect enter(cy, [1], next_week).status() == 204
-        clerk.get(week).text_at("phase")
+        expect enter(cy, [1], week_b).status() == 204
+        clerk.get(week_a).text_at("phase")
       },
     )
 
@@ -1339,7 +1346,7 @@ test "a draw holds up no reads, and no entries for another week" {
 test "menus that wait for a draw don't make another week's entry late" {
   with_server(() => {
     clerk = open_market()
-    _ = open_week(clerk, "2027-03-15", "2027-03-05T12:00:01.8Z")
+    _ = open_week(clerk, week_b, "2027-03-05T12:00:01.8Z")
     vendors = three_winners(clerk)
 
     (_, _, _, entered) = tasks.all(
@@ -1354,7 +1361,7 @@ test "menus that wait for a draw don't make another week's entry late" {
       },
       () => {
         wait(1.5s)
-        enter(vendors[1], [1], next_week)
+        enter(vendors[1], [1], week_b)
       },
     )
 
@@ -1385,7 +1392,7 @@ test "a crowd of any write that waits for a draw holds up no reads or entries" {
   )
   with_server(() => {
     clerk = open_market()
-    _ = open_week(clerk, "2027-03-15", "2027-03-12T12:00:00Z")
+    _ = open_week(clerk, week_b, "2027-03-12T12:00:00Z")
     cy = three_winners(clerk)[2]
 
     (_, drawn, _, phase_once_served) = tasks.all(
@@ -1400,10 +1407,10 @@ test "a crowd of any write that waits for a draw holds up no reads or entries" {
       },
       () => {
         wait(1.5s)
-        expect enter(cy, [1], next_week).status() == 204
-        expect cy.delete("{next_week}/entry").status() == 204
-        expect is_repeat_of(repeat(cy, next_week), week, [2])
-        clerk.get(week).text_at("phase")
+        expect enter(cy, [1], week_b).status() == 204
+        expect withdraw(cy, week_b).status() == 204
+        expect is_repeat_of(repeat(cy, week_b), week_a, [2])
+        clerk.get(week_a).text_at("phase")
       },
     )
 
@@ -1457,7 +1464,7 @@ test "a clerk may make neighbors of identical menus, which can be kept but not g
     expect set_menu(di, ["SOUP"]).status() == 204 and menu_of(di) == `["SOUP"]`
     expect set_menu(di, ["Pie"]).status() == 204
     expect set_menu(di, ["Soup"]).status() == 409
-    expect clerk.get("{week}/replay").json_at("matches") == "true"
+    expect clerk.get("{week_a}/replay").json_at("matches") == "true"
   })
 }
 
@@ -1474,14 +1481,14 @@ test "a pitch is held until its week's Sunday ends in UTC" {
 test "vendors who hold pitches in different weeks aren't neighbors" {
   with_server(() => {
     clerk = open_market()
-    _ = open_week(clerk, "2027-03-15")
+    _ = open_week(clerk, week_b)
     (ann, bo) = (trader(clerk, "Ann", ["Tea"]), trader(clerk, "Bo", ["Pie"]))
-    _ = (enter(ann, [1]), enter(bo, [2], next_week))
+    _ = (enter(ann, [1]), enter(bo, [2], week_b))
     close_entries()
-    expect run_draw(clerk).status() == 201 and run_draw(clerk, next_week).status() == 201
+    expect run_draw(clerk).status() == 201 and run_draw(clerk, week_b).status() == 201
 
     for day in [6, 14, 15] {
-      move_clock_to("{march(day)}T12:00:00Z")
+      move_clock_to(noon_on(day))
       expect set_menu(bo, ["Tea"]).status() == 204 and set_menu(bo, ["Pie"]).status() == 204
     }
   })
@@ -1788,7 +1795,7 @@ test "the report ranks vendors with valid permits by the draws that they lost" {
       ("2027-03-22", [0, 0, 3, 0, 0]),
     ]
     for (monday, wanted) in choices {
-      _ = open_week(clerk, monday)
+      _ = open_week(clerk, "/weeks/{monday}")
       for at, pitch in wanted {
         if pitch != 0 {
           expect enter(vendors[at], [pitch], "/weeks/{monday}").status() == 204
@@ -1894,7 +1901,7 @@ fn name_at(reply: Reply, at: Int) -> Text { vendor_names[reply.int_at("items.{at
 
 // Returns a line for each, such as "1 Di".
 fn waiting(client: TestClient, query: Str = "") -> List<Text> {
-  reply = client.get("{week}/waiting?{query}")
+  reply = client.get("{week_a}/waiting?{query}")
   List.filled_by(reply.int_at("items.size"), at => {
     "{reply.int_at("items.{at}.place")} {name_at(reply, at)}"
   })
@@ -1902,19 +1909,19 @@ fn waiting(client: TestClient, query: Str = "") -> List<Text> {
 
 test "whoever got no pitch waits, in the order of their turns" {
   with_drawn_week(scene: cast => {
-    expect cast.auditor.get("{week}/replay").json_at("matches") == "true"
+    expect cast.auditor.get("{week_a}/replay").json_at("matches") == "true"
     expect waiting(cast.auditor) == ["1 Di", "2 Ed", "3 Flo"]
-    expect cast.flo.get("{week}/waiting").body == `{"items":[{"place":3,"vendor_id":6}]}`
+    expect cast.flo.get("{week_a}/waiting").body == `{"items":[{"place":3,"vendor_id":6}]}`
     expect waiting(cast.ann).is_empty()
 
-    next = cast.clerk.get("{week}/waiting?limit=2").text_at("next")
+    next = cast.clerk.get("{week_a}/waiting?limit=2").text_at("next")
     expect waiting(cast.clerk, "after={next}") == ["3 Flo"]
   })
 }
 
 // Returns a line for each pitch, such as "1 Ann" or "2 empty".
 fn street(client: TestClient, query: Str = "") -> List<Text> {
-  reply = client.get("{week}/street?{query}")
+  reply = client.get("{week_a}/street?{query}")
   List.filled_by(reply.int_at("items.size"), at => {
     is_empty = reply.json_at("items.{at}.vendor_id") == "null"
     "{reply.int_at("items.{at}.pitch_id")} {if is_empty { "empty" } else { name_at(reply, at) }}"
@@ -1923,7 +1930,7 @@ fn street(client: TestClient, query: Str = "") -> List<Text> {
 
 // Returns each pitch's, as JSON.
 fn problems(client: TestClient) -> List<Text> {
-  reply = client.get("{week}/street")
+  reply = client.get("{week_a}/street")
   List.filled_by(reply.int_at("items.size"), at => reply.json_at("items.{at}.problems"))
 }
 
@@ -1932,13 +1939,13 @@ test "the street shows the office who stands where, and a vendor their own pitch
     expect street(cast.auditor) == ["1 Ann", "2 Bo", "3 Cy"]
     expect problems(cast.auditor) == ["[]", "[]", "[]"]
 
-    bos_row = cast.auditor.get("{week}/street").json_at("items.1")
+    bos_row = cast.auditor.get("{week_a}/street").json_at("items.1")
     expect bos_row
       == `{"pitch_id":2,"pitch_name":"Middle","vendor_id":2,"vendor_name":"Bo","menu":["Soup"],"problems":[]}`
-    expect cast.bo.get("{week}/street").json_at("items") == "[{bos_row}]"
+    expect cast.bo.get("{week_a}/street").json_at("items") == "[{bos_row}]"
     expect street(cast.di).is_empty()
 
-    next = cast.clerk.get("{week}/street?limit=2").text_at("next")
+    next = cast.clerk.get("{week_a}/street?limit=2").text_at("next")
     expect street(cast.clerk, "after={next}") == ["3 Cy"]
   })
 }
@@ -1960,7 +1967,8 @@ test "the street lists each holder's problems, which free no pitch" {
     expect problems(cast.cy) == [all_three] and street(clerk) == ["1 Ann", "2 Bo", "3 Cy"]
 
     // The neighbor needn't be on the same page.
-    expect clerk.get("{week}/street?limit=1").json_at("items.0.problems") == `["same_as_neighbor"]`
+    expect clerk.get("{week_a}/street?limit=1").json_at("items.0.problems")
+      == `["same_as_neighbor"]`
 
     expect release(clerk, "Cy").status() == 204 and changes(clerk) == ["released Cy 3 by 7"]
     expect street(clerk) == ["1 Ann", "2 Bo"] and problems(clerk) == ["[]", "[]"]
@@ -1988,29 +1996,33 @@ test "Turkish menus from an earlier release are now identical, and their draw st
     clerk = join("Cleo", "clerk")
     expect problems(clerk) == [`["same_as_neighbor"]`, `["same_as_neighbor"]`, "[]"]
 
-    expect open_week(clerk, "2027-03-15").status() == 204
+    expect open_week(clerk, week_b).status() == 204
     for id in [1, 2] {
-      expect enter(accept(invite(clerk, "vendor", id), "vendor"), [id], next_week).status() == 204
+      expect enter(accept(invite(clerk, "vendor", id), "vendor"), [id], week_b).status() == 204
     }
 
     close_entries()
-    expect run_draw(clerk, next_week).status() == 201
-    expect clerk.get("{next_week}/outcomes").body.count(`"won"`) == 1
-    expect clerk.get("{week}/replay").json_at("matches") == "true"
+    expect run_draw(clerk, week_b).status() == 201
+    expect count_winners(clerk, week_b) == 1
+    expect clerk.get("{week_a}/replay").json_at("matches") == "true"
     expect street(clerk) == ["1 Ann", "2 Bo", "3 Cy"]
   })
 }
 
 // ## Releases
 
-fn release(by: TestClient, name: Str, week_path: Str = week) -> Reply {
+fn release_vendor(by: TestClient, id: Int, week_path: Str = week_a) -> Reply {
+  by.post("{week_path}/vendors/{id}/release", "")
+}
+
+fn release(by: TestClient, name: Str, week_path: Str = week_a) -> Reply {
   at = vendor_names.find(name) else panic("that's one of the cast")
-  by.post("{week_path}/vendors/{at + 1}/release", "")
+  release_vendor(by, at + 1, week_path)
 }
 
 // Returns a line for each, such as "released Bo 2", with " by 7" if that clerk caused it.
 fn changes(client: TestClient, query: Str = "") -> List<Text> {
-  reply = client.get("{week}/changes?{query}")
+  reply = client.get("{week_a}/changes?{query}")
   List.filled_by(reply.int_at("items.size"), at => {
     (kind, pitch) = (reply.text_at("items.{at}.kind"), reply.json_at("items.{at}.pitch_id"))
     line = "{kind} {name_at(reply, at)} {pitch} by {reply.json_at("items.{at}.clerk_id")}"
@@ -2025,13 +2037,13 @@ fn is_conflict(reply: Reply, code: Str) -> Bool {
 test "a holder gives up their pitch for good" {
   with_drawn_week(scene: cast => {
     expect changes(cast.auditor).is_empty() and release(cast.ann, "Ann").status() == 204
-    expect cast.auditor.get("{week}/street").json_at("items.0")
+    expect cast.auditor.get("{week_a}/street").json_at("items.0")
       == `{"pitch_id":1,"pitch_name":"North","vendor_id":null,"vendor_name":null,"menu":null,"problems":[]}`
     expect street(cast.ann).is_empty() and waiting(cast.ann).is_empty()
     expect is_conflict(release(cast.ann, "Ann"), "already_released")
     expect is_conflict(release(cast.clerk, "Ann"), "already_released")
 
-    listed = cast.ann.get("{week}/changes")
+    listed = cast.ann.get("{week_a}/changes")
     made_at = listed.text_at("items.0.made_at")
     expect made_at.starts_with("2027-03-01T09:00:")
     expect listed.json_at("items").replace(made_at, "TIME")
@@ -2043,7 +2055,7 @@ test "a holder gives up their pitch for good" {
 
 test "when a vendor leaves the list the rest move up, and no page skips one" {
   with_drawn_week(scene: cast => {
-    next = cast.clerk.get("{week}/waiting?limit=1").text_at("next")
+    next = cast.clerk.get("{week_a}/waiting?limit=1").text_at("next")
     expect release(cast.clerk, "Di").status() == 204
     expect waiting(cast.clerk, "after={next}") == ["1 Ed", "2 Flo"]
     expect waiting(cast.flo) == ["2 Flo"] and changes(cast.di) == ["released Di null by 7"]
@@ -2059,7 +2071,7 @@ test "only the vendor or a clerk can release someone, who has to have had a turn
     gus = trader(cast.clerk, "Gus", ["Nuts"])
     for by in [gus, cast.clerk] {
       for id in [id_of(gus), id_of(cast.clerk), 99] {
-        expect by.post("{week}/vendors/{id}/release", "").status() == 404
+        expect release_vendor(by, id).status() == 404
       }
     }
 
@@ -2069,7 +2081,7 @@ test "only the vendor or a clerk can release someone, who has to have had a turn
 
 // ## Fills
 
-fn fill(by: TestClient, week_path: Str = week) -> Reply { by.post("{week_path}/fill", "") }
+fn fill(by: TestClient, week_path: Str = week_a) -> Reply { by.post("{week_path}/fill", "") }
 
 const steps_before_releases = 31
 
@@ -2077,7 +2089,7 @@ test "a released pitch goes to the first on the list who can have it, even in an
   with_drawn_week(each(steps_before_releases, database.Migrations.steps.size), cast => {
     Cast { ann, bo, flo, auditor, .. } = cast
     parts = ["draw", "outcomes", "inputs", "replay"]
-    announced = parts.map(part => auditor.get("{week}/{part}").body)
+    announced = parts.map(part => auditor.get("{week_a}/{part}").body)
     expect waiting(auditor) == ["1 Di", "2 Ed", "3 Flo"] and waiting(flo) == ["3 Flo"]
     expect street(auditor) == ["1 Ann", "2 Bo", "3 Cy"] and changes(auditor).is_empty()
 
@@ -2085,8 +2097,8 @@ test "a released pitch goes to the first on the list who can have it, even in an
     expect street(auditor) == ["1 Ann", "2 Flo", "3 Cy"] and waiting(auditor) == ["1 Di", "2 Ed"]
     expect changes(auditor) == ["released Bo 2", "granted Flo 2"]
     expect changes(flo) == ["granted Flo 2"]
-    expect parts.map(part => auditor.get("{week}/{part}").body) == announced
-    expect auditor.get("{week}/replay").json_at("matches") == "true"
+    expect parts.map(part => auditor.get("{week_a}/{part}").body) == announced
+    expect auditor.get("{week_a}/replay").json_at("matches") == "true"
 
     // Menus go by the present holders.
     expect is_same_as_neighbor(set_menu(flo, ["Tea"])) and set_menu(bo, ["Tea"]).status() == 204
@@ -2096,7 +2108,7 @@ test "a released pitch goes to the first on the list who can have it, even in an
     expect release(flo, "Flo").status() == 204 and street(auditor) == ["1 empty", "2 Di", "3 Cy"]
     expect is_conflict(release(bo, "Bo"), "already_released")
 
-    next = auditor.get("{week}/changes?limit=2").text_at("next")
+    next = auditor.get("{week_a}/changes?limit=2").text_at("next")
     expect changes(auditor, "after={next}") == ["released Ann 1", "released Flo 2", "granted Di 2"]
   })
 }
@@ -2164,7 +2176,7 @@ test "releases and fills stop when the week's Sunday ends in UTC" {
     }
 
     expect release(ann, "Bo").status() == 404
-    expect clerk.post("{week}/vendors/99/release", "").status() == 404
+    expect release_vendor(clerk, 99).status() == 404
     expect street(clerk) == ["1 Ann", "2 Flo", "3 Cy"]
   })
 }
@@ -2177,14 +2189,14 @@ fn street_statuses(by: TestClient, week_path: Str) -> List<Int> {
 
 test "a week has no street until it's drawn, and the admin never sees it" {
   with_drawn_week(scene: cast => {
-    expect street_statuses(admin(), week) == [403; 5]
-    expect street_statuses(cast.clerk, next_week) == [404; 5]
+    expect street_statuses(admin(), week_a) == [403; 5]
+    expect street_statuses(cast.clerk, week_b) == [404; 5]
 
-    expect open_week(cast.clerk, "2027-03-15").status() == 204
-    expect enter(cast.ann, [1], next_week).status() == 204
-    expect street_statuses(cast.clerk, next_week) == [404; 5]
+    expect open_week(cast.clerk, week_b).status() == 204
+    expect enter(cast.ann, [1], week_b).status() == 204
+    expect street_statuses(cast.clerk, week_b) == [404; 5]
     close_entries()
-    expect street_statuses(cast.clerk, next_week) == [404; 5]
+    expect street_statuses(cast.clerk, week_b) == [404; 5]
   })
 }
 
@@ -2195,10 +2207,10 @@ test "the report counts a granted week as a win, and a release changes neither c
     expect release(cast.bo, "Bo").status() == 204 and unlucky(clerk) == ["Di 1"]
 
     // Pitch 4 is off offer, so both lose the next week.
-    _ = open_week(clerk, "2027-03-15")
-    _ = (enter(cast.bo, [4], next_week), enter(cast.flo, [4], next_week))
+    _ = open_week(clerk, week_b)
+    _ = (enter(cast.bo, [4], week_b), enter(cast.flo, [4], week_b))
     close_entries()
-    expect run_draw(clerk, next_week).status() == 201
+    expect run_draw(clerk, week_b).status() == 201
     for name in ["Di", "Flo"] { expect release(clerk, name).status() == 204 }
 
     expect unlucky(clerk) == ["Flo 1", "Di 1", "Bo 1"]
@@ -2353,7 +2365,7 @@ test "a release and a crowd behind it hold up no reads, and no entries for anoth
   set_time_limit(120s)
   with_drawn_week(scene: cast => {
     clerk = cast.clerk
-    _ = open_week(clerk, "2027-03-15")
+    _ = open_week(clerk, week_b)
     during_bos_release(cast, () => {
       _ = tasks.all(
         () => tasks.map_index(20, at => if at % 2 == 0 {
@@ -2364,19 +2376,19 @@ test "a release and a crowd behind it hold up no reads, and no entries for anoth
         () => {
           wait(200ms)
           for part in ["", "/waiting", "/changes", "/entries", "/outcomes", "/replay"] {
-            expect clerk.get("{week}{part}").status() == 200
+            expect clerk.get("{week_a}{part}").status() == 200
           }
 
           for path in ["/permits", "/vendors", "/pitches", report] {
             expect clerk.get(path).status() == 200
           }
 
-          for vendor in [cast.bo, cast.flo] { expect enter(vendor, [2], next_week).status() == 204 }
+          for vendor in [cast.bo, cast.flo] { expect enter(vendor, [2], week_b).status() == 204 }
           expect street(clerk) == ["1 Ann", "2 Bo", "3 Cy"]
         },
         () => {
           wait(200ms)
-          expect is_repeat_of(repeat(cast.di, next_week), week, [2, 3])
+          expect is_repeat_of(repeat(cast.di, week_b), week_a, [2, 3])
           expect street(clerk) == ["1 Ann", "2 Bo", "3 Cy"]
         },
       )
@@ -2416,11 +2428,6 @@ test "a release and its fill both happen or neither does, whatever fails" {
 
 // ## Repeating an entry
 
-const week_a: Str = week
-const week_b: Str = next_week
-const week_c: Str = "/weeks/2027-03-22"
-const week_d: Str = "/weeks/2027-03-29"
-
 fn repeat(vendor: TestClient, week_path: Str) -> Reply {
   vendor.post("{week_path}/entry/repeat", "")
 }
@@ -2436,24 +2443,20 @@ fn ranking_in(vendor: TestClient, week_path: Str) -> List<Int> {
   if reply.status() == 404 { [] } else { json.decode<List<Int>>(reply.json_at("ranking")) }
 }
 
-fn pitch_won(vendor: TestClient, week_path: Str) -> Int {
-  vendor.get("{week_path}/outcomes").int_at("items.0.pitch_id")
-}
-
 // Returns a clerk, Ann and Bo. Week A has been drawn, and B, C and D are open. Each closes at noon
 // on the Friday before it.
 fn four_weeks() -> (TestClient, TestClient, TestClient) {
   clerk = join("Cleo", "clerk")
   for name in ["North", "Middle", "South"] { expect add_pitch(clerk, name).status() == 201 }
   for monday in [8, 15, 22, 29] {
-    expect open_week(clerk, march(monday), "{march(monday - 3)}T12:00:00Z").status() == 204
+    expect open_week(clerk, week_of(monday), noon_on(monday - 3)).status() == 204
   }
 
   (ann, bo) = (trader(clerk, "Ann", ["Tea"]), trader(clerk, "Bo", ["Pie"]))
   expect enter(ann, [3, 1, 2]).status() == 204 and enter(bo, [2]).status() == 204
   close_entries()
   expect run_draw(clerk).status() == 201
-  expect pitch_won(ann, week_a) == 3 and pitch_won(bo, week_a) == 2
+  expect outcome_of(ann) == "pitch 3" and outcome_of(bo) == "pitch 2"
   (clerk, ann, bo)
 }
 
@@ -2469,7 +2472,7 @@ test "a repeat makes an ordinary entry, in that week alone" {
     expect clerk.get("{week_b}/entries").json_at("items")
       == `[{"vendor_id":2,"ranking":[3,1,2]},{"vendor_id":3,"ranking":[2]}]`
     expect run_draw(clerk, week_b).status() == 201
-    expect pitch_won(ann, week_b) == 3 and pitch_won(bo, week_b) == 2
+    expect outcome_of(ann, week_b) == "pitch 3" and outcome_of(bo, week_b) == "pitch 2"
     expect clerk.get("{week_b}/replay").json_at("matches") == "true"
   })
 }
@@ -2477,12 +2480,12 @@ test "a repeat makes an ordinary entry, in that week alone" {
 test "a repeat reaches past skipped weeks and a release, and keeps a pitch that's off offer" {
   with_server(() => {
     (clerk, ann, _) = four_weeks()
-    expect ann.post("{week_a}/vendors/{id_of(ann)}/release", "").status() == 204
+    expect release_vendor(ann, id_of(ann)).status() == 204
     expect clerk.patch("/pitches/3", `{"is_offered":false}`).status() == 204
     expect is_repeat_of(repeat(ann, week_d), week_a, [3, 1, 2])
 
     move_clock_to("2027-03-26T12:00:00Z")
-    expect run_draw(clerk, week_d).status() == 201 and pitch_won(ann, week_d) == 1
+    expect run_draw(clerk, week_d).status() == 201 and outcome_of(ann, week_d) == "pitch 1"
   })
 }
 
@@ -2493,7 +2496,7 @@ test "a repeat is a copy, which doesn't follow the entry that it came from" {
     expect is_repeat_of(repeat(ann, week_c), week_b, [2, 1])
     expect enter(ann, [1], week_b).status() == 204 and ranking_in(ann, week_c) == [2, 1]
     expect is_repeat_of(repeat(ann, week_c), week_b, [1]) and ranking_in(ann, week_c) == [1]
-    expect ann.delete("{week_b}/entry").status() == 204 and ranking_in(ann, week_c) == [1]
+    expect withdraw(ann, week_b).status() == 204 and ranking_in(ann, week_c) == [1]
     expect is_repeat_of(repeat(ann, week_c), week_a, [3, 1, 2])
     expect ranking_in(ann, week_c) == [3, 1, 2]
   })
@@ -2550,7 +2553,7 @@ test "a repeat needs a week that has been opened, and a vendor" {
 test "a clerk who takes over a vendor's account can't repeat a ranking that's still sealed" {
   with_server(() => {
     (clerk, ann, _) = four_weeks()
-    expect open_week(clerk, "2027-03-22", "2027-03-06T12:00:00Z").status() == 204
+    expect open_week(clerk, week_c, "2027-03-06T12:00:00Z").status() == 204
     _ = (enter(ann, [2, 1], week_b), enter(ann, [3], week_c))
 
     impostor = accept(invite(clerk, "Cleo", id_of(ann)), "Cleo")
@@ -2701,7 +2704,9 @@ fn with_new_token(client: TestClient) -> TestClient {
   accept(invite(admin(), "renewed", id_of(client)), "renewed")
 }
 
-fn withdraw(vendor: TestClient) -> Reply { vendor.delete("{week}/entry") }
+fn withdraw(vendor: TestClient, week_path: Str = week_a) -> Reply {
+  vendor.delete("{week_path}/entry")
+}
 
 test "a withdrawal is done again under a new token, though its key was used before" {
   with_server(() => {
@@ -2710,11 +2715,11 @@ test "a withdrawal is done again under a new token, though its key was used befo
       ann = with_new_token(ann)
       expect enter(with_key(ann, "1"), [1]).status() == 204
       expect withdraw(with_key(ann, "2")).status() == 204
-      expect ann.get("{week}/entry").status() == 404
+      expect ann.get("{week_a}/entry").status() == 404
     }
 
     expect enter(ann, [1]).status() == 204 and withdraw(with_key(ann, "2")).status() == 204
-    expect ranking_in(ann, week) == [1]
+    expect ranking_in(ann, week_a) == [1]
   })
 }
 
@@ -2762,7 +2767,7 @@ const vendors_writes: List<KeyedWrite> = [
   keyed("DELETE {week_c}/entry"),
 ]
 
-fn closing_on(day: Int) -> Text { `{"closes_at":"` + "{march(day)}T12:00:00Z" + `"}` }
+fn closing_on(day: Int) -> Text { `{"closes_at":"` + noon_on(day) + `"}` }
 
 fn all_rows() -> List<List<Text?>> {
   test_db.rows("""
@@ -2797,8 +2802,8 @@ fn KeyedWrite.check(self, by: TestClient, renew: fn() -> TestClient) {
 // Week A has been drawn, and has a pitch to fill. B has closed, and Ann has entered C.
 fn with_three_weeks(scene: fn(Cast)) {
   with_drawn_week(scene: cast => {
-    expect open_week(cast.clerk, "2027-03-15").status() == 204
-    expect open_week(cast.clerk, "2027-03-22", "2027-03-19T12:00:00Z").status() == 204
+    expect open_week(cast.clerk, week_b).status() == 204
+    expect open_week(cast.clerk, week_c, "2027-03-19T12:00:00Z").status() == 204
     expect cast.clerk.patch("/pitches/4", `{"is_offered":true}`).status() == 204
     expect enter(cast.ann, [3], week_c).status() == 204
     close_entries()
@@ -2960,7 +2965,7 @@ test "a revocation is listed as before a draw or a fill just if that went by it"
   )
   with_drawn_week(scene: cast => {
     clerk = cast.clerk
-    _ = (open_week(clerk, "2027-03-15"), enter(cast.flo, [1], next_week))
+    _ = (open_week(clerk, week_b), enter(cast.flo, [1], week_b))
     close_entries()
     _ = tasks.all(
       () => hold_lock(stall),
@@ -2970,19 +2975,19 @@ test "a revocation is listed as before a draw or a fill just if that went by it"
       },
       () => {
         wait(1s)
-        reply = if is_draw { run_draw(clerk, next_week) } else { release(clerk, "Bo") }
+        reply = if is_draw { run_draw(clerk, week_b) } else { release(clerk, "Bo") }
         expect reply.status() < 300
       },
     )
 
     (has_pitch, decided_at) = if is_draw {
-      drawn_at = moment_at(clerk.get("{next_week}/draw"), "drawn_at")
-      (cast.flo.get("{next_week}/outcomes").contains(`"won"`), drawn_at)
+      drawn_at = moment_at(clerk.get("{week_b}/draw"), "drawn_at")
+      (count_winners(cast.flo, week_b) == 1, drawn_at)
     } else {
       last = changes(clerk).size - 1
       (
         street(cast.flo) == ["2 Flo"],
-        moment_at(clerk.get("{week}/changes"), "items.{last}.made_at"),
+        moment_at(clerk.get("{week_a}/changes"), "items.{last}.made_at"),
       )
     }
 
@@ -3042,7 +3047,7 @@ test "a deadline moves if nobody has entered, or else only later and while entri
     }
 
     kept = if is_allowed { closes_at } else { "2027-03-05T12:00:00Z" }
-    expect time.parse(clerk.get(week).text_at("closes_at")) == time.parse(kept)
+    expect time.parse(clerk.get(week_a).text_at("closes_at")) == time.parse(kept)
   })
 }
 
@@ -3052,9 +3057,9 @@ type Peek = list | old_entry | repeat | draw
 // Returns whether it gave the ranking away. `impostor` has a new token for her account.
 fn Peek.works(self, clerk: TestClient, impostor: TestClient) -> Bool {
   reply = match self {
-    :list => clerk.get("{week}/entries")
-    :old_entry => impostor.get("{week}/entry")
-    :repeat => repeat(impostor, next_week)
+    :list => clerk.get("{week_a}/entries")
+    :old_entry => impostor.get("{week_a}/entry")
+    :repeat => repeat(impostor, week_b)
     :draw => run_draw(clerk)
   }
 
@@ -3068,7 +3073,7 @@ fn at_last_instant(scene: fn(TestClient, TestClient)) {
   with_server(() => {
     clerk = open_market()
     ann = trader(clerk, "Ann", ["Tea"])
-    _ = (open_week(clerk, "2027-03-15", "2027-03-12T12:00:00Z"), enter(ann, [3, 1]))
+    _ = (open_week(clerk, week_b, "2027-03-12T12:00:00Z"), enter(ann, [3, 1]))
     impostor = with_new_token(ann)
     move_clock_to("2027-03-05T11:59:59Z")
     scene(clerk, impostor)
@@ -3189,7 +3194,7 @@ fn serve_di_during(cast: Cast, size: Int, send: concurrent fn(Int) -> Reply) -> 
       began = checkpoint().at
       expect enter(cast.di, [1], week_c).status() == 204
       expect is_repeat_of(repeat(cast.di, week_c), week_a, [2, 3])
-      expect cast.di.delete("{week_c}/entry").status() == 204
+      expect withdraw(cast.di, week_c).status() == 204
       expect checkpoint().at - began < 1000
     },
   )
@@ -3199,7 +3204,7 @@ fn serve_di_during(cast: Cast, size: Int, send: concurrent fn(Int) -> Reply) -> 
 
 test "52 slow replays hold up no entry" {
   with_three_weeks(cast => {
-    replies = serve_di_during(cast, 52, _ => cast.auditor.get("{week}/replay"))
+    replies = serve_di_during(cast, 52, _ => cast.auditor.get("{week_a}/replay"))
     expect replies.all(reply => reply.json_at("matches") == "true")
   })
 }
@@ -3209,11 +3214,11 @@ const slow_reads: List<Text> = [
   "/permit-changes",
   "/invitations",
   "/pitches",
-  "{week}/outcomes",
-  "{week}/replay",
-  "{week}/waiting",
-  "{week}/street",
-  "{week}/changes",
+  "{week_a}/outcomes",
+  "{week_a}/replay",
+  "{week_a}/waiting",
+  "{week_a}/street",
+  "{week_a}/changes",
   "{report}",
 ]
 
@@ -3241,7 +3246,7 @@ test "a crowd of every kind of request at once, much of it the vendor's own, hol
     replies = serve_di_during(cast, 100, at => match at % 5 {
       0 => cast.clerk.get(slow_reads[at / 5 % slow_reads.size])
       1 => cast.di.get("/permits")
-      2 => cast.auditor.get("{week}/replay")
+      2 => cast.auditor.get("{week_a}/replay")
       3 => issue_permit(cast.clerk, 1)
       else => enter(cast.ann, [1], week_c)
     })
@@ -3279,8 +3284,6 @@ const menus_of_dish: List<List<List<Text>>> = [
   [["Tea", "Pie"], ["pie", "Tea"]],
   [["Soup"], ["SOUP "]],
 ]
-
-fn march(day: Int) -> Text { "2027-03-{day.zero_pad(2)}" }
 
 // The server's callers beside the model. A vendor has the same position in both.
 type Twins { clerk: TestClient, vendors: List<TestClient>, market: model.Market, rng: random.Rng }
@@ -3324,15 +3327,15 @@ fn Twins.any_permit(edit self, vendor_id: Int, monday: Int) -> model.Permit {
 // The vendor enters, or withdraws if the ranking that's picked is empty. Some then repeat.
 fn Twins.change_entry(edit self, at: Int, monday: Int) {
   ranking = copy @shuffled_pitches().first_items(min(@rng.below(8), 3))
-  status = set_entry(@vendors[at], ranking, "/weeks/{march(monday)}").status()
+  status = set_entry(@vendors[at], ranking, week_of(monday)).status()
   expect status == @market.set_entry(monday, @market.vendors[at].id, ranking)
   if @rng.below(4) == 0 { @repeat_entry(at, monday) }
 }
 
 fn Twins.repeat_entry(edit self, at: Int, monday: Int) {
-  reply = repeat(@vendors[at], "/weeks/{march(monday)}")
+  reply = repeat(@vendors[at], week_of(monday))
   match @market.repeat(monday, @market.vendors[at].id) {
-    :copied(last) => expect is_repeat_of(reply, "/weeks/{march(last.monday)}", last.ranking)
+    :copied(last) => expect is_repeat_of(reply, week_of(last.monday), last.ranking)
     :refused(status, code) => expect reply.status() == status and reply.text_at("code") == code
   }
 }
@@ -3428,8 +3431,8 @@ test "three weeks of changes, draws, replays and reports agree with a plain mark
   with_server(() => {
     var twins = Twins.open(seed), announced = Map<Text, Text>()
     for monday in [8, 15, 22] {
-      (week_path, deadline) = ("/weeks/{march(monday)}", "{march(monday - 3)}T12:00:00Z")
-      expect open_week(twins.clerk, march(monday), deadline).status() == 204
+      (week_path, deadline) = (week_of(monday), noon_on(monday - 3))
+      expect open_week(twins.clerk, week_path, deadline).status() == 204
       for at in [0, 1, 2, 3, 0, 1] {
         twins.change_entry(at, monday)
         twins.change_market(monday)
@@ -3472,7 +3475,7 @@ test "entries, repeats and new tokens in four weeks agree with a plain market" (
     var twins = Twins.open(seed, vendor_count: 2), mondays: List<Int> = [8, 15, 22, 29]
     twins.rng.shuffle(edit mondays)
     for turn, monday in mondays {
-      expect open_week(twins.clerk, march(monday), "{march(2 + turn)}T12:00:00Z").status() == 204
+      expect open_week(twins.clerk, week_of(monday), noon_on(2 + turn)).status() == 204
     }
 
     for turn, closing in mondays {
@@ -3491,7 +3494,7 @@ test "entries, repeats and new tokens in four weeks agree with a plain market" (
         twins.check_entries()
       }
 
-      move_clock_to("{march(2 + turn)}T12:00:00Z")
+      move_clock_to(noon_on(2 + turn))
       twins.market.closed.add(closing)
     }
   })
@@ -3504,15 +3507,15 @@ test "menus that change after two draws agree with a plain market" (seed: u64) {
     var twins = Twins.open(seed)
     for at, dish in [0, 1, 2, 1] { twins.change_menu(at, dish) }
     for (monday, closing_day) in [(8, 4), (15, 5)] {
-      (week_path, deadline) = ("/weeks/{march(monday)}", "{march(closing_day)}T12:00:00Z")
-      expect open_week(twins.clerk, march(monday), deadline).status() == 204
+      (week_path, deadline) = (week_of(monday), noon_on(closing_day))
+      expect open_week(twins.clerk, week_path, deadline).status() == 204
       for at in 0..4 { twins.change_entry(at, monday) }
       move_clock_to(deadline)
       _ = twins.market.draw(monday, run_draw(twins.clerk, week_path).text_at("seed"))
     }
 
     for day in [6, 14, 15, 21, 22] {
-      move_clock_to("{march(day)}T12:00:00Z")
+      move_clock_to(noon_on(day))
       for at in [0, 1, 2, 3, 0, 1, 2, 3] { twins.change_menu(at, twins.rng.below(3)) }
       pitches = twins.shuffled_pitches()
       twins.toggle_neighbors(pitches[0], pitches[1])
@@ -3521,7 +3524,7 @@ test "menus that change after two draws agree with a plain market" (seed: u64) {
 }
 
 fn Twins.check_street(self, monday: Int) {
-  week_path = "/weeks/{march(monday)}"
+  week_path = week_of(monday)
   stalls = json.decode<List<model.Stall>>(@clerk.get("{week_path}/street").json_at("items"))
   expect stalls == [1, 2, 3].filter_map(pitch => @market.stall(monday, pitch))
 
@@ -3566,8 +3569,8 @@ test "releases and fills in a changing market agree with a plain one" (seed: u64
     clerk_id = id_of(twins.clerk)
     for at in 0..6 { twins.change_menu(at, twins.rng.below(3)) }
     for (monday, closing_day) in [(8, 4), (15, 5)] {
-      (week_path, deadline) = ("/weeks/{march(monday)}", "{march(closing_day)}T12:00:00Z")
-      expect open_week(twins.clerk, march(monday), deadline).status() == 204
+      (week_path, deadline) = (week_of(monday), noon_on(closing_day))
+      expect open_week(twins.clerk, week_path, deadline).status() == 204
       for at in 0..6 { twins.change_entry(at, monday) }
       move_clock_to(deadline)
       _ = twins.market.draw(monday, run_draw(twins.clerk, week_path).text_at("seed"))
@@ -3577,7 +3580,7 @@ test "releases and fills in a changing market agree with a plain one" (seed: u64
       for _ in 0..2 { twins.change_market(monday) }
       twins.change_menu(twins.rng.below(6), twins.rng.below(3))
 
-      (week_path, at) = ("/weeks/{march(monday)}", twins.rng.below(8))
+      (week_path, at) = (week_of(monday), twins.rng.below(8))
       if twins.market.vendors.get(at)?.id is some(id) {
         (by, by_id): (TestClient, Int?) = if twins.rng.below(2) == 0 {
           (twins.clerk, clerk_id)
@@ -3585,7 +3588,7 @@ test "releases and fills in a changing market agree with a plain one" (seed: u64
           (twins.vendors[at], none)
         }
 
-        status = by.post("{week_path}/vendors/{id}/release", "").status()
+        status = release_vendor(by, id, week_path).status()
         expect status == twins.market.release(monday, id, by_id)
       } else {
         granted = fill(twins.clerk, week_path).int_at("granted")
@@ -3606,7 +3609,7 @@ fn with_market(scene: fn()) {
   with_server(() => {
     clerk = open_market()
     _ = clerk.post("/pitches", `{"name":"Yard","is_offered":false}`)
-    _ = open_week(clerk, "2027-05-03")
+    _ = open_week(clerk, "/weeks/2027-05-03")
     scene()
   })
 }
@@ -3627,17 +3630,17 @@ fn set_up_vendor(name: Str) -> Customer {
 
   entered: List<(Text, List<Int>)> = [(won, [1, 2]), (lost, [4]), (left, [1])]
   for (monday, ranking) in entered {
-    _ = open_week(clerk, monday, time.format(Moment.from_ms(checkpoint().at) + 1m))
+    _ = open_week(clerk, "/weeks/{monday}", time.format(Moment.from_ms(checkpoint().at) + 1m))
     _ = enter(vendor, ranking, "/weeks/{monday}")
     move_clock(2m)
     _ = run_draw(clerk, "/weeks/{monday}")
   }
 
-  _ = vendor.post("/weeks/{left}/vendors/{id_of(vendor)}/release", "")
+  _ = release_vendor(vendor, id_of(vendor), "/weeks/{left}")
   for path in ["draw", "outcomes", "street"] { _ = vendor.get("/weeks/{won}/{path}") }
   _ = (vendor.get("/weeks/{lost}/waiting"), vendor.get("/weeks/{left}/changes"))
   _ = fill(clerk, "/weeks/{lost}")
-  _ = (enter(vendor, [3, 1]), vendor.get("{week}/entry"))
+  _ = (enter(vendor, [3, 1]), vendor.get("{week_a}/entry"))
   expect is_repeat_of(repeat(vendor, "/weeks/2027-05-03"), "/weeks/{left}", [1])
 
   Customer {
