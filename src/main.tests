@@ -26,6 +26,20 @@ with Keys, KeyChecks =
 
 fn with_server(scene: fn()) { test_db.run(main, database.Migrations.steps, scene) }
 
+// Starts on a database that has run only its first `steps` migrations, and then had these rows
+// added.
+fn with_saved_rows(steps: Int, inserts: [Sql], scene: fn()) {
+  test_db.run(main, database.Migrations.steps[..steps], inserts: inserts, scene)
+}
+
+// Returns each item of a page as if it were a whole reply, so that its fields can be read by name.
+fn items(page: Reply) -> List<Reply> {
+  List.filled_by(page.int_at("items.size"), at => Reply {
+    ..page,
+    body: page.json_at("items.{at}"),
+  })
+}
+
 // ## Accounts
 
 fn with_token(name: Str, token: Str) -> TestClient {
@@ -46,8 +60,13 @@ fn accept(invited: TestClient, name: Str) -> TestClient {
   with_token(name, invited.post("/token", "").text_at("token"))
 }
 
+// `by` invites that account, and the invitation is exchanged.
+fn new_token(by: TestClient, name: Str, id: Int) -> TestClient {
+  accept(invite(by, name, id), name)
+}
+
 fn join(name: Str, role: Str) -> TestClient {
-  accept(invite(admin(), name, add_account(admin(), name, role).int_at("id")), name)
+  new_token(admin(), name, add_account(admin(), name, role).int_at("id"))
 }
 
 fn id_of(client: TestClient) -> Int { client.get("/me").int_at("id") }
@@ -63,7 +82,7 @@ test "an account needs a name, a role and someone who may add it" {
 
 test "an invitation is good for one token and nothing else" {
   with_server(() => {
-    invited = invite(admin(), "Ann", add_account(admin(), "Ann", "vendor").int_at("id"))
+    invited = invite(admin(), "Ann", add_vendor("Ann"))
     expect invited.get("/me").status() == 403
 
     ann = accept(invited, "Ann")
@@ -75,7 +94,7 @@ test "an invitation is good for one token and nothing else" {
 
 test "when an invitation is used twice at once, only one use gets a token" {
   with_server(() => {
-    invited = invite(admin(), "Ann", add_account(admin(), "Ann", "vendor").int_at("id"))
+    invited = invite(admin(), "Ann", add_vendor("Ann"))
     statuses =
       simulate(only: [], () => tasks.map_index(2, _ => invited.post("/token", "").status()))
     expect statuses.sorted() == [201, 401]
@@ -110,10 +129,9 @@ fn add_vendor(name: Str) -> Int { add_account(admin(), name, "vendor").int_at("i
 
 // Returns a line for each, such as "3 by 1, used".
 fn invitations(client: TestClient, query: Str = "") -> List<Text> {
-  reply = client.get("/invitations?{query}")
-  List.filled_by(reply.int_at("items.size"), at => {
-    use = if reply.json_at("items.{at}.used_at") == "null" { "unused" } else { "used" }
-    "{reply.int_at("items.{at}.vendor_id")} by {reply.json_at("items.{at}.issued_by")}, {use}"
+  items(client.get("/invitations?{query}")).map(item => {
+    use = if item.json_at("used_at") == "null" { "unused" } else { "used" }
+    "{item.int_at("vendor_id")} by {item.json_at("issued_by")}, {use}"
   })
 }
 
@@ -149,7 +167,7 @@ test "each invitation for a vendor is listed, with its times and no secret" {
     move_clock_to("2027-03-02T10:00:00Z")
     _ = accept(invited, "Ann")
     move_clock(1h)
-    _ = (invite(clerk, "Ann", ann_id), accept(invite(clerk, "Ann", ann_id), "Ann"))
+    _ = (invite(clerk, "Ann", ann_id), new_token(clerk, "Ann", ann_id))
     _ = join("Bo", "vendor")
     page = clerk.get("/invitations?limit=2")
     expect page.text_at("items.0.used_at").starts_with("2027-03-02T10:00:")
@@ -170,7 +188,7 @@ test "an invitation from before they were recorded still works, and isn't listed
     "insert into vendor (id) values (1)",
   ]
 
-  test_db.run(main, database.Migrations.steps[..first_release_steps], inserts: inserts, () => {
+  with_saved_rows(first_release_steps, inserts, () => {
     expect admin().delete("/accounts/{id_of(join("Max", "clerk"))}/token").status() == 204
     ann = accept(with_token("Ann", secret), "Ann")
     expect id_of(ann) == 1 and invitations(ann).is_empty()
@@ -229,7 +247,7 @@ test "an invitation works until it's used or replaced, or its clerk's token is" 
             check_handouts(handouts)
           }
 
-          clerks[at] = accept(invite(admin(), "clerk", at + 1), "clerk")
+          clerks[at] = new_token(admin(), "clerk", at + 1)
         }
       }
 
@@ -300,9 +318,7 @@ fn set_menu(vendor: TestClient, menu: [Text]) -> Reply {
   vendor.put("/me/menu", json.object().put("menu", menu).finish())
 }
 
-fn is_same_as_neighbor(reply: Reply) -> Bool {
-  reply.status() == 409 and reply.text_at("code") == "same_as_neighbor"
-}
+fn is_same_as_neighbor(reply: Reply) -> Bool { is_conflict(reply, "same_as_neighbor") }
 
 test "a vendor sets their menu, which only they and the office see" {
   with_server(() => {
@@ -369,7 +385,7 @@ test "a permit needs a vendor, and days that are in order" {
 test "a retry doesn't issue a permit twice, even if a reply is lost" {
   with_server(() => {
     (clerk, ann_id) = (join("Cleo", "clerk"), id_of(join("Ann", "vendor")))
-    retrying = clerk.with_header("idempotency-key", "k")
+    retrying = with_key(clerk, "k")
     _ = simulate(only: [:lost_reply], () => issue_permit(retrying, ann_id))
     expect issue_permit(retrying, ann_id).status() == 201
     expect clerk.get("/permits").int_at("items.size") == 1
@@ -497,12 +513,14 @@ fn enter(vendor: TestClient, ranking: [Int], week_path: Str = week_a) -> Reply {
   vendor.put("{week_path}/entry", json.object().put("ranking", ranking).finish())
 }
 
-// Sends a statement straight to the database, as a route with a bug might.
-fn is_refused(statement: Sql) -> Bool {
-  with db.Pool = db.new_pool(), Db = test_db.of_scene() {
-    _ = db.execute(db.unchecked(statement)) catch _ { return true }
-  }
+// Sends a statement straight to the database. The test fails if it's refused.
+fn run_sql(statement: Sql) {
+  with db.Pool = db.new_pool(), Db = test_db.of_scene() { _ = db.execute(db.unchecked(statement)) }
+}
 
+// Tries a statement, as a route with a bug might.
+fn is_refused(statement: Sql) -> Bool {
+  run_sql(statement) catch _ { return true }
   false
 }
 
@@ -579,7 +597,7 @@ test "a clerk who takes over a vendor's account still can't read the ranking" {
     ann = trader(clerk, "Ann", ["Tea"])
     _ = enter(ann, [3, 1])
 
-    impostor = accept(invite(clerk, "Cleo", id_of(ann)), "Cleo")
+    impostor = new_token(clerk, "Cleo", id_of(ann))
     expect impostor.get("{week_a}/entry").text_at("code") == "sealed"
     close_entries()
     expect impostor.get("{week_a}/entry").json_at("ranking") == "[3,1]"
@@ -637,7 +655,7 @@ test "a clerk who takes over an account can't test a guess with the vendor's key
     ann = trader(clerk, "Ann", ["Tea"])
     expect enter(with_key(ann, "entry-1"), [3, 1]).status() == 204
 
-    impostor = with_key(accept(invite(clerk, "Cleo", id_of(ann)), "Cleo"), "entry-1")
+    impostor = with_key(new_token(clerk, "Cleo", id_of(ann)), "entry-1")
     guess = each([1, 3], [3, 1])
     expect set_menu(impostor, ["Tea"]).status() == 204
     expect enter(impostor, guess).status() == 204
@@ -672,7 +690,7 @@ test "no reply to anyone else depends on an open ranking" {
       () => enter_both_weeks(cy, [3, 1]),
       () => enter_both_weeks(cy, [2]),
     )
-    impostor = accept(invite(clerk, "impostor", cy_id), "impostor")
+    impostor = new_token(clerk, "impostor", cy_id)
     outsiders = [clerk, auditor, bo, admin(), impostor]
     _ = worlds.secretly_either(
       owner: ann,
@@ -692,7 +710,7 @@ test "a vendor with a new token can replace their entry, and read that" {
     earlier = trader(clerk, "Ann", ["Tea"])
     _ = enter(earlier, [3, 1])
 
-    ann = accept(invite(clerk, "Ann", id_of(earlier)), "Ann")
+    ann = new_token(clerk, "Ann", id_of(earlier))
     expect enter(ann, [2]).status() == 204
     expect ann.get("{week_a}/entry").json_at("ranking") == "[2]"
   })
@@ -866,7 +884,7 @@ test "two draws at once both work out a key from an earlier release again" {
     _ = open_week(clerk, week_b)
     (ann, bo) = (trader(clerk, "Ann", ["Tea"]), trader(clerk, "Bo", ["Pie"]))
     _ = (enter_both_weeks(ann, [1]), enter_both_weeks(bo, [2]))
-    expect not is_refused(earlier_write)
+    run_sql(earlier_write)
     close_entries()
 
     (first, second) = tasks.all(() => run_draw(clerk), () => run_draw(clerk, week_b))
@@ -949,8 +967,8 @@ test "each week has a new seed and a new order, even after a restart" {
       kill()
       start([])
       expect seeds.add(run_draw(clerk, "/weeks/{monday}").text_at("seed"))
-      turns = clerk.get("/weeks/{monday}/outcomes")
-      expect orders.add(List.filled_by(vendors.size, at => turns.int_at("items.{at}.vendor_id")))
+      order = items(clerk.get("/weeks/{monday}/outcomes")).map(turn => turn.int_at("vendor_id"))
+      expect order.size == vendors.size and orders.add(order)
     }
   })
 }
@@ -1033,8 +1051,8 @@ test "a replay doesn't match if the published seed isn't the one that was used" 
     close_entries()
     seed = run_draw(clerk).text_at("seed")
 
-    expect not is_refused("alter table draw disable trigger user")
-    expect not is_refused("update draw set seed = reverse(seed)")
+    run_sql("alter table draw disable trigger user")
+    run_sql("update draw set seed = reverse(seed)")
     expect clerk.get("{week_a}/draw").text_at("seed") != seed
 
     replayed = clerk.get("{week_a}/replay")
@@ -1064,7 +1082,7 @@ test "an old draw replays, and one that was rigged doesn't match" {
       """,
   ]
 
-  test_db.run(main, database.Migrations.steps[..first_release_steps], inserts: inserts, () => {
+  with_saved_rows(first_release_steps, inserts, () => {
     clerk = join("Cleo", "clerk")
     replayed = clerk.get("{week_a}/replay")
     expect replayed.int_at("outcomes.1.pitch_id") == 3
@@ -1084,7 +1102,7 @@ test "a week that was drawn when one permit had to cover it replays as it was an
     "insert into outcome (week, turn, vendor_id, result) values ('2027-03-08', 1, 1, 'no_permit')",
   ]
 
-  test_db.run(main, database.Migrations.steps[..first_release_steps], inserts: inserts, () => {
+  with_saved_rows(first_release_steps, inserts, () => {
     replayed = join("Aud", "auditor").get("{week_a}/replay")
     expect replayed.text_at("outcomes.0.result") == "no_permit"
     expect replayed.json_at("matches") == "true"
@@ -1119,6 +1137,16 @@ fn hold_lock(statement: Sql, held_for: Duration = 2s) {
     })
   }
 }
+
+// Adds `stall()`, for a trigger to call. It waits for as long as a test holds `stall_lock`.
+fn add_stall_function() {
+  run_sql("""
+    create function stall() returns trigger language plpgsql
+    as 'begin perform pg_advisory_xact_lock_shared(1); return new; end'
+    """)
+}
+
+const stall_lock: Sql = "select pg_advisory_xact_lock(1)::text"
 
 // The test holds a lock on Ann's entry, so her change begins in time and is still waiting at the
 // draw.
@@ -1500,7 +1528,7 @@ test "a menu counts as it's written, even if its key is from an earlier release"
     clerk = open_market()
     (_, bo, di) = three_holders(clerk)
     _ = (set_menu(di, ["Tea"]), clerk.put("/pitches/1/neighbors/3", ""))
-    expect not is_refused("update vendor set menu_key = 'old', checked_key = {checked_key}")
+    run_sql("update vendor set menu_key = 'old', checked_key = {checked_key}")
 
     expect is_same_as_neighbor(set_menu(bo, ["Tea"]))
     expect set_menu(bo, ["Pie"]).status() == 204 and set_menu(di, ["TEA"]).status() == 204
@@ -1520,7 +1548,8 @@ test "every neighbor's menu counts, even if they're read in several batches" {
     }
 
     close_entries()
-    expect run_draw(clerk).status() == 201 and not is_refused("update vendor set menu_key = 'old'")
+    expect run_draw(clerk).status() == 201
+    run_sql("update vendor set menu_key = 'old'")
     for at in 1..25 {
       expect is_same_as_neighbor(set_menu(vendors[0], ["Dish {at}"]))
     }
@@ -1543,14 +1572,11 @@ test "when two neighbors send the same menu at once, only one gets it" {
 test "when two neighbors send the same menu at once and it's slow to save, only one gets it" {
   with_server(() => {
     (ann, bo, _) = three_holders(open_market())
-    expect not is_refused("""
-      create function stall() returns trigger language plpgsql
-      as 'begin perform pg_advisory_xact_lock_shared(1); return new; end'
-      """)
-    expect not is_refused("create trigger stall after update on vendor execute function stall()")
+    add_stall_function()
+    run_sql("create trigger stall after update on vendor execute function stall()")
 
     (_, statuses) = tasks.all(
-      () => hold_lock("select pg_advisory_xact_lock(1)::text"),
+      () => hold_lock(stall_lock),
       () => {
         wait(500ms)
         tasks.map_index(2, i => set_menu([ann, bo][i], ["Pie"]).status())
@@ -1708,11 +1734,9 @@ test "the database itself needs a winner's permit to run from Monday to Sunday" 
   with_server(() => {
     clerk = open_market()
     _ = three_winners(clerk)
-    for (first_day, last_day) in [("09", "14"), ("08", "13"), ("08", "14")] {
-      terms =
-        json.object().put("first_day", "2027-03-{first_day}").put("last_day", "2027-03-{last_day}")
-      expect clerk.patch("/permits/3", terms.finish()).status() == 204
-      expect is_draw_refused(["1", "3", "2"]) == ((first_day, last_day) != ("08", "14"))
+    for (first_day, last_day) in [(9, 14), (8, 13), (8, 14)] {
+      expect move_permit(clerk, 3, march(first_day), march(last_day)).status() == 204
+      expect is_draw_refused(["1", "3", "2"]) == ((first_day, last_day) != (8, 14))
     }
   })
 }
@@ -1736,7 +1760,7 @@ test "the database itself needs a permit on each day, and lets several share the
 test "the database itself keeps identical menus apart, even if a key is stale" {
   with_server(() => {
     _ = three_winners(open_market())
-    expect not is_refused("update vendor set menu = array['Tea'] where id = 4")
+    run_sql("update vendor set menu = array['Tea'] where id = 4")
     expect is_draw_refused(["1", "nothing_left", "2"])
     expect is_draw_refused(["nothing_left", "3", "2"])
     expect not is_draw_refused(["1", "3", "nothing_left"])
@@ -1776,10 +1800,8 @@ const report: Str = "/reports/unlucky-vendors"
 
 // Returns each line as a name and a count of losses.
 fn unlucky(clerk: TestClient, query: Str = "") -> List<Text> {
-  reply = clerk.get("{report}?{query}")
-  List.filled_by(reply.int_at("items.size"), at => {
-    "{reply.text_at("items.{at}.name")} {reply.int_at("items.{at}.losses")}"
-  })
+  lines = items(clerk.get("{report}?{query}"))
+  lines.map(line => "{line.text_at("name")} {line.int_at("losses")}")
 }
 
 test "the report ranks vendors with valid permits by the draws that they lost" {
@@ -1887,9 +1909,9 @@ const drawn_week: List<Sql> = [
 
 // The week is drawn after that many migrations, and the server runs the rest.
 fn with_drawn_week(steps: Int = database.Migrations.steps.size, scene: fn(Cast)) {
-  test_db.run(main, database.Migrations.steps[..steps], inserts: drawn_week, () => {
+  with_saved_rows(steps, drawn_week, () => {
     [ann, bo, cy, di, ed, flo] = List.filled_by(6, at => {
-      accept(invite(admin(), vendor_names[at], at + 1), vendor_names[at])
+      new_token(admin(), vendor_names[at], at + 1)
     }) else panic("there are six")
 
     (clerk, auditor) = (join("Cleo", "clerk"), join("Aud", "auditor"))
@@ -1897,14 +1919,12 @@ fn with_drawn_week(steps: Int = database.Migrations.steps.size, scene: fn(Cast))
   })
 }
 
-fn name_at(reply: Reply, at: Int) -> Text { vendor_names[reply.int_at("items.{at}.vendor_id") - 1] }
+fn name_in(item: Reply) -> Text { vendor_names[item.int_at("vendor_id") - 1] }
 
 // Returns a line for each, such as "1 Di".
 fn waiting(client: TestClient, query: Str = "") -> List<Text> {
-  reply = client.get("{week_a}/waiting?{query}")
-  List.filled_by(reply.int_at("items.size"), at => {
-    "{reply.int_at("items.{at}.place")} {name_at(reply, at)}"
-  })
+  lines = items(client.get("{week_a}/waiting?{query}"))
+  lines.map(line => "{line.int_at("place")} {name_in(line)}")
 }
 
 test "whoever got no pitch waits, in the order of their turns" {
@@ -1921,17 +1941,15 @@ test "whoever got no pitch waits, in the order of their turns" {
 
 // Returns a line for each pitch, such as "1 Ann" or "2 empty".
 fn street(client: TestClient, query: Str = "") -> List<Text> {
-  reply = client.get("{week_a}/street?{query}")
-  List.filled_by(reply.int_at("items.size"), at => {
-    is_empty = reply.json_at("items.{at}.vendor_id") == "null"
-    "{reply.int_at("items.{at}.pitch_id")} {if is_empty { "empty" } else { name_at(reply, at) }}"
+  items(client.get("{week_a}/street?{query}")).map(stall => {
+    is_empty = stall.json_at("vendor_id") == "null"
+    "{stall.int_at("pitch_id")} {if is_empty { "empty" } else { name_in(stall) }}"
   })
 }
 
 // Returns each pitch's, as JSON.
 fn problems(client: TestClient) -> List<Text> {
-  reply = client.get("{week_a}/street")
-  List.filled_by(reply.int_at("items.size"), at => reply.json_at("items.{at}.problems"))
+  items(client.get("{week_a}/street")).map(stall => stall.json_at("problems"))
 }
 
 test "the street shows the office who stands where, and a vendor their own pitch" {
@@ -1958,9 +1976,7 @@ test "the street lists each holder's problems, which free no pitch" {
     expect clerk.put("/pitches/1/neighbors/3", "").status() == 204
     expect clerk.patch("/permits/3", `{"is_revoked":true}`).status() == 204
     expect clerk.patch("/pitches/3", `{"is_offered":false}`).status() == 204
-    if has_old_keys {
-      expect not is_refused("update vendor set menu_key = 'old' where id < 3")
-    }
+    if has_old_keys { run_sql("update vendor set menu_key = 'old' where id < 3") }
 
     all_three = `["no_permit","not_offered","same_as_neighbor"]`
     expect problems(clerk) == [`["same_as_neighbor"]`, "[]", all_three]
@@ -1992,13 +2008,13 @@ test "Turkish menus from an earlier release are now identical, and their draw st
     where vendor.id = sold.id
     """
   inserts = drawn_week[..3] + [sold] + drawn_week[3..]
-  test_db.run(main, database.Migrations.steps[..steps_before_one_i], inserts: inserts, () => {
+  with_saved_rows(steps_before_one_i, inserts, () => {
     clerk = join("Cleo", "clerk")
     expect problems(clerk) == [`["same_as_neighbor"]`, `["same_as_neighbor"]`, "[]"]
 
     expect open_week(clerk, week_b).status() == 204
     for id in [1, 2] {
-      expect enter(accept(invite(clerk, "vendor", id), "vendor"), [id], week_b).status() == 204
+      expect enter(new_token(clerk, "vendor", id), [id], week_b).status() == 204
     }
 
     close_entries()
@@ -2022,10 +2038,9 @@ fn release(by: TestClient, name: Str, week_path: Str = week_a) -> Reply {
 
 // Returns a line for each, such as "released Bo 2", with " by 7" if that clerk caused it.
 fn changes(client: TestClient, query: Str = "") -> List<Text> {
-  reply = client.get("{week_a}/changes?{query}")
-  List.filled_by(reply.int_at("items.size"), at => {
-    (kind, pitch) = (reply.text_at("items.{at}.kind"), reply.json_at("items.{at}.pitch_id"))
-    line = "{kind} {name_at(reply, at)} {pitch} by {reply.json_at("items.{at}.clerk_id")}"
+  items(client.get("{week_a}/changes?{query}")).map(change => {
+    (kind, pitch) = (change.text_at("kind"), change.json_at("pitch_id"))
+    line = "{kind} {name_in(change)} {pitch} by {change.json_at("clerk_id")}"
     line.replace(" by null", "")
   })
 }
@@ -2158,7 +2173,7 @@ test "a vendor who leaves the list sets off a fill too" {
 test "a fill compares menus as they're written, even if their keys are from an earlier release" {
   old_key: Sql = each("'old'", "'old ' || id")
   with_drawn_week(scene: cast => {
-    expect not is_refused("update vendor set menu_key = {old_key}, checked_key = null")
+    run_sql("update vendor set menu_key = {old_key}, checked_key = null")
     expect release(cast.bo, "Bo").status() == 204
     expect changes(cast.clerk) == ["released Bo 2", "granted Flo 2"]
   })
@@ -2556,7 +2571,7 @@ test "a clerk who takes over a vendor's account can't repeat a ranking that's st
     expect open_week(clerk, week_c, "2027-03-06T12:00:00Z").status() == 204
     _ = (enter(ann, [2, 1], week_b), enter(ann, [3], week_c))
 
-    impostor = accept(invite(clerk, "Cleo", id_of(ann)), "Cleo")
+    impostor = new_token(clerk, "Cleo", id_of(ann))
     refused = repeat(impostor, week_c)
     expect refused.status() == 403 and refused.text_at("code") == "sealed"
     expect impostor.get("{week_c}/entry").text_at("code") == "sealed"
@@ -2569,7 +2584,7 @@ test "a vendor with a new token can repeat a closed week's entry, and read the c
   with_server(() => {
     (clerk, earlier, _) = four_weeks()
     _ = enter(earlier, [2, 1], week_b)
-    ann = accept(invite(clerk, "Ann", id_of(earlier)), "Ann")
+    ann = new_token(clerk, "Ann", id_of(earlier))
 
     move_clock_to("2027-03-12T11:59:59Z")
     expect repeat(ann, week_c).text_at("code") == "sealed" and ranking_in(ann, week_c) == []
@@ -2598,7 +2613,7 @@ test "a clerk who takes over an account isn't sent a repeat's answer under the v
     _ = enter(ann, [2, 1], week_b)
     expect is_repeat_of(repeat(with_key(ann, "repeat-1"), week_c), week_b, [2, 1])
 
-    impostor = accept(invite(clerk, "Cleo", id_of(ann)), "Cleo")
+    impostor = new_token(clerk, "Cleo", id_of(ann))
     expect repeat(with_key(impostor, "repeat-1"), week_c).text_at("code") == "sealed"
   })
 }
@@ -2700,9 +2715,7 @@ test "a repeat is saved whole or not at all, and only once, whatever fails" {
 
 // ## Keys and new tokens
 
-fn with_new_token(client: TestClient) -> TestClient {
-  accept(invite(admin(), "renewed", id_of(client)), "renewed")
-}
+fn with_new_token(client: TestClient) -> TestClient { new_token(admin(), "renewed", id_of(client)) }
 
 fn withdraw(vendor: TestClient, week_path: Str = week_a) -> Reply {
   vendor.delete("{week_path}/entry")
@@ -2836,14 +2849,10 @@ test "each of the admin's writes has keys that belong to the token, which is a s
 
 // Returns a line for each, such as "1 of 2: new > 2027-01-01..2027-12-31, by 1 Cleo".
 fn permit_changes(client: TestClient, query: Str = "") -> List<Text> {
-  reply = client.get("/permit-changes?{query}")
-  List.filled_by(reply.int_at("items.size"), at => {
-    [permit, vendor, clerk] = ["permit", "vendor", "clerk"].map(name => {
-      reply.int_at("items.{at}.{name}_id")
-    }) else panic("there are three")
-
-    terms = "{terms_at(reply, "items.{at}.before")} > {terms_at(reply, "items.{at}.after")}"
-    "{permit} of {vendor}: {terms}, by {clerk} {reply.text_at("items.{at}.clerk_name")}"
+  items(client.get("/permit-changes?{query}")).map(change => {
+    permit = "{change.int_at("permit_id")} of {change.int_at("vendor_id")}"
+    terms = "{terms_at(change, "before")} > {terms_at(change, "after")}"
+    "{permit}: {terms}, by {change.int_at("clerk_id")} {change.text_at("clerk_name")}"
   })
 }
 
@@ -3008,16 +3017,18 @@ test "edits to permits at once are listed in order, each from where the last lef
       expect cast.clerk.patch("/permits/{id}", terms).status() == 204
     }))
 
-    page = cast.auditor.get("/permit-changes")
+    listed = items(cast.auditor.get("/permit-changes"))
+    expect listed.size == 3
+
     var terms: Map<Int, Text> = Map.of([1, 2], id => (id, "2027-01-01..2027-12-31"))
-    for at in 0..3 {
-      edit present = terms.get(page.int_at("items.{at}.permit_id")) else panic("it's one of those")
-      expect terms_at(page, "items.{at}.before") == present
-      present = terms_at(page, "items.{at}.after")
+    for change in listed {
+      edit present = terms.get(change.int_at("permit_id")) else panic("it's one of those")
+      expect terms_at(change, "before") == present
+      present = terms_at(change, "after")
     }
 
     expect terms.values() == ["2027-01-01..2028-01-01 revoked", "2027-01-01..2027-12-31 revoked"]
-    expect List.filled_by(3, at => moment_at(page, "items.{at}.made_at")).is_sorted()
+    expect listed.map(change => moment_at(change, "made_at")).is_sorted()
   })
 }
 
@@ -3089,14 +3100,10 @@ fn put_off(clerk: TestClient) -> Int {
 test "a deadline that's slow to move either stays, or nobody has seen a ranking" {
   set_time_limit(120s)
   peek = each(Peek.all)
-  (stall, status): (Sql, Int) =
-    each(("lock table week in share mode", 409), ("select pg_advisory_xact_lock(1)::text", 204))
+  (stall, status): (Sql, Int) = each(("lock table week in share mode", 409), (stall_lock, 204))
   at_last_instant((clerk, impostor) => {
-    expect not is_refused("""
-      create function stall() returns trigger language plpgsql
-      as 'begin perform pg_advisory_xact_lock_shared(1); return new; end'
-      """)
-    expect not is_refused("""
+    add_stall_function()
+    run_sql("""
       create constraint trigger zz_stall after update on week deferrable initially deferred
       for each row execute function stall()
       """)
@@ -3164,10 +3171,8 @@ test "an entry that's being saved doesn't hold up a later deadline, and stops an
 // Holds up Ann's entry in week C, and whatever uses these tables or reads an outcome. A lock on the
 // outcomes' table would hold up every entry, since the database's rules name it.
 fn stall_crowds(held_for: Duration) {
-  expect not is_refused("alter table outcome enable row level security, force row level security")
-  expect not is_refused(
-    "create policy stall on outcome using (pg_advisory_xact_lock_shared(1)::text = '')"
-  )
+  run_sql("alter table outcome enable row level security, force row level security")
+  run_sql("create policy stall on outcome using (pg_advisory_xact_lock_shared(1)::text = '')")
   hold_lock(
     """
       do 'begin
@@ -3401,8 +3406,7 @@ fn Twins.change_market(edit self, monday: Int) {
       vendor_id = @market.permits[renewed].vendor_id
       last_day = monday + @rng.below(6)
       first_day = last_day + @rng.below(3)
-      terms = json.object().put("first_day", march(1)).put("last_day", march(last_day))
-      expect @clerk.patch("/permits/{renewed + 1}", terms.finish()).status() == 204
+      expect move_permit(@clerk, renewed + 1, march(1), march(last_day)).status() == 204
       expect issue_permit(@clerk, vendor_id, march(first_day), march(31)).status() == 201
       @market.permits[renewed] = model.Permit { ..@market.permits[renewed], first_day: 1, last_day }
       @market.permits.push(model.Permit { vendor_id, first_day, last_day: 31 })
@@ -3417,10 +3421,8 @@ fn Twins.change_market(edit self, monday: Int) {
 }
 
 fn Twins.check_report(self, day: Int) {
-  reply = @clerk.get("{report}?on={march(day)}")
-  lines = List.filled_by(reply.int_at("items.size"), at => {
-    line = "items.{at}"
-    (reply.int_at("{line}.vendor_id"), reply.int_at("{line}.losses"), reply.int_at("{line}.wins"))
+  lines = items(@clerk.get("{report}?on={march(day)}")).map(line => {
+    (line.int_at("vendor_id"), line.int_at("losses"), line.int_at("wins"))
   })
 
   expect lines == @market.unlucky(day).map(vendor => (vendor.id, vendor.losses, vendor.wins))
@@ -3486,7 +3488,7 @@ test "entries, repeats and new tokens in four weeks agree with a plain market" (
           3..=5 => twins.repeat_entry(at, monday)
           else => {
             (id, name) = (twins.market.vendors[at].id, vendor_names[at])
-            twins.vendors[at] = accept(invite(twins.clerk, name, id), name)
+            twins.vendors[at] = new_token(twins.clerk, name, id)
             twins.market.replace_token(id)
           }
         }
@@ -3500,19 +3502,23 @@ test "entries, repeats and new tokens in four weeks agree with a plain market" (
   })
 }
 
+fn Twins.draw_two_weeks(edit self) {
+  for (monday, closing_day) in [(8, 4), (15, 5)] {
+    (week_path, deadline) = (week_of(monday), noon_on(closing_day))
+    expect open_week(@clerk, week_path, deadline).status() == 204
+    for at in 0..@vendors.size { @change_entry(at, monday) }
+    move_clock_to(deadline)
+    _ = @market.draw(monday, run_draw(@clerk, week_path).text_at("seed"))
+  }
+}
+
 // Both weeks are drawn before either begins, so a vendor may hold two pitches at once.
 test "menus that change after two draws agree with a plain market" (seed: u64) {
   set_time_limit(5m)
   with_server(() => {
     var twins = Twins.open(seed)
     for at, dish in [0, 1, 2, 1] { twins.change_menu(at, dish) }
-    for (monday, closing_day) in [(8, 4), (15, 5)] {
-      (week_path, deadline) = (week_of(monday), noon_on(closing_day))
-      expect open_week(twins.clerk, week_path, deadline).status() == 204
-      for at in 0..4 { twins.change_entry(at, monday) }
-      move_clock_to(deadline)
-      _ = twins.market.draw(monday, run_draw(twins.clerk, week_path).text_at("seed"))
-    }
+    twins.draw_two_weeks()
 
     for day in [6, 14, 15, 21, 22] {
       move_clock_to(noon_on(day))
@@ -3528,17 +3534,15 @@ fn Twins.check_street(self, monday: Int) {
   stalls = json.decode<List<model.Stall>>(@clerk.get("{week_path}/street").json_at("items"))
   expect stalls == [1, 2, 3].filter_map(pitch => @market.stall(monday, pitch))
 
-  queue = @clerk.get("{week_path}/waiting")
-  expect List.filled_by(queue.int_at("items.size"), at => queue.int_at("items.{at}.vendor_id"))
+  expect items(@clerk.get("{week_path}/waiting")).map(line => line.int_at("vendor_id"))
     == @market.waiting.filter(waiter => waiter.monday == monday).map(waiter => waiter.vendor_id)
 
-  reply = @clerk.get("{week_path}/changes")
-  listed = List.filled_by(reply.int_at("items.size"), at => model.Change {
+  listed = items(@clerk.get("{week_path}/changes")).map(change => model.Change {
     monday,
-    kind: reply.text_at("items.{at}.kind"),
-    vendor_id: reply.int_at("items.{at}.vendor_id"),
-    pitch: reply.json_at("items.{at}.pitch_id").to_int(),
-    clerk_id: reply.json_at("items.{at}.clerk_id").to_int(),
+    kind: change.text_at("kind"),
+    vendor_id: change.int_at("vendor_id"),
+    pitch: change.json_at("pitch_id").to_int(),
+    clerk_id: change.json_at("clerk_id").to_int(),
   })
 
   expect listed == @market.changes.filter(change => change.monday == monday)
@@ -3568,13 +3572,7 @@ test "releases and fills in a changing market agree with a plain one" (seed: u64
     var twins = Twins.open(seed, vendor_count: 6)
     clerk_id = id_of(twins.clerk)
     for at in 0..6 { twins.change_menu(at, twins.rng.below(3)) }
-    for (monday, closing_day) in [(8, 4), (15, 5)] {
-      (week_path, deadline) = (week_of(monday), noon_on(closing_day))
-      expect open_week(twins.clerk, week_path, deadline).status() == 204
-      for at in 0..6 { twins.change_entry(at, monday) }
-      move_clock_to(deadline)
-      _ = twins.market.draw(monday, run_draw(twins.clerk, week_path).text_at("seed"))
-    }
+    twins.draw_two_weeks()
 
     for monday in [8, 15, 8, 15, 8, 15, 8, 15] {
       for _ in 0..2 { twins.change_market(monday) }
@@ -3616,7 +3614,7 @@ fn with_market(scene: fn()) {
 
 fn set_up_vendor(name: Str) -> Customer {
   (clerk, auditor) = (join("clerk", "clerk"), join("auditor", "auditor"))
-  vendor = accept(invite(clerk, name, id_of(trader(clerk, name, ["{name}'s pie"]))), name)
+  vendor = new_token(clerk, name, id_of(trader(clerk, name, ["{name}'s pie"])))
   _ = issue_permit(clerk, id_of(vendor))
   for list in ["/permits", "/permit-changes", "/invitations"] {
     _ = vendor.get("{list}?after={vendor.get("{list}?limit=1").text_at("next")}")
