@@ -1,75 +1,35 @@
 // These tests run the real server beside an empty database, on a simulated network and clock.
 import json
-import keys { FakeKeys }
 import random
 import sql
 import tasks
 import time
-import server/access_test { Customer }
-import server/db { Db, Schema }
-import server/request_search
-import server/scenarios {
-  Reply, TestClient, anonymous, as_user, checkpoint, kill, move_clock, start, wait,
-}
+import server/db { Schema }
+import server/scenarios { Reply, TestClient, anonymous, checkpoint, kill, move_clock, start, wait }
 import server/test_db
-import server/two_worlds
 import ./menus
 import ./model
-
-with scenarios
-
-const admin_token: Str = "the admin's token for tests"
-
-// The test database accepts any client, so its password is empty.
-with Keys, KeyChecks =
-  FakeKeys.with_keys([("DATABASE_URL", "".bytes), ("ADMIN_TOKEN", admin_token.bytes)])
-
-fn with_server(scene: fn()) { test_db.run(main, database.Migrations.steps, scene) }
-
-// Starts on a database that has run only its first `steps` migrations, and then had these rows
-// added.
-fn with_saved_rows(steps: Int, inserts: [Sql], scene: fn()) {
-  test_db.run(main, database.Migrations.steps[..steps], inserts: inserts, scene)
+import ./scenes/calls {
+  accept, add_account, add_pitch, add_vendor, admin, close_entries, count_winners, enter,
+  enter_both_weeks, fill, id_of, invite, is_repeat_of, is_same_as_neighbor, issue_permit,
+  issue_permits, join, menu_of, move_permit, new_token, open_week, outcome_of, ranking_in,
+  release_vendor, repeat, report, run_draw, set_entry, set_menu, unlucky, week_a, week_b, week_c,
+  week_d, week_of, with_key, with_new_token, with_token, withdraw,
+}
+import ./scenes/harness {
+  add_stall_function, first_release_steps, hold_lock, is_conflict, is_refused, items, march,
+  moment_at, move_clock_to, noon_on, revocation, run_sql, stall_lock, steps_before_one_i,
+  steps_before_permit_changes, steps_before_releases, with_saved_rows, with_server,
+}
+import ./scenes/markets {
+  Cast, Setback, add_street, changes, drawn_week, during_bos_release, four_weeks, open_market,
+  problems, release, street, three_winners, trader, vendor_names, waiting, with_drawn_week,
+  with_three_weeks,
 }
 
-// Returns each item of a page as if it were a whole reply, so that its fields can be read by name.
-fn items(page: Reply) -> List<Reply> {
-  List.filled_by(page.int_at("items.size"), at => Reply {
-    ..page,
-    body: page.json_at("items.{at}"),
-  })
-}
+with harness
 
 // ## Accounts
-
-fn with_token(name: Str, token: Str) -> TestClient {
-  as_user(name).with_header("authorization", "Bearer {token}")
-}
-
-fn admin() -> TestClient { with_token("admin", admin_token) }
-
-fn add_account(by: TestClient, name: Str, role: Str) -> Reply {
-  by.post("/accounts", json.object().put("name", name).put("role", role).finish())
-}
-
-fn invite(by: TestClient, name: Str, id: Int) -> TestClient {
-  with_token(name, by.post("/accounts/{id}/invitation", "").text_at("invitation"))
-}
-
-fn accept(invited: TestClient, name: Str) -> TestClient {
-  with_token(name, invited.post("/token", "").text_at("token"))
-}
-
-// `by` invites that account, and the invitation is exchanged.
-fn new_token(by: TestClient, name: Str, id: Int) -> TestClient {
-  accept(invite(by, name, id), name)
-}
-
-fn join(name: Str, role: Str) -> TestClient {
-  new_token(admin(), name, add_account(admin(), name, role).int_at("id"))
-}
-
-fn id_of(client: TestClient) -> Int { client.get("/me").int_at("id") }
 
 test "an account needs a name, a role and someone who may add it" {
   with_server(() => {
@@ -124,8 +84,6 @@ test "a clerk manages vendors' accounts and no others" {
 }
 
 // ## Invitations
-
-fn add_vendor(name: Str) -> Int { add_account(admin(), name, "vendor").int_at("id") }
 
 // Returns a line for each, such as "3 by 1, used".
 fn invitations(client: TestClient, query: Str = "") -> List<Text> {
@@ -314,12 +272,6 @@ test "when an exchange races its clerk's dismissal, the first counts, and a toke
 
 // ## Vendors
 
-fn set_menu(vendor: TestClient, menu: [Text]) -> Reply {
-  vendor.put("/me/menu", json.object().put("menu", menu).finish())
-}
-
-fn is_same_as_neighbor(reply: Reply) -> Bool { is_conflict(reply, "same_as_neighbor") }
-
 test "a vendor sets their menu, which only they and the office see" {
   with_server(() => {
     (clerk, ann, bo) = (join("Cleo", "clerk"), join("Ann", "vendor"), join("Bo", "vendor"))
@@ -337,17 +289,6 @@ test "a vendor sets their menu, which only they and the office see" {
 }
 
 // ## Permits
-
-fn issue_permit(
-  clerk: TestClient,
-  vendor_id: Int,
-  first_day: Str = "2027-01-01",
-  last_day: Str = "2027-12-31",
-) -> Reply {
-  body =
-    json.object().put("vendor_id", vendor_id).put("first_day", first_day).put("last_day", last_day)
-  clerk.post("/permits", body.finish())
-}
 
 test "a clerk maintains permits, and a vendor only reads their own" {
   with_server(() => {
@@ -394,17 +335,6 @@ test "a retry doesn't issue a permit twice, even if a reply is lost" {
 
 // ## Pitches
 
-fn add_pitch(clerk: TestClient, name: Str) -> Reply {
-  clerk.post("/pitches", json.object().put("name", name).finish())
-}
-
-// Adds pitches 1, 2 and 3, in a row.
-fn add_street(clerk: TestClient) {
-  for name in ["North", "Middle", "South"] { expect add_pitch(clerk, name).status() == 201 }
-  expect clerk.put("/pitches/1/neighbors/2", "").status() == 204
-  expect clerk.put("/pitches/3/neighbors/2", "").status() == 204
-}
-
 test "being neighbors is mutual" {
   with_server(() => {
     (clerk, ann) = (join("Cleo", "clerk"), join("Ann", "vendor"))
@@ -437,31 +367,6 @@ test "a clerk renames a pitch or takes it off offer, and no two have one name" {
 // ## Weeks
 // A scene begins on Monday 2027-03-01, just after 09:00.
 
-const week_a: Str = "/weeks/2027-03-08"
-const week_b: Str = "/weeks/2027-03-15"
-const week_c: Str = "/weeks/2027-03-22"
-const week_d: Str = "/weeks/2027-03-29"
-
-fn march(day: Int) -> Text { "2027-03-{day.zero_pad(2)}" }
-
-fn noon_on(day: Int) -> Text { "{march(day)}T12:00:00Z" }
-
-// Returns the path of the week that starts on that day of March.
-fn week_of(monday: Int) -> Text { "/weeks/{march(monday)}" }
-
-fn open_week(
-  clerk: TestClient,
-  week_path: Str = week_a,
-  closes_at: Str = "2027-03-05T12:00:00Z",
-) -> Reply {
-  clerk.put(week_path, json.object().put("closes_at", closes_at).finish())
-}
-
-fn move_clock_to(moment: Str) {
-  target = time.parse(moment) else panic("that's a time")
-  move_clock(target - Moment.from_ms(checkpoint().at))
-}
-
 test "a week is open until its deadline" {
   with_server(() => {
     (clerk, ann) = (join("Cleo", "clerk"), join("Ann", "vendor"))
@@ -490,39 +395,6 @@ test "a week starts on a Monday, and its deadline is between now and then" {
 }
 
 // ## Entries
-
-fn close_entries() { move_clock_to("2027-03-05T12:00:00Z") }
-
-// Returns a clerk, who has marked out the street and opened the week.
-fn open_market() -> TestClient {
-  clerk = join("Cleo", "clerk")
-  add_street(clerk)
-  expect open_week(clerk).status() == 204
-  clerk
-}
-
-// Returns a vendor who has a menu, and a permit for the year.
-fn trader(clerk: TestClient, name: Str, menu: [Text]) -> TestClient {
-  vendor = join(name, "vendor")
-  expect set_menu(vendor, menu).status() == 204
-  expect issue_permit(clerk, id_of(vendor)).status() == 201
-  vendor
-}
-
-fn enter(vendor: TestClient, ranking: [Int], week_path: Str = week_a) -> Reply {
-  vendor.put("{week_path}/entry", json.object().put("ranking", ranking).finish())
-}
-
-// Sends a statement straight to the database. The test fails if it's refused.
-fn run_sql(statement: Sql) {
-  with db.Pool = db.new_pool(), Db = test_db.of_scene() { _ = db.execute(db.unchecked(statement)) }
-}
-
-// Tries a statement, as a route with a bug might.
-fn is_refused(statement: Sql) -> Bool {
-  run_sql(statement) catch _ { return true }
-  false
-}
 
 test "a vendor enters, changes and withdraws until the deadline, and not after it" {
   with_server(() => {
@@ -569,45 +441,6 @@ test "an entry needs a menu, an open week, and real pitches that are each ranked
   })
 }
 
-test "only the vendor sees a ranking until entries close, and then the office does too" {
-  with_server(() => {
-    (clerk, auditor) = (open_market(), join("Aud", "auditor"))
-    (ann, bo) = (trader(clerk, "Ann", ["Tea"]), trader(clerk, "Bo", ["Pie"]))
-    _ = enter(ann, [3, 1])
-
-    move_clock_to("2027-03-05T11:59:59Z")
-    expect ann.get("{week_a}/entry").json_at("ranking") == "[3,1]"
-    expect bo.get("{week_a}/entry").status() == 404
-    for other in [clerk, auditor, bo, admin()] {
-      expect other.get("{week_a}/entries").status() == 403
-    }
-
-    close_entries()
-    for other in [clerk, auditor] {
-      expect other.get("{week_a}/entries").json_at("items.0.ranking") == "[3,1]"
-    }
-
-    for other in [bo, admin()] { expect other.get("{week_a}/entries").status() == 403 }
-  })
-}
-
-test "a clerk who takes over a vendor's account still can't read the ranking" {
-  with_server(() => {
-    clerk = open_market()
-    ann = trader(clerk, "Ann", ["Tea"])
-    _ = enter(ann, [3, 1])
-
-    impostor = new_token(clerk, "Cleo", id_of(ann))
-    expect impostor.get("{week_a}/entry").text_at("code") == "sealed"
-    close_entries()
-    expect impostor.get("{week_a}/entry").json_at("ranking") == "[3,1]"
-  })
-}
-
-fn with_key(client: TestClient, key: Str) -> TestClient {
-  client.with_header("idempotency-key", key)
-}
-
 test "a retried entry is saved once, and doesn't undo a later one" {
   with_server(() => {
     clerk = open_market()
@@ -645,74 +478,6 @@ test "an entry treats any key as the library's routes do" {
     ann = with_key(trader(open_market(), "Ann", ["Tea"]), key)
     entries = [1, 1, 2].map(pitch => enter(ann, [pitch]).status())
     expect entries == [1, 1, 2].map(dish => set_menu(ann, ["Dish {dish}"]).status())
-  })
-}
-
-// A client may make its key from the ranking, so it mustn't even show that a key was used.
-test "a clerk who takes over an account can't test a guess with the vendor's key" {
-  with_server(() => {
-    clerk = open_market()
-    ann = trader(clerk, "Ann", ["Tea"])
-    expect enter(with_key(ann, "entry-1"), [3, 1]).status() == 204
-
-    impostor = with_key(new_token(clerk, "Cleo", id_of(ann)), "entry-1")
-    guess = each([1, 3], [3, 1])
-    expect set_menu(impostor, ["Tea"]).status() == 204
-    expect enter(impostor, guess).status() == 204
-
-    // The guess was saved like any new entry, so this shows nothing of Ann's.
-    expect impostor.get("{week_a}/entry").json_at("ranking") == json.encode(guess)
-  })
-}
-
-fn enter_both_weeks(vendor: TestClient, ranking: [Int]) -> Reply {
-  expect enter(vendor, ranking).status() == 204
-  enter(with_key(vendor, "entry-1"), ranking, week_b)
-}
-
-// Ann and Cy rank the pitches one way in the first world, and another way in the second. A clerk
-// then takes over Cy's account. The outsiders call every route, including any that are added later,
-// and have to be sent the same bytes in both worlds.
-test "no reply to anyone else depends on an open ranking" {
-  set_time_limit(10m)
-  two_worlds.run(with_server, worlds => {
-    (clerk, auditor) = (open_market(), join("Aud", "auditor"))
-    (ann, bo) = (trader(clerk, "Ann", ["Tea"]), trader(clerk, "Bo", ["Tea"]))
-    cy = trader(clerk, "Cy", ["Pie"])
-    cy_id = id_of(cy)
-    expect open_week(clerk, week_b).status() == 204 and enter(bo, [3]).status() == 204
-    move_clock_to("2027-03-05T11:00:00Z")
-
-    // A guess replaces an entry, so Cy has a second one for the impostor to guess at.
-    _ = worlds.secretly_either(
-      owner: ann,
-      outsiders: [clerk, auditor, bo, admin()],
-      () => enter_both_weeks(cy, [3, 1]),
-      () => enter_both_weeks(cy, [2]),
-    )
-    impostor = new_token(clerk, "impostor", cy_id)
-    outsiders = [clerk, auditor, bo, admin(), impostor]
-    _ = worlds.secretly_either(
-      owner: ann,
-      outsiders,
-      () => enter(ann, [3, 1]),
-      () => enter(ann, [2]),
-    )
-
-    _ = enter(with_key(impostor, "entry-1"), [3, 1], week_b)
-    for outsider in outsiders { _ = run_draw(outsider) }
-  })
-}
-
-test "a vendor with a new token can replace their entry, and read that" {
-  with_server(() => {
-    clerk = open_market()
-    earlier = trader(clerk, "Ann", ["Tea"])
-    _ = enter(earlier, [3, 1])
-
-    ann = new_token(clerk, "Ann", id_of(earlier))
-    expect enter(ann, [2]).status() == 204
-    expect ann.get("{week_a}/entry").json_at("ranking") == "[2]"
   })
 }
 
@@ -773,22 +538,6 @@ test "when the first entry races a change of deadline, the deadline is the same 
 }
 
 // ## Draws
-
-fn run_draw(clerk: TestClient, week_path: Str = week_a) -> Reply {
-  clerk.post("{week_path}/draw", "")
-}
-
-// Returns the pitch that the vendor won, or why they didn't.
-fn outcome_of(vendor: TestClient, week_path: Str = week_a) -> Text {
-  reply = vendor.get("{week_path}/outcomes")
-  expect reply.int_at("items.size") == 1
-  result = reply.text_at("items.0.result")
-  if result == "won" { "pitch {reply.int_at("items.0.pitch_id")}" } else { result }
-}
-
-fn count_winners(client: TestClient, week_path: Str = week_a) -> Int {
-  client.get("{week_path}/outcomes").body.count(`"won"`)
-}
 
 test "a clerk draws a week once, after entries close" {
   with_server(() => {
@@ -923,16 +672,6 @@ test "one good permit is enough, wherever it comes among a vendor's others" {
   })
 }
 
-// Each permit is a first and a last day of March.
-fn issue_permits(clerk: TestClient, vendor_id: Int, valid: [(Int, Int)], revoked: [(Int, Int)]) {
-  for at, (first_day, last_day) in valid + revoked {
-    id = issue_permit(clerk, vendor_id, march(first_day), march(last_day)).int_at("id")
-    if at >= valid.size {
-      expect clerk.patch("/permits/{id}", `{"is_revoked":true}`).status() == 204
-    }
-  }
-}
-
 test "several permits cover a week if they leave no day out" {
   (valid, revoked, outcome): (List<(Int, Int)>, List<(Int, Int)>, Str) = each(
     ([(1, 10), (11, 31)], [], "pitch 1"),
@@ -1064,8 +803,6 @@ test "a replay doesn't match if the published seed isn't the one that was used" 
 // This is a draw as the first release saved it, in which Bo's ticket is the lower.
 const first_release_inputs: Str = `{"week":"2027-03-08","seed":"other","pitches":[1,2,3],"neighbors":[{"pitch_id":1,"neighbor_id":2}],"entrants":[{"vendor_id":1,"ranking":[2,3],"menu_key":"tea","permits":[{"id":1,"first_day":"2027-01-01","last_day":"2027-12-31","is_revoked":false}]},{"vendor_id":2,"ranking":[1],"menu_key":"tea","permits":[{"id":2,"first_day":"2027-01-01","last_day":"2027-12-31","is_revoked":false}]}]}`
 
-const first_release_steps = 19
-
 // The database would refuse a rigged draw today, so these are saved before it's migrated.
 test "an old draw replays, and one that was rigged doesn't match" {
   anns_pitch = each(3, 2)
@@ -1126,28 +863,6 @@ test "a draw is saved whole or not at all, whatever fails" {
   })
 }
 
-// Takes the statement's locks, and keeps them for a while.
-fn hold_lock(statement: Sql, held_for: Duration = 2s) {
-  var patient = test_db.of_scene()
-  patient.idle_transaction_timeout = none
-  with db.Pool = db.new_pool(), Db = patient {
-    db.transaction_no_retry(tx => {
-      _ = tx.execute_and_count(db.unchecked(statement))
-      wait(held_for)
-    })
-  }
-}
-
-// Adds `stall()`, for a trigger to call. It waits for as long as a test holds `stall_lock`.
-fn add_stall_function() {
-  run_sql("""
-    create function stall() returns trigger language plpgsql
-    as 'begin perform pg_advisory_xact_lock_shared(1); return new; end'
-    """)
-}
-
-const stall_lock: Sql = "select pg_advisory_xact_lock(1)::text"
-
 // The test holds a lock on Ann's entry, so her change begins in time and is still waiting at the
 // draw.
 test "a change that's still being saved when the draw begins is waited for" {
@@ -1172,34 +887,6 @@ test "a change that's still being saved when the draw begins is waited for" {
     expect drawn.status() == 201 and changed.status() == 204
     expect ann.get("{week_a}/entry").json_at("ranking") == "[3]" and outcome_of(ann) == "pitch 3"
   })
-}
-
-test "the office isn't shown a ranking that was withdrawn in time" {
-  with_server(() => {
-    clerk = open_market()
-    ann = trader(clerk, "Ann", ["Tea"])
-    _ = enter(ann, [1])
-    move_clock_to("2027-03-05T11:59:59Z")
-
-    (_, withdrawn, shown) = tasks.all(
-      () => hold_lock("select vendor_id from entry for no key update"),
-      () => {
-        wait(500ms)
-        withdraw(ann)
-      },
-      () => {
-        wait(1.5s)
-        clerk.get("{week_a}/entries")
-      },
-    )
-
-    expect withdrawn.status() == 204 and shown.json_at("items") == "[]"
-  })
-}
-
-// An empty ranking is no entry.
-fn set_entry(vendor: TestClient, ranking: [Int], week_path: Str = week_a) -> Reply {
-  if ranking.is_empty() { withdraw(vendor, week_path) } else { enter(vendor, ranking, week_path) }
 }
 
 // The change is held up past the deadline, either as it's saved or before it has reached the week.
@@ -1242,40 +929,6 @@ test "the first list of a week's entries is final, and has just the changes that
 }
 
 // ## Changes during a draw
-
-// Ann wants pitch 1, Bo wants 3 and Cy wants 2. Ann and Bo sell the same, and all three would win.
-fn three_winners(clerk: TestClient) -> List<TestClient> {
-  vendors = [("Ann", "Tea", 1), ("Bo", "Tea", 3), ("Cy", "Pie", 2)].map(((name, dish, pitch)) => {
-    vendor = trader(clerk, name, [dish])
-    expect enter(vendor, [pitch]).status() == 204
-    vendor
-  })
-
-  close_entries()
-  vendors
-}
-
-// Each of these keeps one or two of those three from winning, if it comes before the draw.
-type Setback = revoked_permit | copied_menu | new_neighbors | pitch_off_offer
-
-fn Setback.send(self, clerk: TestClient, cy: TestClient) -> Reply {
-  match self {
-    :revoked_permit => clerk.patch("/permits/3", `{"is_revoked":true}`)
-    :copied_menu => set_menu(cy, ["tea"])
-    :new_neighbors => clerk.put("/pitches/1/neighbors/3", "")
-    :pitch_off_offer => clerk.patch("/pitches/2", `{"is_offered":false}`)
-  }
-}
-
-// Sends it, and checks the reply that it gets if it comes after all three have won.
-fn Setback.check_too_late(self, clerk: TestClient, cy: TestClient) {
-  reply = @send(clerk, cy)
-  if self is :copied_menu {
-    expect is_same_as_neighbor(reply)
-  } else {
-    expect reply.status() == 204
-  }
-}
 
 // A lock stalls the draw, either between two of its reads or just before it saves.
 test "a change during a draw isn't confirmed until the draw is saved" {
@@ -1458,8 +1111,6 @@ fn three_holders(clerk: TestClient) -> (TestClient, TestClient, TestClient) {
   expect run_draw(clerk).status() == 201 and count_winners(clerk) == 3
   (ann, bo, di)
 }
-
-fn menu_of(vendor: TestClient) -> Text { vendor.get("/vendors").json_at("items.0.menu") }
 
 test "a winner can't copy a neighbor's present menu" {
   with_server(() => {
@@ -1796,14 +1447,6 @@ test "the database itself keeps a drawn week's entries, even if its clock is put
 
 // ## The report
 
-const report: Str = "/reports/unlucky-vendors"
-
-// Returns each line as a name and a count of losses.
-fn unlucky(clerk: TestClient, query: Str = "") -> List<Text> {
-  lines = items(clerk.get("{report}?{query}"))
-  lines.map(line => "{line.text_at("name")} {line.int_at("losses")}")
-}
-
 test "the report ranks vendors with valid permits by the draws that they lost" {
   with_server(() => {
     clerk = open_market()
@@ -1848,85 +1491,6 @@ test "the report ranks vendors with valid permits by the draws that they lost" {
 
 // ## After the draw
 
-// The vendors have the ids 1 to 6, and the clerk has 7.
-type Cast {
-  ann: TestClient,
-  bo: TestClient,
-  cy: TestClient,
-  di: TestClient,
-  ed: TestClient,
-  flo: TestClient,
-  clerk: TestClient,
-  auditor: TestClient,
-}
-
-const vendor_names: List<Text> = ["Ann", "Bo", "Cy", "Di", "Ed", "Flo"]
-
-// Pitches 1, 2 and 3 are on offer and 4 isn't, and only 1 and 2 are neighbors. Ed has no permit.
-// The service won't let a test pick the seed, so these save the draw. Its turns go by id.
-const drawn_week: List<Sql> = [
-  """
-    create table given (id, name, dish, ranking, result, pitch_id) as values
-      (1, 'Ann', 'Tea', array[1], 'won', 1),
-      (2, 'Bo', 'Soup', array[2, 1], 'won', 2),
-      (3, 'Cy', 'Pie', array[2, 3], 'won', 3),
-      (4, 'Di', 'Tea', array[2, 3], 'nothing_left', null),
-      (5, 'Ed', 'Jam', array[4, 2, 1], 'no_permit', null),
-      (6, 'Flo', 'Pie', array[4, 2], 'nothing_left', null)
-    """,
-  "insert into account (name, role) select name, 'vendor' from given order by id",
-  """
-    insert into vendor select id, array[dish], key, key
-    from given, encode(sha256(convert_to(lower(dish), 'UTF8')), 'hex') key
-    """,
-  "alter table permit disable trigger user",  // These are from before changes were listed.
-  """
-    insert into permit (vendor_id, first_day, last_day)
-    select id, '2027-01-01', '2027-12-31' from given where name <> 'Ed' order by id
-    """,
-  "alter table permit enable trigger user",
-  """
-    insert into pitch (name, is_offered)
-    values ('North', true), ('Middle', true), ('South', true), ('Yard', false)
-    """,
-  "insert into neighbor values (1, 2)",
-  "alter table entry disable trigger user",  // The rules would refuse entries this late.
-  "insert into week values ('2027-03-08', now())",
-  "insert into entry select '2027-03-08', id, ranking, 0 from given",
-  """
-    with saved as (insert into outcome select '2027-03-08', id, id, result, pitch_id from given)
-    insert into draw select '2027-03-08', 'seed-167', 7, now(), json_build_object(
-      'week', '2027-03-08', 'seed', 'seed-167', 'coverage', 'each_day', 'pitches', array[1, 2, 3],
-      'neighbors', array(select neighbor from neighbor),
-      'entrants', json_agg(json_build_object(
-        'vendor_id', id, 'ranking', ranking, 'menu_key', menu_key,
-        'permits', array(select permit from permit where vendor_id = given.id))))::text
-    from given join vendor using (id)
-    """,
-  "alter table entry enable trigger user",
-  "drop table given",
-]
-
-// The week is drawn after that many migrations, and the server runs the rest.
-fn with_drawn_week(steps: Int = database.Migrations.steps.size, scene: fn(Cast)) {
-  with_saved_rows(steps, drawn_week, () => {
-    [ann, bo, cy, di, ed, flo] = List.filled_by(6, at => {
-      new_token(admin(), vendor_names[at], at + 1)
-    }) else panic("there are six")
-
-    (clerk, auditor) = (join("Cleo", "clerk"), join("Aud", "auditor"))
-    scene(Cast { ann, bo, cy, di, ed, flo, clerk, auditor })
-  })
-}
-
-fn name_in(item: Reply) -> Text { vendor_names[item.int_at("vendor_id") - 1] }
-
-// Returns a line for each, such as "1 Di".
-fn waiting(client: TestClient, query: Str = "") -> List<Text> {
-  lines = items(client.get("{week_a}/waiting?{query}"))
-  lines.map(line => "{line.int_at("place")} {name_in(line)}")
-}
-
 test "whoever got no pitch waits, in the order of their turns" {
   with_drawn_week(scene: cast => {
     expect cast.auditor.get("{week_a}/replay").json_at("matches") == "true"
@@ -1937,19 +1501,6 @@ test "whoever got no pitch waits, in the order of their turns" {
     next = cast.clerk.get("{week_a}/waiting?limit=2").text_at("next")
     expect waiting(cast.clerk, "after={next}") == ["3 Flo"]
   })
-}
-
-// Returns a line for each pitch, such as "1 Ann" or "2 empty".
-fn street(client: TestClient, query: Str = "") -> List<Text> {
-  items(client.get("{week_a}/street?{query}")).map(stall => {
-    is_empty = stall.json_at("vendor_id") == "null"
-    "{stall.int_at("pitch_id")} {if is_empty { "empty" } else { name_in(stall) }}"
-  })
-}
-
-// Returns each pitch's, as JSON.
-fn problems(client: TestClient) -> List<Text> {
-  items(client.get("{week_a}/street")).map(stall => stall.json_at("problems"))
 }
 
 test "the street shows the office who stands where, and a vendor their own pitch" {
@@ -1991,8 +1542,6 @@ test "the street lists each holder's problems, which free no pitch" {
   })
 }
 
-const steps_before_one_i = 39
-
 // Ann and Bo won neighboring pitches when their menus' keys differed, and want them next week too.
 // `folded` is what each key was the hash of.
 test "Turkish menus from an earlier release are now identical, and their draw stands" {
@@ -2026,28 +1575,6 @@ test "Turkish menus from an earlier release are now identical, and their draw st
 }
 
 // ## Releases
-
-fn release_vendor(by: TestClient, id: Int, week_path: Str = week_a) -> Reply {
-  by.post("{week_path}/vendors/{id}/release", "")
-}
-
-fn release(by: TestClient, name: Str, week_path: Str = week_a) -> Reply {
-  at = vendor_names.find(name) else panic("that's one of the cast")
-  release_vendor(by, at + 1, week_path)
-}
-
-// Returns a line for each, such as "released Bo 2", with " by 7" if that clerk caused it.
-fn changes(client: TestClient, query: Str = "") -> List<Text> {
-  items(client.get("{week_a}/changes?{query}")).map(change => {
-    (kind, pitch) = (change.text_at("kind"), change.json_at("pitch_id"))
-    line = "{kind} {name_in(change)} {pitch} by {change.json_at("clerk_id")}"
-    line.replace(" by null", "")
-  })
-}
-
-fn is_conflict(reply: Reply, code: Str) -> Bool {
-  reply.status() == 409 and reply.text_at("code") == code
-}
 
 test "a holder gives up their pitch for good" {
   with_drawn_week(scene: cast => {
@@ -2095,10 +1622,6 @@ test "only the vendor or a clerk can release someone, who has to have had a turn
 }
 
 // ## Fills
-
-fn fill(by: TestClient, week_path: Str = week_a) -> Reply { by.post("{week_path}/fill", "") }
-
-const steps_before_releases = 31
 
 test "a released pitch goes to the first on the list who can have it, even in an old week" {
   with_drawn_week(each(steps_before_releases, database.Migrations.steps.size), cast => {
@@ -2315,24 +1838,6 @@ test "a vendor who copies a menu during a release gets the menu or the pitch bes
   })
 }
 
-// Bo's release is held up as it saves Flo's grant, and after it has read everything.
-fn during_bos_release(cast: Cast, act: concurrent fn()) {
-  (_, released, _) = tasks.all(
-    () => hold_lock("select turn from outcome where vendor_id = 6 for update"),
-    () => {
-      wait(500ms)
-      release(cast.bo, "Bo")
-    },
-    () => {
-      wait(1s)
-      act()
-    },
-  )
-
-  expect released.status() == 204
-  expect changes(cast.clerk).first_items(2) == ["released Bo 2", "granted Flo 2"]
-}
-
 type Rival =
   | same_release
   | next_release
@@ -2443,38 +1948,6 @@ test "a release and its fill both happen or neither does, whatever fails" {
 
 // ## Repeating an entry
 
-fn repeat(vendor: TestClient, week_path: Str) -> Reply {
-  vendor.post("{week_path}/entry/repeat", "")
-}
-
-fn is_repeat_of(reply: Reply, week_path: Str, ranking: [Int]) -> Bool {
-  body = json.object().put("from", week_path.trim_prefix("/weeks/")).put("ranking", ranking)
-  reply.status() == 200 and reply.body == body.finish()
-}
-
-// An empty ranking is no entry.
-fn ranking_in(vendor: TestClient, week_path: Str) -> List<Int> {
-  reply = vendor.get("{week_path}/entry")
-  if reply.status() == 404 { [] } else { json.decode<List<Int>>(reply.json_at("ranking")) }
-}
-
-// Returns a clerk, Ann and Bo. Week A has been drawn, and B, C and D are open. Each closes at noon
-// on the Friday before it.
-fn four_weeks() -> (TestClient, TestClient, TestClient) {
-  clerk = join("Cleo", "clerk")
-  for name in ["North", "Middle", "South"] { expect add_pitch(clerk, name).status() == 201 }
-  for monday in [8, 15, 22, 29] {
-    expect open_week(clerk, week_of(monday), noon_on(monday - 3)).status() == 204
-  }
-
-  (ann, bo) = (trader(clerk, "Ann", ["Tea"]), trader(clerk, "Bo", ["Pie"]))
-  expect enter(ann, [3, 1, 2]).status() == 204 and enter(bo, [2]).status() == 204
-  close_entries()
-  expect run_draw(clerk).status() == 201
-  expect outcome_of(ann) == "pitch 3" and outcome_of(bo) == "pitch 2"
-  (clerk, ann, bo)
-}
-
 test "a repeat makes an ordinary entry, in that week alone" {
   with_server(() => {
     (clerk, ann, bo) = four_weeks()
@@ -2564,36 +2037,6 @@ test "a repeat needs a week that has been opened, and a vendor" {
   })
 }
 
-// C is made to close before B, so a copy would show the office B's ranking early.
-test "a clerk who takes over a vendor's account can't repeat a ranking that's still sealed" {
-  with_server(() => {
-    (clerk, ann, _) = four_weeks()
-    expect open_week(clerk, week_c, "2027-03-06T12:00:00Z").status() == 204
-    _ = (enter(ann, [2, 1], week_b), enter(ann, [3], week_c))
-
-    impostor = new_token(clerk, "Cleo", id_of(ann))
-    refused = repeat(impostor, week_c)
-    expect refused.status() == 403 and refused.text_at("code") == "sealed"
-    expect impostor.get("{week_c}/entry").text_at("code") == "sealed"
-    move_clock_to("2027-03-06T12:00:00Z")
-    expect clerk.get("{week_c}/entries").json_at("items") == `[{"vendor_id":2,"ranking":[3]}]`
-  })
-}
-
-test "a vendor with a new token can repeat a closed week's entry, and read the copy" {
-  with_server(() => {
-    (clerk, earlier, _) = four_weeks()
-    _ = enter(earlier, [2, 1], week_b)
-    ann = new_token(clerk, "Ann", id_of(earlier))
-
-    move_clock_to("2027-03-12T11:59:59Z")
-    expect repeat(ann, week_c).text_at("code") == "sealed" and ranking_in(ann, week_c) == []
-    move_clock_to("2027-03-12T12:00:00Z")
-    expect is_repeat_of(repeat(ann, week_c), week_b, [2, 1]) and ranking_in(ann, week_c) == [2, 1]
-    expect is_repeat_of(repeat(ann, week_d), week_c, [2, 1])
-  })
-}
-
 test "a retried repeat gets its first answer, and doesn't undo a later entry" {
   with_server(() => {
     (_, ann, _) = four_weeks()
@@ -2604,17 +2047,6 @@ test "a retried repeat gets its first answer, and doesn't undo a later entry" {
     expect is_conflict(repeat(retrying, week_d), "key_reused")
     expect is_conflict(enter(retrying, [3], week_c), "key_reused")
     expect ranking_in(ann, week_c) == [2] and ranking_in(ann, week_d) == []
-  })
-}
-
-test "a clerk who takes over an account isn't sent a repeat's answer under the vendor's key" {
-  with_server(() => {
-    (clerk, ann, _) = four_weeks()
-    _ = enter(ann, [2, 1], week_b)
-    expect is_repeat_of(repeat(with_key(ann, "repeat-1"), week_c), week_b, [2, 1])
-
-    impostor = new_token(clerk, "Cleo", id_of(ann))
-    expect repeat(with_key(impostor, "repeat-1"), week_c).text_at("code") == "sealed"
   })
 }
 
@@ -2715,12 +2147,6 @@ test "a repeat is saved whole or not at all, and only once, whatever fails" {
 
 // ## Keys and new tokens
 
-fn with_new_token(client: TestClient) -> TestClient { new_token(admin(), "renewed", id_of(client)) }
-
-fn withdraw(vendor: TestClient, week_path: Str = week_a) -> Reply {
-  vendor.delete("{week_path}/entry")
-}
-
 test "a withdrawal is done again under a new token, though its key was used before" {
   with_server(() => {
     var ann = trader(open_market(), "Ann", ["Pie"])
@@ -2812,18 +2238,6 @@ fn KeyedWrite.check(self, by: TestClient, renew: fn() -> TestClient) {
   expect again.status() is 200..=204 | 404 | 409 and not again.contains("key_reused")
 }
 
-// Week A has been drawn, and has a pitch to fill. B has closed, and Ann has entered C.
-fn with_three_weeks(scene: fn(Cast)) {
-  with_drawn_week(scene: cast => {
-    expect open_week(cast.clerk, week_b).status() == 204
-    expect open_week(cast.clerk, week_c, "2027-03-19T12:00:00Z").status() == 204
-    expect cast.clerk.patch("/pitches/4", `{"is_offered":true}`).status() == 204
-    expect enter(cast.ann, [3], week_c).status() == 204
-    close_entries()
-    scene(cast)
-  })
-}
-
 test "each vendor's write has keys that belong to the token" {
   write = each(vendors_writes)
   with_three_weeks(cast => write.check(cast.ann, () => with_new_token(cast.ann)))
@@ -2860,15 +2274,6 @@ fn terms_at(reply: Reply, path: Str) -> Text {
   if reply.json_at(path) == "null" { return "new" }
   days = "{reply.text_at("{path}.first_day")}..{reply.text_at("{path}.last_day")}"
   if reply.json_at("{path}.is_revoked") == "true" { "{days} revoked" } else { days }
-}
-
-fn moment_at(reply: Reply, path: Str) -> Moment {
-  time.parse(reply.text_at(path)) else panic("that's a time")
-}
-
-fn move_permit(clerk: TestClient, id: Int, first_day: Str, last_day: Str) -> Reply {
-  terms = json.object().put("first_day", first_day).put("last_day", last_day)
-  clerk.patch("/permits/{id}", terms.finish())
 }
 
 test "a permit that's moved for a draw and then moved back is listed, on either side of the draw" {
@@ -2908,8 +2313,6 @@ test "a permit that's moved for a draw and then moved back is listed, on either 
   })
 }
 
-const steps_before_permit_changes = 40
-
 test "an older permit is listed once it's edited, and an edit that changes nothing isn't" {
   with_drawn_week(steps_before_permit_changes, cast => {
     clerk = cast.clerk
@@ -2948,17 +2351,6 @@ test "the database itself refuses a change to a permit that isn't listed just as
       with revoked as (update permit set is_revoked = true where id = 2) {revocation(2)}
       """)
   })
-}
-
-// Adds the row that lists a permit's revocation by Cleo.
-fn revocation(permit_id: Int) -> Sql {
-  """
-    insert into permit_change (
-      permit_id, vendor_id, old_first_day, old_last_day, old_is_revoked,
-      first_day, last_day, is_revoked, clerk_id, clerk_name)
-    select id, vendor_id, first_day, last_day, false, first_day, last_day, true, 1, 'Cleo'
-    from permit where id = {permit_id}
-    """
 }
 
 // Flo wins the next week, or is granted Bo's pitch, unless her permit is revoked first. A lock
@@ -3059,82 +2451,6 @@ test "a deadline moves if nobody has entered, or else only later and while entri
 
     kept = if is_allowed { closes_at } else { "2027-03-05T12:00:00Z" }
     expect time.parse(clerk.get(week_a).text_at("closes_at")) == time.parse(kept)
-  })
-}
-
-// The ways for someone else to come by Ann's ranking, once her week has closed.
-type Peek = list | old_entry | repeat | draw
-
-// Returns whether it gave the ranking away. `impostor` has a new token for her account.
-fn Peek.works(self, clerk: TestClient, impostor: TestClient) -> Bool {
-  reply = match self {
-    :list => clerk.get("{week_a}/entries")
-    :old_entry => impostor.get("{week_a}/entry")
-    :repeat => repeat(impostor, week_b)
-    :draw => run_draw(clerk)
-  }
-
-  if reply.status() < 300 { return true }
-  expect reply.text_at("code") == if self is :draw { "entries_open" } else { "sealed" }
-  false
-}
-
-// Ann has entered, and a clerk has taken her account over. Entries close in a second.
-fn at_last_instant(scene: fn(TestClient, TestClient)) {
-  with_server(() => {
-    clerk = open_market()
-    ann = trader(clerk, "Ann", ["Tea"])
-    _ = (open_week(clerk, week_b, "2027-03-12T12:00:00Z"), enter(ann, [3, 1]))
-    impostor = with_new_token(ann)
-    move_clock_to("2027-03-05T11:59:59Z")
-    scene(clerk, impostor)
-  })
-}
-
-fn put_off(clerk: TestClient) -> Int {
-  open_week(clerk, closes_at: "2027-03-06T12:00:00Z").status()
-}
-
-// The move is held up until after the old deadline. That's either before it writes the week, or by
-// a trigger in its commit. Triggers go by name, so that one comes after the database's rules.
-test "a deadline that's slow to move either stays, or nobody has seen a ranking" {
-  set_time_limit(120s)
-  peek = each(Peek.all)
-  (stall, status): (Sql, Int) = each(("lock table week in share mode", 409), (stall_lock, 204))
-  at_last_instant((clerk, impostor) => {
-    add_stall_function()
-    run_sql("""
-      create constraint trigger zz_stall after update on week deferrable initially deferred
-      for each row execute function stall()
-      """)
-
-    (_, moved, is_seen) = tasks.all(
-      () => hold_lock(stall),
-      () => {
-        wait(500ms)
-        put_off(clerk)
-      },
-      () => {
-        wait(1.5s)
-        peek.works(clerk, impostor)
-      },
-    )
-
-    expect moved == status and is_seen == (moved == 409)
-  })
-}
-
-test "when a move and a look race the deadline, a ranking is only seen if the move is refused" {
-  set_time_limit(120s)
-  peek = each(Peek.all)
-  at_last_instant((clerk, impostor) => {
-    move_clock_to("2027-03-05T11:59:59.99Z")
-    (moved, is_seen) = simulate(
-      only: [],
-      () => tasks.all(() => put_off(clerk), () => [0, 1].any(_ => peek.works(clerk, impostor))),
-    )
-
-    expect (moved, is_seen) is (204, false) | (409, _)
   })
 }
 
@@ -3597,83 +2913,4 @@ test "releases and fills in a changing market agree with a plain one" (seed: u64
       twins.check_report(monday)
     }
   })
-}
-
-// ## Every route
-
-// Both vendors share the street and two open weeks. Each has drawn weeks of their own: one that
-// they won, one that they wait in, and one that they left.
-fn with_market(scene: fn()) {
-  with_server(() => {
-    clerk = open_market()
-    _ = clerk.post("/pitches", `{"name":"Yard","is_offered":false}`)
-    _ = open_week(clerk, "/weeks/2027-05-03")
-    scene()
-  })
-}
-
-fn set_up_vendor(name: Str) -> Customer {
-  (clerk, auditor) = (join("clerk", "clerk"), join("auditor", "auditor"))
-  vendor = new_token(clerk, name, id_of(trader(clerk, name, ["{name}'s pie"])))
-  _ = issue_permit(clerk, id_of(vendor))
-  for list in ["/permits", "/permit-changes", "/invitations"] {
-    _ = vendor.get("{list}?after={vendor.get("{list}?limit=1").text_at("next")}")
-  }
-
-  (won, lost, left) = if name == access_test.names[0] {
-    ("2027-03-15", "2027-04-05", "2027-04-19")
-  } else {
-    ("2027-03-22", "2027-04-12", "2027-04-26")
-  }
-
-  entered: List<(Text, List<Int>)> = [(won, [1, 2]), (lost, [4]), (left, [1])]
-  for (monday, ranking) in entered {
-    _ = open_week(clerk, "/weeks/{monday}", time.format(Moment.from_ms(checkpoint().at) + 1m))
-    _ = enter(vendor, ranking, "/weeks/{monday}")
-    move_clock(2m)
-    _ = run_draw(clerk, "/weeks/{monday}")
-  }
-
-  _ = release_vendor(vendor, id_of(vendor), "/weeks/{left}")
-  for path in ["draw", "outcomes", "street"] { _ = vendor.get("/weeks/{won}/{path}") }
-  _ = (vendor.get("/weeks/{lost}/waiting"), vendor.get("/weeks/{left}/changes"))
-  _ = fill(clerk, "/weeks/{lost}")
-  _ = (enter(vendor, [3, 1]), vendor.get("{week_a}/entry"))
-  expect is_repeat_of(repeat(vendor, "/weeks/2027-05-03"), "/weeks/{left}", [1])
-
-  Customer {
-    people: [vendor],
-    staff: [clerk, auditor],
-    staff_only: [
-      "/accounts/*",
-      "/reports/*",
-      "POST PATCH /permits/*",
-      "POST PUT PATCH DELETE /pitches/*",
-      "PUT /weeks/:week",
-      "POST /weeks/:week/draw",
-      "POST /weeks/:week/fill",
-      "/weeks/:week/entries",
-      "/weeks/:week/inputs",
-      "/weeks/:week/replay",
-    ],
-    refused: [(auditor, "POST PUT PATCH DELETE /*")],
-    never_changes: [([clerk], "select * from entry")],
-  }
-}
-
-// This finds each route by itself, including any that are added later.
-test "each route keeps vendors apart" {
-  set_time_limit(5m)
-  access_test.run(with_market, set_up_vendor, read_rows: test_db.rows, except: [
-    :shared("GET /pitches"),
-    :shared("GET /weeks"),
-    :shared("GET /weeks/:week"),
-    :shared("GET /weeks/:week/draw"),
-    :shared_input("/weeks/:week/*", "week"),  // A week belongs to no one vendor.
-  ])
-}
-
-test "no request breaks a rule of the database or gets a 500" (seed: request_search.Seed) {
-  set_time_limit(5m)
-  request_search.run(with_market, seed, set_up_vendor)
 }
