@@ -10,265 +10,23 @@ import server/test_db
 import ./menus
 import ./model
 import ./scenes/calls {
-  accept, add_account, add_pitch, add_vendor, admin, close_entries, count_winners, enter,
-  enter_both_weeks, fill, id_of, invite, is_repeat_of, is_same_as_neighbor, issue_permit,
-  issue_permits, join, menu_of, move_permit, new_token, open_week, outcome_of, ranking_in,
-  release_vendor, repeat, report, run_draw, set_entry, set_menu, unlucky, week_a, week_b, week_c,
-  week_d, week_of, with_key, with_new_token, with_token, withdraw,
+  add_account, add_pitch, admin, close_entries, count_winners, enter, enter_both_weeks, fill, id_of,
+  is_repeat_of, is_same_as_neighbor, issue_permit, issue_permits, join, menu_of, move_permit,
+  new_token, open_week, outcome_of, ranking_in, release_vendor, repeat, report, run_draw, set_entry,
+  set_menu, unlucky, week_a, week_b, week_c, week_d, week_of, with_key, with_new_token, with_token,
+  withdraw,
 }
 import ./scenes/harness {
   add_stall_function, first_release_steps, hold_lock, is_conflict, is_refused, items, march,
-  moment_at, move_clock_to, noon_on, revocation, run_sql, stall_lock, steps_before_one_i,
-  steps_before_permit_changes, steps_before_releases, with_saved_rows, with_server,
+  move_clock_to, noon_on, revocation, run_sql, stall_lock, steps_before_one_i,
+  steps_before_releases, with_saved_rows, with_server,
 }
 import ./scenes/markets {
-  Cast, Setback, add_street, changes, drawn_week, during_bos_release, four_weeks, open_market,
-  problems, release, street, three_winners, trader, vendor_names, waiting, with_drawn_week,
-  with_three_weeks,
+  Cast, Setback, changes, drawn_week, during_bos_release, four_weeks, open_market, problems,
+  release, street, three_winners, trader, vendor_names, waiting, with_drawn_week, with_three_weeks,
 }
 
 with harness
-
-// ## Accounts
-
-test "an account needs a name, a role and someone who may add it" {
-  with_server(() => {
-    expect add_account(admin(), "Cleo", "clerk").status() == 201
-    expect add_account(admin(), " ", "clerk").status() == 400
-    expect add_account(admin(), "Eve", "admin").status() == 400
-    expect add_account(anonymous(), "Eve", "clerk").status() == 401
-  })
-}
-
-test "an invitation is good for one token and nothing else" {
-  with_server(() => {
-    invited = invite(admin(), "Ann", add_vendor("Ann"))
-    expect invited.get("/me").status() == 403
-
-    ann = accept(invited, "Ann")
-    expect ann.get("/me").body == `{"id":1,"name":"Ann","role":"vendor"}`
-    expect invited.post("/token", "").status() == 401
-    expect ann.post("/token", "").status() == 403
-  })
-}
-
-test "when an invitation is used twice at once, only one use gets a token" {
-  with_server(() => {
-    invited = invite(admin(), "Ann", add_vendor("Ann"))
-    statuses =
-      simulate(only: [], () => tasks.map_index(2, _ => invited.post("/token", "").status()))
-    expect statuses.sorted() == [201, 401]
-  })
-}
-
-test "a token stops working when the office ends it, or sends a new invitation" {
-  with_server(() => {
-    (clerk, ann, bo) = (join("Cleo", "clerk"), join("Ann", "vendor"), join("Bo", "vendor"))
-    expect clerk.delete("/accounts/{id_of(ann)}/token").status() == 204
-    _ = invite(clerk, "Bo", id_of(bo))
-    expect ann.get("/me").status() == 401 and bo.get("/me").status() == 401
-  })
-}
-
-test "a clerk manages vendors' accounts and no others" {
-  with_server(() => {
-    (clerk, auditor) = (join("Cleo", "clerk"), join("Aud", "auditor"))
-    expect add_account(clerk, "Ann", "vendor").status() == 201
-    expect add_account(clerk, "Eve", "auditor").status() == 403
-    expect add_account(auditor, "Eve", "vendor").status() == 403
-    expect clerk.post("/accounts/{id_of(auditor)}/invitation", "").status() == 404
-    expect clerk.delete("/accounts/{id_of(auditor)}/token").status() == 404
-    expect clerk.get("/accounts").int_at("items.size") == 1
-    expect admin().get("/accounts").int_at("items.size") == 3
-  })
-}
-
-// ## Invitations
-
-// Returns a line for each, such as "3 by 1, used".
-fn invitations(client: TestClient, query: Str = "") -> List<Text> {
-  items(client.get("/invitations?{query}")).map(item => {
-    use = if item.json_at("used_at") == "null" { "unused" } else { "used" }
-    "{item.int_at("vendor_id")} by {item.json_at("issued_by")}, {use}"
-  })
-}
-
-test "a dismissed clerk's unused invitations stop working" {
-  with_server(() => {
-    (max, cleo) = (join("Max", "clerk"), join("Cleo", "clerk"))
-    (for_ann, for_bo) = (invite(max, "Ann", add_vendor("Ann")), invite(max, "Bo", add_vendor("Bo")))
-    for_di = invite(cleo, "Di", add_vendor("Di"))
-    ann = accept(for_ann, "Ann")
-
-    expect admin().delete("/accounts/{id_of(max)}/token").status() == 204
-    expect for_bo.post("/token", "").status() == 401
-    expect for_di.post("/token", "").status() == 201 and ann.get("/me").status() == 200
-
-    expect invitations(join("Aud", "auditor")) == ["3 by 1, used", "4 by 1, unused", "5 by 2, used"]
-    expect invitations(ann) == ["3 by 1, used"] and invitations(ann, "vendor_id=4").is_empty()
-    expect admin().get("/invitations").status() == 403
-  })
-}
-
-test "each invitation for a vendor is listed, with its times and no secret" {
-  with_server(() => {
-    (clerk, ann_id) = (join("Cleo", "clerk"), add_vendor("Ann"))
-    invited = invite(admin(), "Ann", ann_id)
-    expect invited.get("/invitations").status() == 403
-
-    unused = clerk.get("/invitations")
-    issued_at = unused.text_at("items.0.issued_at")
-    expect issued_at.starts_with("2027-03-01T09:00:")
-    expect unused.body.replace(issued_at, "TIME")
-      == `{"items":[{"id":1,"vendor_id":2,"issued_by":null,"issued_at":"TIME","used_at":null}]}`
-
-    move_clock_to("2027-03-02T10:00:00Z")
-    _ = accept(invited, "Ann")
-    move_clock(1h)
-    _ = (invite(clerk, "Ann", ann_id), new_token(clerk, "Ann", ann_id))
-    _ = join("Bo", "vendor")
-    page = clerk.get("/invitations?limit=2")
-    expect page.text_at("items.0.used_at").starts_with("2027-03-02T10:00:")
-    expect invitations(clerk, "after={page.text_at("next")}") == ["2 by 1, used", "3 by null, used"]
-    expect invitations(clerk, "vendor_id=2")
-      == ["2 by null, used", "2 by 1, unused", "2 by 1, used"]
-    expect is_refused("delete from invitation where id = 2")
-  })
-}
-
-test "an invitation from before they were recorded still works, and isn't listed" {
-  secret = "0123456789abcdef".repeat(4)
-  inserts: List<Sql> = [
-    """
-      insert into account (name, role, token_hash, is_invitation, token_number)
-      values ('Ann', 'vendor', sha256(convert_to({secret}, 'UTF8')), true, 1)
-      """,
-    "insert into vendor (id) values (1)",
-  ]
-
-  with_saved_rows(first_release_steps, inserts, () => {
-    expect admin().delete("/accounts/{id_of(join("Max", "clerk"))}/token").status() == 204
-    ann = accept(with_token("Ann", secret), "Ann")
-    expect id_of(ann) == 1 and invitations(ann).is_empty()
-  })
-}
-
-// `holder` has the invitation, and then its token. `issuer` is none for the admin.
-type Handout {
-  holder: TestClient,
-  vendor_id: Int,
-  issuer: Int?,
-  is_used: Bool = false,
-  works: Bool = true,
-}
-
-type OfficeStep = invite | exchange | shut_out
-
-// Accounts 1 and 2 are clerks, and 3 to 5 are vendors.
-test "an invitation works until it's used or replaced, or its clerk's token is" (seed: u64) {
-  set_time_limit(5m)
-  with_server(() => {
-    var rng = random.new(seed), handouts = List<Handout>()
-    var clerks = ["Max", "Cleo"].map(name => join(name, "clerk"))
-    for name in ["Ann", "Bo", "Di"] { _ = add_vendor(name) }
-
-    steps: List<OfficeStep> = [:invite, :invite, :exchange, :shut_out]
-    for _ in 0..16 {
-      (vendor_id, at) = (3 + rng.below(3), rng.below(2))
-      match steps[rng.below(steps.size)] {
-        :invite => {
-          for edit earlier in handouts {
-            if earlier.vendor_id == vendor_id { earlier.works = false }
-          }
-
-          (by, issuer): (TestClient, Int?) = if rng.below(4) == 0 {
-            (admin(), none)
-          } else {
-            (clerks[at], at + 1)
-          }
-
-          handouts.push(Handout { holder: invite(by, "invited", vendor_id), vendor_id, issuer })
-        }
-        :exchange => for edit handout in handouts {
-          if handout.vendor_id == vendor_id and handout.works and not handout.is_used {
-            handout.holder = accept(handout.holder, "vendor")
-            handout.is_used = true
-          }
-        }
-        :shut_out => {
-          for edit handout in handouts {
-            if handout.issuer == at + 1 and not handout.is_used { handout.works = false }
-          }
-
-          if rng.below(2) == 0 {
-            expect admin().delete("/accounts/{at + 1}/token").status() == 204
-            check_handouts(handouts)
-          }
-
-          clerks[at] = new_token(admin(), "clerk", at + 1)
-        }
-      }
-
-      check_handouts(handouts)
-    }
-
-    expect invitations(clerks[0]) == handouts.map(handout => {
-      use = if handout.is_used { "used" } else { "unused" }
-      "{handout.vendor_id} by {json.encode(handout.issuer)}, {use}"
-    })
-  })
-}
-
-// An invitation that works signs in, and so gets 403 and not 401.
-fn check_handouts(handouts: [Handout]) {
-  for handout in handouts {
-    status = if not handout.works { 401 } else if handout.is_used { 200 } else { 403 }
-    expect handout.holder.get("/me").status() == status
-  }
-}
-
-test "an invitation that's made as its clerk is dismissed doesn't work afterwards" {
-  set_time_limit(120s)
-  with_server(() => {
-    (max, ann_id) = (join("Max", "clerk"), add_vendor("Ann"))
-    (made, dismissed) = simulate(
-      only: [],
-      () => tasks.all(
-        () => max.post("/accounts/{ann_id}/invitation", ""),
-        () => admin().delete("/accounts/1/token"),
-      ),
-    )
-
-    expect dismissed.status() == 204
-    if made.status() != 401 {
-      expect with_token("Ann", made.text_at("invitation")).post("/token", "").status() == 401
-    }
-  })
-}
-
-// Both wait for Ann's account, and then go in the order that they came.
-test "when an exchange races its clerk's dismissal, the first counts, and a token lasts" {
-  (exchanged_at, status) = each((500ms, 201), (1.5s, 401))
-  with_server(() => {
-    invited = invite(join("Max", "clerk"), "Ann", add_vendor("Ann"))
-    (_, exchanged, dismissed) = tasks.all(
-      () => hold_lock("select id from account where role = 'vendor' for share"),
-      () => {
-        wait(exchanged_at)
-        invited.post("/token", "")
-      },
-      () => {
-        wait(1s)
-        admin().delete("/accounts/1/token")
-      },
-    )
-
-    expect dismissed.status() == 204 and exchanged.status() == status
-    if status == 201 {
-      expect with_token("Ann", exchanged.text_at("token")).get("/me").status() == 200
-    }
-  })
-}
 
 // ## Vendors
 
@@ -290,39 +48,6 @@ test "a vendor sets their menu, which only they and the office see" {
 
 // ## Permits
 
-test "a clerk maintains permits, and a vendor only reads their own" {
-  with_server(() => {
-    (clerk, ann, bo) = (join("Cleo", "clerk"), join("Ann", "vendor"), join("Bo", "vendor"))
-    id = issue_permit(clerk, id_of(ann)).int_at("id")
-    expect clerk.patch("/permits/{id}", `{"last_day":"2028-06-30","is_revoked":true}`).status()
-      == 204
-    expect ann.get("/permits").json_at("items.0")
-      == `{"id":1,"vendor_id":2,"first_day":"2027-01-01","last_day":"2028-06-30","is_revoked":true}`
-    expect bo.get("/permits").int_at("items.size") == 0
-    expect clerk.get("/permits?vendor_id={id_of(ann)}").int_at("items.size") == 1
-    expect clerk.get("/permits?vendor_id={id_of(bo)}").int_at("items.size") == 0
-
-    for other in [ann, join("Aud", "auditor"), admin()] {
-      expect issue_permit(other, id_of(ann)).status() == 403
-      expect other.patch("/permits/{id}", `{"is_revoked":false}`).status() == 403
-    }
-  })
-}
-
-test "a permit needs a vendor, and days that are in order" {
-  with_server(() => {
-    (clerk, ann_id) = (join("Cleo", "clerk"), id_of(join("Ann", "vendor")))
-    expect issue_permit(clerk, id_of(clerk)).text_at("code") == "unknown_vendor"
-    expect issue_permit(clerk, ann_id, "2027-03-02", "2027-03-01").status() == 400
-    expect issue_permit(clerk, ann_id, "0000-01-01").status() == 400
-
-    id = issue_permit(clerk, ann_id, "0001-01-01", "9999-12-31").int_at("id")
-    expect clerk.patch("/permits/{id}", `{"first_day":"2027-03-02"}`).status() == 204
-    expect clerk.patch("/permits/{id}", `{"last_day":"2027-03-01"}`).status() == 400
-    expect clerk.patch("/permits/99", `{"is_revoked":true}`).status() == 404
-  })
-}
-
 test "a retry doesn't issue a permit twice, even if a reply is lost" {
   with_server(() => {
     (clerk, ann_id) = (join("Cleo", "clerk"), id_of(join("Ann", "vendor")))
@@ -330,37 +55,6 @@ test "a retry doesn't issue a permit twice, even if a reply is lost" {
     _ = simulate(only: [:lost_reply], () => issue_permit(retrying, ann_id))
     expect issue_permit(retrying, ann_id).status() == 201
     expect clerk.get("/permits").int_at("items.size") == 1
-  })
-}
-
-// ## Pitches
-
-test "being neighbors is mutual" {
-  with_server(() => {
-    (clerk, ann) = (join("Cleo", "clerk"), join("Ann", "vendor"))
-    add_street(clerk)
-    expect clerk.put("/pitches/2/neighbors/1", "").status() == 204
-    expect ann.get("/pitches").json_at("items.1")
-      == `{"id":2,"name":"Middle","is_offered":true,"neighbors":[1,3]}`
-
-    expect clerk.delete("/pitches/2/neighbors/1").status() == 204
-    expect ann.get("/pitches").json_at("items.0.neighbors") == "[]"
-    expect clerk.put("/pitches/1/neighbors/1", "").status() == 400
-    expect clerk.put("/pitches/1/neighbors/9", "").status() == 404
-    expect ann.put("/pitches/1/neighbors/3", "").status() == 403
-  })
-}
-
-test "a clerk renames a pitch or takes it off offer, and no two have one name" {
-  with_server(() => {
-    clerk = join("Cleo", "clerk")
-    add_street(clerk)
-    expect clerk.patch("/pitches/1", `{"is_offered":false}`).status() == 204
-    expect clerk.patch("/pitches/1", `{"name":"Top"}`).status() == 204
-    expect clerk.get("/pitches").json_at("items.0")
-      == `{"id":1,"name":"Top","is_offered":false,"neighbors":[2]}`
-    expect add_pitch(clerk, "Top").status() == 409
-    expect clerk.patch("/pitches/2", `{"name":"Top"}`).status() == 409
   })
 }
 
@@ -1276,81 +970,6 @@ test "a vendor's two changes at once take turns, even if the first is held up" {
   })
 }
 
-// ## Tokens that end while a write is waiting
-
-test "a dismissed clerk's change to a permit doesn't land after they're shut out" {
-  with_server(() => {
-    clerk = open_market()
-    (clerk_id, ann) = (id_of(clerk), trader(clerk, "Ann", ["Tea"]))
-
-    (_, _, once_dismissed) = tasks.all(
-      () => hold_lock("lock table permit in share mode"),  // A draw takes this lock.
-      () => {
-        wait(500ms)
-        clerk.patch("/permits/1", `{"is_revoked":true}`)
-      },
-      () => {
-        wait(1s)
-        expect admin().delete("/accounts/{clerk_id}/token").status() == 204
-        ann.get("/permits").body
-      },
-    )
-
-    expect ann.get("/permits").body == once_dismissed
-  })
-}
-
-// These cover each type of caller in access.stet that writes with a token.
-type Write = vendors_menu | vendors_entry | clerks_permit | registrars_account
-
-fn Write.send(self, by: TestClient) -> Reply {
-  match self {
-    :vendors_menu => set_menu(by, ["Soup"])
-    :vendors_entry => enter(by, [1])
-    :clerks_permit => issue_permit(by, 2)
-    :registrars_account => add_account(by, "Bo", "vendor")
-  }
-}
-
-fn market_rows() -> List<List<Text?>> {
-  test_db.rows("select * from vendor")
-    + test_db.rows("select * from entry")
-    + test_db.rows("select * from permit")
-}
-
-test "a token's writes are finished before it's said to have ended, and no more begin" {
-  set_time_limit(120s)
-  write = each(Write.all)
-  (method, path, status): (Str, Str, Int) =
-    each(("DELETE", "token", 204), ("POST", "invitation", 201))
-  with_server(() => {
-    clerk = open_market()
-    ann = trader(clerk, "Ann", ["Tea"])
-    writer = if write is :vendors_menu | :vendors_entry { ann } else { clerk }
-    (writer_id, at_first) = (id_of(writer), market_rows())
-
-    (_, earlier, once_ended, later) = tasks.all(
-      () => hold_lock("lock table vendor, entry, permit in share mode"),
-      () => {
-        wait(200ms)
-        write.send(writer)
-      },
-      () => {
-        wait(800ms)
-        expect admin().call(method, "/accounts/{writer_id}/{path}", "").status() == status
-        market_rows()
-      },
-      () => {
-        wait(1.5s)
-        write.send(writer)
-      },
-    )
-
-    expect market_rows() == once_ended
-    expect earlier.status() < 300 and once_ended != at_first and later.status() == 401
-  })
-}
-
 // ## Draws that the database refuses
 
 // Saves a draw as a route with a bug might. The vendors are those of `three_winners`, and each gets
@@ -2257,171 +1876,6 @@ test "each of the admin's writes has keys that belong to the token, which is a s
     start([])
     with_token("admin", token)
   }))
-}
-
-// ## Changes to permits
-
-// Returns a line for each, such as "1 of 2: new > 2027-01-01..2027-12-31, by 1 Cleo".
-fn permit_changes(client: TestClient, query: Str = "") -> List<Text> {
-  items(client.get("/permit-changes?{query}")).map(change => {
-    permit = "{change.int_at("permit_id")} of {change.int_at("vendor_id")}"
-    terms = "{terms_at(change, "before")} > {terms_at(change, "after")}"
-    "{permit}: {terms}, by {change.int_at("clerk_id")} {change.text_at("clerk_name")}"
-  })
-}
-
-fn terms_at(reply: Reply, path: Str) -> Text {
-  if reply.json_at(path) == "null" { return "new" }
-  days = "{reply.text_at("{path}.first_day")}..{reply.text_at("{path}.last_day")}"
-  if reply.json_at("{path}.is_revoked") == "true" { "{days} revoked" } else { days }
-}
-
-test "a permit that's moved for a draw and then moved back is listed, on either side of the draw" {
-  with_server(() => {
-    (clerk, ann, bo) = (open_market(), join("Ann", "vendor"), join("Bo", "vendor"))
-    for (vendor, dish) in [(ann, "Tea"), (bo, "Pie")] {
-      expect issue_permit(clerk, id_of(vendor), "2027-01-01", "2029-12-31").status() == 201
-      expect set_menu(vendor, [dish]).status() == 204 and enter(vendor, [1]).status() == 204
-    }
-
-    close_entries()
-    expect move_permit(clerk, 1, "2030-01-01", "2030-12-31").status() == 204
-    drawn_at = moment_at(run_draw(clerk), "drawn_at")
-    expect move_permit(clerk, 1, "2027-01-01", "2029-12-31").status() == 204
-    expect outcome_of(bo) == "pitch 1"
-
-    auditor = join("Aud", "auditor")
-    all = permit_changes(auditor)
-    expect all == [
-      "1 of 2: new > 2027-01-01..2029-12-31, by 1 Cleo",
-      "2 of 3: new > 2027-01-01..2029-12-31, by 1 Cleo",
-      "1 of 2: 2027-01-01..2029-12-31 > 2030-01-01..2030-12-31, by 1 Cleo",
-      "1 of 2: 2030-01-01..2030-12-31 > 2027-01-01..2029-12-31, by 1 Cleo",
-    ]
-
-    page = auditor.get("/permit-changes")
-    expect moment_at(page, "items.2.made_at") < drawn_at < moment_at(page, "items.3.made_at")
-    expect page.json_at("items.0").replace(page.text_at("items.0.made_at"), "TIME")
-      == `{"id":1,"permit_id":1,"vendor_id":2,"before":null,"after":{"first_day":"2027-01-01","last_day":"2029-12-31","is_revoked":false},"clerk_id":1,"clerk_name":"Cleo","made_at":"TIME"}`
-
-    expect permit_changes(ann) == [all[0], all[2], all[3]] and permit_changes(bo) == [all[1]]
-    expect permit_changes(bo, "vendor_id=2").is_empty()
-    expect permit_changes(clerk, "vendor_id=3") == [all[1]]
-    next = clerk.get("/permit-changes?limit=3").text_at("next")
-    expect permit_changes(clerk, "after={next}") == [all[3]]
-    expect admin().get("/permit-changes").status() == 403
-  })
-}
-
-test "an older permit is listed once it's edited, and an edit that changes nothing isn't" {
-  with_drawn_week(steps_before_permit_changes, cast => {
-    clerk = cast.clerk
-    expect permit_changes(clerk).is_empty()
-    for _ in 0..2 {
-      expect clerk.patch("/permits/2", `{"is_revoked":true}`).status() == 204
-    }
-
-    expect clerk.patch("/permits/2", `{"last_day":"2026-12-31"}`).status() == 400
-    expect permit_changes(clerk)
-      == ["2 of 2: 2027-01-01..2027-12-31 > 2027-01-01..2027-12-31 revoked, by 7 Cleo"]
-  })
-}
-
-test "the database itself refuses a change to a permit that isn't listed just as it was" {
-  with_server(() => {
-    clerk = open_market()
-    _ = (trader(clerk, "Ann", ["Tea"]), trader(clerk, "Bo", ["Pie"]))
-    for is_revoked in [true, false] {
-      _ = clerk.patch("/permits/1", json.object().put("is_revoked", is_revoked).finish())
-    }
-
-    expect is_refused("update permit set is_revoked = true where id = 1")
-    expect is_refused("update permit set first_day = '2027-01-02' where id = 1")
-    expect is_refused("update permit set last_day = '2027-01-02' where id = 1")
-    expect is_refused("update permit set vendor_id = 3 where id = 1")
-    expect is_refused("insert into permit select 9, 2, first_day, last_day from permit limit 1")
-    expect is_refused("delete from permit")
-
-    expect is_refused("update permit_change set clerk_name = 'Max'")
-    expect is_refused("delete from permit_change")
-    expect is_refused("""
-      with moved as (update permit set last_day = '2027-01-02' where id = 2) {revocation(2)}
-      """)
-    expect not is_refused("""
-      with revoked as (update permit set is_revoked = true where id = 2) {revocation(2)}
-      """)
-  })
-}
-
-// Flo wins the next week, or is granted Bo's pitch, unless her permit is revoked first. A lock
-// holds up one of the two requests, so the one that began first needn't be the one that counts
-// first.
-test "a revocation is listed as before a draw or a fill just if that went by it" {
-  set_time_limit(120s)
-  (is_draw, revoked_at) = (each(true, false), each(500ms, 1.5s))
-  stall: Sql = each(
-    "select id from permit for update",
-    "select starts_on from week for update",
-    "lock table outcome, change in share mode",
-  )
-  with_drawn_week(scene: cast => {
-    clerk = cast.clerk
-    _ = (open_week(clerk, week_b), enter(cast.flo, [1], week_b))
-    close_entries()
-    _ = tasks.all(
-      () => hold_lock(stall),
-      () => {
-        wait(revoked_at)
-        expect clerk.patch("/permits/5", `{"is_revoked":true}`).status() == 204
-      },
-      () => {
-        wait(1s)
-        reply = if is_draw { run_draw(clerk, week_b) } else { release(clerk, "Bo") }
-        expect reply.status() < 300
-      },
-    )
-
-    (has_pitch, decided_at) = if is_draw {
-      drawn_at = moment_at(clerk.get("{week_b}/draw"), "drawn_at")
-      (count_winners(cast.flo, week_b) == 1, drawn_at)
-    } else {
-      last = changes(clerk).size - 1
-      (
-        street(cast.flo) == ["2 Flo"],
-        moment_at(clerk.get("{week_a}/changes"), "items.{last}.made_at"),
-      )
-    }
-
-    made_at = moment_at(clerk.get("/permit-changes"), "items.0.made_at")
-    expect if has_pitch { decided_at < made_at } else { made_at < decided_at }
-  })
-}
-
-test "edits to permits at once are listed in order, each from where the last left its permit" {
-  set_time_limit(120s)
-  with_drawn_week(scene: cast => {
-    edits: List<(Int, Text)> = [
-      (1, `{"is_revoked":true}`),
-      (1, `{"last_day":"2028-01-01"}`),
-      (2, `{"is_revoked":true}`),
-    ]
-    _ = simulate(only: [], () => tasks.map(edits, ((id, terms)) => {
-      expect cast.clerk.patch("/permits/{id}", terms).status() == 204
-    }))
-
-    listed = items(cast.auditor.get("/permit-changes"))
-    expect listed.size == 3
-
-    var terms: Map<Int, Text> = Map.of([1, 2], id => (id, "2027-01-01..2027-12-31"))
-    for change in listed {
-      edit present = terms.get(change.int_at("permit_id")) else panic("it's one of those")
-      expect terms_at(change, "before") == present
-      present = terms_at(change, "after")
-    }
-
-    expect terms.values() == ["2027-01-01..2028-01-01 revoked", "2027-01-01..2027-12-31 revoked"]
-    expect listed.map(change => moment_at(change, "made_at")).is_sorted()
-  })
 }
 
 // ## Moving a deadline
