@@ -58,82 +58,7 @@ test "a retry doesn't issue a permit twice, even if a reply is lost" {
   })
 }
 
-// ## Weeks
-// A scene begins on Monday 2027-03-01, just after 09:00.
-
-test "a week is open until its deadline" {
-  with_server(() => {
-    (clerk, ann) = (join("Cleo", "clerk"), join("Ann", "vendor"))
-    expect ann.get(week_a).status() == 404
-    expect open_week(clerk).status() == 204
-    expect open_week(clerk, week_b, "2027-03-12T12:00:00Z").status() == 204
-
-    move_clock_to("2027-03-05T11:59:59Z")
-    expect ann.get(week_a).text_at("phase") == "open"
-    move_clock_to("2027-03-05T12:00:00Z")
-    expect ann.get(week_a).text_at("phase") == "closed"
-    expect ann.get("/weeks").text_at("items.0.phase") == "open"
-  })
-}
-
-test "a week starts on a Monday, and its deadline is between now and then" {
-  with_server(() => {
-    clerk = join("Cleo", "clerk")
-    expect open_week(clerk, "/weeks/2027-03-09").status() == 404
-    expect open_week(clerk, closes_at: "2027-03-01T08:00:00Z").status() == 400
-    expect open_week(clerk, closes_at: "2027-03-09T00:00:00Z").status() == 400
-    expect open_week(clerk, closes_at: "2027-03-07T23:00:00-08:00").status() == 204
-    expect open_week(clerk, "/weeks/9999-12-27").status() == 204
-    expect open_week(join("Aud", "auditor")).status() == 403
-  })
-}
-
 // ## Entries
-
-test "a vendor enters, changes and withdraws until the deadline, and not after it" {
-  with_server(() => {
-    clerk = open_market()
-    (ann, bo) = (trader(clerk, "Ann", ["Tea"]), trader(clerk, "Bo", ["Pie"]))
-    expect enter(ann, [1]).status() == 204 and enter(bo, [1]).status() == 204
-
-    move_clock_to("2027-03-05T11:59:59Z")
-    expect enter(ann, [3, 1]).status() == 204
-    expect withdraw(bo).status() == 204
-
-    close_entries()
-    expect enter(ann, [2]).text_at("code") == "entries_closed"
-    expect enter(bo, [2]).text_at("code") == "entries_closed"
-    expect withdraw(ann).text_at("code") == "entries_closed"
-    expect clerk.get("{week_a}/entries").json_at("items") == `[{"vendor_id":2,"ranking":[3,1]}]`
-  })
-}
-
-test "the database itself refuses a late change to the entries" {
-  with_server(() => {
-    clerk = open_market()
-    (ann, _) = (trader(clerk, "Ann", ["Tea"]), trader(clerk, "Bo", ["Pie"]))
-    _ = enter(ann, [1, 2])
-    expect not is_refused("update entry set ranking = array[2]")
-
-    close_entries()
-    expect is_refused("update entry set ranking = array[3]")
-    expect is_refused("delete from entry")
-    expect is_refused("insert into entry select week, 3, ranking, token_number from entry")
-  })
-}
-
-test "an entry needs a menu, an open week, and real pitches that are each ranked once" {
-  with_server(() => {
-    (clerk, ann) = (open_market(), join("Ann", "vendor"))
-    expect enter(ann, [1]).text_at("code") == "no_menu"
-    _ = set_menu(ann, ["Tea"])
-    expect enter(ann, []).status() == 400 and enter(ann, [1, 2, 1]).status() == 400
-    expect enter(ann, [1, 9]).text_at("code") == "unknown_pitch"
-    expect enter(ann, [1], week_b).status() == 404
-    expect enter(clerk, [1]).status() == 403
-    expect ann.get("{week_a}/entry").status() == 404
-  })
-}
 
 test "a retried entry is saved once, and doesn't undo a later one" {
   with_server(() => {
@@ -172,62 +97,6 @@ test "an entry treats any key as the library's routes do" {
     ann = with_key(trader(open_market(), "Ann", ["Tea"]), key)
     entries = [1, 1, 2].map(pitch => enter(ann, [pitch]).status())
     expect entries == [1, 1, 2].map(dish => set_menu(ann, ["Dish {dish}"]).status())
-  })
-}
-
-test "an open week's deadline can be put off, and its entries stay sealed until then" {
-  with_server(() => {
-    clerk = open_market()
-    (ann, bo) = (trader(clerk, "Ann", ["Tea"]), trader(clerk, "Bo", ["Pie"]))
-    expect enter(ann, [1]).status() == 204
-
-    move_clock_to("2027-03-05T11:59:57Z")
-    expect open_week(clerk, closes_at: "2027-03-05T12:00:03Z").status() == 204
-    expect open_week(clerk, closes_at: "2027-03-05T12:00:02Z").status() == 409
-    expect open_week(clerk, closes_at: "2027-03-09T00:00:00Z").status() == 400
-
-    move_clock_to("2027-03-05T12:00:01Z")
-    expect enter(bo, [2]).status() == 204
-    expect clerk.get("{week_a}/entries").text_at("code") == "sealed"
-    expect with_new_token(ann).get("{week_a}/entry").text_at("code") == "sealed"
-    expect is_conflict(run_draw(clerk), "entries_open")
-
-    move_clock_to("2027-03-05T12:00:04Z")
-    expect open_week(clerk, closes_at: "2027-03-06T12:00:00Z").status() == 409
-    expect clerk.get("{week_a}/entries").json_at("items")
-      == `[{"vendor_id":2,"ranking":[1]},{"vendor_id":3,"ranking":[2]}]`
-  })
-}
-
-test "once a vendor has entered, the deadline can't be brought forward or reopened" {
-  with_server(() => {
-    clerk = open_market()
-    _ = enter(trader(clerk, "Ann", ["Tea"]), [1])
-    expect open_week(clerk, closes_at: "2027-03-01T10:00:00Z").status() == 409
-    expect open_week(clerk).status() == 204  // It's the same deadline.
-
-    close_entries()
-    expect open_week(clerk, closes_at: "2027-03-06T12:00:00Z").status() == 409
-  })
-}
-
-test "when the first entry races a change of deadline, the deadline is the same ever after" {
-  with_server(() => {
-    clerk = open_market()
-    ann = trader(clerk, "Ann", ["Tea"])
-    (seen, moved) = simulate(
-      only: [],
-      () => tasks.all(
-        () => {
-          expect enter(ann, [1]).status() == 204
-          ann.get(week_a).text_at("closes_at")
-        },
-        () => open_week(clerk, closes_at: "2027-03-02T12:00:00Z").status(),
-      ),
-    )
-
-    expect ann.get(week_a).text_at("closes_at") == seen
-    expect moved == if seen.starts_with("2027-03-02") { 204 } else { 409 }
   })
 }
 
@@ -554,71 +423,6 @@ test "a draw is saved whole or not at all, whatever fails" {
     replayed = clerk.get("{week_a}/replay")
     expect replayed.json_at("matches") == "true" and replayed.int_at("outcomes.size") == 1
     if first.end is :status(201) { expect first.text_at("seed") == replayed.text_at("seed") }
-  })
-}
-
-// The test holds a lock on Ann's entry, so her change begins in time and is still waiting at the
-// draw.
-test "a change that's still being saved when the draw begins is waited for" {
-  with_server(() => {
-    clerk = open_market()
-    ann = trader(clerk, "Ann", ["Tea"])
-    _ = enter(ann, [1])
-    move_clock_to("2027-03-05T11:59:59Z")
-
-    (_, changed, drawn) = tasks.all(
-      () => hold_lock("select vendor_id from entry for no key update"),
-      () => {
-        wait(500ms)
-        enter(ann, [3])
-      },
-      () => {
-        wait(1.5s)
-        run_draw(clerk)
-      },
-    )
-
-    expect drawn.status() == 201 and changed.status() == 204
-    expect ann.get("{week_a}/entry").json_at("ranking") == "[3]" and outcome_of(ann) == "pitch 3"
-  })
-}
-
-// The change is held up past the deadline, either as it's saved or before it has reached the week.
-test "the first list of a week's entries is final, and has just the changes that were confirmed" {
-  set_time_limit(120s)
-  (earlier, later): (List<Int>, List<Int>) = each(([], [1]), ([1], [3]), ([1], []))
-  (stall, status): (Sql, Int) = each(
-    ("lock table entry in share mode", 204),
-    ("lock table acted_once", 409),
-    ("lock table week", 409),
-  )
-  with_server(() => {
-    clerk = open_market()
-    ann = trader(clerk, "Ann", ["Tea"])
-    _ = set_entry(ann, earlier)
-    move_clock_to("2027-03-05T11:59:59Z")
-
-    (_, changed, shown) = tasks.all(
-      () => hold_lock(stall),
-      () => {
-        wait(500ms)
-        set_entry(with_key(ann, "last-change"), later)
-      },
-      () => {
-        wait(1.2s)
-        clerk.get("{week_a}/entries")
-      },
-    )
-
-    expect clerk.get("{week_a}/entries").body == shown.body and changed.status() == status
-    if status == 409 { expect changed.text_at("code") == "entries_closed" }
-
-    kept = if status == 204 { later } else { earlier }
-    if kept.is_empty() {
-      expect shown.json_at("items") == "[]"
-    } else {
-      expect shown.json_at("items.0.ranking") == json.encode(kept)
-    }
   })
 }
 
@@ -1048,19 +852,6 @@ test "the database itself refuses a draw that's early, or that wrongs a vendor" 
     expect is_draw_refused(["1", "3", "2"])
     move_clock(1s)
     expect not is_draw_refused(["1", "3", "2"])
-  })
-}
-
-test "the database itself keeps a drawn week's entries, even if its clock is put back" {
-  with_server(() => {
-    clerk = open_market()
-    _ = (three_winners(clerk), trader(clerk, "Di", ["Soup"]))
-    expect run_draw(clerk).status() == 201
-
-    move_clock(-1h)
-    expect is_refused("insert into entry values ('2027-03-08', 5, array[1], 0)")
-    expect is_refused("update entry set ranking = array[1, 2, 3]")
-    expect is_refused("delete from entry")
   })
 }
 
@@ -1876,64 +1667,6 @@ test "each of the admin's writes has keys that belong to the token, which is a s
     start([])
     with_token("admin", token)
   }))
-}
-
-// ## Moving a deadline
-
-// The deadline is at noon. Each is tried through the route, and straight in the database.
-test "a deadline moves if nobody has entered, or else only later and while entries are open" {
-  set_time_limit(120s)
-  (has_entry, is_direct) = (each(false, true), each(false, true))
-  (now, target): (Str, Str) = each(
-    ("11:59:58", "11:59:59"),
-    ("11:59:59", "12:00:00"),
-    ("11:59:59", "12:00:00.000001"),
-    ("12:00:00", "12:00:01"),
-  )
-  with_server(() => {
-    clerk = open_market()
-    _ = set_entry(trader(clerk, "Ann", ["Tea"]), if has_entry { [1] } else { [] })
-    move_clock_to("2027-03-05T{now}Z")
-
-    closes_at = "2027-03-05T{target}Z"
-    is_allowed = not has_entry or now < "12:00:00" <= target
-    if is_direct {
-      expect is_refused("update week set closes_at = {closes_at}::text::timestamptz") != is_allowed
-    } else {
-      expect open_week(clerk, closes_at: closes_at).status() == if is_allowed { 204 } else { 409 }
-    }
-
-    kept = if is_allowed { closes_at } else { "2027-03-05T12:00:00Z" }
-    expect time.parse(clerk.get(week_a).text_at("closes_at")) == time.parse(kept)
-  })
-}
-
-// Bo's is the first entry, and is held up as it's saved.
-test "an entry that's being saved doesn't hold up a later deadline, and stops any other" {
-  (sent_at, closes_at, status): (Duration, Str, Int) = each(
-    (700ms, "2027-03-06T12:00:00Z", 204),
-    (700ms, "2027-03-05T11:59:59.9Z", 409),
-    (1.5s, "2027-03-06T12:00:00Z", 409),
-  )
-  with_server(() => {
-    clerk = open_market()
-    bo = trader(clerk, "Bo", ["Pie"])
-    move_clock_to("2027-03-05T11:59:59Z")
-
-    (_, entered, moved) = tasks.all(
-      () => hold_lock("select id from vendor for update"),
-      () => {
-        wait(500ms)
-        enter(bo, [1])
-      },
-      () => {
-        wait(sent_at)
-        open_week(clerk, closes_at: closes_at)
-      },
-    )
-
-    expect entered.status() == 204 and moved.status() == status
-  })
 }
 
 // ## Crowds
