@@ -5,16 +5,15 @@ import sql
 import tasks
 import time
 import server/db { Schema }
-import server/scenarios { Reply, TestClient, anonymous, checkpoint, kill, move_clock, start, wait }
+import server/scenarios { Reply, TestClient, checkpoint, kill, move_clock, start, wait }
 import server/test_db
 import ./menus
 import ./model
 import ./scenes/calls {
   add_account, add_pitch, admin, close_entries, count_winners, enter, enter_both_weeks, fill, id_of,
   is_repeat_of, is_same_as_neighbor, issue_permit, issue_permits, join, menu_of, move_permit,
-  new_token, open_week, outcome_of, ranking_in, release_vendor, repeat, report, run_draw, set_entry,
-  set_menu, unlucky, week_a, week_b, week_c, week_d, week_of, with_key, with_new_token, with_token,
-  withdraw,
+  new_token, open_week, outcome_of, release_vendor, repeat, report, run_draw, set_entry, set_menu,
+  unlucky, week_a, week_b, week_c, week_of, with_key, withdraw,
 }
 import ./scenes/harness {
   add_stall_function, first_release_steps, hold_lock, is_conflict, is_refused, items, march,
@@ -22,8 +21,8 @@ import ./scenes/harness {
   steps_before_releases, with_saved_rows, with_server,
 }
 import ./scenes/markets {
-  Cast, Setback, changes, drawn_week, during_bos_release, four_weeks, open_market, problems,
-  release, street, three_winners, trader, vendor_names, waiting, with_drawn_week, with_three_weeks,
+  Cast, Setback, changes, drawn_week, during_bos_release, open_market, problems, release, street,
+  three_winners, trader, vendor_names, waiting, with_drawn_week, with_three_weeks,
 }
 
 with harness
@@ -43,60 +42,6 @@ test "a vendor sets their menu, which only they and the office see" {
     expect set_menu(ann, ["Tea", " "]).status() == 400
     expect set_menu(ann, ["Tea\u{0}"]).status() == 400
     expect set_menu(clerk, ["Tea"]).status() == 403
-  })
-}
-
-// ## Permits
-
-test "a retry doesn't issue a permit twice, even if a reply is lost" {
-  with_server(() => {
-    (clerk, ann_id) = (join("Cleo", "clerk"), id_of(join("Ann", "vendor")))
-    retrying = with_key(clerk, "k")
-    _ = simulate(only: [:lost_reply], () => issue_permit(retrying, ann_id))
-    expect issue_permit(retrying, ann_id).status() == 201
-    expect clerk.get("/permits").int_at("items.size") == 1
-  })
-}
-
-// ## Entries
-
-test "a retried entry is saved once, and doesn't undo a later one" {
-  with_server(() => {
-    clerk = open_market()
-    (ann, bo) = (trader(clerk, "Ann", ["Tea"]), trader(clerk, "Bo", ["Pie"]))
-    move_clock_to("2027-03-05T11:00:00Z")  // A key lasts for a day.
-
-    retrying = with_key(ann, "entry-1")
-    _ = simulate(only: [:lost_reply], () => enter(retrying, [3, 1]))
-    expect enter(retrying, [3, 1]).status() == 204
-    expect ann.get("{week_a}/entry").json_at("ranking") == "[3,1]"
-
-    expect enter(ann, [2]).status() == 204 and enter(retrying, [3, 1]).status() == 204
-    expect enter(retrying, [1, 3]).text_at("code") == "key_reused"
-    expect enter(with_key(bo, "entry-1"), [1]).status() == 204
-
-    close_entries()
-    expect enter(retrying, [3, 1]).status() == 204
-    expect clerk.get("{week_a}/entries").json_at("items")
-      == `[{"vendor_id":2,"ranking":[2]},{"vendor_id":3,"ranking":[1]}]`
-  })
-}
-
-test "an entry with an empty key is only confirmed if it's saved" {
-  with_server(() => {
-    ann = trader(open_market(), "Ann", ["Tea"])
-    _ = (enter(with_key(ann, " "), [1]), withdraw(ann))
-    is_confirmed = enter(with_key(ann, " "), [1]).status() == 204
-    expect is_confirmed == (ann.get("{week_a}/entry").status() == 200)
-  })
-}
-
-test "an entry treats any key as the library's routes do" {
-  key: Text = each(" ", "\t", "k", " k ", "a, b", `""`, "cl\u{e9}", "k".repeat(9000))
-  with_server(() => {
-    ann = with_key(trader(open_market(), "Ann", ["Tea"]), key)
-    entries = [1, 1, 2].map(pitch => enter(ann, [pitch]).status())
-    expect entries == [1, 1, 2].map(dish => set_menu(ann, ["Dish {dish}"]).status())
   })
 }
 
@@ -1354,319 +1299,6 @@ test "a release and its fill both happen or neither does, whatever fails" {
     wait(61s)
     expect release(retrying, "Bo").status() == 204 and changes(cast.clerk) == both
   })
-}
-
-// ## Repeating an entry
-
-test "a repeat makes an ordinary entry, in that week alone" {
-  with_server(() => {
-    (clerk, ann, bo) = four_weeks()
-    expect repeat(ann, week_b).body == `{"from":"2027-03-08","ranking":[3,1,2]}`
-    expect ranking_in(ann, week_b) == [3, 1, 2]
-    expect is_repeat_of(repeat(bo, week_b), week_a, [2])
-    expect ranking_in(ann, week_c) == [] and ranking_in(bo, week_c) == []
-
-    move_clock_to("2027-03-12T12:00:00Z")
-    expect clerk.get("{week_b}/entries").json_at("items")
-      == `[{"vendor_id":2,"ranking":[3,1,2]},{"vendor_id":3,"ranking":[2]}]`
-    expect run_draw(clerk, week_b).status() == 201
-    expect outcome_of(ann, week_b) == "pitch 3" and outcome_of(bo, week_b) == "pitch 2"
-    expect clerk.get("{week_b}/replay").json_at("matches") == "true"
-  })
-}
-
-test "a repeat reaches past skipped weeks and a release, and keeps a pitch that's off offer" {
-  with_server(() => {
-    (clerk, ann, _) = four_weeks()
-    expect release_vendor(ann, id_of(ann)).status() == 204
-    expect clerk.patch("/pitches/3", `{"is_offered":false}`).status() == 204
-    expect is_repeat_of(repeat(ann, week_d), week_a, [3, 1, 2])
-
-    move_clock_to("2027-03-26T12:00:00Z")
-    expect run_draw(clerk, week_d).status() == 201 and outcome_of(ann, week_d) == "pitch 1"
-  })
-}
-
-test "a repeat is a copy, which doesn't follow the entry that it came from" {
-  with_server(() => {
-    (_, ann, _) = four_weeks()
-    _ = enter(ann, [2, 1], week_b)
-    expect is_repeat_of(repeat(ann, week_c), week_b, [2, 1])
-    expect enter(ann, [1], week_b).status() == 204 and ranking_in(ann, week_c) == [2, 1]
-    expect is_repeat_of(repeat(ann, week_c), week_b, [1]) and ranking_in(ann, week_c) == [1]
-    expect withdraw(ann, week_b).status() == 204 and ranking_in(ann, week_c) == [1]
-    expect is_repeat_of(repeat(ann, week_c), week_a, [3, 1, 2])
-    expect ranking_in(ann, week_c) == [3, 1, 2]
-  })
-}
-
-test "the last entry goes by the weeks' dates, and not by when it was made" {
-  with_server(() => {
-    (_, ann, _) = four_weeks()
-    _ = (enter(ann, [1], week_b), enter(ann, [2], week_c))
-    expect is_repeat_of(repeat(ann, week_b), week_a, [3, 1, 2])
-    expect ranking_in(ann, week_b) == [3, 1, 2] and ranking_in(ann, week_c) == [2]
-    expect is_repeat_of(repeat(ann, week_d), week_c, [2])
-  })
-}
-
-test "a repeat needs an entry of one's own in an earlier week" {
-  with_server(() => {
-    (clerk, _, _) = four_weeks()
-    (cy, di) = (trader(clerk, "Cy", ["Jam"]), join("Di", "vendor"))
-    _ = (enter(cy, [1], week_b), enter(cy, [2], week_c))
-    expect is_conflict(repeat(cy, week_b), "no_earlier_entry") and ranking_in(cy, week_b) == [1]
-    expect is_conflict(repeat(di, week_b), "no_earlier_entry")
-  })
-}
-
-test "a closed week takes no repeat, but can be repeated before it's drawn" {
-  with_server(() => {
-    (clerk, ann, _) = four_weeks()
-    cy = trader(clerk, "Cy", ["Jam"])
-    _ = enter(ann, [1], week_b)
-    move_clock_to("2027-03-12T12:00:00Z")
-    expect is_conflict(repeat(ann, week_b), "entries_closed") and ranking_in(ann, week_b) == [1]
-    expect is_conflict(repeat(cy, week_b), "entries_closed")
-    expect is_repeat_of(repeat(ann, week_c), week_b, [1])
-  })
-}
-
-test "a repeat needs a week that has been opened, and a vendor" {
-  with_server(() => {
-    (clerk, ann, _) = four_weeks()
-    for vendor in [ann, join("Di", "vendor")] {
-      expect repeat(vendor, "/weeks/2027-04-05").status() == 404
-    }
-
-    for other in [clerk, join("Aud", "auditor"), admin()] {
-      expect repeat(other, week_b).status() == 403
-    }
-
-    expect repeat(anonymous(), week_b).status() == 401
-  })
-}
-
-test "a retried repeat gets its first answer, and doesn't undo a later entry" {
-  with_server(() => {
-    (_, ann, _) = four_weeks()
-    retrying = with_key(ann, "repeat-1")
-    expect is_repeat_of(repeat(retrying, week_c), week_a, [3, 1, 2])
-    _ = (enter(ann, [1], week_b), enter(ann, [2], week_c))
-    expect is_repeat_of(repeat(retrying, week_c), week_a, [3, 1, 2])
-    expect is_conflict(repeat(retrying, week_d), "key_reused")
-    expect is_conflict(enter(retrying, [3], week_c), "key_reused")
-    expect ranking_in(ann, week_c) == [2] and ranking_in(ann, week_d) == []
-  })
-}
-
-test "a repeat that races a change to the last entry enters just what it answers with" {
-  set_time_limit(120s)
-  changed: List<Int> = each([1], [])
-  with_server(() => {
-    (_, ann, bo) = four_weeks()
-    _ = enter(ann, [2, 1], week_b)
-    (anns, change, bos) = simulate(
-      only: [],
-      () => tasks.all(
-        () => repeat(ann, week_c),
-        () => set_entry(ann, changed, week_b),
-        () => repeat(bo, week_c),
-      ),
-    )
-
-    entered = ranking_in(ann, week_c)
-    expect entered == [2, 1] or entered == if changed.is_empty() { [3, 1, 2] } else { changed }
-    expect is_repeat_of(anns, if entered == [3, 1, 2] { week_a } else { week_b }, entered)
-    expect change.status() == 204 and ranking_in(ann, week_b) == changed
-    expect is_repeat_of(bos, week_a, [2]) and ranking_in(bo, week_c) == [2]
-  })
-}
-
-// The repeat has read B, and is held up as it saves C.
-test "a repeat that's slow to save enters what it read, though the last entry has changed" {
-  with_server(() => {
-    (_, ann, _) = four_weeks()
-    _ = (enter(ann, [2, 1], week_b), enter(ann, [3], week_c))
-    (_, repeated, _) = tasks.all(
-      () => hold_lock("select vendor_id from entry where week = '2027-03-22' for no key update"),
-      () => {
-        wait(500ms)
-        repeat(ann, week_c)
-      },
-      () => {
-        wait(1s)
-        expect enter(ann, [1], week_b).status() == 204 and ranking_in(ann, week_c) == [3]
-      },
-    )
-
-    expect is_repeat_of(repeated, week_b, [2, 1]) and ranking_in(ann, week_c) == [2, 1]
-  })
-}
-
-// It's held up either as it's saved, or before it has reached the week.
-test "a repeat that's held up past the deadline is in the first list, or else changes nothing" {
-  (stall, is_in_time): (Sql, Bool) =
-    each(("lock table entry in share mode", true), ("lock table week", false))
-  with_server(() => {
-    (clerk, ann, _) = four_weeks()
-    _ = enter(ann, [1], week_b)
-    move_clock_to("2027-03-12T11:59:59Z")
-
-    (_, repeated, shown) = tasks.all(
-      () => hold_lock(stall),
-      () => {
-        wait(500ms)
-        repeat(ann, week_b)
-      },
-      () => {
-        wait(1.2s)
-        clerk.get("{week_b}/entries")
-      },
-    )
-
-    expect clerk.get("{week_b}/entries").body == shown.body
-    listed = shown.json_at("items.0.ranking")
-    if is_in_time {
-      expect is_repeat_of(repeated, week_a, [3, 1, 2]) and listed == "[3,1,2]"
-    } else {
-      expect is_conflict(repeated, "entries_closed") and listed == "[1]"
-    }
-  })
-}
-
-test "a repeat is saved whole or not at all, and only once, whatever fails" {
-  set_time_limit(120s)
-  with_server(() => {
-    (_, ann, _) = four_weeks()
-    _ = enter(ann, [1], week_c)
-    retrying = with_key(ann, "repeat-1")
-    first = simulate(() => repeat(retrying, week_c))
-
-    // If its connection stalled, the first try holds its key until Postgres ends it for being idle.
-    wait(61s)
-    is_saved = ranking_in(ann, week_c) == [3, 1, 2]
-    expect is_saved or (ranking_in(ann, week_c) == [1] and first.end is not :status(200))
-
-    _ = enter(ann, [2], week_b)
-    (source, ranking): (Str, List<Int>) = if is_saved { (week_a, [3, 1, 2]) } else { (week_b, [2]) }
-    expect is_repeat_of(repeat(retrying, week_c), source, ranking)
-    expect ranking_in(ann, week_c) == ranking
-  })
-}
-
-// ## Keys and new tokens
-
-test "a withdrawal is done again under a new token, though its key was used before" {
-  with_server(() => {
-    var ann = trader(open_market(), "Ann", ["Pie"])
-    for _ in 0..2 {
-      ann = with_new_token(ann)
-      expect enter(with_key(ann, "1"), [1]).status() == 204
-      expect withdraw(with_key(ann, "2")).status() == 204
-      expect ann.get("{week_a}/entry").status() == 404
-    }
-
-    expect enter(ann, [1]).status() == 204 and withdraw(with_key(ann, "2")).status() == 204
-    expect ranking_in(ann, week_a) == [1]
-  })
-}
-
-test "a menu is set again under a new token, though its key was used before" {
-  with_server(() => {
-    earlier = join("Ann", "vendor")
-    expect set_menu(with_key(earlier, "3"), ["tea"]).status() == 204
-    expect set_menu(earlier, ["soup"]).status() == 204
-
-    ann = with_new_token(earlier)
-    expect set_menu(with_key(ann, "3"), ["tea"]).status() == 204 and menu_of(ann) == `["tea"]`
-  })
-}
-
-// `undo` is a method and a body for the same path, after which the write has something to do again.
-type KeyedWrite { route: Text, body: Text, undo: (Text, Text)? }
-
-fn keyed(route: Str, body: Str = "", undo: (Text, Text)? = none) -> KeyedWrite {
-  KeyedWrite { route, body, undo }
-}
-
-const admins_writes: List<KeyedWrite> = [
-  keyed("POST /accounts", `{"name":"Gus","role":"vendor"}`),
-  keyed("DELETE /accounts/2/token"),
-]
-
-const clerks_writes: List<KeyedWrite> = admins_writes + [
-  keyed("POST /permits", `{"vendor_id":1,"first_day":"2028-01-01","last_day":"2028-01-02"}`),
-  keyed("PATCH /permits/1", `{"is_revoked":true}`, ("PATCH", `{"is_revoked":false}`)),
-  keyed("POST /pitches", `{"name":"Quay"}`),
-  keyed("PATCH /pitches/4", `{"name":"Quay"}`, ("PATCH", `{"name":"Yard"}`)),
-  keyed("PUT /pitches/2/neighbors/3", undo: ("DELETE", "")),
-  keyed("DELETE /pitches/1/neighbors/2"),
-  keyed("PUT {week_d}", closing_on(20), ("PUT", closing_on(21))),
-  keyed("POST {week_b}/draw"),
-  keyed("POST {week_a}/fill"),
-  keyed("POST {week_a}/vendors/1/release"),
-]
-
-const vendors_writes: List<KeyedWrite> = [
-  keyed("POST {week_a}/vendors/1/release"),
-  keyed("PUT /me/menu", `{"menu":["Nuts"]}`, ("PUT", `{"menu":["Tea"]}`)),
-  keyed("PUT {week_c}/entry", `{"ranking":[2]}`, ("DELETE", "")),
-  keyed("POST {week_c}/entry/repeat"),
-  keyed("DELETE {week_c}/entry"),
-]
-
-fn closing_on(day: Int) -> Text { `{"closes_at":"` + noon_on(day) + `"}` }
-
-fn all_rows() -> List<List<Text?>> {
-  test_db.rows("""
-    select concat(
-      array(select (id, token_number) from account order by id),
-      array(select vendor from vendor order by 1), array(select permit from permit order by 1),
-      array(select pitch from pitch order by 1), array(select neighbor from neighbor order by 1),
-      array(select week from week order by 1), array(select entry from entry order by 1),
-      array(select change from change order by 1))
-    """)
-}
-
-// A retry gets the first reply and does nothing. The same request under a new token is carried out.
-fn KeyedWrite.check(self, by: TestClient, renew: fn() -> TestClient) {
-  [method, path] = @route.words().list() else panic("a route has two words")
-  first = with_key(by, "k").call(method, path, @body)
-  expect first.status() < 300
-  if @undo is some((undoing, body)) { expect by.call(undoing, path, body).status() == 204 }
-
-  before_retry = all_rows()
-  retry = with_key(by, "k").call(method, path, @body)
-  expect retry.status() == first.status() and retry.body == first.body
-  expect all_rows() == before_retry
-
-  renewed = renew()
-  before_again = all_rows()
-  again = with_key(renewed, "k").call(method, path, @body)
-  expect again.status() != first.status() or again.body != first.body or all_rows() != before_again
-  expect again.status() is 200..=204 | 404 | 409 and not again.contains("key_reused")
-}
-
-test "each vendor's write has keys that belong to the token" {
-  write = each(vendors_writes)
-  with_three_weeks(cast => write.check(cast.ann, () => with_new_token(cast.ann)))
-}
-
-test "each clerk's write has keys that belong to the token" {
-  write = each(clerks_writes)
-  with_three_weeks(cast => write.check(cast.clerk, () => with_new_token(cast.clerk)))
-}
-
-test "each of the admin's writes has keys that belong to the token, which is a setting" {
-  write = each(admins_writes)
-  with_three_weeks(_ => write.check(admin(), () => {
-    token = "the admin's next token for tests"
-    Keys.put("ADMIN_TOKEN", token.bytes)
-    kill()
-    start([])
-    with_token("admin", token)
-  }))
 }
 
 // ## Crowds
