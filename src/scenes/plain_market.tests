@@ -1,20 +1,18 @@
-// These tests run the real server beside an empty database, on a simulated network and clock.
+// Random steps are sent to the server, and compared with the plain market in model.tests.
 import json
 import random
 import time
 import server/scenarios { TestClient, checkpoint }
 import server/test_db
-import ./model
-import ./scenes/calls {
+import ../model
+import ./calls {
   fill, id_of, is_repeat_of, is_same_as_neighbor, issue_permit, move_permit, new_token, open_week,
   release_vendor, repeat, report, run_draw, set_entry, set_menu, week_of,
 }
-import ./scenes/harness { items, march, move_clock_to, noon_on, with_server }
-import ./scenes/markets { open_market, trader, vendor_names }
+import ./harness { items, march, move_clock_to, noon_on, with_server }
+import ./markets { open_market, trader, vendor_names }
 
 with harness
-
-// ## Against a plain market
 
 // Each dish has two menus that are identical.
 const menus_of_dish: List<List<List<Text>>> = [
