@@ -3,11 +3,11 @@ import sql
 import tasks
 import server/scenarios { kill, move_clock, start, wait }
 import ./calls {
-  admin, close_entries, count_winners, enter, id_of, is_same_as_neighbor, issue_permit,
+  add_pitch, admin, close_entries, count_winners, enter, id_of, is_same_as_neighbor, issue_permit,
   issue_permits, join, move_permit, open_week, outcome_of, run_draw, set_menu, week_a, week_b,
 }
 import ./harness { hold_lock, is_refused, items, march, revocation, run_sql, with_server }
-import ./markets { Setback, open_market, three_winners, trader }
+import ./markets { Setback, open_market, problems, three_winners, trader }
 
 with harness
 
@@ -85,6 +85,39 @@ test "several permits cover a week if they leave no day out" {
     close_entries()
     expect run_draw(clerk).status() == 201 and outcome_of(cy) == outcome
     expect clerk.get("{week_a}/replay").json_at("matches") == "true"
+  })
+}
+
+// Week A runs from the 8th to the 14th. A row that's edited moves to the end of its table.
+test "a draw's inputs have the pitches on offer, the map and the week's permits, each in order" {
+  with_server(() => {
+    (clerk, ann) = (join("Cleo", "clerk"), join("Ann", "vendor"))
+    for name in ["North", "Middle", "South"] { expect add_pitch(clerk, name).status() == 201 }
+    expect clerk.post("/pitches", `{"name":"Yard","is_offered":false}`).status() == 201
+    for pair in ["3/neighbors/2", "2/neighbors/1"] {
+      expect clerk.put("/pitches/{pair}", "").status() == 204
+    }
+
+    expect clerk.patch("/pitches/1", `{"name":"Top"}`).status() == 204
+    ann_id = id_of(ann)
+    for last_day in [7, 8] {
+      expect issue_permit(clerk, ann_id, "2027-02-27", march(last_day)).status() == 201
+    }
+
+    issue_permits(clerk, ann_id, [(14, 28), (15, 28), (9, 13)], [(8, 14)])
+    _ = (open_week(clerk), set_menu(ann, ["Tea"]), enter(ann, [4, 1]))
+    expect clerk.delete("/accounts/{ann_id}/token").status() == 204
+
+    close_entries()
+    expect run_draw(clerk).status() == 201 and outcome_of(clerk) == "pitch 1"
+    expect problems(clerk) == ["[]", "[]", "[]"]
+
+    inputs = clerk.get("{week_a}/inputs")
+    expect inputs.json_at("pitches") == "[1,2,3]"
+    expect inputs.json_at("neighbors")
+      == `[{"pitch_id":1,"neighbor_id":2},{"pitch_id":2,"neighbor_id":3}]`
+    expect inputs.int_at("entrants.0.permits.size") == 4
+    expect [0, 1, 2, 3].map(at => inputs.int_at("entrants.0.permits.{at}.id")) == [2, 3, 5, 6]
   })
 }
 

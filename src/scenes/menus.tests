@@ -2,10 +2,11 @@
 import sql
 import tasks
 import server/scenarios { TestClient, wait }
+import server/test_db
 import ../menus
 import ./calls {
-  add_pitch, close_entries, count_winners, enter, enter_both_weeks, is_same_as_neighbor, join,
-  menu_of, new_token, open_week, outcome_of, run_draw, set_menu, week_a, week_b,
+  add_pitch, close_entries, count_winners, enter, enter_both_weeks, id_of, is_same_as_neighbor,
+  join, menu_of, new_token, open_week, outcome_of, run_draw, set_menu, week_a, week_b,
 }
 import ./harness {
   add_stall_function, hold_lock, move_clock_to, noon_on, run_sql, stall_lock, steps_before_one_i,
@@ -25,6 +26,7 @@ test "a vendor sets their menu, which only they and the office see" {
     expect clerk.get("/vendors").int_at("items.size") == 2
     expect bo.get("/vendors").json_at("items") == `[{"id":3,"name":"Bo","menu":[]}]`
     expect bo.get("/vendors/2").status() == 404
+    expect clerk.get("/vendors/{id_of(clerk)}").status() == 404
 
     expect set_menu(ann, []).status() == 400
     expect set_menu(ann, ["Tea", " "]).status() == 400
@@ -147,6 +149,22 @@ test "a pitch is held until its week's Sunday ends in UTC" {
   })
 }
 
+test "a menu that's sent before Sunday ends still can't be a neighbor's, though it's held up" {
+  with_server(() => {
+    (_, bo, _) = three_holders(open_market())
+    move_clock_to("2027-03-14T23:59:59Z")
+    (_, copied) = tasks.all(
+      () => hold_lock("lock table vendor in share mode"),
+      () => {
+        wait(500ms)
+        set_menu(bo, ["Tea"])
+      },
+    )
+
+    expect is_same_as_neighbor(copied) and set_menu(bo, ["Tea"]).status() == 204
+  })
+}
+
 test "vendors who hold pitches in different weeks aren't neighbors" {
   with_server(() => {
     clerk = open_market()
@@ -211,7 +229,11 @@ test "every neighbor's menu counts, even if they're read in several batches" {
     }
 
     close_entries()
-    expect run_draw(clerk).status() == 201
+    fresh_keys = test_db.rows("select menu_key, checked_key from vendor order by id")
+    run_sql("update vendor set menu_key = 'old'")
+    expect run_draw(clerk).status() == 201 and count_winners(clerk) == 25
+    expect test_db.rows("select menu_key, checked_key from vendor order by id") == fresh_keys
+
     run_sql("update vendor set menu_key = 'old'")
     for at in 1..25 {
       expect is_same_as_neighbor(set_menu(vendors[0], ["Dish {at}"]))

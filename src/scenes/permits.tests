@@ -115,6 +115,14 @@ test "an older permit is listed once it's edited, and an edit that changes nothi
   })
 }
 
+test "an empty patch is accepted, and isn't listed" {
+  with_server(() => {
+    clerk = join("Cleo", "clerk")
+    _ = trader(clerk, "Ann", ["Tea"])
+    expect clerk.patch("/permits/1", "\{}").status() == 204 and permit_changes(clerk).size == 1
+  })
+}
+
 test "the database itself refuses a change to a permit that isn't listed just as it was" {
   with_server(() => {
     clerk = open_market()

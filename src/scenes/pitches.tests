@@ -16,6 +16,7 @@ test "being neighbors is mutual" {
 
     expect clerk.delete("/pitches/2/neighbors/1").status() == 204
     expect ann.get("/pitches").json_at("items.0.neighbors") == "[]"
+    expect clerk.delete("/pitches/1/neighbors/3").status() == 404
     expect clerk.put("/pitches/1/neighbors/1", "").status() == 400
     expect clerk.put("/pitches/1/neighbors/9", "").status() == 404
     expect ann.put("/pitches/1/neighbors/3", "").status() == 403

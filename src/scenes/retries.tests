@@ -1,13 +1,15 @@
 // Writes that are sent again under an Idempotency-Key. sealing.tests checks that a key gives no
 // ranking away.
+import sql
 import server/scenarios { TestClient, kill, start }
 import server/test_db
 import ./calls {
-  admin, close_entries, enter, id_of, is_repeat_of, issue_permit, join, menu_of, ranking_in, repeat,
-  set_menu, week_a, week_b, week_c, week_d, with_key, with_new_token, with_token, withdraw,
+  accept, add_vendor, admin, close_entries, enter, id_of, is_repeat_of, issue_permit, join, menu_of,
+  open_week, ranking_in, repeat, set_menu, week_a, week_b, week_c, week_d, with_key, with_new_token,
+  with_token, withdraw,
 }
-import ./harness { is_conflict, move_clock_to, noon_on, with_server }
-import ./markets { four_weeks, open_market, trader, with_three_weeks }
+import ./harness { is_conflict, move_clock_to, noon_on, run_sql, with_server }
+import ./markets { four_weeks, open_market, trader, with_drawn_week, with_three_weeks }
 
 with harness
 
@@ -71,6 +73,78 @@ test "an entry treats any key as the library's routes do" {
     ann = with_key(trader(open_market(), "Ann", ["Tea"]), key)
     entries = [1, 1, 2].map(pitch => enter(ann, [pitch]).status())
     expect entries == [1, 1, 2].map(dish => set_menu(ann, ["Dish {dish}"]).status())
+  })
+}
+
+test "an entry has keys of its own and is compared as it's read, unlike a menu or a withdrawal" {
+  with_server(() => {
+    ann = trader(open_market(), "Ann", ["Pie"])
+    retrying = with_key(ann, "k")
+    expect retrying.put("{week_a}/entry", `{"ranking":[1]}`).status() == 204
+    expect enter(ann, [2]).status() == 204
+    expect retrying.put("{week_a}/entry", `{ "ranking": [1] }`).status() == 204
+    expect ranking_in(ann, week_a) == [2]
+
+    expect retrying.put("/me/menu", `{"menu":["Tea"]}`).status() == 204
+    expect is_conflict(retrying.put("/me/menu", `{ "menu": ["Tea"] }`), "key_reused")
+    expect is_conflict(withdraw(retrying), "key_reused") and ranking_in(ann, week_a) == [2]
+
+    expect enter(retrying, []).status() == 400 and set_menu(retrying, []).status() == 400
+
+    // A test's client leaves an empty header out, and a space arrives as an empty value.
+    empty = with_key(ann, " ")
+    for reply in [enter(empty, [1]), set_menu(empty, ["Tea"])] {
+      expect reply.status() == 400 and reply.text_at("code") == "odd_key"
+    }
+  })
+}
+
+test "making or exchanging an invitation ignores its key" {
+  with_server(() => {
+    (clerk, path) =
+      (with_key(join("Cleo", "clerk"), "i"), "/accounts/{add_vendor("Ann")}/invitation")
+    first = clerk.post(path, "").text_at("invitation")
+    invited = with_key(with_token("Ann", first), "t")
+    ann = accept(invited, "Ann")
+    expect invited.post("/token", "").status() == 401 and ann.get("/me").status() == 200
+
+    again = clerk.post(path, "")
+    expect again.status() == 201 and again.text_at("invitation") != first
+    expect ann.get("/me").status() == 401
+  })
+}
+
+// These are the rows that an earlier build saved for Ann's entry, repeat and withdrawal in week B.
+const saved_keys: Sql = """
+  insert into acted_once (who, key, sum, status, at, rank, outcome, response, until_ms)
+  select who, chr(10) || chr(10) || key, decode(sum, 'hex'), status, now(), 0, 'saved',
+    decode(response, 'hex'), 1803978000000
+  from (values
+    ('1/2', 200,
+      '4462fc7c32ff867a8edf52aba6e763cb7e3285f061f8d33de04facd1f44b8c63',
+      'd0e0be27bcf315d1d9c0b22ef535aca5c639118c106cd6d11b59499360662448',
+      '6b6570743196d2e34bc146ef87445d0e005bbec95d1a56c0d51d424398d568ac11df1976f06204901972576edb137cfd36af'),
+    ('1/2', 200,
+      '0d52c10cce99bd99f833d4628660c8b51a28bcb64076669b92a1bb9dad88f1cf',
+      'ee5a55e1e48e7cab38ac875b96c642242288f6affd72ca67a360b6e9a6f3592c',
+      '6b65707431322f67af537d83b5faa4f0470802e63f6fc523102028cd8a9dd169d985de93b7ce8239df696f25c39c9026de3e032f298518b1e4238e8d059f66e33e49659ab4d2ee7e480f162d0855450ce8ac'),
+    ('1/2/writes', 204,
+      'a929136c4910d110dac1c9d7d85405a45ba2114adcbba531e9af6682858ffb67',
+      'ad5ba6bb8c67a3511fbdfcf4522099db1665c4e8538e21eb670b52fa87bfdc27',
+      '6b657074313cf46ed008dce87a116cb5be6a28cef86ead00221ef1d9e9ba1c7cda0308766ab8ab74984803ea43a6615d113ae2e1a1abf7b292a5')
+  ) saved (who, status, key, sum, response)
+  """
+
+test "keys that an earlier build saved for a token still count" {
+  with_drawn_week(scene: cast => {
+    ann = cast.ann
+    expect open_week(cast.clerk, week_b).status() == 204 and enter(ann, [2], week_b).status() == 204
+    run_sql(saved_keys)
+
+    expect enter(with_key(ann, "entry"), [1], week_b).status() == 204
+    expect is_repeat_of(repeat(with_key(ann, "repeat"), week_b), week_a, [1])
+    expect withdraw(with_key(ann, "withdrawal"), week_b).status() == 204
+    expect ranking_in(ann, week_b) == [2]
   })
 }
 

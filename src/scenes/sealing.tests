@@ -9,7 +9,9 @@ import ./calls {
   ranking_in, repeat, run_draw, set_menu, week_a, week_b, week_c, week_d, with_key, with_new_token,
   withdraw,
 }
-import ./harness { add_stall_function, hold_lock, move_clock_to, run_sql, stall_lock, with_server }
+import ./harness {
+  add_stall_function, hold_lock, move_clock_to, noon_on, run_sql, stall_lock, with_server,
+}
 import ./markets { four_weeks, open_market, trader }
 
 with harness
@@ -147,6 +149,21 @@ test "a vendor with a new token can repeat a closed week's entry, and read the c
     move_clock_to("2027-03-12T12:00:00Z")
     expect is_repeat_of(repeat(ann, week_c), week_b, [2, 1]) and ranking_in(ann, week_c) == [2, 1]
     expect is_repeat_of(repeat(ann, week_d), week_c, [2, 1])
+  })
+}
+
+test "a vendor's own repeat is unsealed with its week, even if the original is still sealed" {
+  with_server(() => {
+    (clerk, ann, _) = four_weeks()
+    expect open_week(clerk, week_c, noon_on(6)).status() == 204
+    expect enter(ann, [2], week_b).status() == 204
+    expect is_repeat_of(ann.post("{week_c}/entry/repeat", `{"ranking":[3]}`), week_b, [2])
+
+    move_clock_to(noon_on(6))
+    auditor = join("Aud", "auditor")
+    expect auditor.get("{week_c}/entries").json_at("items") == `[{"vendor_id":2,"ranking":[2]}]`
+    refused = auditor.get("{week_b}/entries")
+    expect refused.status() == 403 and refused.text_at("code") == "sealed"
   })
 }
 

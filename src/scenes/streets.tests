@@ -5,13 +5,14 @@ import server/scenarios { TestClient, wait }
 import ../database
 import ./calls {
   admin, close_entries, enter, fill, id_of, is_same_as_neighbor, issue_permits, open_week,
-  release_vendor, set_menu, week_a, week_b, with_key,
+  outcome_of, release_vendor, run_draw, set_menu, week_a, week_b, with_key,
 }
 import ./harness {
-  hold_lock, is_conflict, is_refused, move_clock_to, run_sql, steps_before_releases,
+  hold_lock, is_conflict, is_refused, move_clock_to, run_sql, steps_before_releases, with_server,
 }
 import ./markets {
-  Cast, changes, during_bos_release, problems, release, street, trader, waiting, with_drawn_week,
+  Cast, changes, during_bos_release, open_market, problems, release, street, trader, waiting,
+  with_drawn_week,
 }
 
 with harness
@@ -219,6 +220,22 @@ test "releases and fills stop when the week's Sunday ends in UTC" {
     expect release(ann, "Bo").status() == 404
     expect release_vendor(clerk, 99).status() == 404
     expect street(clerk) == ["1 Ann", "2 Flo", "3 Cy"]
+  })
+}
+
+test "a week that's over can still be drawn, but takes no release or fill" {
+  with_server(() => {
+    clerk = open_market()
+    ann = trader(clerk, "Ann", ["Tea"])
+    _ = enter(ann, [1])
+    move_clock_to("2027-03-15T00:00:00Z")
+    expect ann.get(week_a).text_at("phase") == "closed"
+
+    expect run_draw(clerk).status() == 201 and outcome_of(ann) == "pitch 1"
+    expect clerk.get("{week_a}/replay").json_at("matches") == "true"
+    for reply in [release_vendor(ann, id_of(ann)), fill(clerk)] {
+      expect is_conflict(reply, "week_over")
+    }
   })
 }
 
