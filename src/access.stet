@@ -1,7 +1,13 @@
 // Who is calling, and which rows they may reach. A statement takes each table from one of these
 // functions, so a handler can't forget a rule.
+//
+// Some rules need rows that no caller may be handed, so each of those is a part of this module:
+// - deadlines.stet moves a week's deadline, and lets entries be written until then.
+// - sealing.stet says who may read a ranking, and when.
+// - holdings.stet works out who holds each pitch after a draw, and who is waiting.
+// - menu_rule.stet keeps a holder's menu apart from their neighbors'.
 
-part holdings
+part deadlines, sealing, holdings, menu_rule
 
 import error
 import json { Json }
@@ -132,6 +138,12 @@ pub Vendor is verbs.Caller<User> {
   }
 }
 
+pub fn Vendor.account_id(self) -> Int { @caller.id.account_id }
+
+pub fn Vendor.token_number(self) -> Int { @caller.id.token_number }
+
+pub fn Vendor.token_name(self) -> Text { @caller.id.token_name() }
+
 pub check Clerk { staff: Staff<User> }
 
 pub Clerk is verbs.Caller<User> {
@@ -141,6 +153,8 @@ pub Clerk is verbs.Caller<User> {
     Clerk { staff: by }
   }
 }
+
+pub fn Clerk.account_id(self) -> Int { @staff.id.account_id }
 
 // A clerk or an auditor.
 pub check Official { staff: Staff<User> }
@@ -254,54 +268,6 @@ Vendors is tables.OfMember {
 
 pub fn Vendor.profile(self) -> sql.Rows<Vendors> { Vendors.readable(@caller.owner()) }
 
-// This is the only way to write a menu.
-pub fn Vendor.set_menu(self, edit tx: Tx, menu: Menu) {
-  key = menus.key(menu)
-
-  // These keep the check true until the commit. They wait for a draw, for the vendor's other
-  // changes, and for anyone else who is taking an identical menu, and then hold those off.
-  _ = tx.execute_and_count("lock table vendor in row exclusive mode")
-  own = Vendors.writable(@caller.owner())
-  present = row.required(tx.one<List<Text>>("select menu from {own} for no key update"))
-  locks.wait_for_sharers(edit tx, :menu(key))
-
-  if @is_sold_next_door(edit tx, key) and key != menus.key(present) {
-    fail error.conflict("That menu is sold beside a pitch of yours.", code: "same_as_neighbor")
-  }
-
-  tx.must_change("""
-    update {own} set menu = {menu}::text[], menu_key = {key}, checked_key = {key} where true
-    """)
-}
-
-data StoredKey is Row { id: Int, menu_key: Text?, checked_key: Text? }
-data Sold is Row { id: Int, menu: List<Text> }
-
-// Returns the key of each one's present menu, by today's rules. These may be any vendors, so only
-// what comes of comparing the keys may reach a reply.
-fn menu_keys(edit tx: Tx, vendor_ids: [Int]) -> Map<Int, Text> {
-  var found = Map<Int, Text>(), stale = List<Int>()
-  if vendor_ids.is_empty() { return found }
-
-  stored = Vendors.whole().any_owner_read<StoredKey>("id = any({vendor_ids})")
-  for vendor in tx.all<StoredKey>("select * from {stored}") {
-    if vendor.menu_key is some(key) and vendor.checked_key == key {
-      found[vendor.id] = key
-    } else {
-      stale.push(vendor.id)
-    }
-  }
-
-  // An earlier release stored these. Working out many at a stretch would pass the request's limit
-  // on CPU time.
-  for batch in stale.chunks(20) {
-    sellers = Vendors.whole().any_owner_read<Sold>("id = any({batch})")
-    for sold in tx.all<Sold>("select * from {sellers}") { found[sold.id] = menus.key(sold.menu) }
-  }
-
-  found
-}
-
 pub fn Member.vendors(self) -> sql.Rows<Vendors> {
   staff = @staff else return Vendors.readable(@caller.owner())
   Vendors.whole().for_staff(staff).read_only()
@@ -312,14 +278,6 @@ pub fn Registrar.vendors(self) -> sql.Writable<Vendors, sql.Everyone> {
 }
 
 pub fn Clerk.vendors(self) -> sql.Rows<Vendors> { Vendors.whole().for_staff(@staff).read_only() }
-
-// A draw can mend a menu's key, but can't touch the menu.
-pub fn Clerk.set_menu_key(self, edit tx: Tx, vendor_id: Int, key: Str) {
-  tx.must_change("""
-    update {Vendors.whole().for_staff(@staff)} set menu_key = {key}, checked_key = {key}
-    where id = {vendor_id}
-    """)
-}
 
 // ## Permits
 
@@ -414,162 +372,6 @@ pub fn find_week(edit tx: Tx, week: Date) -> Week {
   error.found(tx.one<Week>("select * from {weeks()} w where w.starts_on = {week}"))
 }
 
-// Waits for any entry, deadline or draw that's being saved, and returns the week as it then is.
-pub fn Clerk.lock_week(self, edit tx: Tx, week: Date) -> Week {
-  _ = error.found(
-    tx.one<Date>("select starts_on from {Weeks.rows()} where starts_on = {week} for update")
-  )
-  find_week(edit tx, week)
-}
-
-// This is the only way to write a week. The rules in database.stet say which moves are refused, and
-// these locks keep what they find true until the commit is seen.
-pub fn Clerk.set_deadline(self, edit tx: Tx, week: Date, closes_at: Moment) {
-  added = tx.execute_and_count("""
-    insert into {Weeks.rows()} (starts_on, closes_at) values ({week}, {closes_at})
-    on conflict do nothing
-    """)
-  if added == 1 { return }
-
-  // A draw is waited for first, so that nobody waits for it behind the deadline's lock.
-  present = row.required(tx.one<Moment>("""
-    select closes_at from {Weeks.rows()} where starts_on = {week} for no key update
-    """))
-  locks.wait_for_sharers(edit tx, :deadline(week))
-
-  // Any other move needs a week with no entries. This one mustn't wait for them, or a rush of them
-  // could keep it out until it was too late.
-  is_put_off = row.required(tx.one<Moment>("select clock_timestamp()")) < present <= closes_at
-  if not is_put_off { _ = @lock_week(edit tx, week) }
-
-  tx.must_change("update {Weeks.rows()} set closes_at = {closes_at} where starts_on = {week}")
-}
-
-// A week looks closed while a move that was made in time is being committed. So this is a deadline
-// that has passed, with any such move waited for. If a later read finds that the week still has it,
-// the week's entries have closed for good.
-pub type PassedDeadline { week: Date, closes_at: Moment }
-
-fn wait_for_moves(edit tx: Tx, week: Date) -> PassedDeadline? {
-  found = find_week(edit tx, week)
-  if found.phase is :open { return none }
-  locks.share(edit tx, :deadline(week))
-  PassedDeadline { week, closes_at: found.closes_at }
-}
-
-// Returns none if the week is open. It has a snapshot of its own, which wouldn't show the move.
-pub fn passed_deadline(week: Date) -> PassedDeadline? {
-  db.snapshot(tx => wait_for_moves(edit tx, week))
-}
-
-pub fn PassedDeadline.stands(self, edit tx: Tx) -> Bool {
-  find_week(edit tx, @week).closes_at == @closes_at
-}
-
-// ## Entries
-
-pub type Entries {}
-
-Entries is tables.OfMember {
-  name = "entry"
-  member_column = "vendor_id"
-  fixed = ["week"]
-}
-
-fn is_closed_for_good(passed: PassedDeadline?) -> sql.Where<Entries> {
-  """
-    entry.week = {passed?.week} and exists (
-      select 1 from {Weeks.rows()} w
-      where w.starts_on = entry.week and w.closes_at = {passed?.closes_at})
-    """
-}
-
-pub fn Vendor.account_id(self) -> Int { @caller.id.account_id }
-
-pub fn Vendor.token_number(self) -> Int { @caller.id.token_number }
-
-pub fn Vendor.token_name(self) -> Text { @caller.id.token_name() }
-
-// This is the only way to write an entry. It keeps the week locked until the commit, so a draw or
-// an earlier deadline waits for the entries that are being saved.
-pub fn Vendor.open_entry(self, edit tx: Tx, week: Date) -> sql.Writable<Entries> {
-  check_open(edit tx, week)  // Latecomers take no lock, so they can't hold up the draw.
-
-  // `now()` is when this transaction began, and the office may have read the entries since then.
-  if not locks.try_share(edit tx, :entries(week)) { fail entries_closed() }
-  _ = tx.one<Date>("""
-    select starts_on from {Weeks.rows()}
-    where starts_on = {week} and clock_timestamp() < closes_at for key share
-    """)
-    else fail entries_closed()
-
-  check_open(edit tx, week)
-  Entries.writable(@caller.owner()).restrict_to("week = {week}")
-}
-
-fn check_open(edit tx: Tx, week: Date) {
-  if find_week(edit tx, week).phase is not :open { fail entries_closed() }
-}
-
-fn entries_closed() -> error.Error {
-  error.conflict("Entries for that week have closed.", code: "entries_closed")
-}
-
-// A clerk can get a token for any vendor, by using the invitation themselves. So until entries
-// close, a ranking is only shown to the token that it was entered with.
-fn Vendor.unsealed_entries(self, passed: PassedDeadline?) -> sql.Rows<Entries> {
-  Entries.readable(@caller.owner())
-    .where_any(["token_number = {@token_number()}", is_closed_for_good(passed)])
-}
-
-// `ranking` is none if it's sealed from the caller's token.
-pub data OwnEntry { week: Date, ranking: List<Int>? }
-pub OwnEntry is Row
-
-// It's one statement, so that an entry which is withdrawn meanwhile isn't taken for a sealed one.
-fn Vendor.own_entries(self, passed: PassedDeadline?) -> sql.Rows<OwnEntry> {
-  """
-    select own.week,
-      (select shown.ranking from {@unsealed_entries(passed)} shown where shown.week = own.week)
-        as ranking
-    from {Entries.readable(@caller.owner())} own
-    """
-}
-
-pub fn Vendor.find_entry(self, week: Date) -> OwnEntry? {
-  found = try db.one<OwnEntry>("select * from {@own_entries(none)} listed where week = {week}")
-  if found.ranking is not none { return found }
-
-  passed = passed_deadline(week)
-  db.one<OwnEntry>("select * from {@own_entries(passed)} listed where week = {week}")
-}
-
-pub fn Vendor.last_entry_before(self, edit tx: Tx, week: Date) -> OwnEntry? {
-  var passed: PassedDeadline? = none
-  loop {
-    found = try tx.one<OwnEntry>("""
-      select * from {@own_entries(passed)} listed where week < {week} order by week desc limit 1
-      """)
-    if found.ranking is not none or passed?.week == found.week { return found }
-    passed = wait_for_moves(edit tx, found.week) else return found
-  }
-}
-
-// The office has no way to the entries of a week that's still open.
-pub fn Official.unsealed_entries(self, passed: PassedDeadline) -> sql.Rows<Entries> {
-  Entries.whole().for_staff(@staff).read_only().where(is_closed_for_good(passed))
-}
-
-// This is for a draw, which has locked its week, so that the deadline can't be moving.
-pub fn Clerk.unsealed_entries(self) -> sql.Rows<Entries> {
-  Entries.whole()
-    .for_staff(@staff)
-    .read_only()
-    .where(
-      "exists (select 1 from {weeks()} w where w.starts_on = entry.week and w.phase <> 'open')"
-    )
-}
-
 // ## Draws
 
 // What anyone may read of a draw. That leaves out its inputs, which have everyone's rankings.
@@ -600,8 +402,6 @@ pub fn Member.outcomes(self) -> sql.Rows<Outcomes> {
   staff = @staff else return Outcomes.readable(@caller.owner())
   Outcomes.whole().for_staff(staff).read_only()
 }
-
-pub fn Clerk.account_id(self) -> Int { @staff.id.account_id }
 
 // Waits for any change to a permit, a menu or the map, and holds off the next until the commit.
 // These are locks on whole tables, so they cover new rows, and a writer needn't know of them. They

@@ -138,7 +138,7 @@ fn read_entrants(clerk: Clerk, edit tx: Tx, week: Date) -> List<Entrant> {
     """)
   entries = tx.all<Entered>("""
     select entry.vendor_id, entry.ranking, vendor.menu_key
-    from {clerk.unsealed_entries()} join {clerk.vendors()} on vendor.id = entry.vendor_id
+    from {clerk.entries_to_draw()} join {clerk.vendors()} on vendor.id = entry.vendor_id
     where entry.week = {week} order by entry.vendor_id
     """)
   entrants_of(entries, permits)

@@ -1,16 +1,15 @@
-// A vendor enters a week by ranking the pitches that they want. access.stet keeps each ranking
+// A vendor enters a week by ranking the pitches that they want. sealing.stet keeps each ranking
 // sealed, and the rules in database.stet keep it as it was at the deadline.
 import error
 import json { Json }
-import sql { Row }
+import sql
 import time { Date }
 import server/db { Page, Tx }
 import server/http
 import server/repeats
 import server/verbs { Verbs }
-import ./access { Entries, Official, OwnEntry, User, Vendor }
+import ./access { Entries, Entry, Official, OwnEntry, User, Vendor }
 import ./accounts { Paging }
-import ./locks
 import ./pitches
 import ./weeks { Monday }
 import ./retries
@@ -128,8 +127,6 @@ fn withdraw(vendor: Vendor, edit tx: Tx, week: Monday) {
   tx.must_change("delete from {entry} where week = {week}")
 }
 
-data Entry is Json, Row { vendor_id: Int, ranking: List<Int> }
-
 fn show_own_entry(vendor: Vendor, week: Monday) -> Entry {
   ranking = error.found(vendor.find_entry(week)).ranking else fail error.forbidden(
     "That entry was made with an earlier token. It still counts, and you can replace it.",
@@ -139,21 +136,6 @@ fn show_own_entry(vendor: Vendor, week: Monday) -> Entry {
   Entry { vendor_id: vendor.account_id(), ranking }
 }
 
-// Changes that began in time may still be being saved. This waits for them, and then needs a new
-// snapshot to see them.
 fn list_entries(official: Official, week: Monday, paging: Paging) -> Page<Entry> {
-  passed = access.passed_deadline(week) else fail still_sealed()
-  db.snapshot(tx => {
-    if not passed.stands(edit tx) { fail still_sealed() }
-    locks.wait_for_sharers(edit tx, :entries(week))
-  })
-
-  db.snapshot(tx => {
-    if not passed.stands(edit tx) { fail still_sealed() }  // An empty week can be opened again.
-    tx.page<Entry>(official.unsealed_entries(passed), "vendor_id", paging.page())
-  })
-}
-
-fn still_sealed() -> error.Error {
-  error.forbidden("Rankings are sealed until entries close.", code: "sealed")
+  official.list_entries(week, paging.page())
 }

@@ -57,42 +57,6 @@ pub fn Member.street(self, week: Date) -> sql.Rows<Spot> {
   if @staff is none { all.where("vendor_id = {@caller.id.account_id}") } else { all }
 }
 
-// ## Neighbors' menus
-
-// Two vendors who hold neighboring pitches in the same week.
-data NextDoor is Row { ours: Int, theirs: Int }
-
-fn next_door(edit tx: Tx, ours: sql.Rows<Holder>) -> List<NextDoor> {
-  // Postgres expects a new week to have few outcomes. The `limit` keeps it from scanning them all.
-  tx.all<NextDoor>("""
-    select distinct own.vendor_id as ours, holder.vendor_id as theirs
-    from {ours} own
-    cross join lateral (
-      select pair.neighbor_id as id from {neighbors()} pair where pair.pitch_id = own.pitch_id
-      union all
-      select pair.pitch_id from {neighbors()} pair where pair.neighbor_id = own.pitch_id) beside
-    cross join lateral (
-      select held.vendor_id from {holders()} held
-      where held.week = own.week and held.pitch_id = beside.id limit 1) holder
-    """)
-}
-
-// Whether a menu with this key is beside a pitch that the vendor holds, in a week that isn't over.
-fn Vendor.is_sold_next_door(self, edit tx: Tx, key: Str) -> Bool {
-  own = held_by(@caller.id.account_id).where("(now() at time zone 'UTC')::date <= week + 6")
-  neighbor_ids = next_door(edit tx, own).map(pair => pair.theirs)
-  menu_keys(edit tx, neighbor_ids).any((_, sold) => sold == key)
-}
-
-// Returns those of the vendors who hold a pitch beside an identical menu that week. A vendor can
-// only ask about themselves.
-pub fn Member.beside_same_menu(self, edit tx: Tx, week: Date, vendor_ids: [Int]) -> Set<Int> {
-  shown = if @staff is none { held_by(@caller.id.account_id) } else { holders() }
-  pairs = next_door(edit tx, shown.where("week = {week} and vendor_id = any({vendor_ids})"))
-  sold = menu_keys(edit tx, vendor_ids + pairs.map(pair => pair.theirs))
-  Set.of(pairs.filter(pair => sold[pair.ours] == sold[pair.theirs]).map(pair => pair.ours))
-}
-
 // ## The waiting list
 
 data Taken is Row { week: Date, turn: Int, vendor_id: Int }
@@ -186,15 +150,13 @@ pub fn LockedStreet.held_menus(self, edit tx: Tx) -> Map<Int, Text> {
   })
 }
 
-data Ranked is Row { vendor_id: Int, ranking: List<Int> }
-
 // These are in the waiting list's order.
 pub fn LockedStreet.waiting_entries(self, edit tx: Tx) -> List<Entered> {
-  entries = Entries.whole().any_owner_read<Ranked>("week = {@week}")
-  listed = tx.all<Ranked>("""
+  listed = tx.all<Entry>("""
     select ranked.* from {waiting(@week)} listed
     cross join lateral (
-      select * from {entries} entered where entered.vendor_id = listed.vendor_id limit 1) ranked
+      select * from {@entries_to_fill()} entered
+      where entered.vendor_id = listed.vendor_id limit 1) ranked
     order by listed.turn
     """)
   sold = menu_keys(edit tx, listed.map(entry => entry.vendor_id))
