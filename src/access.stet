@@ -297,6 +297,11 @@ pub fn Clerk.permits(self) -> sql.Writable<Permits, sql.Everyone> {
   Permits.whole().for_staff(@staff)
 }
 
+// The permits that run on any day of the week, whether or not they're revoked.
+pub fn touches_week(week: Date) -> sql.Where<Permits> {
+  "first_day <= {week}::date + 6 and last_day >= {week}"
+}
+
 pub type PermitChanges {}
 
 PermitChanges is tables.OfMember {

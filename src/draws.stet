@@ -11,8 +11,8 @@ import server/row
 import server/verbs { Verbs }
 import ./access { Clerk, Draw, Member, User }
 import ./accounts { Paging }
-import ./lottery { Entrant, Inputs, Pair, Permit }
-import ./vendors
+import ./lottery { Entrant, Inputs, Permit }
+import ./pitches
 import ./weeks { Monday }
 import ./retries
 
@@ -82,8 +82,8 @@ fn run_draw(clerk: Clerk, edit tx: Tx, week: Monday) -> Created<Draw> {
   }
 
   // Old menu keys are worked out again in between.
-  claim before vendors.refresh_keys(_, _) { Clerk.freeze_market returned _ }
-  claim before read_inputs(_, _, _, _) { vendors.refresh_keys returned _ }
+  claim before Clerk.refresh_menu_keys(_, _) { Clerk.freeze_market returned _ }
+  claim before read_inputs(_, _, _, _) { Clerk.refresh_menu_keys returned _ }
 
   match clerk.lock_week(edit tx, week).phase {
     :open => fail error.conflict("Entries for that week haven't closed.", code: "entries_open")
@@ -93,7 +93,7 @@ fn run_draw(clerk: Clerk, edit tx: Tx, week: Monday) -> Created<Draw> {
 
   // The inputs take several reads, and have to be what the tables hold when the draw is saved.
   clerk.freeze_market(edit tx)
-  vendors.refresh_keys(clerk, edit tx)
+  clerk.refresh_menu_keys(edit tx)
 
   inputs = read_inputs(clerk, edit tx, week, new_seed())
   outcomes = outcomes_of(inputs).map(outcome => NewOutcome { week, outcome })
@@ -114,11 +114,12 @@ fn new_seed() -> Text {
 }
 
 fn read_inputs(clerk: Clerk, edit tx: Tx, week: Date, seed: Str) -> Inputs {
+  map = pitches.read_map(edit tx)
   Inputs {
     week,
     seed,
-    pitches: tx.all<Int>("select id from {access.pitches()} where is_offered order by id"),
-    neighbors: tx.all<Pair>("select * from {access.neighbors()} order by pitch_id, neighbor_id"),
+    pitches: map.offered,
+    neighbors: map.neighbors,
     entrants: read_entrants(clerk, edit tx, week),
     coverage: :each_day,
   }
@@ -132,10 +133,8 @@ pub Held is Row
 
 // Each comes with the permits that touch the week, so that an auditor can see why one fell short.
 fn read_entrants(clerk: Clerk, edit tx: Tx, week: Date) -> List<Entrant> {
-  permits = tx.all<Held>("""
-    select * from {clerk.permits()}
-    where first_day <= {week}::date + 6 and last_day >= {week} order by id
-    """)
+  touching = clerk.permits().where(access.touches_week(week))
+  permits = tx.all<Held>("select * from {touching} order by id")
   entries = tx.all<Entered>("""
     select entry.vendor_id, entry.ranking, vendor.menu_key
     from {clerk.entries_to_draw()} join {clerk.vendors()} on vendor.id = entry.vendor_id

@@ -43,6 +43,14 @@ fn holders() -> sql.Rows<Holder> {
 
 fn held_by(vendor_id: Int) -> sql.Rows<Holder> { holders().where("vendor_id = {vendor_id}") }
 
+type DatabaseTime {}
+
+// Pitches are held until the week's Sunday ends in UTC. This says whether it had by that time, for
+// any row that has a `week`.
+fn is_week_over(at: sql.Fragment<DatabaseTime>) -> sql.Fragment<Week> {
+  "({at} at time zone 'UTC')::date > week + 6"
+}
+
 // A pitch that's held or on offer.
 pub data Spot { pitch_id: Int, pitch_name: Text, is_offered: Bool, vendor_id: Int? }
 pub Spot is Row
@@ -96,8 +104,8 @@ fn lock_street(edit tx: Tx, week: Date, clerk_id: Int?) -> LockedStreet {
   lock_market(edit tx)
 
   // `now()` is from before the wait for those locks.
-  today = row.required(tx.one<Date>("select (clock_timestamp() at time zone 'UTC')::date"))
-  if today.day_number() > week.day_number() + 6 {
+  is_over = is_week_over(at: "clock_timestamp()")
+  if row.required(tx.one<Bool>("select {is_over} from {draws()} where week = {week}")) {
     fail error.conflict("That week is over.", code: "week_over")
   }
 
@@ -169,8 +177,7 @@ pub fn LockedStreet.waiting_entries(self, edit tx: Tx) -> List<Entered> {
 
 // Those that touch the week.
 pub fn LockedStreet.permits(self, edit tx: Tx) -> List<Held> {
-  permits =
-    Permits.whole().any_owner_read<Held>("first_day <= {@week}::date + 6 and last_day >= {@week}")
+  permits = Permits.whole().any_owner_read<Held>(touches_week(@week))
   tx.all<Held>("select * from {permits}")
 }
 

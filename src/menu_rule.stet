@@ -42,9 +42,11 @@ fn next_door(edit tx: Tx, ours: sql.Rows<Holder>) -> List<NextDoor> {
     """)
 }
 
-// Whether a menu with this key is beside a pitch that the vendor holds, in a week that isn't over.
+// Whether a menu with this key is beside a pitch that the vendor holds, in a week that wasn't over
+// when this transaction began.
 fn Vendor.is_sold_next_door(self, edit tx: Tx, key: Str) -> Bool {
-  own = held_by(@caller.id.account_id).where("(now() at time zone 'UTC')::date <= week + 6")
+  is_over = is_week_over(at: "now()")
+  own = held_by(@caller.id.account_id).where("not ({is_over})")
   neighbor_ids = next_door(edit tx, own).map(pair => pair.theirs)
   menu_keys(edit tx, neighbor_ids).any((_, sold) => sold == key)
 }
@@ -60,38 +62,56 @@ pub fn Member.beside_same_menu(self, edit tx: Tx, week: Date, vendor_ids: [Int])
 
 // ## Stored keys
 
-data StoredKey is Row { id: Int, menu_key: Text?, checked_key: Text? }
-data Sold is Row { id: Int, menu: List<Text> }
+// A key is stale if an earlier release stored it, since that compared menus by other rules.
+fn has_stale_key() -> sql.Where<Vendors> { "menu_key is distinct from checked_key" }
+
+// Working out more keys at a stretch would pass an ordinary request's limit on CPU time.
+const keys_at_once = 20
+
+data StoredMenu is Row { id: Int, menu: List<Text> }
+
+fn work_out_keys(edit tx: Tx, vendor_ids: [Int]) -> Map<Int, Text> {
+  require vendor_ids.size <= keys_at_once
+
+  stored = Vendors.whole().any_owner_read<StoredMenu>("id = any({vendor_ids})")
+  Map.of(tx.all<StoredMenu>("select * from {stored}"), found => (found.id, menus.key(found.menu)))
+}
+
+data StoredKey is Row { id: Int, menu_key: Text? }
 
 // Returns the key of each one's present menu, by today's rules. These may be any vendors, so only
 // what comes of comparing the keys may reach a reply.
 fn menu_keys(edit tx: Tx, vendor_ids: [Int]) -> Map<Int, Text> {
-  var found = Map<Int, Text>(), stale = List<Int>()
+  var found = Map<Int, Text>()
   if vendor_ids.is_empty() { return found }
 
-  stored = Vendors.whole().any_owner_read<StoredKey>("id = any({vendor_ids})")
-  for vendor in tx.all<StoredKey>("select * from {stored}") {
-    if vendor.menu_key is some(key) and vendor.checked_key == key {
-      found[vendor.id] = key
-    } else {
-      stale.push(vendor.id)
-    }
+  fresh =
+    Vendors.whole().any_owner_read<StoredKey>("id = any({vendor_ids}) and not ({has_stale_key()})")
+  for vendor in tx.all<StoredKey>("select * from {fresh}") {
+    if vendor.menu_key is some(key) { found[vendor.id] = key }
   }
 
-  // An earlier release stored these. Working out many at a stretch would pass the request's limit
-  // on CPU time.
-  for batch in stale.chunks(20) {
-    sellers = Vendors.whole().any_owner_read<Sold>("id = any({batch})")
-    for sold in tx.all<Sold>("select * from {sellers}") { found[sold.id] = menus.key(sold.menu) }
+  stale = Set.of(vendor_ids.filter(id => not found.has(id))).keys()
+  for batch in stale.chunks(keys_at_once) {
+    for id, key in work_out_keys(edit tx, batch) { found[id] = key }
   }
 
   found
 }
 
-// A draw can mend a menu's key, but can't touch the menu.
-pub fn Clerk.set_menu_key(self, edit tx: Tx, vendor_id: Int, key: Str) {
-  tx.must_change("""
-    update {Vendors.whole().for_staff(@staff)} set menu_key = {key}, checked_key = {key}
-    where id = {vendor_id}
-    """)
+// Replaces every stale key, for a draw to read, and can't touch a menu. The market has to be
+// frozen, so that no menu changes meanwhile.
+pub fn Clerk.refresh_menu_keys(self, edit tx: Tx) {
+  stale = tx.all<Int>("select id from {@vendors().where(has_stale_key())}")
+  for batch in stale.chunks(keys_at_once) {
+    fresh = work_out_keys(edit tx, batch)
+    tx.must_change("""
+      update {Vendors.whole().for_staff(@staff)}
+      set (menu_key, checked_key) = (
+        select given.key, given.key
+        from unnest({fresh.keys()}::bigint[], {fresh.values()}::text[]) given (id, key)
+        where given.id = vendor.id)
+      where id = any({batch})
+      """)
+  }
 }

@@ -14,8 +14,8 @@ pub type Menu = List<Item> where 1 <= it.size <= 100, "must have 1 to 100 items"
 // difference.
 //
 // A key is stored with each menu, so that a draw needn't read the menus. To compare them another
-// way, add a migration that has `vendors.refresh_keys` work them out again. Past draws have their
-// own copies, which must stay.
+// way, add a migration that marks them as stale (see menu_rule.stet). Past draws have their own
+// copies, which must stay.
 pub fn key(menu: [Text]) -> Text { codec.hex(sha256.sha256(plain_items(menu).join("\n"))) }
 
 // Menus that name the same items have the same key, whatever their order and repeats.

@@ -51,6 +51,16 @@ fn list_pitches(_: Member, edit tx: Tx, paging: Paging) -> Page<Listed> {
   tx.page<Listed>(rows, "id", paging.page())
 }
 
+// The map as a draw or a fill goes by it. A draw saves both lists, in this order.
+pub data StreetMap { offered: List<Int>, neighbors: List<Pair> }
+
+pub fn read_map(edit tx: Tx) -> StreetMap {
+  StreetMap {
+    offered: tx.all<Int>("select id from {access.pitches()} where is_offered order by id"),
+    neighbors: tx.all<Pair>("select * from {access.neighbors()} order by pitch_id, neighbor_id"),
+  }
+}
+
 // A pair is stored once, with the lower id first, so being neighbors is always mutual.
 fn pair_of(one: Int, other: Int) -> Pair {
   Pair { pitch_id: min(one, other), neighbor_id: max(one, other) }

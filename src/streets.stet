@@ -7,7 +7,8 @@ import server/verbs { Verbs }
 import ./access { Clerk, Kind, LockedStreet, Member, Releaser, User, Waiting }
 import ./accounts { Paging }
 import ./draws { Held }
-import ./lottery { FillInputs, Pair }
+import ./lottery { FillInputs }
+import ./pitches
 import ./weeks { Monday }
 import ./retries
 
@@ -62,10 +63,11 @@ fn fill(street: LockedStreet, edit tx: Tx) -> Filled {
 
 fn read_inputs(street: LockedStreet, edit tx: Tx) -> FillInputs {
   entries = street.waiting_entries(edit tx)
+  map = pitches.read_map(edit tx)
   FillInputs {
     week: street.week,
-    pitches: tx.all<Int>("select id from {access.pitches()} where is_offered"),
-    neighbors: tx.all<Pair>("select * from {access.neighbors()}"),
+    pitches: map.offered,
+    neighbors: map.neighbors,
     held: street.held_menus(edit tx),
     waiting: draws.entrants_of(entries, street.permits(edit tx)),
   }
@@ -108,10 +110,8 @@ fn list_street(member: Member, edit tx: Tx, week: Monday, paging: Paging) -> Pag
 
   vendor_ids = page.items.filter_map(stall => stall.vendor_id)
   clashing = member.beside_same_menu(edit tx, week, vendor_ids)
-  permits = tx.all<Held>("""
-    select * from {member.permits()}
-    where vendor_id = any({vendor_ids}) and first_day <= {week}::date + 6 and last_day >= {week}
-    """)
+  touching = member.permits().where(access.touches_week(week))
+  permits = tx.all<Held>("select * from {touching} where vendor_id = any({vendor_ids})")
   for edit stall in page.items {
     vendor_id = stall.vendor_id else continue
     own = permits.filter(held => held.vendor_id == vendor_id).map(held => held.permit)

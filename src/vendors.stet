@@ -5,7 +5,7 @@ import sql { Row }
 import server/db { Page, Tx }
 import server/http
 import server/verbs { Verbs }
-import ./access { Clerk, Member, User, Vendor }
+import ./access { Member, User, Vendor }
 import ./accounts { Paging }
 import ./menus { Menu }
 import ./retries
@@ -36,16 +36,3 @@ fn show_vendor(member: Member, edit tx: Tx, id: Int) -> Profile {
 data NewMenu is Json { menu: Menu }
 
 fn set_menu(vendor: Vendor, edit tx: Tx, new: NewMenu) { vendor.set_menu(edit tx, new.menu) }
-
-data Stale is Row { id: Int, menu: List<Text> }
-
-// Works out again the keys that an earlier release stored. The market has to be frozen, so that no
-// menu changes meanwhile.
-pub fn refresh_keys(clerk: Clerk, edit tx: Tx) {
-  ids = tx.all<Int>("select id from {clerk.vendors()} where menu_key is distinct from checked_key")
-  for batch in ids.chunks(100) {
-    for stale in tx.all<Stale>("select * from {clerk.vendors()} where id = any({batch})") {
-      clerk.set_menu_key(edit tx, stale.id, menus.key(stale.menu))
-    }
-  }
-}
