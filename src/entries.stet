@@ -6,7 +6,6 @@ import sql
 import time { Date }
 import server/db { Page, Tx }
 import server/http
-import server/repeats
 import server/verbs { Verbs }
 import ./access { Entries, Entry, Official, OwnEntry, User, Vendor }
 import ./accounts { Paging }
@@ -15,8 +14,10 @@ import ./weeks { Monday }
 import ./retries
 
 pub fn add_routes(edit router: http.Router<User>) {
+  // These two see to their own keys. retries.stet says why, and why a withdrawal doesn't.
   router.change("PUT /weeks/:week/entry", enter_once, key: :ignored)
   router.change("POST /weeks/:week/entry/repeat", repeat_once, key: :ignored)
+
   retries.change(edit router, "DELETE /weeks/:week/entry", withdraw)
   router.read("GET /weeks/:week/entry", show_own_entry)
   router.read("GET /weeks/:week/entries", list_entries)
@@ -29,30 +30,8 @@ type Ranking = List<Int>
 
 data NewEntry is Json { ranking: Ranking }
 
-// A key belongs to its token, or whoever took an account over could try rankings under a used key
-// until one counted as a retry. Unlike `retries.change`, this compares a request as it was read.
-fn once_per_token<T: Json, R: Json + Owned>(
-  vendor: Vendor,
-  edit tx: Tx,
-  request: http.Request,
-  compared: T,
-  write: fn(edit Tx) -> R fails error.Error,
-) -> R {
-  sent = request.header("idempotency-key")
-  if sent == "" or sent == `""` {
-    fail error.bad_request("Idempotency-Key can't be empty.", code: "odd_key")
-  }
-
-  key = sent.map(text => repeats.key(request, whose: vendor.token_name(), text, compared))
-  match tx.once(key, write) {
-    :first(result) | :repeat(result) => result
-    :different => fail error.conflict("That key was for another request.", code: "key_reused")
-    :running => fail repeats.still_running()
-  }
-}
-
 fn enter_once(vendor: Vendor, edit tx: Tx, request: http.Request, week: Monday, new: NewEntry) {
-  _ = once_per_token(vendor, edit tx, request, compared: new, same => {
+  _ = retries.once_for_entry(vendor, edit tx, request, compared: new, same => {
     enter(vendor, edit same, week, new)
     true
   })
@@ -77,7 +56,13 @@ data Repeated { from: Date, ranking: List<Int> }
 Repeated is Json { is_saved = true }  // It's kept with the request's key.
 
 fn repeat_once(vendor: Vendor, edit tx: Tx, request: http.Request, week: Monday) -> Repeated {
-  once_per_token(vendor, edit tx, request, compared: week, same => repeat(vendor, edit same, week))
+  retries.once_for_entry(
+    vendor,
+    edit tx,
+    request,
+    compared: week,
+    same => repeat(vendor, edit same, week),
+  )
 }
 
 // The last entry passed `enter`'s checks, and neither a pitch nor a menu can be removed.
