@@ -21,7 +21,7 @@ import server/row
 import server/row_ids
 import server/tables
 import server/verbs
-import ./draws { Entered, Held }
+import ./entrants { Entered, Held }
 import ./locks
 import ./lottery { Pair }
 import ./menus { Menu }

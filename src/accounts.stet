@@ -3,14 +3,13 @@
 import error
 import json { Json }
 import sql { Row }
-import unicode
 import server/auth
 import server/db { Page, Tx }
 import server/http { Created }
-import server/owned
 import server/row
 import server/verbs { Verbs }
 import ./access { Invited, Member, Registrar, Role, User }
+import ./api { Added, Name, Paging, VendorFilter }
 import ./retries
 
 pub fn add_routes(edit router: http.Router<User>) {
@@ -25,19 +24,7 @@ pub fn add_routes(edit router: http.Router<User>) {
   router.change("POST /token", accept_invitation, key: :ignored)
 }
 
-// Reads a list's `after` and `limit` from the query string.
-pub type Paging = owned.Wanted<100>
-
-pub type Name = Text
-  where it.char_count() <= 100 and not unicode.trim(it).is_empty(),
-    "must have 1 to 100 characters, and can't be blank"
-
 data NewAccount is Json { name: Name, role: Role }
-
-// The reply to a request that adds a row.
-pub data Added { id: Int }
-pub Added is Json
-pub Added is Row
 
 fn add_account(registrar: Registrar, edit tx: Tx, new: NewAccount) -> Created<Added> {
   added = row.required(tx.execute_one<Added>("""
@@ -107,15 +94,11 @@ data Invitation { id: Int, vendor_id: Int, issued_by: Int?, issued_at: Moment, u
 Invitation is Json { writes_null = true }
 Invitation is Row
 
-data Filter is http.Query { vendor_id: Int? = none }
-
 fn list_invitations(
   member: Member,
   edit tx: Tx,
-  filter: Filter,
+  filter: VendorFilter,
   paging: Paging,
 ) -> Page<Invitation> {
-  var rows = member.invitations()
-  if filter.vendor_id is some(vendor_id) { rows = rows.where("vendor_id = {vendor_id}") }
-  tx.page<Invitation>(rows, "id", paging.page())
+  tx.page<Invitation>(filter.apply(member.invitations()), "id", paging.page())
 }

@@ -8,12 +8,12 @@ import server/db { Tx }
 import server/http
 import server/verbs { Verbs }
 import ./access { Official, User }
+import ./api { Monday }
 import ./draws { Outcome }
 import ./lottery { Inputs }
-import ./weeks { Monday }
 
 pub fn add_routes(edit router: http.Router<User>) {
-  router.with(draws.whole_week, group => {
+  router.with(api.whole_week, group => {
     group.query("GET /weeks/:week/inputs", show_inputs)
     group.query("GET /weeks/:week/replay", replay)
   })

@@ -10,20 +10,20 @@ import server/http { Created }
 import server/row
 import server/verbs { Verbs }
 import ./access { Clerk, Draw, Member, User }
-import ./accounts { Paging }
-import ./lottery { Entrant, Inputs, Permit }
+import ./api { Monday, Paging }
+import ./entrants { Entered, Held, entrants_of }
+import ./lottery { Entrant, Inputs }
 import ./pitches
-import ./weeks { Monday }
 import ./retries
 
 pub fn add_routes(edit router: http.Router<User>) {
-  router.with(whole_week, group => retries.change(edit group, "POST /weeks/:week/draw", run_draw))
+  router.with(api.whole_week, group => {
+    retries.change(edit group, "POST /weeks/:week/draw", run_draw)
+  })
+
   router.query("GET /weeks/:week/draw", show_draw)
   router.query("GET /weeks/:week/outcomes", list_outcomes)
 }
-
-// The limits for a route that handles all of a week's entries at once.
-pub const whole_week = http.Options { cpu: 60s, time_limit: 120s, memory: 2 << 30 }
 
 pub type Result = won | no_permit | nothing_left
 pub Result is Row
@@ -125,12 +125,6 @@ fn read_inputs(clerk: Clerk, edit tx: Tx, week: Date, seed: Str) -> Inputs {
   }
 }
 
-pub data Entered { vendor_id: Int, ranking: List<Int>, menu_key: Text? }
-pub Entered is Row
-
-pub data Held { vendor_id: Int, permit: Permit }
-pub Held is Row
-
 // Each comes with the permits that touch the week, so that an auditor can see why one fell short.
 fn read_entrants(clerk: Clerk, edit tx: Tx, week: Date) -> List<Entrant> {
   touching = clerk.permits().where(access.touches_week(week))
@@ -141,36 +135,6 @@ fn read_entrants(clerk: Clerk, edit tx: Tx, week: Date) -> List<Entrant> {
     where entry.week = {week} order by entry.vendor_id
     """)
   entrants_of(entries, permits)
-}
-
-pub fn entrants_of(entries: [Entered], permits: [Held]) -> List<Entrant> uses nothing {
-  // Each entry makes one entrant, who has all of that vendor's permits and nobody else's.
-  claim result.size == entries.size
-  claim every at, entry in entries {
-    entrant = result[at]
-    entrant.vendor_id == entry.vendor_id
-      and entrant.ranking == entry.ranking
-      and entry.menu_key == entrant.menu_key
-      and entrant.permits == held_by(permits, entry.vendor_id)
-  }
-
-  var by_vendor = Map<Int, List<Permit>>()
-  for at, held in permits {
-    invariant every id: Int { (by_vendor.get(id) else []) == held_by(permits[..at], id) }
-
-    by_vendor.get_or_insert(held.vendor_id, []).push(held.permit)
-  }
-
-  entries.map(entry => Entrant {
-    vendor_id: entry.vendor_id,
-    ranking: entry.ranking,
-    menu_key: entry.menu_key else panic("a vendor needs a menu to enter, and can't remove it"),
-    permits: by_vendor.get(entry.vendor_id) else [],
-  })
-}
-
-spec fn held_by(permits: [Held], vendor_id: Int) -> [Permit] {
-  permits.filter(held => held.vendor_id == vendor_id).map(held => held.permit)
 }
 
 // The draw as it's published.

@@ -8,9 +8,8 @@ import server/db { Page, Tx }
 import server/http
 import server/verbs { Verbs }
 import ./access { Entries, Entry, Official, OwnEntry, User, Vendor }
-import ./accounts { Paging }
+import ./api { Monday, Paging }
 import ./pitches
-import ./weeks { Monday }
 import ./retries
 
 pub fn add_routes(edit router: http.Router<User>) {

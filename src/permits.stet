@@ -9,9 +9,9 @@ import server/http { Created }
 import server/row
 import server/verbs { Verbs }
 import ./access { Clerk, Member, User }
-import ./accounts { Added, Paging }
-import ./retries
+import ./api { Added, Day, Paging, VendorFilter }
 import ./locks
+import ./retries
 
 pub fn add_routes(edit router: http.Router<User>) {
   retries.change(edit router, "POST /permits", issue)
@@ -19,9 +19,6 @@ pub fn add_routes(edit router: http.Router<User>) {
   router.query("GET /permits", list_permits)
   router.query("GET /permit-changes", list_changes)
 }
-
-// Postgres has no year 0.
-pub type Day = Date where it.year >= 1, "must be in the year 1 or later"
 
 // Both days are included.
 data NewPermit is Json { vendor_id: Int, first_day: Day, last_day: Day }
@@ -84,12 +81,8 @@ data Listed is Json, Row {
   is_revoked: Bool,
 }
 
-data Filter is http.Query { vendor_id: Int? = none }
-
-fn list_permits(member: Member, edit tx: Tx, filter: Filter, paging: Paging) -> Page<Listed> {
-  var rows = member.permits()
-  if filter.vendor_id is some(vendor_id) { rows = rows.where("vendor_id = {vendor_id}") }
-  tx.page<Listed>(rows, "id", paging.page())
+fn list_permits(member: Member, edit tx: Tx, filter: VendorFilter, paging: Paging) -> Page<Listed> {
+  tx.page<Listed>(filter.apply(member.permits()), "id", paging.page())
 }
 
 data Change {
@@ -106,14 +99,13 @@ data Change {
 Change is Json { writes_null = true }
 Change is Row
 
-fn list_changes(member: Member, edit tx: Tx, filter: Filter, paging: Paging) -> Page<Change> {
-  var rows: sql.Rows<Change> = """
+fn list_changes(member: Member, edit tx: Tx, filter: VendorFilter, paging: Paging) -> Page<Change> {
+  rows: sql.Rows<Change> = """
     select permit_change.*,
       case when old_first_day is not null then json_build_object(
         'first_day', old_first_day, 'last_day', old_last_day, 'is_revoked', old_is_revoked)
       end as before
     from {member.permit_changes()}
     """
-  if filter.vendor_id is some(vendor_id) { rows = rows.where("vendor_id = {vendor_id}") }
-  tx.page<Change>(rows, "id", paging.page())
+  tx.page<Change>(filter.apply(rows), "id", paging.page())
 }

@@ -7,7 +7,7 @@ import server/db { Page, Tx }
 import server/http { Created }
 import server/verbs { Verbs }
 import ./access { Clerk, Member, User }
-import ./accounts { Added, Name, Paging }
+import ./api { Added, Name, Paging }
 import ./lottery { Pair }
 import ./retries
 

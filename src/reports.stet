@@ -6,8 +6,7 @@ import server/db { Page, Tx }
 import server/http
 import server/verbs { Verbs }
 import ./access { Clerk, User }
-import ./accounts { Paging }
-import ./permits { Day }
+import ./api { Day, Paging }
 
 pub fn add_routes(edit router: http.Router<User>) {
   router.query("GET /reports/unlucky-vendors", list_unlucky)

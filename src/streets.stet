@@ -5,15 +5,15 @@ import server/db { Page, Tx }
 import server/http
 import server/verbs { Verbs }
 import ./access { Clerk, Kind, LockedStreet, Member, Releaser, User, Waiting }
-import ./accounts { Paging }
-import ./draws { Held }
+import ./api { Monday, Paging }
+import ./draws
+import ./entrants { Held, entrants_of }
 import ./lottery { FillInputs }
 import ./pitches
-import ./weeks { Monday }
 import ./retries
 
 pub fn add_routes(edit router: http.Router<User>) {
-  router.with(draws.whole_week, group => {
+  router.with(api.whole_week, group => {
     retries.change(edit group, "POST /weeks/:week/vendors/:id/release", release)
     retries.change(edit group, "POST /weeks/:week/fill", run_fill)
   })
@@ -69,7 +69,7 @@ fn read_inputs(street: LockedStreet, edit tx: Tx) -> FillInputs {
     pitches: map.offered,
     neighbors: map.neighbors,
     held: street.held_menus(edit tx),
-    waiting: draws.entrants_of(entries, street.permits(edit tx)),
+    waiting: entrants_of(entries, street.permits(edit tx)),
   }
 }
 

@@ -6,7 +6,7 @@ import server/db { Page, Tx }
 import server/http
 import server/verbs { Verbs }
 import ./access { Member, User, Vendor }
-import ./accounts { Paging }
+import ./api { Paging }
 import ./menus { Menu }
 import ./retries
 

@@ -1,4 +1,4 @@
-// A clerk opens each week's lottery by giving it a deadline. A week is named by its Monday.
+// A clerk opens each week's lottery by giving it a deadline.
 import error
 import json { Json }
 import server/db { Page, Tx }
@@ -6,8 +6,7 @@ import server/http
 import server/row
 import server/verbs { Verbs }
 import ./access { Clerk, Member, User, Week }
-import ./accounts { Paging }
-import ./permits { Day }
+import ./api { Monday, Paging }
 import ./retries
 
 pub fn add_routes(edit router: http.Router<User>) {
@@ -15,8 +14,6 @@ pub fn add_routes(edit router: http.Router<User>) {
   router.query("GET /weeks", list_weeks)
   router.query("GET /weeks/:week", show_week)
 }
-
-pub type Monday = Day where it.weekday() == 1
 
 data Deadline is Json { closes_at: Moment }
 
