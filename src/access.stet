@@ -21,7 +21,7 @@ import server/row
 import server/row_ids
 import server/tables
 import server/verbs
-import ./entrants { Entered, Held }
+import ./entrants { Entered, VendorPermit }
 import ./locks
 import ./lottery { Pair }
 import ./menus { Menu }
@@ -96,7 +96,7 @@ fn let_in(edit tx: Tx, caller: SignedIn<User>, allowed: [Standing]) {
   if not allowed.has(caller.id.standing) { fail error.forbidden() }
   if caller.id.standing is :admin { return }
 
-  is_locked = locks.try_share(edit tx, :token(caller.id.account_id))
+  is_locked = locks.try_shared(edit tx, :token(caller.id.account_id))
   current = tx.one<Int>("select token_number from {Accounts.readable(caller.owner())}")
   if not is_locked or current != caller.id.token_number { fail error.new(401, code: "token_ended") }
 }
@@ -224,7 +224,7 @@ pub fn Registrar.accounts(self) -> sql.Writable<Accounts, sql.Everyone> {
 // token, and keeps new ones out. Fails with 404 if the registrar doesn't manage that account.
 pub fn Registrar.lock_token(self, edit tx: Tx, id: Int) {
   _ = error.found(tx.one<Int>("select id from {@accounts()} where id = {id}"))
-  locks.wait_for_sharers(edit tx, :token(id))
+  locks.take_exclusive(edit tx, :token(id))
 }
 
 // ## Invitations

@@ -6,7 +6,8 @@ import server/idempotency_sql
 pub type Migrations {}
 
 // At startup the server runs any of these that it hasn't run before. To change a table, add a step
-// at the end, and never edit one that has run.
+// at the end, and never edit one that has run. So this is a history, and a later step may alter or
+// drop what an earlier one made.
 pub Migrations is db.Schema {
   steps = [
     db.app_id("97b5550865cee57d"),
@@ -102,8 +103,7 @@ pub Migrations is db.Schema {
       "exists (select 1 from week where starts_on = old.week and now() < closes_at)",
     ),
 
-    // An earlier deadline would unseal the rankings, and a later one could reopen the week to
-    // someone who has seen them.
+    // This no longer applies. A later step drops it for `deadline_is_only_put_off`.
     db_rules.on_update(
       "deadline_is_kept",
       "week",
@@ -162,6 +162,8 @@ pub Migrations is db.Schema {
           = (select count(*) from entry where week = new.week)
         """,
     ),
+
+    // This no longer applies. A later step drops it for `outcomes_follow_each_days_permit`.
     db_rules.on_insert(
       "outcomes_follow_permits",
       "draw",
@@ -420,8 +422,10 @@ pub Migrations is db.Schema {
       "alter table draw alter column drawn_at set default clock_timestamp()",
     ),
 
-    // A later deadline unseals nothing, if it's committed while entries are open. An earlier build
-    // wouldn't wait for that commit before it showed the rankings.
+    // An earlier deadline would unseal the rankings, and one that had passed could be moved to
+    // reopen the week to someone who has seen them. A later one unseals nothing, if it's committed
+    // while entries are open. An earlier build wouldn't wait for that commit before it showed the
+    // rankings.
     db_rules.on_update(
       "deadline_is_only_put_off",
       "week",

@@ -23,7 +23,7 @@ pub fn Clerk.set_deadline(self, edit tx: Tx, week: Date, closes_at: Moment) {
   present = row.required(tx.one<Moment>("""
     select closes_at from {Weeks.rows()} where starts_on = {week} for no key update
     """))
-  locks.wait_for_sharers(edit tx, :deadline(week))
+  locks.take_exclusive(edit tx, :deadline(week))
 
   // Any other move needs a week with no entries. This one mustn't wait for them, or a rush of them
   // could keep it out until it was too late.
@@ -39,7 +39,7 @@ pub fn Vendor.open_entry(self, edit tx: Tx, week: Date) -> sql.Writable<Entries>
   check_open(edit tx, week)  // Latecomers take no lock, so they can't hold up the draw.
 
   // `now()` is when this transaction began, and the office may have read the entries since then.
-  if not locks.try_share(edit tx, :entries(week)) { fail entries_closed() }
+  if not locks.try_shared(edit tx, :entries(week)) { fail entries_closed() }
   _ = tx.one<Date>("""
     select starts_on from {Weeks.rows()}
     where starts_on = {week} and clock_timestamp() < closes_at for key share

@@ -11,7 +11,7 @@ import server/row
 import server/verbs { Verbs }
 import ./access { Clerk, Draw, Member, User }
 import ./api { Monday, Paging }
-import ./entrants { Entered, Held, entrants_of }
+import ./entrants { Entered, VendorPermit, entrants_of }
 import ./lottery { Entrant, Inputs }
 import ./pitches
 import ./retries
@@ -128,7 +128,7 @@ fn read_inputs(clerk: Clerk, edit tx: Tx, week: Date, seed: Str) -> Inputs {
 // Each comes with the permits that touch the week, so that an auditor can see why one fell short.
 fn read_entrants(clerk: Clerk, edit tx: Tx, week: Date) -> List<Entrant> {
   touching = clerk.permits().where(access.touches_week(week))
-  permits = tx.all<Held>("select * from {touching} order by id")
+  permits = tx.all<VendorPermit>("select * from {touching} order by id")
   entries = tx.all<Entered>("""
     select entry.vendor_id, entry.ranking, vendor.menu_key
     from {clerk.entries_to_draw()} join {clerk.vendors()} on vendor.id = entry.vendor_id

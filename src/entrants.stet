@@ -5,10 +5,10 @@ import ./lottery { Entrant, Permit }
 pub data Entered { vendor_id: Int, ranking: List<Int>, menu_key: Text? }
 pub Entered is Row
 
-pub data Held { vendor_id: Int, permit: Permit }
-pub Held is Row
+pub data VendorPermit { vendor_id: Int, permit: Permit }
+pub VendorPermit is Row
 
-pub fn entrants_of(entries: [Entered], permits: [Held]) -> List<Entrant> uses nothing {
+pub fn entrants_of(entries: [Entered], permits: [VendorPermit]) -> List<Entrant> uses nothing {
   // Each entry makes one entrant, who has all of that vendor's permits and nobody else's.
   claim result.size == entries.size
   claim every at, entry in entries {
@@ -16,14 +16,14 @@ pub fn entrants_of(entries: [Entered], permits: [Held]) -> List<Entrant> uses no
     entrant.vendor_id == entry.vendor_id
       and entrant.ranking == entry.ranking
       and entry.menu_key == entrant.menu_key
-      and entrant.permits == held_by(permits, entry.vendor_id)
+      and entrant.permits == permits_of(permits, entry.vendor_id)
   }
 
   var by_vendor = Map<Int, List<Permit>>()
-  for at, held in permits {
-    invariant every id: Int { (by_vendor.get(id) else []) == held_by(permits[..at], id) }
+  for at, issued in permits {
+    invariant every id: Int { (by_vendor.get(id) else []) == permits_of(permits[..at], id) }
 
-    by_vendor.get_or_insert(held.vendor_id, []).push(held.permit)
+    by_vendor.get_or_insert(issued.vendor_id, []).push(issued.permit)
   }
 
   entries.map(entry => Entrant {
@@ -34,6 +34,6 @@ pub fn entrants_of(entries: [Entered], permits: [Held]) -> List<Entrant> uses no
   })
 }
 
-spec fn held_by(permits: [Held], vendor_id: Int) -> [Permit] {
-  permits.filter(held => held.vendor_id == vendor_id).map(held => held.permit)
+spec fn permits_of(permits: [VendorPermit], vendor_id: Int) -> [Permit] {
+  permits.filter(issued => issued.vendor_id == vendor_id).map(issued => issued.permit)
 }

@@ -67,12 +67,12 @@ pub fn Member.street(self, week: Date) -> sql.Rows<Spot> {
 
 // ## The waiting list
 
-data Taken is Row { week: Date, turn: Int, vendor_id: Int }
+data VendorTurn is Row { week: Date, turn: Int, vendor_id: Int }
 
 // Everyone on the week's waiting list. Either kind of change takes a vendor off it for good.
-fn waiting(week: Date) -> sql.Rows<Taken> {
+fn waiting(week: Date) -> sql.Rows<VendorTurn> {
   changed = Changes.whole().any_owner_read<Holder>("week = {week}")
-  lost = Outcomes.whole().any_owner_read<Taken>("week = {week} and result <> 'won'")
+  lost = Outcomes.whole().any_owner_read<VendorTurn>("week = {week} and result <> 'won'")
   """
     select lost.* from {lost} lost
     where lost.vendor_id not in (select changed.vendor_id from {changed} changed)
@@ -132,8 +132,8 @@ pub fn Releaser.release(self, edit tx: Tx, week: Date, vendor_id: Int) -> Locked
   clerk_id: Int? = if user.standing is :clerk { user.account_id } else { none }
   if clerk_id is none and vendor_id != user.account_id { fail error.not_found() }
 
-  turn = Outcomes.whole().any_owner_read<Taken>("week = {week} and vendor_id = {vendor_id}")
-  _ = error.found(tx.one<Taken>("select * from {turn}"))
+  turn = Outcomes.whole().any_owner_read<VendorTurn>("week = {week} and vendor_id = {vendor_id}")
+  _ = error.found(tx.one<VendorTurn>("select * from {turn}"))
 
   street = lock_street(edit tx, week, clerk_id)
   earlier = released().where("week = {week} and vendor_id = {vendor_id}")
@@ -176,9 +176,9 @@ pub fn LockedStreet.waiting_entries(self, edit tx: Tx) -> List<Entered> {
 }
 
 // Those that touch the week.
-pub fn LockedStreet.permits(self, edit tx: Tx) -> List<Held> {
-  permits = Permits.whole().any_owner_read<Held>(touches_week(@week))
-  tx.all<Held>("select * from {permits}")
+pub fn LockedStreet.permits(self, edit tx: Tx) -> List<VendorPermit> {
+  permits = Permits.whole().any_owner_read<VendorPermit>(touches_week(@week))
+  tx.all<VendorPermit>("select * from {permits}")
 }
 
 pub fn LockedStreet.grant(self, edit tx: Tx, vendor_id: Int, pitch_id: Int) {

@@ -59,8 +59,9 @@ fn main() {
   http_config.validate(host)
 
   // A serializable draw that takes seconds is rolled back again and again by next week's entries.
-  // So writes take locks instead. The one that matters is on the week (see
-  // access.Vendor.open_entry).
+  // So writes take locks instead, and each of these keeps some rule true: a week's row (see
+  // deadlines.stet), the tables that a draw or a fill reads (`lock_market` in access.stet), the row
+  // of a vendor, permit or pitch that's being edited, and the locks in locks.stet.
   var opened = db.open_from_settings(db.all_read_committed())
 
   // A large city's draw computes for longer than the usual 3 s between two of its statements.

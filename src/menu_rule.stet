@@ -11,7 +11,7 @@ pub fn Vendor.set_menu(self, edit tx: Tx, menu: Menu) {
   _ = tx.execute_and_count("lock table vendor in row exclusive mode")
   own = Vendors.writable(@caller.owner())
   present = row.required(tx.one<List<Text>>("select menu from {own} for no key update"))
-  locks.wait_for_sharers(edit tx, :menu(key))
+  locks.take_exclusive(edit tx, :menu(key))
 
   if @is_sold_next_door(edit tx, key) and key != menus.key(present) {
     fail error.conflict("That menu is sold beside a pitch of yours.", code: "same_as_neighbor")

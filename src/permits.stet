@@ -60,7 +60,7 @@ fn amend(clerk: Clerk, edit tx: Tx, id: Int, patch: http.Patch<Terms>) {
 // the row's time is on the right side of theirs.
 fn record_change(clerk: Clerk, edit tx: Tx, id: Int, before: Terms?) {
   // Rows are added in turn, so that their ids, their times and their commits are in one order.
-  locks.wait_for_sharers(edit tx, :permit_changes)
+  locks.take_exclusive(edit tx, :permit_changes)
   tx.execute("""
     insert into {clerk.permit_changes()} (
       permit_id, vendor_id, old_first_day, old_last_day, old_is_revoked,

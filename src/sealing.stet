@@ -6,7 +6,8 @@
 // 2. Once the week has closed for good, so may the vendor's later tokens, and the office.
 // 3. A draw or a fill reads a closed week's rankings while it has the week locked.
 //
-// A draw also saves its rankings among its inputs, which the office reads by `Official.draws`.
+// A draw also saves its rankings among its inputs, which the office reads by `Official.draws`. The
+// rows that `Vendor.open_entry` returns aren't sealed, so only use those to write.
 part of access
 
 pub type Entries {}
@@ -29,7 +30,7 @@ type PassedDeadline { week: Date, closes_at: Moment }
 fn wait_for_moves(edit tx: Tx, week: Date) -> PassedDeadline? {
   found = find_week(edit tx, week)
   if found.phase is :open { return none }
-  locks.share(edit tx, :deadline(week))
+  locks.take_shared(edit tx, :deadline(week))
   PassedDeadline { week, closes_at: found.closes_at }
 }
 
@@ -99,7 +100,7 @@ pub fn Official.list_entries(self, week: Date, wanted: db.PageRequest) -> db.Pag
   // mustn't be done to a week that's open again.
   db.snapshot(tx => {
     if not passed.stands(edit tx) { fail still_sealed() }
-    locks.wait_for_sharers(edit tx, :entries(week))
+    locks.take_exclusive(edit tx, :entries(week))
   })
 
   db.snapshot(tx => {

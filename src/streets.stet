@@ -7,7 +7,7 @@ import server/verbs { Verbs }
 import ./access { Clerk, Kind, LockedStreet, Member, Releaser, User, Waiting }
 import ./api { Monday, Paging }
 import ./draws
-import ./entrants { Held, entrants_of }
+import ./entrants { VendorPermit, entrants_of }
 import ./lottery { FillInputs }
 import ./pitches
 import ./retries
@@ -111,10 +111,10 @@ fn list_street(member: Member, edit tx: Tx, week: Monday, paging: Paging) -> Pag
   vendor_ids = page.items.filter_map(stall => stall.vendor_id)
   clashing = member.beside_same_menu(edit tx, week, vendor_ids)
   touching = member.permits().where(access.touches_week(week))
-  permits = tx.all<Held>("select * from {touching} where vendor_id = any({vendor_ids})")
+  permits = tx.all<VendorPermit>("select * from {touching} where vendor_id = any({vendor_ids})")
   for edit stall in page.items {
     vendor_id = stall.vendor_id else continue
-    own = permits.filter(held => held.vendor_id == vendor_id).map(held => held.permit)
+    own = permits.filter(issued => issued.vendor_id == vendor_id).map(issued => issued.permit)
     if not lottery.is_week_covered(own, week) { stall.problems.push(:no_permit) }
     if not stall.is_offered { stall.problems.push(:not_offered) }
     if clashing.has(vendor_id) { stall.problems.push(:same_as_neighbor) }
