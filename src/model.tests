@@ -1,5 +1,5 @@
-// A plain market, written from README.md and NOTES.md, for main.tests to compare the server with.
-// It shares no code with the server. Days are days of March 2027.
+// A plain market, written from README.md and NOTES.md, which scenes/plain_market.tests compares the
+// server with. It shares no code with the server. Days are days of March 2027.
 import codec
 import json { Json }
 import sha256
